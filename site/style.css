@@ -37,3 +37,7 @@
 .sign-in-again > .row { order: -1 }
 .sign-in-again::backdrop { background: var(--background) }
 fieldset[name=code] { display: contents }
+
+/* A board's drawing, with what's known about it alongside. */
+.bench { display: grid; gap: 1.5rem 2rem; align-items: start }
+@media (min-width: 56rem) { .bench { grid-template-columns: minmax(0, 3fr) minmax(0, 2fr) } }

@@ -1,7 +1,8 @@
 // The register of boards, which only instructors may see or change.
-import calls
+import calls { Edit }
 import server/backend { Staff }
 import ../share/circuits { Circuit }
+import ./access
 import ./state { Board, BoardNumber, Location, State }
 
 pub data BoardSummary { key number: Int, circuit: Circuit, location: Text }
@@ -12,6 +13,13 @@ export query list(_staff: Staff, db: State) -> List<BoardSummary> {
     circuit: board.circuit,
     location: board.location,
   })
+}
+
+pub data BoardDetails { number: Int, circuit: Circuit, location: Location, is_set_aside: Bool }
+
+export query details(staff: Staff, db: State, number: Int) -> BoardDetails {
+  Board { circuit, location, is_set_aside } = access.board(db, staff, number)
+  BoardDetails { number, circuit, location, is_set_aside }
 }
 
 export mutation add(
@@ -26,4 +34,21 @@ export mutation add(
   }
 
   db.boards.insert(number, Board { circuit, location })
+}
+
+export mutation move(staff: Staff, edit db: State, number: Int, to: Edit<Location>) -> Location {
+  board = access.board(db, staff, number)
+  location = to.over(board.location)
+  db.boards.put(number, Board { ..board, location })
+  location
+}
+
+export mutation set_aside(staff: Staff, edit db: State, number: Int, is_set_aside: Bool) {
+  db.boards.put(number, Board { ..access.board(db, staff, number), is_set_aside })
+}
+
+// This is for a board that was added by mistake.
+export mutation remove(staff: Staff, edit db: State, number: Int) {
+  _ = access.board(db, staff, number)
+  db.boards.remove(number)
 }

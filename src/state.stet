@@ -15,7 +15,8 @@ pub type BoardNumber = Int where 1 <= it <= 9_999, "Enter a number from 1 to 9,9
 
 pub type Location = Text where it.char_count() <= 60, "Keep it to 60 characters."
 
-pub data Board { circuit: Circuit, location: Location }
+// A board that's set aside isn't given out, as while an instructor is working on it.
+pub data Board { circuit: Circuit, location: Location, is_set_aside: Bool = false }
 
 pub type State {
   // By user id. Show these to others, and not email addresses.

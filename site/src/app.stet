@@ -4,6 +4,7 @@ import router
 import ../../src/account
 import ./layout { Doorway, Shell }
 import ./account_screen
+import ./board_screen
 import ./boards_screen
 import ./people_screen
 import ./reset_screens

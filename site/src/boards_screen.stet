@@ -4,6 +4,7 @@ import widgets/dialog
 import ../../share/circuits { Circuit }
 import ../../src/boards { BoardSummary }
 import ./layout { Field, Shell }
+import ./words { circuit_and_location }
 
 view BoardsScreen() at "/boards" in Shell {
   live register = await Server.boards.list()
@@ -33,8 +34,8 @@ view BoardsScreen() at "/boards" in Shell {
 
 view BoardCard(board: BoardSummary) {
   <li class="card board-card">
-    <h2>"Board {board.number}"</h2>
-    <p class="muted">{board.circuit.label}</p>
+    <h2><a href="/boards/{board.number}">"Board {board.number}"</a></h2>
+    <p class="muted">{circuit_and_location(board.circuit, board.location)}</p>
   </li>
 }
 
