@@ -41,3 +41,22 @@ fieldset[name=code] { display: contents }
 /* A board's drawing, with what's known about it alongside. */
 .bench { display: grid; gap: 1.5rem 2rem; align-items: start }
 @media (min-width: 56rem) { .bench { grid-template-columns: minmax(0, 3fr) minmax(0, 2fr) } }
+
+/* Marks, on a drawing and in the lists beside it. White can be read on each of these. */
+.mark-planted { --mark: #1f4fa8 }
+
+.pin {
+  display: inline-grid;
+  flex: none;
+  place-items: center;
+  width: 1.6em;
+  height: 1.6em;
+  border-radius: 50%;
+  background: var(--mark);
+  color: #fff;
+}
+.pin svg { width: 62%; height: 62%; color: inherit; stroke-width: 2.6 }
+
+.panel { --gap: 0.5rem }
+.panel > header { display: flex; align-items: center; justify-content: space-between; gap: 1rem }
+.panel h2 { margin: 0; font-size: 1.05rem }

@@ -2,7 +2,9 @@
 import calls { Edit }
 import server/backend { Staff }
 import ../share/circuits { Circuit }
+import ../share/faults { Faults }
 import ./access
+import ./records
 import ./state { Board, BoardNumber, Location, State }
 
 pub data BoardSummary { key number: Int, circuit: Circuit, location: Text }
@@ -15,11 +17,25 @@ export query list(_staff: Staff, db: State) -> List<BoardSummary> {
   })
 }
 
-pub data BoardDetails { number: Int, circuit: Circuit, location: Location, is_set_aside: Bool }
+pub data BoardDetails {
+  number: Int,
+  circuit: Circuit,
+  location: Location,
+  is_set_aside: Bool,
+  faults: Faults,
+  may_remove: Bool,
+}
 
 export query details(staff: Staff, db: State, number: Int) -> BoardDetails {
   Board { circuit, location, is_set_aside } = access.board(db, staff, number)
-  BoardDetails { number, circuit, location, is_set_aside }
+  BoardDetails {
+    number,
+    circuit,
+    location,
+    is_set_aside,
+    faults: records.planted(db, access.master_key(staff), number),
+    may_remove: db.planting_count(number) == 0,
+  }
 }
 
 export mutation add(
@@ -50,5 +66,11 @@ export mutation set_aside(staff: Staff, edit db: State, number: Int, is_set_asid
 // This is for a board that was added by mistake.
 export mutation remove(staff: Staff, edit db: State, number: Int) {
   _ = access.board(db, staff, number)
+  if db.planting_count(number) > 0 {
+    fail calls.invalid(
+      "Board {number} has a history, so it can't be removed. Set it aside instead."
+    )
+  }
+
   db.boards.remove(number)
 }

@@ -3,9 +3,13 @@
 
 const spare_board = Board { circuit: :lighting, location: "" }
 
+const planting =
+  Private(instructors, Planting { faults: [], instructor_id: "ivy", at: Moment.epoch() })
+
 fn sample_state() -> State {
   var sample = State {}
   sample.boards.insert(1, spare_board)
+  sample.plantings.insert((1, 1), planting)
   sample
 }
 
@@ -30,4 +34,11 @@ test "only an instructor changes a board" {
   expect broken_by("ivy", db => db.boards.put(9, spare_board)) is none
   expect broken_by("ann", db => db.boards.put(9, spare_board)) == rule
   expect broken_by("ann", db => db.boards.remove(1)) == rule
+  expect broken_by("ann", db => db.plantings.put((1, 2), planting)) == rule
+}
+
+test "the history is never changed" {
+  rule = "the history is never changed"
+  expect broken_by("ivy", db => db.plantings.put((1, 2), planting)) is none
+  expect broken_by("ivy", db => db.plantings.remove((1, 1))) == rule
 }

@@ -7,6 +7,7 @@ import widgets/menus
 import ../../src/boards { BoardDetails }
 import ./drawing { BoardDrawing }
 import ./layout { Field, Shell }
+import ./marks { Pin, mark_all }
 import ./words { circuit_and_location }
 
 view BoardScreen(number: Int) at "/boards/{number}" in Shell {
@@ -21,8 +22,38 @@ view BoardScreen(number: Int) at "/boards/{number}" in Shell {
     <BoardMenu board={@board}/>
   </header>
   <div class="bench">
-    <BoardDrawing circuit={@board.circuit}/>
+    <BoardDrawing
+      circuit={@board.circuit}
+      marks={mark_all(@board.faults.map(it => it.place), :planted)}
+    />
+    <PlantedFaults board={@board}/>
   </div>
+}
+
+view PlantedFaults(board: BoardDetails) {
+  <section class="card stack panel planted">
+    <header>
+      <h2>"Planted faults"</h2>
+      <a class="button small" href="/boards/{board.number}/faults">
+        if board.faults.is_empty() { "Plant faults" } else { "Change the faults" }
+      </a>
+    </header>
+    if board.faults.is_empty() {
+      <p class="muted">"Nothing is planted, so it isn't given out."</p>
+    }
+    <ul class="list">
+      for fault in board.faults {
+        <li>
+          <Pin mark={:planted}/>
+          <div>
+            <strong>{fault.kind.label}</strong>
+            <small>{board.circuit.place_name(fault.place)}</small>
+            if not fault.detail.is_blank() { <small>{fault.detail}</small> }
+          </div>
+        </li>
+      }
+    </ul>
+  </section>
 }
 
 view BoardMenu(board: BoardDetails) {
@@ -48,7 +79,9 @@ view BoardMenu(board: BoardDetails) {
     <menus.Menu class="icon" aria-label="More">
       view label() { <Icon name={icons.ellipsis}/> }
       <menus.MenuItem on.click={@is_moving = true}>"Change where it's kept"</menus.MenuItem>
-      <menus.MenuItem on.click={remove()}>"Remove this board"</menus.MenuItem>
+      if board.may_remove {
+        <menus.MenuItem on.click={remove()}>"Remove this board"</menus.MenuItem>
+      }
     </menus.Menu>
   </div>
   if @is_moving {

@@ -24,7 +24,16 @@
   translate: -50% -50%;
   border-radius: 2.4cqw;
 }
-.mount :global(svg) { display: block; width: 100%; height: auto; filter: drop-shadow(0 0.3cqw 0.3cqw #0004) }
+.mount > :global(svg) { position: relative; display: block; width: 100%; height: auto; filter: drop-shadow(0 0.3cqw 0.3cqw #0004) }
+
+.halo { position: absolute; inset: -0.5cqw; border-radius: inherit; background: var(--mark) }
+.pins { position: absolute; top: -1.8cqw; left: 76%; display: grid; gap: 2px; font-size: clamp(0.75rem, 2.7cqw, 1.1rem) }
+.pins :global(.pin) { box-shadow: 0 0 0 2px #fff }
+
+/* The checkbox covers its whole cell, unseen, so that a gloved finger can't miss it. */
+.place input { position: absolute; inset: 0; z-index: 1; width: 100%; height: 100%; margin: 0; opacity: 0; cursor: pointer }
+.place input:hover + .mount { background: #1f4fa840 }
+.place input:focus-visible + .mount { outline: 3px solid #1c1917; outline-offset: 1cqw }
 
 .tape {
   position: absolute;

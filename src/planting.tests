@@ -1,0 +1,73 @@
+import test_tabs { css }
+import server/scenarios { TestClient }
+import ../share/circuits { Place }
+import ../share/faults { Fault, FaultKind }
+import ./account { joined, signed_in }
+import ./boards
+import ./main { play }
+
+with scenarios, test_tabs
+
+pub fn plant_faults(instructor: TestClient, number: Int, faults: [(Place, FaultKind)]) {
+  _ = instructor.send(planting_call(instructor, number, faults))
+}
+
+pub fn planting_call(
+  instructor: TestClient,
+  number: Int,
+  faults: [(Place, FaultKind)],
+) -> calls.ExportCall<Faults> {
+  saved = instructor.send(Server.boards.details(number)).faults
+  wanted: Faults = faults.map(((place, kind)) => Fault { place, kind })
+  Server.planting.plant(number, Edit.of(saved, wanted))
+}
+
+// Adds a lighting board that has these faults.
+pub fn add_board(instructor: TestClient, number: Int, faults: [(Place, FaultKind)]) {
+  instructor.send(Server.boards.add(number, :lighting, "Bay 1"))
+  plant_faults(instructor, number, faults)
+}
+
+test "an instructor ticks places, says what kind each fault is, and sees them on the board" {
+  play(() => {
+    admin = signed_in("admin")
+    add_board(admin, 7, [(5, :open_earth)])
+    tab = admin.open_tab("/boards/7")
+    tab.click("Change the faults")
+    for place in ["11 Hall switch", "3 Junction box", "5 Earth bar"] { tab.click(place) }
+    tab.type("Kind of fault at place 11", "crossed_wires")
+    tab.click("Save the faults")
+    expect tab.address() == "/boards/7/faults" and tab.count(css(".field-error")) == 1
+
+    tab.type("Kind of fault at place 3", "open_neutral")
+    tab.type("How it was done at place 3", "Sleeved at terminal 2")
+    tab.click("Save the faults")
+    expect tab.texts(css(".planted li"))
+      == ["Open neutral 3 · Junction box Sleeved at terminal 2", "Crossed wires 11 · Hall switch"]
+    expect tab.texts(css(".place:has(.mark-planted)")) == ["3 Junction box", "11 Hall switch"]
+  })
+}
+
+test "one instructor's faults don't overwrite another's that she hasn't seen" {
+  play(() => {
+    admin = signed_in("admin")
+    add_board(admin, 7, [])
+    late = planting_call(admin, 7, [(1, :failed_part)])
+    plant_faults(admin, 7, [(2, :loose_joint)])
+    expect admin.send(late) fails e and e.code == "changed_elsewhere"
+    expect joined("ann").send(late) fails e and e.kind is :forbidden
+  })
+}
+
+test "a place can't have two faults, and a planted board can't be removed" {
+  play(() => {
+    admin = signed_in("admin")
+    add_board(admin, 7, [])
+    call = planting_call(admin, 7, [(1, :failed_part), (2, :open_line)])
+    doubled = call.body.replace(`"place":2`, `"place":1`)
+    expect admin.send(calls.ExportCall { ..call, body: doubled }) fails e and e.kind is :invalid
+
+    _ = admin.send(call)
+    expect admin.send(Server.boards.remove(7)) fails e and e.message.contains("Set it aside")
+  })
+}
