@@ -41,6 +41,7 @@ view BoardCard(board: BoardSummary) {
 
 view NewBoardDialog(next_number: Int, on.close) {
   <dialog.Dialog aria-label="New board" on.close={on.close()}>
+    // allow(unchecked-edit): The number is only a suggestion, and the form replaces nothing.
     <form
       on.submit={
         await Server.boards.add(form)
