@@ -1,9 +1,16 @@
 // Who may see and do what. Queries and mutations get their rows from these functions, and don't
 // test the user themselves.
 import calls
-import server/backend { Staff }
+import server/backend { Staff, Tx, User }
 import server/private_rows { Private }
-import ./state { Board, State }
+import ../share/circuits { Place }
+import ./choosing
+import ./marking { Score }
+import ./records
+import ./roles { Role }
+import ./state { Board, Loan, State }
+
+// ## Instructors
 
 // Opens every private row. Only this module can make one.
 pub check MasterKey {}
@@ -16,4 +23,64 @@ pub fn MasterKey.open<T: Copy + Owned>(self, stored: Private<T>) -> T {
 
 pub fn board(db: State, _staff: Staff, number: Int) -> Board {
   db.boards.get(number) else fail calls.not_found("There's no board {number}.")
+}
+
+// A board's faults stay as they are while it's out, since its findings are compared with them.
+pub fn board_to_work_on(db: State, staff: Staff, number: Int) -> Board {
+  if db.loans.has(number) {
+    fail calls.invalid("Board {number} is out. Wait until it's handed in, or call it back.")
+  }
+
+  board(db, staff, number)
+}
+
+// ## Apprentices
+
+// A caller who is an apprentice. Only this module can make one, so nobody asks as someone else.
+pub check Apprentice { pub readonly id: Text }
+
+pub fn apprentice(user: User) -> Apprentice { as_apprentice(user.id, user.role) }
+
+// A mutation goes by its Tx, since that's who `State.rules` judges.
+pub fn acting_apprentice(tx: Tx) -> Apprentice { as_apprentice(tx.user_id, tx.role) }
+
+fn as_apprentice(id: Str, rank: Int) -> Apprentice {
+  if rank >= Role.instructor.rank() {
+    fail calls.forbidden("Only apprentices sign out boards, since instructors know the answers.")
+  }
+
+  Apprentice { id }
+}
+
+// Returns none if the row isn't hers.
+pub fn Apprentice.open<T: Copy + Owned>(self, stored: Private<T>) -> T? {
+  claim (result is not none) == (stored.owner == @id)
+
+  stored.read(private_rows.read_as(@id))
+}
+
+// The board that she has out, by its number.
+pub fn Apprentice.loan(self, db: State) -> (Int, Loan)? {
+  (number, stored) = try db.loans.all_with_key(it => it.holder, @id).to_list().first()
+  (number, try @open(stored))
+}
+
+// The id keeps a screen that's out of date from acting on a board that she has signed out since.
+pub fn Apprentice.held_loan(self, db: State, loan_id: Str) -> (Int, Loan) {
+  if @loan(db) is some(held) and held.1.id == loan_id { return held }
+  fail calls.not_found("You no longer have that board. It was handed in, put back or called back.")
+}
+
+// ## What the master key does for an apprentice
+// These two are the only ways that a planted fault affects what she is told. One gives a board's
+// number, and the other gives counts.
+
+pub fn Apprentice.next_board(self, db: State) -> Int? {
+  key = MasterKey {}
+  choosing.choose(records.standings(db, key), records.kinds_met(db, key, @id))
+}
+
+pub fn Apprentice.score(self, db: State, number: Int, ticks: [Place]) -> Score {
+  key = MasterKey {}
+  marking.score(ticks, records.planted(db, key, number), records.kinds_met(db, key, @id))
 }

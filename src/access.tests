@@ -2,8 +2,11 @@ import server/access_test { Customer }
 import server/scenarios { anonymous }
 import server/two_worlds
 import ./account { joined, signed_in }
+import ./bench { sign_out_board, work_on }
 import ./main { play }
 import ./people { invited }
+import ./planting { add_board }
+import ./boards
 
 // This fails if an apprentice can see or change what's another's, or use what's only for
 // instructors. It finds each export by itself.
@@ -43,6 +46,15 @@ fn set_up_users(name: Str) -> Customer {
   expect signed_out.post("/_calls/sign_out", "").status() == 204
   ((clerk, _), (leaver, leaver_id)) =
     (invited("clerk-{name}", :instructor), invited("left-{name}", :instructor))
+
+  // She hands in one board and has another out.
+  first = admin.send(Server.boards.list()).size + 1
+  add_board(admin, first, [(3, :open_line)])
+  work_on(user, first, [3, 5], "A note from {name}")
+  admin.send(Server.boards.set_aside(first, true))
+  add_board(admin, first + 1, [(4, :open_earth)])
+  _ = sign_out_board(user)
+
   Customer {
     people: [user],
     staff: [copy admin, copy clerk],  // They may see every user's data.

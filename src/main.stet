@@ -17,8 +17,12 @@ import ./people
 import ./routes
 import ./state { database }
 
-// Only the master key can look inside a private row.
-claim never uses private_rows.read_as except [access.MasterKey.open]
+// A private row is only opened by the master key, by the apprentice who owns it, or by the rules.
+claim never uses private_rows.read_as except [
+  access.MasterKey.open,
+  access.Apprentice.open,
+  state.State.rules,
+]
 
 fn main() {
   system.private_file_modes()  // so that this machine's other users can't read what it saves

@@ -14,7 +14,7 @@ export mutation plant(
   number: Int,
   change: Edit<Faults>,
 ) -> Faults {
-  _ = access.board(db, staff, number)
+  _ = access.board_to_work_on(db, staff, number)
   saved = records.planted(db, access.master_key(staff), number)
   faults: Faults = change.over(saved).sorted_by(fault => fault.place)
   if faults != saved { db.add_planting(tx, number, faults) }

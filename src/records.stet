@@ -1,11 +1,55 @@
 // Reads the school's private rows. Each of these takes the master key, so what it returns is never
 // for an apprentice's eyes.
-import ../share/faults { Faults }
+import server/private_rows { Private }
+import ../share/faults { FaultKind, Faults }
 import ./access { MasterKey }
-import ./state { State }
+import ./choosing { Standing, Status }
+import ./marking { has_kind }
+import ./state { Attempt, AttemptKey, Board, State }
 
 // The faults that are in a board now.
 pub fn planted(db: State, key: MasterKey, number: Int) -> Faults {
-  stored = db.plantings.get((number, db.planting_count(number))) else return []
+  planted_in(db, key, number, db.planting_count(number))
+}
+
+fn planted_in(db: State, key: MasterKey, number: Int, planting: Int) -> Faults {
+  stored = db.plantings.get((number, planting)) else return []
   key.open(stored).faults
+}
+
+// An attempt, with the faults that were in the board at the time.
+pub data Findings { id: Text, number: Int, apprentice_id: Text, attempt: Attempt, planted: Faults }
+
+fn findings(db: State, key: MasterKey, at: AttemptKey, stored: Private<Attempt>) -> Findings {
+  ((number, id), attempt) = (at, key.open(stored))
+  planted = planted_in(db, key, number, attempt.planting)
+  Findings { id, number, apprentice_id: stored.owner, attempt, planted }
+}
+
+pub fn findings_by(db: State, key: MasterKey, apprentice_id: Str) -> List<Findings> {
+  rows = db.attempts.all_with_key(it => it.apprentice, apprentice_id).to_list()
+  rows.map(((at, stored)) => findings(db, key, at, stored))
+}
+
+pub fn kinds_met(db: State, key: MasterKey, apprentice_id: Str) -> List<FaultKind> {
+  faults = findings_by(db, key, apprentice_id).flat_map(it => it.planted)
+  FaultKind.all.filter(kind => has_kind(faults, kind))
+}
+
+// Every board, in the order of their numbers.
+pub fn standings(db: State, key: MasterKey) -> List<Standing> {
+  db.boards.all().to_list().map(((number, board)) => standing(db, key, number, board))
+}
+
+pub fn standing(db: State, key: MasterKey, number: Int, board: Board) -> Standing {
+  faults = planted(db, key, number)
+  status = status_of(db.loans.has(number), board.is_set_aside, not faults.is_empty())
+  Standing { number, status, faults, uses: db.attempts.count_under(number) }
+}
+
+table status_of(is_out: Bool, is_set_aside: Bool, has_faults: Bool) -> Status {
+  true | _    | _     => :out
+  _    | true | _     => :set_aside
+  _    | _    | false => :unplanted
+  _    | _    | true  => :ready
 }

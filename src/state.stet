@@ -4,8 +4,9 @@ import server/members
 import server/private_rows { Private }
 import server/saved_state { Tx }
 import server/store
-import ../share/circuits { Circuit }
-import ../share/faults { Faults }
+import ../share/circuits { Circuit, Place }
+import ../share/faults { Faults, Note }
+import ./marking { Score }
 import ./roles { Role }
 
 // A form shows the message that follows each `where`.
@@ -23,6 +24,37 @@ pub data Board { circuit: Circuit, location: Location, is_set_aside: Bool = fals
 // All of the faults that were in a board from one change to the next.
 pub data Planting { faults: Faults, instructor_id: Text, at: Moment }
 
+// A board that's out, and what its apprentice has ticked so far.
+pub data Loan { id: Text, since: Moment, ticks: List<Place> = [] }
+
+pub data LoanIndexes { holder: store.Index<Text> }
+
+pub LoanIndexes is store.Indexes<Int, Private<Loan>> {
+  fn add_keys(edit self, _number: Int, loan: Private<Loan>) { @holder.add(loan.owner) }
+}
+
+// Findings that were handed in. Its apprentice may read all of this, so it refers to the planting
+// and has no copy of it.
+pub data Attempt {
+  planting: Int,
+  signed_out: Moment,
+  handed_in: Moment,
+  ticks: List<Place>,
+  note: Note,
+  score: Score,
+}
+
+// The board's number, and the loan's id.
+pub type AttemptKey = (Int, Text)
+
+pub data AttemptIndexes { apprentice: store.Index<Text> }
+
+pub AttemptIndexes is store.Indexes<AttemptKey, Private<Attempt>> {
+  fn add_keys(edit self, _key: AttemptKey, attempt: Private<Attempt>) {
+    @apprentice.add(attempt.owner)
+  }
+}
+
 // The owner of rows that no apprentice may read. No account has this id.
 const instructors = "instructors"
 
@@ -33,6 +65,11 @@ pub type State {
 
   // By board, and then counting from 1. A board's last planting is what's in it now.
   pub plantings: store.Table<(Int, Int), Private<Planting>> = store.Table(),
+
+  // Each of these belongs to its apprentice. Loans go by board, so a board has room for only one.
+  pub loans: store.Table<Int, Private<Loan>, store.InMemory, LoanIndexes> = store.Table(),
+  pub attempts: store.Table<AttemptKey, Private<Attempt>, store.InMemory, AttemptIndexes> =
+    store.Table(),
 }
 
 pub State is store.Tables
@@ -57,7 +94,7 @@ pub State is saved_state.Stored {
   // This runs after every change, whichever mutation, job or sign-up made it. If a rule is broken,
   // nothing is saved. Each `proved require` shows that no mutation can break its rule.
   fn rules(before: State, after: State, edit tx: Tx) {
-    State { names, boards, plantings } = after
+    State { names, boards, plantings, loans, attempts } = after
     is_instructor = tx.role >= Role.instructor.rank()
 
     only_own_name = names.all_changes(before.names, (member_id, _, _) => member_id == tx.user_id)
@@ -69,8 +106,57 @@ pub State is saved_state.Stored {
     proved require kept_boards
 
     history_stays = plantings.all_old_rows(before.plantings, _ => false)
+      and attempts.all_old_rows(before.attempts, _ => false)
     kept_history = tx.keeps_rule("the history is never changed", history_stays)
     proved require kept_history
+
+    is_left_alone =
+      plantings.all_changes(before.plantings, (key, _, _) => not before.loans.has(key.0))
+    kept_left_alone = tx.keeps_rule("nobody works on a board while it's out", is_left_alone)
+    proved require kept_left_alone
+
+    stays_with_holder = loans.all_changes(before.loans, (_, old_loan, new_loan) => {
+      old_loan is none or new_loan is none or old_loan?.owner == new_loan?.owner
+    })
+
+    kept_holder = tx.keeps_rule("a board is out to one person at a time", stays_with_holder)
+    proved require kept_holder
+
+    has_one_board = loans.all_new_values(
+      before.loans,
+      loan => loan.owner,
+      holder => loans.count_by(it => it.holder, holder) <= 1,
+    )
+    kept_one_board = tx.keeps_rule("a person has one board at a time", has_one_board)
+    proved require kept_one_board
+
+    only_own_loan = loans.all_changes(before.loans, (_, old_loan, new_loan) => match new_loan {
+      some(loan) => loan.owner == tx.user_id and not is_instructor
+      none => old_loan?.owner == tx.user_id or is_instructor
+    })
+
+    kept_own_loan =
+      tx.keeps_rule("an apprentice signs out and ticks only her own board", only_own_loan)
+    proved require kept_own_loan
+
+    is_from_holder = attempts.all_changes(before.attempts, (key, _, row) => {
+      row?.owner == tx.user_id
+        and not is_instructor
+        and before.loans.get(key.0)?.owner == tx.user_id
+        and not loans.has(key.0)
+    })
+
+    kept_from_holder =
+      tx.keeps_rule("findings come from the apprentice who hands the board in", is_from_holder)
+    proved require kept_from_holder
+
+    is_filed_right = attempts.all_changes(before.attempts, (key, _, row) => {
+      stored = row else return true
+      stored.read(private_rows.read_as(stored.owner))?.planting == before.planting_count(key.0)
+    })
+
+    kept_filing = tx.keeps_rule("findings are filed against the board as it is now", is_filed_right)
+    proved require kept_filing
   }
 }
 

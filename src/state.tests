@@ -6,10 +6,39 @@ const spare_board = Board { circuit: :lighting, location: "" }
 const planting =
   Private(instructors, Planting { faults: [], instructor_id: "ivy", at: Moment.epoch() })
 
+fn loan_to(holder: Str) -> Private<Loan> {
+  Private(holder, Loan { id: "loan", since: Moment.epoch() })
+}
+
+fn attempt_by(apprentice_id: Str, planting_number: Int = 1) -> Private<Attempt> {
+  attempt = Attempt {
+    planting: planting_number,
+    signed_out: Moment.epoch(),
+    handed_in: Moment.epoch(),
+    ticks: [],
+    note: "",
+    score: Score { found: 0, missed: 0, unplanted: 0, new_kinds: 0 },
+  }
+
+  Private(apprentice_id, attempt)
+}
+
+// Saves an attempt at board 2, and ends its loan.
+fn hand_in(edit db: State, attempt: Private<Attempt>) {
+  db.attempts.put((2, "loan"), attempt)
+  db.loans.remove(2)
+}
+
+// Ann has handed in board 1, and has board 2 out.
 fn sample_state() -> State {
   var sample = State {}
-  sample.boards.insert(1, spare_board)
-  sample.plantings.insert((1, 1), planting)
+  for number in 1..=2 {
+    sample.boards.insert(number, spare_board)
+    sample.plantings.insert((number, 1), planting)
+  }
+
+  sample.attempts.insert((1, "earlier"), attempt_by("ann"))
+  sample.loans.insert(2, loan_to("ann"))
   sample
 }
 
@@ -41,4 +70,39 @@ test "the history is never changed" {
   rule = "the history is never changed"
   expect broken_by("ivy", db => db.plantings.put((1, 2), planting)) is none
   expect broken_by("ivy", db => db.plantings.remove((1, 1))) == rule
+  expect broken_by(each("ann", "ivy"), db => db.attempts.remove((1, "earlier"))) == rule
+}
+
+test "nobody works on a board while it's out" {
+  rule = "nobody works on a board while it's out"
+  expect broken_by("ivy", db => db.plantings.put((2, 2), planting)) == rule
+}
+
+test "a board is out to one person at a time, and a person has one board" {
+  expect broken_by("bo", db => db.loans.put(1, loan_to("bo"))) is none
+  expect broken_by("bo", db => db.loans.put(2, loan_to("bo")))
+    == "a board is out to one person at a time"
+  expect broken_by("ann", db => db.loans.put(1, loan_to("ann")))
+    == "a person has one board at a time"
+}
+
+test "an apprentice signs out and ticks only her own board" {
+  rule = "an apprentice signs out and ticks only her own board"
+  expect broken_by(each("ann", "ivy"), db => db.loans.remove(2)) is none
+  expect broken_by("bo", db => db.loans.remove(2)) == rule
+  expect broken_by(each("cy", "ivy"), db => db.loans.put(1, loan_to("bo"))) == rule
+  expect broken_by("ivy", db => db.loans.put(1, loan_to("ivy"))) == rule
+}
+
+test "findings come from the apprentice who hands the board in" {
+  rule = "findings come from the apprentice who hands the board in"
+  expect broken_by("ann", db => hand_in(edit db, attempt_by("ann"))) is none
+  expect broken_by("ann", db => hand_in(edit db, attempt_by("bo"))) == rule
+  expect broken_by("ivy", db => hand_in(edit db, attempt_by(each("ann", "ivy")))) == rule
+  expect broken_by("ann", db => db.attempts.put((each(1, 2), "loan"), attempt_by("ann"))) == rule
+}
+
+test "findings are filed against the board as it is now" {
+  rule = "findings are filed against the board as it is now"
+  expect broken_by("ann", db => hand_in(edit db, attempt_by("ann", planting_number: 0))) == rule
 }

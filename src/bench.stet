@@ -1,0 +1,73 @@
+// An apprentice signs out a board, ticks its places, and hands it in.
+import calls { Seen }
+import server/backend { Tx, User }
+import server/private_rows { Private }
+import ../share/circuits { Circuit, Place, with_tick }
+import ../share/faults { Note }
+import ./access
+import ./state { Attempt, Loan, State }
+
+// What she has ticked on one loan. Handing in sends it back, so that what's marked is what she saw.
+pub data Sheet { loan_id: Text, ticks: List<Place> }
+
+pub data OpenBoard { number: Int, circuit: Circuit, location: Text, since: Moment, sheet: Sheet }
+
+export query current(user: User, db: State) -> OpenBoard? {
+  (number, loan) = try access.apprentice(user).loan(db)
+  board = db.boards.get(number) else panic("a board that has been planted is never removed")
+  OpenBoard {
+    number,
+    circuit: board.circuit,
+    location: board.location,
+    since: loan.since,
+    sheet: Sheet { loan_id: loan.id, ticks: loan.ticks },
+  }
+}
+
+export mutation sign_out(edit db: State, edit tx: Tx) {
+  apprentice = access.acting_apprentice(tx)
+  if db.loans.count_by(it => it.holder, apprentice.id) > 0 {
+    fail calls.invalid("You already have a board. Hand it in or put it back first.")
+  }
+
+  // The words are the same whatever the reason, so that they say nothing about any one board.
+  number = apprentice.next_board(db) else fail calls.invalid(
+    "No board on the shelf has a kind of fault that's new to you. Try again when one comes back, or ask an instructor to plant more."
+  )
+
+  db.loans.insert(number, Private(apprentice.id, Loan { id: tx.new_id(), since: tx.now }))
+}
+
+export mutation tick(edit db: State, edit tx: Tx, loan_id: Text, place: Place, is_ticked: Bool) {
+  apprentice = access.acting_apprentice(tx)
+  (number, loan) = apprentice.held_loan(db, loan_id)
+  ticks = with_tick(loan.ticks, place, is_ticked)
+  db.loans.put(number, Private(apprentice.id, Loan { ..loan, ticks }))
+}
+
+// Gives the board back with no findings, as at the end of a lesson.
+export mutation put_back(edit db: State, edit tx: Tx, loan_id: Text) {
+  (number, _) = access.acting_apprentice(tx).held_loan(db, loan_id)
+  db.loans.remove(number)
+}
+
+export mutation hand_in(edit db: State, edit tx: Tx, seen: Seen<Sheet>, note: Note) {
+  apprentice = access.acting_apprentice(tx)
+  (number, loan) = apprentice.held_loan(db, seen.value.loan_id)
+  seen.check_unchanged(
+    Sheet { loan_id: loan.id, ticks: loan.ticks },
+    "Your ticks have changed since you looked. Check them, and hand in again.",
+  )
+
+  attempt = Attempt {
+    planting: db.planting_count(number),
+    signed_out: loan.since,
+    handed_in: tx.now,
+    ticks: loan.ticks,
+    note,
+    score: apprentice.score(db, number, loan.ticks),
+  }
+
+  db.attempts.insert((number, loan.id), Private(apprentice.id, attempt))
+  db.loans.remove(number)
+}

@@ -1,0 +1,131 @@
+import tasks
+import server/scenarios { TestClient, kill, start }
+import ./account { joined, signed_in }
+import ./main { play }
+import ./planting { add_board, planting_call }
+import ./boards
+
+with scenarios
+
+pub fn sign_out_board(apprentice: TestClient) -> OpenBoard {
+  apprentice.send(Server.bench.sign_out())
+  open_board(apprentice)
+}
+
+pub fn open_board(apprentice: TestClient) -> OpenBoard {
+  apprentice.send(Server.bench.current()) else panic("she has no board")
+}
+
+// Ticks these places on the board that she has, and returns the call that would hand it in.
+pub fn handing_in(apprentice: TestClient, ticks: [Place], note: Note = "") -> calls.ExportCall<()> {
+  loan_id = open_board(apprentice).sheet.loan_id
+  for place in ticks { apprentice.send(Server.bench.tick(loan_id, place, true)) }
+  Server.bench.hand_in(Seen.of(open_board(apprentice).sheet), note)
+}
+
+// She signs out a board, which has to be this one, and hands in these ticks.
+pub fn work_on(apprentice: TestClient, number: Int, ticks: [Place], note: Note = "") {
+  expect sign_out_board(apprentice).number == number
+  apprentice.send(handing_in(apprentice, ticks, note))
+}
+
+pub fn is_turned_away(apprentice: TestClient) -> Bool {
+  apprentice.send(Server.bench.sign_out()) fails e
+    and e.message.starts_with("No board on the shelf")
+}
+
+test "she is only given kinds that she hasn't met, whether or not she found them" {
+  play(() => {
+    (admin, ann) = (signed_in("admin"), joined("ann"))
+    expect is_turned_away(ann)
+    add_board(admin, 1, [(3, :open_line)])
+    add_board(admin, 2, [(8, :open_line)])
+    add_board(admin, 3, [(1, :open_line), (2, :loose_joint)])
+    work_on(ann, 1, [])
+    work_on(ann, 3, [1, 2])
+    expect is_turned_away(ann)
+    work_on(joined("bo"), 2, [])
+  })
+}
+
+test "a board that's set aside or has no faults isn't given out" {
+  play(() => {
+    (admin, ann) = (signed_in("admin"), joined("ann"))
+    add_board(admin, 1, [])
+    add_board(admin, 2, [(3, :open_line)])
+    admin.send(Server.boards.set_aside(2, true))
+    expect is_turned_away(ann)
+    admin.send(Server.boards.set_aside(2, false))
+    expect sign_out_board(ann).number == 2
+  })
+}
+
+test "four apprentices each press twice at once for two boards, and two get one each" {
+  play(() => {
+    admin = signed_in("admin")
+    for number in 1..=2 { add_board(admin, number, [(3, :open_line)]) }
+    class = ["ann", "bo", "cy", "di"].map(name => joined(name))
+    simulate(only: [], () => {
+      replies = tasks.map_index(8, i => class[i % 4].post_call(Server.bench.sign_out()))
+      expect replies.count(reply => reply.status() == 200) == 2
+      expect class.filter_map(it => it.send(Server.bench.current())?.number).sorted() == [1, 2]
+    })
+  })
+}
+
+test "a board that's put back isn't met, and its old screen can't touch the next loan" {
+  play(() => {
+    ann = joined("ann")
+    add_board(signed_in("admin"), 1, [(3, :open_line)])
+    first = sign_out_board(ann).sheet.loan_id
+    late_hand_in = handing_in(ann, [4])
+    ann.send(Server.bench.put_back(first))
+
+    expect sign_out_board(ann).sheet.ticks.is_empty()
+    for call in [late_hand_in, Server.bench.tick(first, 1, true), Server.bench.put_back(first)] {
+      expect ann.send(call) fails e and e.message.starts_with("You no longer have that board.")
+    }
+  })
+}
+
+test "ticks that she hasn't seen aren't handed in" {
+  play(() => {
+    ann = joined("ann")
+    add_board(signed_in("admin"), 1, [(3, :open_line)])
+    loan_id = sign_out_board(ann).sheet.loan_id
+    from_laptop = handing_in(ann, [3])
+    ann.send(Server.bench.tick(loan_id, 9, true))
+    expect ann.send(from_laptop) fails e and e.message.starts_with("Your ticks have changed")
+  })
+}
+
+test "nobody else can act on her loan, or change the board's faults under her" {
+  play(() => {
+    (admin, ann, bo) = (signed_in("admin"), joined("ann"), joined("bo"))
+    add_board(admin, 1, [(3, :open_line)])
+    loan_id = sign_out_board(ann).sheet.loan_id
+    for call in [
+      handing_in(ann, [3]),
+      Server.bench.tick(loan_id, 1, true),
+      Server.bench.put_back(loan_id),
+    ] {
+      expect bo.send(call) fails e and e.kind is :not_found
+      expect admin.send(call) fails e and e.kind is :forbidden
+    }
+
+    expect admin.send(Server.bench.sign_out()) fails e and e.kind is :forbidden
+    expect admin.send(planting_call(admin, 1, [])) fails e and e.message.contains("is out")
+  })
+}
+
+test "her board and her ticks outlast a restart" {
+  play(() => {
+    ann = joined("ann")
+    add_board(signed_in("admin"), 1, [(3, :open_line)])
+    _ = sign_out_board(ann)
+    _ = handing_in(ann, [9, 3])
+    kill()
+    start([])
+    expect open_board(ann).sheet.ticks == [3, 9] and is_turned_away(joined("bo"))
+  })
+}
