@@ -43,7 +43,7 @@ fieldset[name=code] { display: contents }
 @media (min-width: 56rem) { .bench { grid-template-columns: minmax(0, 3fr) minmax(0, 2fr) } }
 
 /* Marks, on a drawing and in the lists beside it. White can be read on each of these. */
-.mark-planted { --mark: #1f4fa8 }
+.mark-planted, .mark-ticked { --mark: #1f4fa8 }
 
 .pin {
   display: inline-grid;
@@ -60,3 +60,5 @@ fieldset[name=code] { display: contents }
 .panel { --gap: 0.5rem }
 .panel > header { display: flex; align-items: center; justify-content: space-between; gap: 1rem }
 .panel h2 { margin: 0; font-size: 1.05rem }
+.panel blockquote { margin: 0; white-space: pre-line; overflow-wrap: anywhere }
+.panel .list:empty { display: none }

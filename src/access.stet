@@ -8,7 +8,7 @@ import ./choosing
 import ./marking { Score }
 import ./records
 import ./roles { Role }
-import ./state { Board, Loan, State }
+import ./state { Attempt, AttemptKey, Board, Loan, State }
 
 // ## Instructors
 
@@ -69,6 +69,11 @@ pub fn Apprentice.loan(self, db: State) -> (Int, Loan)? {
 pub fn Apprentice.held_loan(self, db: State, loan_id: Str) -> (Int, Loan) {
   if @loan(db) is some(held) and held.1.id == loan_id { return held }
   fail calls.not_found("You no longer have that board. It was handed in, put back or called back.")
+}
+
+pub fn Apprentice.attempts(self, db: State) -> List<(AttemptKey, Attempt)> {
+  rows = db.attempts.all_with_key(it => it.apprentice, @id).to_list()
+  rows.filter_map(((key, stored)) => (key, try @open(stored)))
 }
 
 // ## What the master key does for an apprentice

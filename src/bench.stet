@@ -14,7 +14,7 @@ pub data OpenBoard { number: Int, circuit: Circuit, location: Text, since: Momen
 
 export query current(user: User, db: State) -> OpenBoard? {
   (number, loan) = try access.apprentice(user).loan(db)
-  board = db.boards.get(number) else panic("a board that has been planted is never removed")
+  board = db.used_board(number)
   OpenBoard {
     number,
     circuit: board.circuit,

@@ -160,6 +160,11 @@ pub State is saved_state.Stored {
   }
 }
 
+// The board that a loan or an attempt refers to.
+pub fn State.used_board(self, number: Int) -> Board {
+  @boards.get(number) else panic("a board that has been planted is never removed")
+}
+
 pub fn State.planting_count(self, number: Int) -> Int { @plantings.count_under(number) }
 
 pub fn State.add_planting(edit self, tx: Tx, number: Int, faults: Faults) {

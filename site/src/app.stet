@@ -4,11 +4,13 @@ import router
 import ../../src/account
 import ./layout { Doorway, Shell }
 import ./account_screen
+import ./bench_screen
 import ./board_screen
 import ./boards_screen
 import ./people_screen
 import ./planting_screen
 import ./reset_screens
+import ./result_screen
 import ./sign_in { SignInForm }
 
 // Sends each person to the screen where their work starts.
@@ -16,7 +18,7 @@ view Home() at "/" in Shell {
   live me = await Server.account.me()
 
   task go_to_work {
-    router.replace(if @me.role is :apprentice { "/account" } else { "/boards" })
+    router.replace(if @me.role is :apprentice { "/bench" } else { "/boards" })
   }
 
   <p class="sr-only">"Opening your first screen."</p>

@@ -42,7 +42,9 @@ pub view Shell(children: view()) in Layout {
     <header>
       <a class="brand" href="/"><Logo/>"Practice boards"</a>
       <nav>
-        if @me.role is not :apprentice {
+        if @me.role is :apprentice {
+          <NavLink to="/bench" section="bench"><Icon name={icons.plug_zap}/>"Bench"</NavLink>
+        } else {
           <NavLink to="/boards" section="boards">
             <Icon name={icons.circuit_board}/>"Boards"
           </NavLink>

@@ -1,9 +1,10 @@
 // What a drawing can say about a place.
 import icons { Icon }
-import ../../share/circuits { Place }
+import ../../share/circuits { Circuit, Place }
 
 pub table Mark | label: Str {
   planted      | "Planted"
+  ticked       | "Ticked"
 }
 
 pub data MarkedPlace { place: Place, mark: Mark }
@@ -17,6 +18,15 @@ pub view Pin(mark: Mark) {
   <span class="pin mark-{mark.name}" role="img" aria-label={mark.label}>
     match mark {
       :planted => <Icon name={icons.sprout}/>
+      :ticked => <Icon name={icons.check}/>
     }
   </span>
+}
+
+pub view PlaceList(circuit: Circuit, places: [Place], mark: Mark) {
+  <ul class="list">
+    for place in places key place {
+      <li><Pin mark={mark}/><div>{circuit.place_name(place)}</div></li>
+    }
+  </ul>
 }

@@ -1,0 +1,89 @@
+// The board that an apprentice has out, where she ticks the places that she finds faulty.
+import calls { Seen }
+import router
+import widgets/dialog
+import widgets/relative_time { RelativeTime }
+import ../../share/circuits { Place, with_tick }
+import ../../share/faults { Note }
+import ../../src/bench { OpenBoard, Sheet }
+import ./drawing { TickableDrawing }
+import ./marks { PlaceList }
+import ./words { circuit_and_location }
+
+pub view Worksheet(board: OpenBoard) {
+  live loan_id = board.sheet.loan_id
+
+  // A tick shows at once, and goes back if it can't be saved.
+  live ticks = {
+    var shown: List<Place> = board.sheet.ticks
+    for call in Server.bench.tick.pending {
+      if call.args.loan_id == @loan_id {
+        shown = with_tick(shown, call.args.place, call.args.is_ticked)
+      }
+    }
+
+    shown
+  }
+
+  action hand_in(note: Note) {
+    skip if running
+
+    sheet = Sheet { loan_id: @loan_id, ticks: @ticks }
+    ticked = if @ticks.is_empty() {
+      "You haven't ticked any place"
+    } else {
+      "You've ticked {@ticks.size.with_noun("place", "places")}"
+    }
+
+    detail = "{ticked}. You can't change your findings afterward."
+    if await dialog.confirm("Hand in board {board.number}?", detail: detail, accept: "Hand it in") {
+      await Server.bench.hand_in(Seen.of(sheet), note)
+      router.push("/results/{sheet.loan_id}")
+    }
+  }
+
+  action put_back() {
+    skip if running
+
+    detail = "Your ticks will be dropped, and it won't count as a board that you've done."
+    if await dialog.confirm(
+      "Put back board {board.number}?",
+      detail: detail,
+      accept: "Put it back",
+    ) {
+      await Server.bench.put_back(@loan_id)
+    }
+  }
+
+  <hgroup>
+    <h1>"You have board {board.number}"</h1>
+    <p>
+      "{circuit_and_location(board.circuit, board.location)} · signed out "
+      <RelativeTime at={board.since} is_past={true}/>
+    </p>
+  </hgroup>
+  <div class="bench">
+    <TickableDrawing
+      circuit={board.circuit}
+      ticked={@ticks}
+      mark={:ticked}
+      on.tick={Server.bench.tick(@loan_id, value.0, value.1)}
+    />
+    <form class="card panel findings" key={@loan_id} on.submit={hand_in(form)}>
+      <h2>"Your findings"</h2>
+      <p class="muted">
+        "Test the board, and tick each place on the drawing where you find a fault. Your ticks are saved as you go."
+      </p>
+      <PlaceList circuit={board.circuit} places={@ticks} mark={:ticked}/>
+      <label>
+        "What you measured (optional)"
+        <textarea name="note" rows="3"></textarea>
+        <small>"Only instructors will read this."</small>
+      </label>
+      <footer>
+        <button type="button" class="ghost" on.click={put_back()}>"Put back unfinished"</button>
+        <button class="primary">"Hand in"</button>
+      </footer>
+    </form>
+  </div>
+}

@@ -1,0 +1,41 @@
+// An apprentice's own results. They come from her own rows, so they can't hold a planted fault or
+// anyone else's findings.
+import calls
+import time
+import server/backend { User }
+import ../share/circuits { Circuit, Place }
+import ./access
+import ./marking { Score }
+import ./state { State }
+
+pub data OwnResult {
+  key id: Text,
+  number: Int,
+  circuit: Circuit,
+  handed_in: Moment,
+  time_taken: time.Milliseconds,
+  ticks: List<Place>,
+  note: Text,
+  score: Score,
+}
+
+// The newest is first.
+export query mine(user: User, db: State) -> List<OwnResult> {
+  results = access.apprentice(user).attempts(db).map((((number, id), attempt)) => OwnResult {
+    id,
+    number,
+    circuit: db.used_board(number).circuit,
+    handed_in: attempt.handed_in,
+    time_taken: attempt.handed_in - attempt.signed_out,
+    ticks: attempt.ticks,
+    note: attempt.note,
+    score: attempt.score,
+  })
+
+  results.sorted_by(it => it.id[..]).reversed()
+}
+
+export query one(user: User, db: State, id: Text) -> OwnResult {
+  mine(user, db).first_where(it => it.id == id)
+    else fail calls.not_found("You have no such result.")
+}

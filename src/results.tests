@@ -1,0 +1,133 @@
+// An apprentice's screens, from signing out a board to reading her result.
+import test_tabs { BrowserTab, css, wait }
+import server/scenarios
+import ../share/faults { FaultKind }
+import ./account { joined, signed_in }
+import ./bench { handing_in, open_board, sign_out_board, work_on }
+import ./main { play }
+import ./planting { add_board }
+
+with scenarios, test_tabs
+
+pub fn ticked_places(tab: BrowserTab) -> List<Text> { tab.texts(css(".place:has(.mark-ticked)")) }
+
+test "she signs out a board, ticks it, hands it in, and is given counts" {
+  play(() => {
+    faults: List<(Place, FaultKind)> = [
+      (1, :open_line), (2, :open_line), (3, :open_line), (4, :loose_joint), (6, :earth_fault),
+      (7, :failed_part),
+    ]
+    add_board(signed_in("admin"), 7, faults)
+    tab = joined("ann").open_tab("/")
+    expect tab.is_visible("You've met 0 of the 10 kinds of fault.")
+    tab.click("Sign out a board")
+    expect tab.is_visible("You have board 7")
+    for place in ["12 Extractor fan", "5 Earth bar", "3 Junction box", "5 Earth bar"] {
+      tab.click(place)
+    }
+
+    tab.reload()
+    expect ticked_places(tab) == ["3 Junction box", "12 Extractor fan"]
+    expect tab.texts(css(".findings li")) == ["3 · Junction box", "12 · Extractor fan"]
+
+    tab.click("10 Middle switch")
+    tab.type(css("textarea"), "No continuity at 3")
+    wait(12m)
+    tab.click("Hand in")
+    tab.click("Hand it in")
+    expect tab.is_visible("You found 1 of 6 planted faults")
+      and tab.is_visible("No continuity at 3")
+    expect tab.has_text(css("hgroup"), "took 12 min")
+    expect tab.texts(css(".stats > div"))
+      == ["Found 1", "Missed 5", "Ticked but not planted 2", "Kinds new to you 4"]
+    expect ticked_places(tab) == ["3 Junction box", "10 Middle switch", "12 Extractor fan"]
+
+    tab.click("Back to your bench")
+    expect tab.is_visible("You've met 4 of the 10 kinds of fault.") and tab.count(css(".lit")) == 4
+    tab.click("Sign out a board")
+    expect tab.has_text(css("main"), "No board on the shelf has a kind of fault that's new to you.")
+  })
+}
+
+test "her results are listed newest first, and are only hers" {
+  play(() => {
+    (admin, ann, bo) = (signed_in("admin"), joined("ann"), joined("bo"))
+    add_board(admin, 5, [(1, :open_line), (2, :loose_joint)])
+    work_on(bo, 5, [1, 2])
+    work_on(ann, 5, [1, 9])
+    add_board(admin, 2, [(1, :open_line), (2, :failed_part)])
+    work_on(ann, 2, [1, 2])
+    tab = ann.open_tab("/")
+    expect tab.texts(css(".results li")) == [
+      "Board 2 Lighting circuit · Mar 1, 2027 Found 2 of 2",
+      "Board 5 Lighting circuit · Mar 1, 2027 1 not planted Found 1 of 2",
+    ]
+    expect tab.is_visible("You've met 3 of the 10 kinds of fault.")
+    tab.visit("/results/{bo.send(Server.results.mine())[0].id}")
+    expect tab.is_visible("You have no such result.")
+  })
+}
+
+test "she has finished once she has met every kind" {
+  play(() => {
+    ann = joined("ann")
+    add_board(signed_in("admin"), 1, FaultKind.all.map(kind => (Place(Int(kind) + 1), kind)))
+    work_on(ann, 1, [])
+    tab = ann.open_tab("/")
+    expect tab.is_visible("You've met every kind of fault")
+      and not tab.is_visible("Sign out a board")
+  })
+}
+
+test "she puts a board back, and gets no result" {
+  play(() => {
+    add_board(signed_in("admin"), 1, [(1, :open_line)])
+    tab = joined("ann").open_tab("/")
+    tab.click("Sign out a board")
+    tab.click("Put back unfinished")
+    tab.click("Put it back")
+    expect tab.is_visible("Ready for a board?") and tab.count(css(".results li")) == 0
+  })
+}
+
+test "a tick shows at once, and goes back if it can't be saved" {
+  play(() => {
+    add_board(signed_in("admin"), 1, [(1, :open_line)])
+    tab = joined("ann").open_tab("/")
+    tab.click("Sign out a board")
+    tab.set_network(:offline)
+    tab.click("5 Earth bar")
+    expect ticked_places(tab) == ["5 Earth bar"]
+    wait(1m)
+    expect ticked_places(tab).is_empty() and not tab.is_checked("5 Earth bar")
+    expect tab.has_text(css("body"), "The server can't be reached")
+  })
+}
+
+test "findings are handed in once and in full, whatever the network does" {
+  play(() => {
+    ann = joined("ann")
+    add_board(signed_in("admin"), 1, [(5, :open_line)])
+    tab = ann.open_tab("/")
+    tab.click("Sign out a board")
+    tab.set_network(each(:lost_request(1), :lost_reply(1), :late_request(5s), :repeat(5s)))
+    tab.click("5 Earth bar")
+    tab.click("Hand in")
+    tab.click("Hand it in")
+    wait(45s)
+    expect tab.is_visible("You found 1 of 1 planted fault")
+    expect ann.send(Server.results.mine()).size == 1
+  })
+}
+
+test "findings are saved once, even if the server crashes or its disk fails" {
+  play(() => {
+    ann = joined("ann")
+    add_board(signed_in("admin"), 1, [(5, :open_line)])
+    _ = sign_out_board(ann)
+    (call, same_call) = (handing_in(ann, [5]), ann.with_header("idempotency-key", "hand-in"))
+    _ = simulate(() => same_call.post_call(call))
+    same_call.send(call)
+    expect ann.send(Server.results.mine()).size == 1 and ann.send(Server.bench.current()) is none
+  })
+}
