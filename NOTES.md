@@ -39,4 +39,4 @@ There are apprentices, instructors and admins. An admin is an instructor who als
 - An apprentice may put a board back, and an instructor may call it back. Her ticks are then dropped, she gets no score, and she hasn't met its faults.
 - Findings with no ticks can be handed in. They say that she found nothing wrong.
 - An apprentice who is made an instructor while she has a board can't hand it in. An instructor calls it back.
-- A board can be removed until faults are first planted in it. After that it can only be set aside.
+- A board can be removed until it has been planted or repaired. After that it can only be set aside.

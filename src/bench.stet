@@ -68,6 +68,6 @@ export mutation hand_in(edit db: State, edit tx: Tx, seen: Seen<Sheet>, note: No
     score: apprentice.score(db, number, loan.ticks),
   }
 
-  db.attempts.insert((number, loan.id), Private(apprentice.id, attempt))
+  db.attempts.insert((number, db.repair_count(number), loan.id), Private(apprentice.id, attempt))
   db.loans.remove(number)
 }

@@ -34,7 +34,7 @@ export query details(staff: Staff, db: State, number: Int) -> BoardDetails {
     location,
     is_set_aside,
     faults: records.planted(db, access.master_key(staff), number),
-    may_remove: db.planting_count(number) == 0,
+    may_remove: not db.has_history(number),
   }
 }
 
@@ -66,7 +66,7 @@ export mutation set_aside(staff: Staff, edit db: State, number: Int, is_set_asid
 // This is for a board that was added by mistake.
 export mutation remove(staff: Staff, edit db: State, number: Int) {
   _ = access.board(db, staff, number)
-  if db.planting_count(number) > 0 {
+  if db.has_history(number) {
     fail calls.invalid(
       "Board {number} has a history, so it can't be removed. Set it aside instead."
     )

@@ -1,7 +1,7 @@
 // Chooses the board that an apprentice is given.
 import ../share/faults { Fault, FaultKind }
 
-pub type Status = ready | out | set_aside | unplanted
+pub type Status = ready | out | flagged | set_aside | unplanted
 
 // A board as it stands now. `uses` is how many times it has been handed in.
 pub data Standing { number: Int, status: Status, faults: List<Fault>, uses: Int }

@@ -2,6 +2,18 @@
 import ../share/circuits { Place, places }
 import ../share/faults { Fault, FaultKind }
 
+// What an apprentice handed in, with the faults that were in the board at the time.
+pub data Findings {
+  id: Text,
+  number: Int,
+  apprentice_id: Text,
+  signed_out: Moment,
+  handed_in: Moment,
+  ticks: List<Place>,
+  note: Text,
+  planted: List<Fault>,
+}
+
 pub data Comparison { found: List<Place>, missed: List<Place>, unplanted: List<Place> }
 
 pub fn compare(ticks: [Place], planted: [Fault]) -> Comparison {

@@ -4,8 +4,9 @@ import server/private_rows { Private }
 import ../share/faults { FaultKind, Faults }
 import ./access { MasterKey }
 import ./choosing { Standing, Status }
-import ./marking { has_kind }
+import ./marking { Findings, has_kind }
 import ./state { Attempt, AttemptKey, Board, State }
+import ./wear
 
 // The faults that are in a board now.
 pub fn planted(db: State, key: MasterKey, number: Int) -> Faults {
@@ -17,13 +18,20 @@ fn planted_in(db: State, key: MasterKey, number: Int, planting: Int) -> Faults {
   key.open(stored).faults
 }
 
-// An attempt, with the faults that were in the board at the time.
-pub data Findings { id: Text, number: Int, apprentice_id: Text, attempt: Attempt, planted: Faults }
-
 fn findings(db: State, key: MasterKey, at: AttemptKey, stored: Private<Attempt>) -> Findings {
-  ((number, id), attempt) = (at, key.open(stored))
-  planted = planted_in(db, key, number, attempt.planting)
-  Findings { id, number, apprentice_id: stored.owner, attempt, planted }
+  (number, _, id) = at
+  Attempt { planting, signed_out, handed_in, ticks, note, .. } = key.open(stored)
+  planted = planted_in(db, key, number, planting)
+  Findings { id, number, apprentice_id: stored.owner, signed_out, handed_in, ticks, note, planted }
+}
+
+pub fn findings_since_repair(db: State, key: MasterKey, number: Int) -> List<Findings> {
+  rows = db.attempts.all().under((number, db.repair_count(number))).to_list()
+  rows.map(((at, stored)) => findings(db, key, at, stored))
+}
+
+pub fn is_flagged(db: State, key: MasterKey, number: Int) -> Bool {
+  not wear.worn_places(findings_since_repair(db, key, number)).is_empty()
 }
 
 pub fn findings_by(db: State, key: MasterKey, apprentice_id: Str) -> List<Findings> {
@@ -43,13 +51,19 @@ pub fn standings(db: State, key: MasterKey) -> List<Standing> {
 
 pub fn standing(db: State, key: MasterKey, number: Int, board: Board) -> Standing {
   faults = planted(db, key, number)
-  status = status_of(db.loans.has(number), board.is_set_aside, not faults.is_empty())
+  status = status_of(
+    db.loans.has(number),
+    is_flagged(db, key, number),
+    board.is_set_aside,
+    not faults.is_empty(),
+  )
   Standing { number, status, faults, uses: db.attempts.count_under(number) }
 }
 
-table status_of(is_out: Bool, is_set_aside: Bool, has_faults: Bool) -> Status {
-  true | _    | _     => :out
-  _    | true | _     => :set_aside
-  _    | _    | false => :unplanted
-  _    | _    | true  => :ready
+table status_of(is_out: Bool, is_flagged: Bool, is_set_aside: Bool, has_faults: Bool) -> Status {
+  true | _    | _    | _     => :out
+  _    | true | _    | _     => :flagged
+  _    | _    | true | _     => :set_aside
+  _    | _    | _    | false => :unplanted
+  _    | _    | _    | true  => :ready
 }

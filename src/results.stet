@@ -21,7 +21,7 @@ pub data OwnResult {
 
 // The newest is first.
 export query mine(user: User, db: State) -> List<OwnResult> {
-  results = access.apprentice(user).attempts(db).map((((number, id), attempt)) => OwnResult {
+  results = access.apprentice(user).attempts(db).map((((number, _, id), attempt)) => OwnResult {
     id,
     number,
     circuit: db.used_board(number).circuit,

@@ -7,6 +7,7 @@ import ./bench
 import ./boards
 import ./people
 import ./planting
+import ./repairs
 import ./reset
 import ./results
 import ./state { database }
@@ -25,6 +26,7 @@ pub fn add(edit router: backend.Router) {
   boards.add_routes(edit router)
   people.add_routes(edit router)
   planting.add_routes(edit router)
+  repairs.add_routes(edit router)
   reset.add_routes(edit router)
   results.add_routes(edit router)
   backend.add_sign_out(edit router, database)

@@ -44,8 +44,9 @@ pub data Attempt {
   score: Score,
 }
 
-// The board's number, and the loan's id.
-pub type AttemptKey = (Int, Text)
+// The board's number, how many repairs it had had, and the loan's id. So the attempts since a
+// board's last repair are next to each other, and finding them doesn't depend on any clock.
+pub type AttemptKey = (Int, Int, Text)
 
 pub data AttemptIndexes { apprentice: store.Index<Text> }
 
@@ -54,6 +55,12 @@ pub AttemptIndexes is store.Indexes<AttemptKey, Private<Attempt>> {
     @apprentice.add(attempt.owner)
   }
 }
+
+// Fixing a board leaves its planted faults in, and resetting it takes them out.
+pub type Remedy = fixed | reset
+
+// `worn` is the places that it was flagged for, if any.
+pub data Repair { remedy: Remedy, worn: List<Place>, note: Note, instructor_id: Text, at: Moment }
 
 // The owner of rows that no apprentice may read. No account has this id.
 const instructors = "instructors"
@@ -65,6 +72,7 @@ pub type State {
 
   // By board, and then counting from 1. A board's last planting is what's in it now.
   pub plantings: store.Table<(Int, Int), Private<Planting>> = store.Table(),
+  pub repairs: store.Table<(Int, Int), Private<Repair>> = store.Table(),
 
   // Each of these belongs to its apprentice. Loans go by board, so a board has room for only one.
   pub loans: store.Table<Int, Private<Loan>, store.InMemory, LoanIndexes> = store.Table(),
@@ -94,7 +102,7 @@ pub State is saved_state.Stored {
   // This runs after every change, whichever mutation, job or sign-up made it. If a rule is broken,
   // nothing is saved. Each `proved require` shows that no mutation can break its rule.
   fn rules(before: State, after: State, edit tx: Tx) {
-    State { names, boards, plantings, loans, attempts } = after
+    State { names, boards, plantings, repairs, loans, attempts } = after
     is_instructor = tx.role >= Role.instructor.rank()
 
     only_own_name = names.all_changes(before.names, (member_id, _, _) => member_id == tx.user_id)
@@ -102,16 +110,20 @@ pub State is saved_state.Stored {
 
     boards_by_instructors = boards.all_changes(before.boards, (_, _, _) => is_instructor)
       and plantings.all_changes(before.plantings, (_, _, _) => is_instructor)
+      and repairs.all_changes(before.repairs, (_, _, _) => is_instructor)
     kept_boards = tx.keeps_rule("only an instructor changes a board", boards_by_instructors)
     proved require kept_boards
 
     history_stays = plantings.all_old_rows(before.plantings, _ => false)
+      and repairs.all_old_rows(before.repairs, _ => false)
       and attempts.all_old_rows(before.attempts, _ => false)
     kept_history = tx.keeps_rule("the history is never changed", history_stays)
     proved require kept_history
 
-    is_left_alone =
-      plantings.all_changes(before.plantings, (key, _, _) => not before.loans.has(key.0))
+    is_left_alone = plantings.all_changes(
+      before.plantings,
+      (key, _, _) => not before.loans.has(key.0),
+    ) and repairs.all_changes(before.repairs, (key, _, _) => not before.loans.has(key.0))
     kept_left_alone = tx.keeps_rule("nobody works on a board while it's out", is_left_alone)
     proved require kept_left_alone
 
@@ -153,6 +165,7 @@ pub State is saved_state.Stored {
     is_filed_right = attempts.all_changes(before.attempts, (key, _, row) => {
       stored = row else return true
       stored.read(private_rows.read_as(stored.owner))?.planting == before.planting_count(key.0)
+        and key.1 == before.repair_count(key.0)
     })
 
     kept_filing = tx.keeps_rule("findings are filed against the board as it is now", is_filed_right)
@@ -167,7 +180,18 @@ pub fn State.used_board(self, number: Int) -> Board {
 
 pub fn State.planting_count(self, number: Int) -> Int { @plantings.count_under(number) }
 
+pub fn State.repair_count(self, number: Int) -> Int { @repairs.count_under(number) }
+
+pub fn State.has_history(self, number: Int) -> Bool {
+  @planting_count(number) > 0 or @repair_count(number) > 0
+}
+
 pub fn State.add_planting(edit self, tx: Tx, number: Int, faults: Faults) {
   planting = Planting { faults, instructor_id: tx.user_id, at: tx.now }
   @plantings.insert((number, @planting_count(number) + 1), Private(instructors, planting))
+}
+
+pub fn State.add_repair(edit self, tx: Tx, number: Int, remedy: Remedy, worn: [Place], note: Note) {
+  repair = Repair { remedy, worn, note, instructor_id: tx.user_id, at: tx.now }
+  @repairs.insert((number, @repair_count(number) + 1), Private(instructors, repair))
 }

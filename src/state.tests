@@ -6,6 +6,14 @@ const spare_board = Board { circuit: :lighting, location: "" }
 const planting =
   Private(instructors, Planting { faults: [], instructor_id: "ivy", at: Moment.epoch() })
 
+const repair = Private(instructors, Repair {
+  remedy: :fixed,
+  worn: [],
+  note: "",
+  instructor_id: "ivy",
+  at: Moment.epoch(),
+})
+
 fn loan_to(holder: Str) -> Private<Loan> {
   Private(holder, Loan { id: "loan", since: Moment.epoch() })
 }
@@ -25,11 +33,11 @@ fn attempt_by(apprentice_id: Str, planting_number: Int = 1) -> Private<Attempt> 
 
 // Saves an attempt at board 2, and ends its loan.
 fn hand_in(edit db: State, attempt: Private<Attempt>) {
-  db.attempts.put((2, "loan"), attempt)
+  db.attempts.put((2, 0, "loan"), attempt)
   db.loans.remove(2)
 }
 
-// Ann has handed in board 1, and has board 2 out.
+// Ann has handed in board 1, which was then repaired, and she has board 2 out.
 fn sample_state() -> State {
   var sample = State {}
   for number in 1..=2 {
@@ -37,7 +45,8 @@ fn sample_state() -> State {
     sample.plantings.insert((number, 1), planting)
   }
 
-  sample.attempts.insert((1, "earlier"), attempt_by("ann"))
+  sample.attempts.insert((1, 0, "earlier"), attempt_by("ann"))
+  sample.repairs.insert((1, 1), repair)
   sample.loans.insert(2, loan_to("ann"))
   sample
 }
@@ -64,18 +73,21 @@ test "only an instructor changes a board" {
   expect broken_by("ann", db => db.boards.put(9, spare_board)) == rule
   expect broken_by("ann", db => db.boards.remove(1)) == rule
   expect broken_by("ann", db => db.plantings.put((1, 2), planting)) == rule
+  expect broken_by("ann", db => db.repairs.put((1, 2), repair)) == rule
 }
 
 test "the history is never changed" {
   rule = "the history is never changed"
   expect broken_by("ivy", db => db.plantings.put((1, 2), planting)) is none
   expect broken_by("ivy", db => db.plantings.remove((1, 1))) == rule
-  expect broken_by(each("ann", "ivy"), db => db.attempts.remove((1, "earlier"))) == rule
+  expect broken_by("ivy", db => db.repairs.remove((1, 1))) == rule
+  expect broken_by(each("ann", "ivy"), db => db.attempts.remove((1, 0, "earlier"))) == rule
 }
 
 test "nobody works on a board while it's out" {
   rule = "nobody works on a board while it's out"
   expect broken_by("ivy", db => db.plantings.put((2, 2), planting)) == rule
+  expect broken_by("ivy", db => db.repairs.put((2, 1), repair)) == rule
 }
 
 test "a board is out to one person at a time, and a person has one board" {
@@ -99,10 +111,14 @@ test "findings come from the apprentice who hands the board in" {
   expect broken_by("ann", db => hand_in(edit db, attempt_by("ann"))) is none
   expect broken_by("ann", db => hand_in(edit db, attempt_by("bo"))) == rule
   expect broken_by("ivy", db => hand_in(edit db, attempt_by(each("ann", "ivy")))) == rule
-  expect broken_by("ann", db => db.attempts.put((each(1, 2), "loan"), attempt_by("ann"))) == rule
+  expect broken_by("ann", db => db.attempts.put((each(1, 2), 0, "loan"), attempt_by("ann"))) == rule
 }
 
 test "findings are filed against the board as it is now" {
   rule = "findings are filed against the board as it is now"
   expect broken_by("ann", db => hand_in(edit db, attempt_by("ann", planting_number: 0))) == rule
+  expect broken_by("ann", db => {
+    db.attempts.put((2, 1, "loan"), attempt_by("ann"))
+    db.loans.remove(2)
+  }) == rule
 }

@@ -37,6 +37,7 @@ pub view Worksheet(board: OpenBoard) {
 
     detail = "{ticked}. You can't change your findings afterward."
     if await dialog.confirm("Hand in board {board.number}?", detail: detail, accept: "Hand it in") {
+      // allow(unchecked-edit): These are the ticks that were on her screen when she pressed.
       await Server.bench.hand_in(Seen.of(sheet), note)
       router.push("/results/{sheet.loan_id}")
     }

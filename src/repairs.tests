@@ -1,0 +1,118 @@
+import tasks
+import server/scenarios { TestClient }
+import ./account { joined, signed_in }
+import ./bench { is_turned_away, sign_out_board, work_on }
+import ./boards
+import ./main { play }
+import ./planting { add_board, plant_faults }
+
+with scenarios
+
+pub fn repair_call(
+  instructor: TestClient,
+  number: Int,
+  remedy: Remedy,
+  note: Note = "",
+) -> calls.ExportCall<()> {
+  seen = Seen.of(instructor.send(Server.repairs.condition(number)))
+  Server.repairs.record(seen, remedy, note)
+}
+
+pub fn flagged(instructor: TestClient) -> List<Int> {
+  instructor.send(Server.repairs.reported()).filter(it => it.is_flagged).map(it => it.number)
+}
+
+// Board 1 has a fault planted at place 3, and Ann and Bo both find a real one at place 8.
+pub fn wear_out_board(instructor: TestClient) {
+  add_board(instructor, 1, [(3, :open_line)])
+  work_on(joined("ann"), 1, [3, 8, 11], "Switch feels loose")
+  work_on(joined("bo"), 1, [3, 8])
+}
+
+test "a flagged board stays in until it's fixed, and keeps its planted faults" {
+  play(() => {
+    (admin, cy) = (signed_in("admin"), joined("cy"))
+    wear_out_board(admin)
+    expect flagged(admin) == [1] and is_turned_away(cy)
+    admin.send(repair_call(admin, 1, :fixed))
+    expect admin.send(Server.repairs.reported()).is_empty()
+
+    // Ann's reports of places 8 and 11 were before the repair, so Cy's stand alone.
+    work_on(cy, 1, [8, 11])
+    expect flagged(admin).is_empty()
+    work_on(joined("di"), 1, [11])
+    expect flagged(admin) == [1]
+  })
+}
+
+test "a reset clears the flag and takes out the planted faults" {
+  play(() => {
+    admin = signed_in("admin")
+    wear_out_board(admin)
+    admin.send(repair_call(admin, 1, :reset))
+    expect flagged(admin).is_empty() and admin.send(Server.boards.details(1)).faults.is_empty()
+    expect is_turned_away(joined("cy"))
+  })
+}
+
+test "replanting is no repair, and one apprentice's two reports aren't enough" {
+  play(() => {
+    (admin, ann) = (signed_in("admin"), joined("ann"))
+    add_board(admin, 1, [(3, :open_line)])
+    work_on(ann, 1, [8])
+    plant_faults(admin, 1, [(4, :earth_fault)])
+    work_on(ann, 1, [8])
+    expect flagged(admin).is_empty()
+    work_on(joined("bo"), 1, [8])
+    expect flagged(admin) == [1]
+    plant_faults(admin, 1, [(8, :loose_joint)])
+    expect flagged(admin) == [1]
+  })
+}
+
+test "taking a planted fault out doesn't turn those who found it into reporters" {
+  play(() => {
+    admin = signed_in("admin")
+    add_board(admin, 1, [(3, :open_line)])
+    for name in ["ann", "bo"] { work_on(joined(name), 1, [3]) }
+    plant_faults(admin, 1, [(4, :open_line)])
+    work_on(joined("cy"), 1, [3])
+    expect flagged(admin).is_empty()
+  })
+}
+
+test "reports on different boards don't add up" {
+  play(() => {
+    admin = signed_in("admin")
+    for number in [1, 10] { add_board(admin, number, [(3, :open_line)]) }
+    work_on(joined("ann"), 1, [8])
+    work_on(joined("bo"), 10, [8])
+    expect flagged(admin).is_empty()
+  })
+}
+
+test "a repair is refused while the board is out, after a report that wasn't seen, and to an apprentice" {
+  play(() => {
+    (admin, ann) = (signed_in("admin"), joined("ann"))
+    add_board(admin, 1, [(3, :open_line)])
+    late = repair_call(admin, 1, :fixed)
+    expect ann.send(late) fails e and e.kind is :forbidden
+    _ = sign_out_board(ann)
+    expect admin.send(late) fails e and e.message.contains("is out")
+    ann.send(bench.handing_in(ann, [8]))
+    expect admin.send(late) fails e and e.message.contains("since you looked")
+  })
+}
+
+test "of two repairs that are recorded at once, one is saved" {
+  play(() => {
+    admin = signed_in("admin")
+    wear_out_board(admin)
+    both = [repair_call(admin, 1, :fixed), repair_call(admin, 1, :reset)]
+    simulate(only: [], () => {
+      replies = tasks.map_index(2, i => admin.post_call(both[i]))
+      expect replies.count(reply => reply.status() == 200) == 1
+      expect admin.send(Server.repairs.condition(1)).repair_count == 1
+    })
+  })
+}
