@@ -45,6 +45,8 @@ fieldset[name=code] { display: contents }
 /* Marks, on a drawing and in the lists beside it. White can be read on each of these. */
 .mark-planted, .mark-ticked { --mark: #1f4fa8 }
 
+.mark-worn { --mark: #c81e1e }
+
 .pin {
   display: inline-grid;
   flex: none;
@@ -56,6 +58,8 @@ fieldset[name=code] { display: contents }
   color: #fff;
 }
 .pin svg { width: 62%; height: 62%; color: inherit; stroke-width: 2.6 }
+
+.notice { display: flex; flex-wrap: wrap; align-items: center; justify-content: space-between; gap: 0.5rem 1rem }
 
 .panel { --gap: 0.5rem }
 .panel > header { display: flex; align-items: center; justify-content: space-between; gap: 1rem }

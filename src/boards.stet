@@ -1,41 +1,55 @@
 // The register of boards, which only instructors may see or change.
-import calls { Edit }
+import calls { Edit, Seen }
 import server/backend { Staff }
-import ../share/circuits { Circuit }
+import ../share/circuits { Circuit, Place }
 import ../share/faults { Faults }
-import ./access
+import ./access { MasterKey }
+import ./account
+import ./choosing { Status }
 import ./records
 import ./state { Board, BoardNumber, Location, State }
 
-pub data BoardSummary { key number: Int, circuit: Circuit, location: Text }
-
-export query list(_staff: Staff, db: State) -> List<BoardSummary> {
-  db.boards.all().to_list().map(((number, board)) => BoardSummary {
-    number,
-    circuit: board.circuit,
-    location: board.location,
-  })
-}
+// Who has a board. Calling it back sends this, so that it can't end a later loan.
+pub data Holder { number: Int, loan_id: Text, name: Text, since: Moment }
 
 pub data BoardDetails {
-  number: Int,
+  key number: Int,
   circuit: Circuit,
   location: Location,
-  is_set_aside: Bool,
+  status: Status,
+  holder: Holder?,
   faults: Faults,
+  worn: List<Place>,
+  uses: Int,
+  is_set_aside: Bool,
   may_remove: Bool,
 }
 
+export query list(staff: Staff, db: State) -> List<BoardDetails> {
+  db.boards.all().keys().map(number => details(staff, db, number))
+}
+
 export query details(staff: Staff, db: State, number: Int) -> BoardDetails {
-  Board { circuit, location, is_set_aside } = access.board(db, staff, number)
+  (board, key) = (access.board(db, staff, number), access.master_key(staff))
+  standing = records.standing(db, key, number, board)
   BoardDetails {
     number,
-    circuit,
-    location,
-    is_set_aside,
-    faults: records.planted(db, access.master_key(staff), number),
+    circuit: board.circuit,
+    location: board.location,
+    status: standing.status,
+    holder: holder_of(db, key, number),
+    faults: records.planted(db, key, number),
+    worn: records.worn_places(db, key, number),
+    uses: standing.uses,
+    is_set_aside: board.is_set_aside,
     may_remove: not db.has_history(number),
   }
+}
+
+fn holder_of(db: State, key: MasterKey, number: Int) -> Holder? {
+  stored = try db.loans.get(number)
+  loan = key.open(stored)
+  Holder { number, loan_id: loan.id, name: account.name_of(db, stored.owner), since: loan.since }
 }
 
 export mutation add(
@@ -44,12 +58,13 @@ export mutation add(
   number: BoardNumber,
   circuit: Circuit,
   location: Location,
-) {
+) -> Int {
   if db.boards.has(number) {
     fail calls.invalid("There's already a board {number}.", field: "number")
   }
 
   db.boards.insert(number, Board { circuit, location })
+  number
 }
 
 export mutation move(staff: Staff, edit db: State, number: Int, to: Edit<Location>) -> Location {
@@ -61,6 +76,15 @@ export mutation move(staff: Staff, edit db: State, number: Int, to: Edit<Locatio
 
 export mutation set_aside(staff: Staff, edit db: State, number: Int, is_set_aside: Bool) {
   db.boards.put(number, Board { ..access.board(db, staff, number), is_set_aside })
+}
+
+// Ends a loan with no findings, as when an apprentice has gone home and left the board signed out.
+export mutation call_back(staff: Staff, edit db: State, seen: Seen<Holder>) {
+  number = seen.value.number
+  holder = holder_of(db, access.master_key(staff), number)
+    else fail calls.invalid("Board {number} has already come back.")
+  seen.check_unchanged(holder, "Board {number} has come back and been signed out again.")
+  db.loans.remove(number)
 }
 
 // This is for a board that was added by mistake.

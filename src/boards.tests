@@ -1,14 +1,17 @@
-import test_tabs { css }
+import test_tabs { becomes_true, css, wait }
 import server/scenarios
 import ./account { joined, signed_in }
+import ./bench { handing_in, open_board, sign_out_board }
 import ./main { play }
+import ./planting { add_board }
+import ./repairs { wear_out_board }
 
 with scenarios, test_tabs
 
 test "an instructor adds boards, which are listed by number" {
   play(() => {
     admin = signed_in("admin")
-    admin.send(Server.boards.add(12, :lighting, "Bay 1"))
+    _ = admin.send(Server.boards.add(12, :lighting, "Bay 1"))
     tab = admin.open_tab("/")
     tab.click("Add a board")
     expect tab.value("Number") == "13"
@@ -18,6 +21,8 @@ test "an instructor adds boards, which are listed by number" {
     expect tab.is_visible("There's already a board 12.")
     tab.type("Number", "3")
     tab.click("Add the board")
+    expect tab.address() == "/boards/3" and tab.is_visible("Motor starter")
+    tab.click("Boards")
     expect tab.texts(css(".board-card h2")) == ["Board 3", "Board 12"]
   })
 }
@@ -33,8 +38,8 @@ test "an apprentice can't see the register or add to it" {
 test "a board's screen draws its own circuit's places" {
   play(() => {
     admin = signed_in("admin")
-    admin.send(Server.boards.add(1, :lighting, ""))
-    admin.send(Server.boards.add(2, :motor_starter, ""))
+    _ = admin.send(Server.boards.add(1, :lighting, ""))
+    _ = admin.send(Server.boards.add(2, :motor_starter, ""))
     tab = admin.open_tab("/boards")
     tab.click("Board 2")
     labels = tab.texts(css(".place"))
@@ -47,7 +52,7 @@ test "a board's screen draws its own circuit's places" {
 test "an instructor moves a board, and removes one that was added by mistake" {
   play(() => {
     admin = signed_in("admin")
-    admin.send(Server.boards.add(1, :lighting, "Bay 1"))
+    _ = admin.send(Server.boards.add(1, :lighting, "Bay 1"))
     tab = admin.open_tab("/boards/1")
     tab.click("More")
     tab.click("Change where it's kept")
@@ -61,5 +66,64 @@ test "an instructor moves a board, and removes one that was added by mistake" {
     tab.click("Remove this board")
     tab.click("Remove")
     expect tab.address() == "/boards" and tab.count(css(".board-card")) == 0
+  })
+}
+
+test "the register shows each board's status, and counts and filters by it" {
+  play(() => {
+    admin = signed_in("admin")
+    wear_out_board(admin)
+    add_board(admin, 2, [(1, :loose_joint), (6, :open_earth), (7, :loose_joint)])
+    _ = sign_out_board(joined("cy"))
+    add_board(admin, 3, [])
+    for number in 4..=6 { add_board(admin, number, [(2, :failed_part)]) }
+    admin.send(Server.boards.set_aside(4, true))
+    wait(20m)
+
+    tab = admin.open_tab("/")
+    expect tab.texts(css(".filters button"))
+      == ["All 6", "Ready 2", "Out 1", "Needs repair 1", "Set aside 1", "Needs faults 1"]
+    expect tab.texts(css(".board-card"))[..4] == [
+      "Board 1 Needs repair Lighting circuit · Bay 1 Open line Real wear at place 8",
+      "Board 2 Out Lighting circuit · Bay 1 Open earth, Loose joint cy took it 20 minutes ago",
+      "Board 3 Needs faults Lighting circuit · Bay 1 Nothing planted Handed in 0 times",
+      "Board 4 Set aside Lighting circuit · Bay 1 Failed part Handed in 0 times",
+    ]
+    expect tab.count(css(".board-card:first-child .mark-planted:nth-child(3)")) == 1
+    expect tab.count(css(".board-card:first-child .mark-worn:nth-child(8)")) == 1
+    tab.click("Ready 2")
+    expect tab.texts(css(".board-card h2")) == ["Board 5", "Board 6"]
+  })
+}
+
+test "an instructor calls a board back, and its apprentice's screen lets go of it" {
+  play(() => {
+    (admin, ann) = (signed_in("admin"), joined("ann"))
+    add_board(admin, 1, [(3, :open_line)])
+    _ = sign_out_board(ann)
+    late_hand_in = handing_in(ann, [3])
+    (bench, office) = (ann.open_tab("/"), admin.open_tab("/boards/1"))
+    expect not office.is_visible("Change the faults")
+    office.click("Call it back")
+    office.click("Call back")
+    expect office.is_visible("Change the faults")
+    expect becomes_true(15s, () => bench.is_visible("Sign out a board"))
+    expect ann.send(late_hand_in) fails e and e.message.contains("called back")
+  })
+}
+
+test "a late call-back doesn't end the next loan, and an apprentice can't make one" {
+  play(() => {
+    (admin, ann, bo) = (signed_in("admin"), joined("ann"), joined("bo"))
+    add_board(admin, 1, [(3, :open_line)])
+    _ = sign_out_board(ann)
+    holder = admin.send(Server.boards.details(1)).holder else panic("Ann has it")
+    late = Server.boards.call_back(Seen.of(holder))
+    expect bo.send(late) fails e and e.kind is :forbidden
+    ann.send(handing_in(ann, []))
+    expect admin.send(late) fails e and e.message == "Board 1 has already come back."
+    _ = sign_out_board(bo)
+    expect admin.send(late) fails e and e.message.contains("signed out again")
+    expect open_board(bo).number == 1
   })
 }

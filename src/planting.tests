@@ -24,7 +24,7 @@ pub fn planting_call(
 
 // Adds a lighting board that has these faults.
 pub fn add_board(instructor: TestClient, number: Int, faults: [(Place, FaultKind)]) {
-  instructor.send(Server.boards.add(number, :lighting, "Bay 1"))
+  _ = instructor.send(Server.boards.add(number, :lighting, "Bay 1"))
   plant_faults(instructor, number, faults)
 }
 

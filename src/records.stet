@@ -1,6 +1,7 @@
 // Reads the school's private rows. Each of these takes the master key, so what it returns is never
 // for an apprentice's eyes.
 import server/private_rows { Private }
+import ../share/circuits { Place }
 import ../share/faults { FaultKind, Faults }
 import ./access { MasterKey }
 import ./choosing { Standing, Status }
@@ -30,8 +31,9 @@ pub fn findings_since_repair(db: State, key: MasterKey, number: Int) -> List<Fin
   rows.map(((at, stored)) => findings(db, key, at, stored))
 }
 
-pub fn is_flagged(db: State, key: MasterKey, number: Int) -> Bool {
-  not wear.worn_places(findings_since_repair(db, key, number)).is_empty()
+// A board is flagged if it has any of these.
+pub fn worn_places(db: State, key: MasterKey, number: Int) -> List<Place> {
+  wear.worn_places(findings_since_repair(db, key, number))
 }
 
 pub fn findings_by(db: State, key: MasterKey, apprentice_id: Str) -> List<Findings> {
@@ -53,7 +55,7 @@ pub fn standing(db: State, key: MasterKey, number: Int, board: Board) -> Standin
   faults = planted(db, key, number)
   status = status_of(
     db.loans.has(number),
-    is_flagged(db, key, number),
+    not worn_places(db, key, number).is_empty(),
     board.is_set_aside,
     not faults.is_empty(),
   )

@@ -1,10 +1,13 @@
 // Everything that instructors know about one board.
+import calls
 import editing { Draft }
 import icons { Icon }
 import router
 import widgets/dialog
 import widgets/menus
-import ../../src/boards { BoardDetails }
+import widgets/relative_time { RelativeTime }
+import ../../src/boards { BoardDetails, Holder }
+import ./board_status { StatusBadge }
 import ./drawing { BoardDrawing }
 import ./layout { Field, Shell }
 import ./marks { Pin, mark_all }
@@ -16,11 +19,12 @@ view BoardScreen(number: Int) at "/boards/{number}" in Shell {
   <title>"Board {number}"</title>
   <header>
     <hgroup>
-      <h1>"Board {number}"</h1>
+      <div class="row"><h1>"Board {number}"</h1><StatusBadge status={@board.status}/></div>
       <p>{circuit_and_location(@board.circuit, @board.location)}</p>
     </hgroup>
     <BoardMenu board={@board}/>
   </header>
+  if @board.holder is some(holder) { <LoanNotice key={holder.loan_id} holder={holder}/> }
   <div class="bench">
     <BoardDrawing
       circuit={@board.circuit}
@@ -30,13 +34,41 @@ view BoardScreen(number: Int) at "/boards/{number}" in Shell {
   </div>
 }
 
+view LoanNotice(holder: Holder) {
+  live decision = calls.deciding_on(holder)
+
+  action call_back() {
+    skip if running
+
+    detail = "Do this once it's back on the shelf. {holder.name}'s ticks will be dropped."
+    if await dialog.confirm(
+      "Call back board {holder.number}?",
+      detail: detail,
+      accept: "Call back",
+    ) {
+      await Server.boards.call_back(@decision.seen)
+    }
+  }
+
+  <div class="alert primary notice">
+    <p>
+      "{holder.name} signed this board out "
+      <RelativeTime at={holder.since} is_past={true}/>
+      ". It can't be changed or repaired until it's back."
+    </p>
+    <button class="small" on.click={call_back()}>"Call it back"</button>
+  </div>
+}
+
 view PlantedFaults(board: BoardDetails) {
   <section class="card stack panel planted">
     <header>
       <h2>"Planted faults"</h2>
-      <a class="button small" href="/boards/{board.number}/faults">
-        if board.faults.is_empty() { "Plant faults" } else { "Change the faults" }
-      </a>
+      if board.holder is none {
+        <a class="button small" href="/boards/{board.number}/faults">
+          if board.faults.is_empty() { "Plant faults" } else { "Change the faults" }
+        </a>
+      }
     </header>
     if board.faults.is_empty() {
       <p class="muted">"Nothing is planted, so it isn't given out."</p>

@@ -1,13 +1,20 @@
 // The instructors' register of boards.
 import icons { Icon }
+import locale
+import router
 import widgets/dialog
-import ../../share/circuits { Circuit }
-import ../../src/boards { BoardSummary }
+import widgets/relative_time { RelativeTime }
+import ../../share/circuits { Circuit, places }
+import ../../share/faults { FaultKind }
+import ../../src/boards { BoardDetails }
+import ../../src/choosing { Status }
+import ./board_status { StatusBadge, status_label }
 import ./layout { Field, Shell }
 import ./words { circuit_and_location }
 
-view BoardsScreen() at "/boards" in Shell {
+view BoardsScreen(edit show: Status? = none) at "/boards" in Shell {
   live register = await Server.boards.list()
+  live shown = @register.filter(board => @show is none or @show == board.status)
   var is_adding = false
 
   <title>"Boards"</title>
@@ -20,9 +27,19 @@ view BoardsScreen() at "/boards" in Shell {
   </header>
   if @register.is_empty() {
     <p class="empty">"There are no boards yet. Add one, and then plant its faults."</p>
+  } else {
+    <div class="segmented filters" role="group" aria-label="Boards to show">
+      <button aria-pressed={@show is none} on.click={@show = none}>"All {@register.size}"</button>
+      for status in Status.all {
+        <button aria-pressed={@show == status} on.click={@show = status}>
+          "{status_label(status)} {@register.count(board => board.status == status)}"
+        </button>
+      }
+    </div>
+    if @shown.is_empty() { <p class="empty">"No board has that status just now."</p> }
   }
   <ul class="board-cards">
-    for board in @register { <BoardCard board={board}/> }
+    for board in @shown { <BoardCard board={board}/> }
   </ul>
   if @is_adding {
     <NewBoardDialog
@@ -32,11 +49,42 @@ view BoardsScreen() at "/boards" in Shell {
   }
 }
 
-view BoardCard(board: BoardSummary) {
+view BoardCard(board: BoardDetails) {
+  kinds = FaultKind.all.filter(kind => board.faults.any(fault => fault.kind == kind))
+
   <li class="card board-card">
-    <h2><a href="/boards/{board.number}">"Board {board.number}"</a></h2>
-    <p class="muted">{circuit_and_location(board.circuit, board.location)}</p>
+    <div>
+      <header>
+        <h2><a href="/boards/{board.number}">"Board {board.number}"</a></h2>
+        <StatusBadge status={board.status}/>
+      </header>
+      <p class="muted">{circuit_and_location(board.circuit, board.location)}</p>
+    </div>
+    <div class="contents">
+      <Miniature board={board}/>
+      <p>
+        if kinds.is_empty() { "Nothing planted" } else { {kinds.map(it => it.label).join(", ")} }
+      </p>
+    </div>
+    if board.holder is some(holder) {
+      <p>"{holder.name} took it " <RelativeTime at={holder.since} is_past={true}/></p>
+    } else if not board.worn.is_empty() {
+      <p class="danger">"Real wear at {locale.list(board.worn.map(place => "place {place}"))}"</p>
+    } else {
+      <p class="muted">"Handed in {board.uses.with_noun("time", "times")}"</p>
+    }
   </li>
+}
+
+view Miniature(board: BoardDetails) {
+  <div class="miniature" aria-hidden="true">
+    for place in places key place {
+      <span
+        class.mark-planted={board.faults.any(fault => fault.place == place)}
+        class.mark-worn={board.worn.has(place)}
+      ></span>
+    }
+  </div>
 }
 
 view NewBoardDialog(next_number: Int, on.close) {
@@ -44,8 +92,8 @@ view NewBoardDialog(next_number: Int, on.close) {
     // allow(unchecked-edit): The number is only a suggestion, and the form replaces nothing.
     <form
       on.submit={
-        await Server.boards.add(form)
-        on.close()
+        number = await Server.boards.add(form)
+        router.push("/boards/{number}")
       }
     >
       <h2>"New board"</h2>

@@ -26,6 +26,18 @@ view PlantingScreen(number: Int) at "/boards/{number}/faults" in Shell {
       "Tick each place where you've put a fault, and say what kind. Apprentices never see this."
     </p>
   </hgroup>
+  if @board.holder is some(holder) {
+    <p class="alert warning">
+      "{holder.name} has this board out, so its faults can't be saved until it's back."
+    </p>
+  } else if @board.status is :ready {
+    <div class="alert notice">
+      <p>"An apprentice could be given this board while you're working on it."</p>
+      <button class="small" on.click={await Server.boards.set_aside(number, true)}>
+        "Set it aside"
+      </button>
+    </div>
+  }
   <div class="bench">
     <TickableDrawing
       circuit={@board.circuit}
