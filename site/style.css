@@ -46,6 +46,7 @@ fieldset[name=code] { display: contents }
 .mark-planted, .mark-ticked { --mark: #1f4fa8 }
 
 .mark-worn { --mark: #c81e1e }
+.mark-reported { --mark: #b45f06 }
 
 .pin {
   display: inline-grid;
@@ -59,10 +60,14 @@ fieldset[name=code] { display: contents }
 }
 .pin svg { width: 62%; height: 62%; color: inherit; stroke-width: 2.6 }
 
+.legend { display: flex; flex-wrap: wrap; gap: 0.4rem 1.25rem; color: var(--muted-foreground); font-size: 0.85em }
+.legend > span { display: flex; align-items: center; gap: 0.4rem }
+
 .notice { display: flex; flex-wrap: wrap; align-items: center; justify-content: space-between; gap: 0.5rem 1rem }
 
 .panel { --gap: 0.5rem }
 .panel > header { display: flex; align-items: center; justify-content: space-between; gap: 1rem }
 .panel h2 { margin: 0; font-size: 1.05rem }
 .panel blockquote { margin: 0; white-space: pre-line; overflow-wrap: anywhere }
+.panel .list > li { align-items: start; flex-wrap: nowrap; overflow-wrap: anywhere }
 .panel .list:empty { display: none }

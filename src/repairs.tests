@@ -1,4 +1,5 @@
 import tasks
+import test_tabs { becomes_true, css }
 import server/scenarios { TestClient }
 import ./account { joined, signed_in }
 import ./bench { is_turned_away, sign_out_board, work_on }
@@ -114,5 +115,51 @@ test "of two repairs that are recorded at once, one is saved" {
       expect replies.count(reply => reply.status() == 200) == 1
       expect admin.send(Server.repairs.condition(1)).repair_count == 1
     })
+  })
+}
+
+// ## Through the page
+
+test "a board moves onto the repair list with its second report, and off it when it's fixed"
+    with test_tabs {
+  play(() => {
+    admin = signed_in("admin")
+    add_board(admin, 1, [(3, :open_line)])
+    work_on(joined("ann"), 1, [2, 3, 8], "Feels loose")
+    tab = admin.open_tab("/repairs")
+    expect tab.is_visible("No board needs repair.") and tab.count(css(".flagged-count")) == 0
+    expect tab.texts(css(".unconfirmed li strong")) == ["2 · Breaker", "8 · Pull switch"]
+
+    work_on(joined("bo"), 1, [3, 8])
+    expect becomes_true(15s, () => tab.texts(css(".flagged-count")) == ["1"])
+    expect tab.texts(css(".flagged li")) == [
+      "8 · Pull switch ann, Mar 1, 2027: “Feels loose” bo, Mar 1, 2027",
+      "2 · Breaker ann, Mar 1, 2027: “Feels loose”",
+    ]
+    expect tab.count(css(".unconfirmed")) == 0
+
+    tab.click("Record a repair of board 1")
+    tab.click("Fixed it")
+    tab.click("Record the repair")
+    expect tab.is_visible("No board needs repair.") and tab.count(css(".suspects li")) == 0
+    expect tab.is_visible("The repair of board 1 is recorded.")
+    expect admin.send(Server.boards.details(1)).status is :ready
+  })
+}
+
+test "a board's drawing tells planted faults from real wear, until it's reset" with test_tabs {
+  play(() => {
+    admin = signed_in("admin")
+    wear_out_board(admin)
+    tab = admin.open_tab("/boards/1")
+    expect tab.texts(css(".place:has(.mark-planted)")) == ["3 Junction box"]
+    expect tab.texts(css(".place:has(.mark-worn)")) == ["8 Pull switch"]
+    expect tab.texts(css(".place:has(.mark-reported)")) == ["11 Hall switch"]
+
+    tab.click("Record a repair of board 1")
+    tab.click("Reset it")
+    tab.click("Record the repair")
+    expect tab.count(css(".place .pin")) == 0 and tab.is_visible("Needs faults")
+    expect tab.is_visible("Nothing since its last repair.")
   })
 }

@@ -9,6 +9,7 @@ import ./board_screen
 import ./boards_screen
 import ./people_screen
 import ./planting_screen
+import ./repairs_screen
 import ./reset_screens
 import ./result_screen
 import ./sign_in { SignInForm }

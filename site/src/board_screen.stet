@@ -7,14 +7,17 @@ import widgets/dialog
 import widgets/menus
 import widgets/relative_time { RelativeTime }
 import ../../src/boards { BoardDetails, Holder }
+import ../../src/repairs { Condition }
 import ./board_status { StatusBadge }
 import ./drawing { BoardDrawing }
 import ./layout { Field, Shell }
-import ./marks { Pin, mark_all }
+import ./marks { Legend, Pin, mark_all }
+import ./reports { RepairButton, SuspectList, suspect_marks }
 import ./words { circuit_and_location }
 
 view BoardScreen(number: Int) at "/boards/{number}" in Shell {
   live board = await Server.boards.details(number)
+  live condition = await Server.repairs.condition(number)
 
   <title>"Board {number}"</title>
   <header>
@@ -26,12 +29,37 @@ view BoardScreen(number: Int) at "/boards/{number}" in Shell {
   </header>
   if @board.holder is some(holder) { <LoanNotice key={holder.loan_id} holder={holder}/> }
   <div class="bench">
-    <BoardDrawing
-      circuit={@board.circuit}
-      marks={mark_all(@board.faults.map(it => it.place), :planted)}
-    />
-    <PlantedFaults board={@board}/>
+    <div class="stack">
+      <BoardDrawing
+        circuit={@board.circuit}
+        marks={mark_all(@board.faults.map(it => it.place), :planted) + suspect_marks(@condition)}
+      />
+      <Legend marks={[:planted, :worn, :reported]}/>
+    </div>
+    <div class="stack">
+      <PlantedFaults board={@board}/>
+      <Reports condition={@condition} is_out={@board.holder is not none}/>
+    </div>
   </div>
+}
+
+view Reports(condition: Condition, is_out: Bool) {
+  <section class="card stack panel">
+    <header>
+      <h2>"Reported, but not planted"</h2>
+      if not is_out { <RepairButton condition={condition}/> }
+    </header>
+    if condition.suspects.is_empty() {
+      <p class="muted">
+        if condition.repair_count == 0 {
+          "Nothing so far."
+        } else {
+          "Nothing since its last repair."
+        }
+      </p>
+    }
+    <SuspectList condition={condition}/>
+  </section>
 }
 
 view LoanNotice(holder: Holder) {

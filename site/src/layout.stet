@@ -5,6 +5,7 @@ import router
 import widgets/dialog
 import widgets/toasts
 import ../../src/account
+import ../../src/repairs
 import ./sign_in { SignInAgain }
 
 // Goes around every screen.
@@ -48,6 +49,9 @@ pub view Shell(children: view()) in Layout {
           <NavLink to="/boards" section="boards">
             <Icon name={icons.circuit_board}/>"Boards"
           </NavLink>
+          <NavLink to="/repairs" section="repairs">
+            <Icon name={icons.wrench}/>"Repairs"<FlaggedCount/>
+          </NavLink>
           <NavLink to="/people" section="people"><Icon name={icons.users}/>"People"</NavLink>
         }
       </nav>
@@ -65,6 +69,13 @@ pub view Shell(children: view()) in Layout {
 }
 
 view Logo() { <span class="logo"><Icon name={icons.zap}/></span> }
+
+view FlaggedCount() {
+  live reported = Server.repairs.reported()
+  live count = (@reported else []).count(it => it.is_flagged)
+
+  if @count > 0 { <span class="badge danger flagged-count">"{@count}"</span> }
+}
 
 view NavLink(to: Href, section: Str, children: view()) {
   <a href={to} aria-current={if router.segments().first() == section { "page" }}>

@@ -5,6 +5,8 @@ import ../../share/circuits { Circuit, Place }
 pub table Mark | label: Str {
   planted      | "Planted"
   ticked       | "Ticked"
+  worn         | "Real wear"
+  reported     | "Reported by one apprentice"
 }
 
 pub data MarkedPlace { place: Place, mark: Mark }
@@ -19,6 +21,8 @@ pub view Pin(mark: Mark) {
     match mark {
       :planted => <Icon name={icons.sprout}/>
       :ticked => <Icon name={icons.check}/>
+      :worn => <Icon name={icons.wrench}/>
+      :reported => <Icon name={icons.flag}/>
     }
   </span>
 }
@@ -29,4 +33,10 @@ pub view PlaceList(circuit: Circuit, places: [Place], mark: Mark) {
       <li><Pin mark={mark}/><div>{circuit.place_name(place)}</div></li>
     }
   </ul>
+}
+
+pub view Legend(marks: [Mark]) {
+  <div class="legend" aria-hidden="true">
+    for mark in marks key mark { <span><Pin mark={mark}/>{mark.label}</span> }
+  </div>
 }
