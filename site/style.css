@@ -15,6 +15,7 @@
 .logo svg { color: inherit; fill: currentColor }
 
 .me { display: flex; align-items: center; gap: 0.5rem; color: inherit; text-decoration: none }
+blockquote { margin: 0; white-space: pre-line; overflow-wrap: anywhere }
 .narrow-form { max-width: 26rem }
 
 /* Signing in */
@@ -46,7 +47,9 @@ fieldset[name=code] { display: contents }
 .mark-planted, .mark-ticked { --mark: #1f4fa8 }
 
 .mark-worn { --mark: #c81e1e }
-.mark-reported { --mark: #b45f06 }
+.mark-reported, .mark-unplanted { --mark: #b45f06 }
+.mark-found { --mark: #15803d }
+.mark-missed { --mark: #57534e }
 
 .pin {
   display: inline-grid;
@@ -60,6 +63,11 @@ fieldset[name=code] { display: contents }
 }
 .pin svg { width: 62%; height: 62%; color: inherit; stroke-width: 2.6 }
 
+.marked-lines { display: grid; gap: 0.35rem; margin: 0; padding: 0; list-style: none }
+.marked-lines:empty { display: none }
+.marked-lines li { display: flex; align-items: center; gap: 0.5rem; margin: 0 }
+.marked-lines .pin { font-size: 0.8em }
+
 .legend { display: flex; flex-wrap: wrap; gap: 0.4rem 1.25rem; color: var(--muted-foreground); font-size: 0.85em }
 .legend > span { display: flex; align-items: center; gap: 0.4rem }
 
@@ -68,6 +76,5 @@ fieldset[name=code] { display: contents }
 .panel { --gap: 0.5rem }
 .panel > header { display: flex; align-items: center; justify-content: space-between; gap: 1rem }
 .panel h2 { margin: 0; font-size: 1.05rem }
-.panel blockquote { margin: 0; white-space: pre-line; overflow-wrap: anywhere }
 .panel .list > li { align-items: start; flex-wrap: nowrap; overflow-wrap: anywhere }
 .panel .list:empty { display: none }

@@ -6,7 +6,7 @@ import ../share/faults { FaultKind, Faults }
 import ./access { MasterKey }
 import ./choosing { Standing, Status }
 import ./marking { Findings, has_kind }
-import ./state { Attempt, AttemptKey, Board, State }
+import ./state { Attempt, AttemptKey, Board, Planting, Repair, State }
 import ./wear
 
 // The faults that are in a board now.
@@ -19,11 +19,23 @@ fn planted_in(db: State, key: MasterKey, number: Int, planting: Int) -> Faults {
   key.open(stored).faults
 }
 
+pub fn plantings_of(db: State, key: MasterKey, number: Int) -> List<Planting> {
+  db.plantings.all().under(number).values().map(stored => key.open(stored))
+}
+
+pub fn repairs_of(db: State, key: MasterKey, number: Int) -> List<Repair> {
+  db.repairs.all().under(number).values().map(stored => key.open(stored))
+}
+
 fn findings(db: State, key: MasterKey, at: AttemptKey, stored: Private<Attempt>) -> Findings {
   (number, _, id) = at
   Attempt { planting, signed_out, handed_in, ticks, note, .. } = key.open(stored)
   planted = planted_in(db, key, number, planting)
   Findings { id, number, apprentice_id: stored.owner, signed_out, handed_in, ticks, note, planted }
+}
+
+pub fn findings_on(db: State, key: MasterKey, number: Int) -> List<Findings> {
+  db.attempts.all().under(number).to_list().map(((at, stored)) => findings(db, key, at, stored))
 }
 
 pub fn findings_since_repair(db: State, key: MasterKey, number: Int) -> List<Findings> {

@@ -5,6 +5,7 @@ import ./account
 import ./account_mail
 import ./bench
 import ./boards
+import ./history
 import ./people
 import ./planting
 import ./repairs
@@ -24,6 +25,7 @@ pub fn add(edit router: backend.Router) {
   account.add_routes(edit router)
   bench.add_routes(edit router)
   boards.add_routes(edit router)
+  history.add_routes(edit router)
   people.add_routes(edit router)
   planting.add_routes(edit router)
   repairs.add_routes(edit router)

@@ -8,6 +8,7 @@ import widgets/menus
 import widgets/relative_time { RelativeTime }
 import ../../src/boards { BoardDetails, Holder }
 import ../../src/repairs { Condition }
+import ./board_history { BoardHistory }
 import ./board_status { StatusBadge }
 import ./drawing { BoardDrawing }
 import ./layout { Field, Shell }
@@ -41,6 +42,7 @@ view BoardScreen(number: Int) at "/boards/{number}" in Shell {
       <Reports condition={@condition} is_out={@board.holder is not none}/>
     </div>
   </div>
+  <BoardHistory number={number} circuit={@board.circuit}/>
 }
 
 view Reports(condition: Condition, is_out: Bool) {

@@ -7,6 +7,9 @@ pub table Mark | label: Str {
   ticked       | "Ticked"
   worn         | "Real wear"
   reported     | "Reported by one apprentice"
+  found        | "Found"
+  missed       | "Missed"
+  unplanted    | "Not planted"
 }
 
 pub data MarkedPlace { place: Place, mark: Mark }
@@ -20,9 +23,10 @@ pub view Pin(mark: Mark) {
   <span class="pin mark-{mark.name}" role="img" aria-label={mark.label}>
     match mark {
       :planted => <Icon name={icons.sprout}/>
-      :ticked => <Icon name={icons.check}/>
+      :ticked | :found => <Icon name={icons.check}/>
       :worn => <Icon name={icons.wrench}/>
-      :reported => <Icon name={icons.flag}/>
+      :reported | :unplanted => <Icon name={icons.flag}/>
+      :missed => <Icon name={icons.x}/>
     }
   </span>
 }

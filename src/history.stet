@@ -1,0 +1,73 @@
+// All that has happened to a board, for instructors.
+import time
+import server/backend { Staff }
+import ../share/circuits { Circuit, Place }
+import ../share/faults { Fault }
+import ./access
+import ./account
+import ./marking { Findings, compare }
+import ./records
+import ./state { Remedy, State }
+
+// An apprentice's findings beside the answers.
+pub data MarkedFindings {
+  key id: Text,
+  number: Int,
+  circuit: Circuit,
+  handed_in: Moment,
+  time_taken: time.Milliseconds,
+  note: Text,
+  found: List<Fault>,
+  missed: List<Fault>,
+  unplanted: List<Place>,
+}
+
+pub fn marked(db: State, findings: Findings) -> MarkedFindings {
+  comparison = compare(findings.ticks, findings.planted)
+  MarkedFindings {
+    id: findings.id,
+    number: findings.number,
+    circuit: db.used_board(findings.number).circuit,
+    handed_in: findings.handed_in,
+    time_taken: findings.handed_in - findings.signed_out,
+    note: findings.note,
+    found: findings.planted.filter(fault => comparison.found.has(fault.place)),
+    missed: findings.planted.filter(fault => comparison.missed.has(fault.place)),
+    unplanted: comparison.unplanted,
+  }
+}
+
+pub data RepairDone { remedy: Remedy, worn: List<Place>, note: Text }
+pub type Event = planted(List<Fault>) | handed_in(MarkedFindings) | repaired(RepairDone)
+pub data Entry { at: Moment, by: Text, event: Event }
+
+// `older` is how many entries were left out.
+pub data History { entries: List<Entry>, older: Int }
+
+// Gives up to `limit` entries, with the newest first.
+export query of_board(staff: Staff, db: State, number: Int, limit: Size) -> History {
+  _ = access.board(db, staff, number)
+  key = access.master_key(staff)
+  hand_ins = records.findings_on(db, key, number).map(it => Entry {
+    at: it.handed_in,
+    by: account.name_of(db, it.apprentice_id),
+    event: :handed_in(marked(db, it)),
+  })
+
+  repairs = records.repairs_of(db, key, number).map(it => Entry {
+    at: it.at,
+    by: account.name_of(db, it.instructor_id),
+    event: :repaired(RepairDone { remedy: it.remedy, worn: it.worn, note: it.note }),
+  })
+
+  plantings = records.plantings_of(db, key, number).map(it => Entry {
+    at: it.at,
+    by: account.name_of(db, it.instructor_id),
+    event: :planted(it.faults),
+  })
+
+  // A reset saves a repair and an empty planting at one instant, and the sort keeps that order.
+  entries = (hand_ins + repairs + plantings).sorted_by(entry => entry.at).reversed()
+  count = min(limit, entries.size)
+  History { entries: entries[..count], older: entries.size - count }
+}

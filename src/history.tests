@@ -1,0 +1,45 @@
+import test_tabs { css, wait }
+import server/scenarios
+import ./account { joined, signed_in }
+import ./bench { work_on }
+import ./main { play }
+import ./people { invited }
+import ./planting { add_board, plant_faults }
+import ./repairs { repair_call }
+
+with scenarios, test_tabs
+
+test "a board's history compares each hand-in with what was planted then" {
+  play(() => {
+    (admin, (ivy, _)) = (signed_in("admin"), invited("ivy", :instructor))
+    add_board(admin, 1, [(3, :open_line), (5, :open_earth)])
+    work_on(joined("ann"), 1, [3, 8], "Feels loose")
+    plant_faults(ivy, 1, [(12, :failed_part)])
+    work_on(joined("bo"), 1, [3, 8, 12])
+    wait(1h)
+    ivy.send(repair_call(ivy, 1, :reset, "New cord"))
+
+    tab = admin.open_tab("/boards/1")
+    expect tab.texts(css(".history .what")) == [
+      "ivy took out the planted faults",
+      "ivy reset the board Real wear: 8 · Pull switch New cord",
+      "bo found 1 of 1 Found: 12 · Extractor fan (Failed part) Not planted: 3 · Junction box Not planted: 8 · Pull switch",
+      "ivy recorded 1 planted fault Planted: 12 · Extractor fan (Failed part)",
+      "ann found 1 of 2 Found: 3 · Junction box (Open line) Missed: 5 · Earth bar (Open earth) Not planted: 8 · Pull switch Feels loose",
+      "Admin recorded 2 planted faults Planted: 3 · Junction box (Open line) Planted: 5 · Earth bar (Open earth)",
+    ]
+    expect tab.texts(css(".history .when"))[1].starts_with("Mar 1, 2027, 10:0")
+  })
+}
+
+test "a long history starts with its newest entries" {
+  play(() => {
+    admin = signed_in("admin")
+    add_board(admin, 1, [(3, :open_line)])
+    for _ in 0..15 { admin.send(repair_call(admin, 1, :fixed)) }
+    tab = admin.open_tab("/boards/1")
+    expect tab.count(css(".history > li")) == 15 and tab.count(css(".history .pin")) == 0
+    tab.click("Show older entries")
+    expect tab.count(css(".history > li")) == 16 and not tab.is_visible("Show older entries")
+  })
+}
