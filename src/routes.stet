@@ -8,6 +8,7 @@ import ./boards
 import ./history
 import ./people
 import ./planting
+import ./progress
 import ./repairs
 import ./reset
 import ./results
@@ -28,6 +29,7 @@ pub fn add(edit router: backend.Router) {
   history.add_routes(edit router)
   people.add_routes(edit router)
   planting.add_routes(edit router)
+  progress.add_routes(edit router)
   repairs.add_routes(edit router)
   reset.add_routes(edit router)
   results.add_routes(edit router)

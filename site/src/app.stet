@@ -7,6 +7,7 @@ import ./account_screen
 import ./bench_screen
 import ./board_screen
 import ./boards_screen
+import ./class_screen
 import ./people_screen
 import ./planting_screen
 import ./repairs_screen

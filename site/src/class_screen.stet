@@ -1,0 +1,76 @@
+// Every apprentice's progress, and what to plant next.
+import extra/data_table { column }
+import ../../src/progress { Progress, Supply }
+import ./grasp { GraspLegend, KindTile, KindTiles, SituationBadge }
+import ./layout { Shell }
+
+view ClassScreen() at "/apprentices" in Shell {
+  live class = await Server.progress.class()
+  live columns = [
+    column("name", "Name"),
+    column("situation", "Now", cell_class: "card-top", searchable: false),
+    column("kinds_met", "Kinds met", searchable: false),
+    column("kinds", "Which kinds", has_data: false),
+    column("boards_done", "Boards", searchable: false),
+    column("found", "Faults found", searchable: false),
+  ]
+
+  live table = data_table.table(@class.apprentices, it => it.id, @columns, default_sort: "name")
+
+  <title>"Apprentices"</title>
+  <header>
+    <h1>"Apprentices"</h1>
+    <data_table.Search table={@table}/>
+  </header>
+  <data_table.Table
+    table={@table}
+    label="Apprentices"
+    empty="There are no apprentices yet. Invite them under People."
+  >
+    view cell(row, field) {
+      match field {
+        "name" => <a href="/apprentices/{row.id}">{row.name}</a>
+        "situation" => <SituationBadge progress={row}/>
+        "kinds" => <KindTiles kinds={row.kinds}/>
+        "found" => if row.planted > 0 { "{row.found} of {row.planted}" } else { "–" }
+        else => "{@table.cell_text(row, field)}"
+      }
+    }
+  </data_table.Table>
+  if @class.apprentices.size > 10 { <data_table.Footer table={@table}/> }
+  <GraspLegend/>
+  <section>
+    <hgroup>
+      <h2>"What to plant next"</h2>
+      <p>"The kinds with the most apprentices to each board in use come first."</p>
+    </hgroup>
+    <ul class="supply">
+      for supply in @class.supply.sorted_by(it => shortage_order(it)) {
+        <SupplyRow supply={supply}/>
+      }
+    </ul>
+  </section>
+}
+
+fn is_lacking(supply: Supply) -> Bool { supply.boards == 0 and supply.yet_to_meet > 0 }
+
+fn shortage_order(supply: Supply) -> (Bool, Int) {
+  (not is_lacking(supply), -supply.yet_to_meet * 1_000 / max(supply.boards, 1))
+}
+
+view SupplyRow(supply: Supply) {
+  <li>
+    <KindTile kind={supply.kind}/>
+    <div>
+      <strong>{supply.kind.label}</strong>
+      <div class="muted">"{supply.yet_to_meet} yet to meet it"</div>
+    </div>
+    <span class="badge" class.warning={is_lacking(supply)}>
+      if supply.boards == 0 {
+        "On no board"
+      } else {
+        "On {supply.boards.with_noun("board", "boards")}"
+      }
+    </span>
+  </li>
+}

@@ -1,0 +1,49 @@
+// Shows which kinds of fault an apprentice has met and found.
+import ../../share/faults { FaultKind }
+import ../../src/progress { Grasp, KindGrasp, Progress }
+
+pub table grasp_label(grasp: Grasp) -> Str {
+  :found  => "Found"
+  :missed => "Met, but missed"
+  :unmet  => "Not met yet"
+}
+
+pub view KindTiles(kinds: [KindGrasp]) {
+  <span class="tiles">
+    for KindGrasp { kind, grasp } in kinds key kind {
+      words = "{kind.label}: {grasp_label(grasp)}"
+      <span class="tile {grasp.name}" role="img" aria-label={words} data-tip={words}>
+        {initials(kind)}
+      </span>
+    }
+  </span>
+}
+
+pub view KindTile(kind: FaultKind, grasp: Grasp? = none) {
+  <span class="tile {grasp?.name else "key"}" aria-hidden="true">{initials(kind)}</span>
+}
+
+pub view GraspLegend() {
+  <div class="legend">
+    for grasp in Grasp.all.reversed() {
+      <span><span class="tile swatch {grasp.name}"></span>{grasp_label(grasp)}</span>
+    }
+  </div>
+}
+
+pub view SituationBadge(progress: Progress) {
+  match progress.situation {
+    :working => <a class="badge primary" href="/boards/{progress.board else 0}">
+      "Has board {progress.board else 0}"
+    </a>
+    :free => <span class="badge">"Can take a board"</span>
+    :stuck => <span class="badge warning">"No board suits"</span>
+    :finished => <span class="badge success">"Met every kind"</span>
+  }
+}
+
+fn initials(kind: FaultKind) -> Text {
+  kind.label.split(' ').list().map(word => word.first_bytes(1).upper_ascii()).join("")
+}
+
+expect Set.of(FaultKind.all.map(kind => initials(kind))).size == FaultKind.all.size

@@ -1,0 +1,107 @@
+// How far each apprentice has got, and which kinds of fault the school is short of.
+import calls
+import fields
+import server/backend { Staff }
+import ../share/faults { FaultKind }
+import ./access { MasterKey }
+import ./account
+import ./choosing { Standing }
+import ./history { MarkedFindings }
+import ./marking { has_kind }
+import ./records
+import ./roles
+import ./state { database, State }
+
+// `missed` means that she has met the kind, but has never found it.
+pub type Grasp = unmet | missed | found
+
+pub data KindGrasp { key kind: FaultKind, grasp: Grasp }
+
+// `stuck` means that she would be turned away if she asked for a board now.
+pub type Situation = stuck | working | free | finished
+
+pub data Progress {
+  key id: Text,
+  name: Text,
+  situation: Situation,
+  board: Int?,
+  kinds: List<KindGrasp>,
+  kinds_met: Int,
+  boards_done: Int,
+  found: Int,
+  planted: Int,
+}
+
+pub Progress is fields.Fields
+
+// `boards` counts those with this kind that are ready or out.
+pub data Supply { key kind: FaultKind, yet_to_meet: Int, boards: Int }
+
+pub data Class { apprentices: List<Progress>, supply: List<Supply> }
+
+// This leaves out those who have been disabled, since nothing needs planting for them.
+export query class(staff: Staff) -> Class {
+  (db, key) = (database.state(), access.master_key(staff))
+  boards = records.standings(db, key)
+  enrolled = database.members()
+    .list().items
+    .filter(member => roles.with_rank(member.role) is :apprentice and not member.disabled)
+  apprentices = enrolled.map(member => progress_of(db, key, boards, member.id))
+  Class { apprentices, supply: FaultKind.all.map(kind => supply_of(kind, apprentices, boards)) }
+}
+
+// The newest findings are first.
+pub data Record { progress: Progress, findings: List<MarkedFindings> }
+
+export query of_apprentice(staff: Staff, db: State, id: Text) -> Record {
+  if not db.names.has(id) { fail calls.not_found("There's no such apprentice.") }
+  key = access.master_key(staff)
+  Record {
+    progress: progress_of(db, key, records.standings(db, key), id),
+    findings: marked_findings(db, key, id).sorted_by(it => it.id[..]).reversed(),
+  }
+}
+
+fn marked_findings(db: State, key: MasterKey, id: Str) -> List<MarkedFindings> {
+  records.findings_by(db, key, id).map(findings => history.marked(db, findings))
+}
+
+fn progress_of(db: State, key: MasterKey, boards: [Standing], id: Str) -> Progress {
+  done = marked_findings(db, key, id)
+  (found, missed) = (done.flat_map(it => it.found), done.flat_map(it => it.missed))
+  met = records.kinds_met(db, key, id)
+  board: Int? = db.loans.all_with_key(it => it.holder, id).keys().first()
+  Progress {
+    id,
+    name: account.name_of(db, id),
+    situation: situation_of(
+      board is not none,
+      met.size == FaultKind.all.size,
+      choosing.choose(boards, met) is not none,
+    ),
+    board,
+    kinds: FaultKind.all.map(kind => KindGrasp {
+      kind,
+      grasp: if has_kind(found, kind) { :found } else if met.has(kind) { :missed } else { :unmet },
+    }),
+    kinds_met: met.size,
+    boards_done: done.size,
+    found: found.size,
+    planted: found.size + missed.size,
+  }
+}
+
+table situation_of(has_board: Bool, has_met_all: Bool, would_get_one: Bool) -> Situation {
+  true | _    | _     => :working
+  _    | true | _     => :finished
+  _    | _    | true  => :free
+  _    | _    | false => :stuck
+}
+
+fn supply_of(kind: FaultKind, apprentices: [Progress], boards: [Standing]) -> Supply {
+  Supply {
+    kind,
+    yet_to_meet: apprentices.count(it => it.kinds.has(KindGrasp { kind, grasp: :unmet })),
+    boards: boards.count(it => it.status is :ready | :out and has_kind(it.faults, kind)),
+  }
+}

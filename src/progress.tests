@@ -1,0 +1,59 @@
+import test_tabs { css }
+import server/scenarios { TestClient }
+import ./account { joined, signed_in }
+import ./bench { sign_out_board, work_on }
+import ./main { play }
+import ./people { invited }
+import ./planting { add_board }
+import ./boards
+
+with scenarios, test_tabs
+
+// Ann misses an open line and later finds one, and never finds a loose joint.
+fn ann_does_two_boards(admin: TestClient) {
+  ann = joined("ann")
+  add_board(admin, 2, [(3, :open_line), (5, :loose_joint)])
+  work_on(ann, 2, [9])
+  add_board(admin, 1, [(1, :open_line), (2, :failed_part), (4, :loose_joint)])
+  work_on(ann, 1, [1, 2])
+}
+
+test "the class list shows who has met what, and who has nothing to take" {
+  play(() => {
+    admin = signed_in("admin")
+    ann_does_two_boards(admin)
+    expect sign_out_board(joined("bo")).number == 1
+    (_, _, (_, leaver)) = (joined("cy"), invited("ivy", :instructor), invited("di"))
+    admin.send(Server.people.set_disabled(leaver, true))
+
+    tab = admin.open_tab("/apprentices")
+    cells = tab.texts(css("tbody tr > :not(:has(.tiles))"))
+    expect cells.chunks(5).map(row => row.join(" | ")) == [
+      "ann | No board suits | 3 | 2 | 2 of 5",
+      "bo | Has board 1 | 0 | 0 | –",
+      "cy | Can take a board | 0 | 0 | –",
+    ]
+    expect tab.texts(css("tbody .tile.found")) == ["OL", "FP"]
+    expect tab.texts(css("tbody .tile.missed")) == ["LJ"]
+  })
+}
+
+test "the kinds that are shortest come first, and a board that's set aside doesn't count" {
+  play(() => {
+    admin = signed_in("admin")
+    ann_does_two_boards(admin)
+    _ = sign_out_board(joined("bo"))
+    add_board(admin, 3, [(1, :open_neutral)])
+    add_board(admin, 4, [(1, :open_earth)])
+    admin.send(Server.boards.set_aside(4, true))
+
+    supply = admin.open_tab("/apprentices").texts(css(".supply li"))
+    expect supply[0] == "OE Open earth 2 yet to meet it On no board"
+    expect supply[6..] == [
+      "ON Open neutral 2 yet to meet it On 1 board",
+      "FP Failed part 1 yet to meet it On 1 board",
+      "OL Open line 1 yet to meet it On 2 boards",
+      "LJ Loose joint 1 yet to meet it On 2 boards",
+    ]
+  })
+}
