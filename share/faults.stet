@@ -4,7 +4,7 @@ import ./circuits { Place }
 // `sign` is how that kind shows itself on a tester.
 pub table FaultKind | label: Str          | sign: Str {
   open_line         | "Open line"         | "No continuity along the line conductor, so everything past the break is dead."
-  open_neutral      | "Open neutral"      | "The load is dead, though its line terminal is live to earth."
+  open_neutral      | "Open neutral"      | "No continuity along the neutral, so the load has no way back."
   open_earth        | "Open earth"        | "Everything works, but the protective conductor has no continuity."
   reversed_polarity | "Reversed polarity" | "Line and neutral are swapped, so the switch breaks the neutral."
   short_circuit     | "Short circuit"     | "Almost no resistance from line to neutral, with the loads taken out."

@@ -57,3 +57,20 @@ test "the kinds that are shortest come first, and a board that's set aside doesn
     ]
   })
 }
+
+test "an apprentice's screen draws each board that she did, newest first, with the answers" {
+  play(() => {
+    admin = signed_in("admin")
+    ann_does_two_boards(admin)
+    tab = admin.open_tab("/apprentices")
+    tab.click("ann")
+    expect tab.is_visible("Found 2 of 5 planted faults, on 2 boards")
+    expect tab.texts(css(".kinds li:not(:has(.unmet))"))
+      == ["OL Open line Found", "LJ Loose joint Met, but missed", "FP Failed part Found"]
+    expect tab.texts(css(".marked-board h2")) == ["Board 1: found 2 of 3", "Board 2: found 0 of 2"]
+    expect tab.texts(css(".place:has(.mark-found)")) == ["1 Main switch", "2 Breaker"]
+    expect tab.texts(css(".place:has(.mark-missed)"))
+      == ["4 Bathroom lamp", "3 Junction box", "5 Earth bar"]
+    expect tab.texts(css(".place:has(.mark-unplanted)")) == ["9 Upstairs switch"]
+  })
+}

@@ -131,3 +131,17 @@ test "findings are saved once, even if the server crashes or its disk fails" {
     expect ann.send(Server.results.mine()).size == 1 and ann.send(Server.bench.current()) is none
   })
 }
+
+test "she can look up the kinds of fault, and is turned away from instructors' screens" {
+  play(() => {
+    add_board(signed_in("admin"), 1, [(5, :open_line)])
+    tab = joined("ann").open_tab("/")
+    expect tab.texts(css("nav a")) == ["Bench", "Kinds of fault"]
+    tab.click("Kinds of fault")
+    expect tab.count(css("dt")) == 10
+    tab.visit(
+      each("/boards", "/boards/1", "/boards/1/faults", "/repairs", "/apprentices", "/people")
+    )
+    expect tab.is_visible("Go back to the start") and not tab.has_text(css("body"), "Open line")
+  })
+}

@@ -4,10 +4,12 @@ import router
 import ../../src/account
 import ./layout { Doorway, Shell }
 import ./account_screen
+import ./apprentice_screen
 import ./bench_screen
 import ./board_screen
 import ./boards_screen
 import ./class_screen
+import ./guide_screen
 import ./people_screen
 import ./planting_screen
 import ./repairs_screen

@@ -47,6 +47,9 @@ pub view Shell(children: view()) in Layout {
       <nav>
         if @me.role is :apprentice {
           <NavLink to="/bench" section="bench"><Icon name={icons.plug_zap}/>"Bench"</NavLink>
+          <NavLink to="/guide" section="guide">
+            <Icon name={icons.book_open}/>"Kinds of fault"
+          </NavLink>
         } else {
           <NavLink to="/boards" section="boards">
             <Icon name={icons.circuit_board}/>"Boards"
