@@ -3,7 +3,7 @@ import ./circuits { Place }
 
 // `sign` is how that kind shows itself on a tester.
 pub table FaultKind | label: Str          | sign: Str {
-  open_line         | "Open line"         | "No continuity along the line conductor, so everything past the break is dead."
+  open_line         | "Open line"         | "No continuity along the line conductor, so nothing past the break works."
   open_neutral      | "Open neutral"      | "No continuity along the neutral, so the load has no way back."
   open_earth        | "Open earth"        | "Everything works, but the protective conductor has no continuity."
   reversed_polarity | "Reversed polarity" | "Line and neutral are swapped, so the switch breaks the neutral."

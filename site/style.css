@@ -15,7 +15,9 @@
 .logo svg { color: inherit; fill: currentColor }
 
 .me { display: flex; align-items: center; gap: 0.5rem; color: inherit; text-decoration: none }
-blockquote { margin: 0; white-space: pre-line; overflow-wrap: anywhere }
+.flagged-count { border-radius: 1rem; background: var(--destructive-fill); color: var(--destructive-foreground) }
+blockquote { margin: 0; padding: 0.1rem 0 0.1rem 0.75rem; border-inline-start: 3px solid var(--border); font-style: italic; white-space: pre-line; overflow-wrap: anywhere }
+.list small { overflow: visible; white-space: normal }
 .narrow-form { max-width: 26rem }
 
 /* Signing in */
@@ -40,7 +42,7 @@ blockquote { margin: 0; white-space: pre-line; overflow-wrap: anywhere }
 fieldset[name=code] { display: contents }
 
 /* A board's drawing, with what's known about it alongside. */
-.bench { display: grid; gap: 1.5rem 2rem; align-items: start }
+.bench { display: grid; margin-top: 1.5rem; gap: 1.5rem 2rem; align-items: start }
 @media (min-width: 56rem) { .bench { grid-template-columns: minmax(0, 3fr) minmax(0, 2fr) } }
 
 /* Marks, on a drawing and in the lists beside it. White can be read on each of these. */
@@ -73,8 +75,10 @@ fieldset[name=code] { display: contents }
 
 .notice { display: flex; flex-wrap: wrap; align-items: center; justify-content: space-between; gap: 0.5rem 1rem }
 
-.panel { --gap: 0.5rem }
-.panel > header { display: flex; align-items: center; justify-content: space-between; gap: 1rem }
+.panel { --gap: 0.75rem; gap: var(--gap) }
+.panel > * { margin-block: 0 }
+.panel > header { display: flex; flex-wrap: nowrap; align-items: center; justify-content: space-between; gap: 1rem }
+.panel > header > :is(a, button) { flex: none }
 .panel h2 { margin: 0; font-size: 1.05rem }
 .panel .list > li { align-items: start; flex-wrap: nowrap; overflow-wrap: anywhere }
 .panel .list:empty { display: none }

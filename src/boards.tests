@@ -1,7 +1,7 @@
 import test_tabs { becomes_true, css, wait }
 import server/scenarios
 import ./account { joined, signed_in }
-import ./bench { handing_in, open_board, sign_out_board }
+import ./bench { handing_in, open_board, sign_out_board, work_on }
 import ./main { play }
 import ./planting { add_board }
 import ./repairs { wear_out_board }
@@ -86,13 +86,18 @@ test "the register shows each board's status, and counts and filters by it" {
     expect tab.texts(css(".board-card"))[..4] == [
       "Board 1 Needs repair Lighting circuit · Bay 1 Open line Real wear at place 8",
       "Board 2 Out Lighting circuit · Bay 1 Open earth, Loose joint cy took it 20 minutes ago",
-      "Board 3 Needs faults Lighting circuit · Bay 1 Nothing planted Handed in 0 times",
-      "Board 4 Set aside Lighting circuit · Bay 1 Failed part Handed in 0 times",
+      "Board 3 Needs faults Lighting circuit · Bay 1 Nothing planted Not used yet",
+      "Board 4 Set aside Lighting circuit · Bay 1 Failed part Not used yet",
     ]
     expect tab.count(css(".board-card:first-child .mark-planted:nth-child(3)")) == 1
     expect tab.count(css(".board-card:first-child .mark-worn:nth-child(8)")) == 1
     tab.click("Ready 2")
     expect tab.texts(css(".board-card h2")) == ["Board 5", "Board 6"]
+    work_on(joined("di"), 5, [2])
+    expect becomes_true(
+      15s,
+      () => tab.texts(css(".board-card > p")) == ["1 attempt so far", "Not used yet"],
+    )
   })
 }
 

@@ -48,7 +48,7 @@ test "the kinds that are shortest come first, and a board that's set aside doesn
     admin.send(Server.boards.set_aside(4, true))
 
     supply = admin.open_tab("/apprentices").texts(css(".supply li"))
-    expect supply[0] == "OE Open earth 2 yet to meet it On no board"
+    expect supply[0] == "OE Open earth 2 yet to meet it No board in use"
     expect supply[6..] == [
       "ON Open neutral 2 yet to meet it On 1 board",
       "FP Failed part 1 yet to meet it On 1 board",

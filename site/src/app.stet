@@ -2,7 +2,7 @@
 import calls { CallError }
 import router
 import ../../src/account
-import ./layout { Doorway, Shell }
+import ./layout { Doorway, Layout, Shell }
 import ./account_screen
 import ./apprentice_screen
 import ./bench_screen
@@ -30,14 +30,16 @@ view Home() at "/" in Shell {
 
 // This takes a screen's place if there's no such address, or if a query that the screen awaits is
 // refused.
-view ErrorPage(error: CallError) at else in Doorway {
-  // If a session has just ended, the layout is already offering a sign-in.
-  if error.kind is :signed_out and not Server.session_ended {
-    <SignInForm/>
-  } else {
-    <div class="card stack">
-      <h1>{error.message}</h1>
-      <a href="/">"Go back to the start"</a>
-    </div>
-  }
+view ErrorPage(error: CallError) at else in Layout {
+  <Doorway>
+    // If a session has just ended, the layout is already offering a sign-in.
+    if error.kind is :signed_out and not Server.session_ended {
+      <SignInForm/>
+    } else {
+      <div class="card stack">
+        <h1>{error.message}</h1>
+        <a href="/">"Go back to the start"</a>
+      </div>
+    }
+  </Doorway>
 }

@@ -3,4 +3,7 @@
 .kinds small { display: block }
 
 .marked-board { display: grid; gap: 1rem 2rem; align-items: start }
-@media (min-width: 50rem) { .marked-board { grid-template-columns: minmax(0, 1fr) 29rem } }
+@media (min-width: 50rem) {
+  .marked-board { grid-template-columns: 29rem minmax(0, 1fr); padding-top: 1.5rem }
+  .marked-board > .stack { order: 1 }
+}

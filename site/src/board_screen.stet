@@ -23,7 +23,13 @@ view BoardScreen(number: Int) at "/boards/{number}" in Shell {
   <title>"Board {number}"</title>
   <header>
     <hgroup>
-      <div class="row"><h1>"Board {number}"</h1><StatusBadge status={@board.status}/></div>
+      <div class="row">
+        <h1>"Board {number}"</h1>
+        <StatusBadge status={@board.status}/>
+        if @board.is_set_aside and @board.status is not :set_aside {
+          <StatusBadge status={:set_aside}/>
+        }
+      </div>
       <p>{circuit_and_location(@board.circuit, @board.location)}</p>
     </hgroup>
     <BoardMenu board={@board}/>
@@ -84,7 +90,7 @@ view LoanNotice(holder: Holder) {
     <p>
       "{holder.name} signed this board out "
       <RelativeTime at={holder.since} is_past={true}/>
-      ". It can't be changed or repaired until it's back."
+      ". Its faults can't be changed or repaired until it's back."
     </p>
     <button class="small" on.click={call_back()}>"Call it back"</button>
   </div>

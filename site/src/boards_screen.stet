@@ -70,8 +70,10 @@ view BoardCard(board: BoardDetails) {
       <p>"{holder.name} took it " <RelativeTime at={holder.since} is_past={true}/></p>
     } else if not board.worn.is_empty() {
       <p class="danger">"Real wear at {locale.list(board.worn.map(place => "place {place}"))}"</p>
+    } else if board.uses == 0 {
+      <p class="muted">"Not used yet"</p>
     } else {
-      <p class="muted">"Handed in {board.uses.with_noun("time", "times")}"</p>
+      <p class="muted">"{board.uses.with_noun("attempt", "attempts")} so far"</p>
     }
   </li>
 }

@@ -20,7 +20,7 @@ view ClassScreen() at "/apprentices" in Shell {
   <title>"Apprentices"</title>
   <header>
     <h1>"Apprentices"</h1>
-    <data_table.Search table={@table}/>
+    <div class="search"><data_table.Search table={@table}/></div>
   </header>
   <data_table.Table
     table={@table}
@@ -42,7 +42,9 @@ view ClassScreen() at "/apprentices" in Shell {
   <section>
     <hgroup>
       <h2>"What to plant next"</h2>
-      <p>"The kinds with the most apprentices to each board in use come first."</p>
+      <p>
+        "The kinds that are shortest come first. Only boards that are ready or out are counted."
+      </p>
     </hgroup>
     <ul class="supply">
       for supply in @class.supply.sorted_by(it => shortage_order(it)) {
@@ -67,7 +69,7 @@ view SupplyRow(supply: Supply) {
     </div>
     <span class="badge" class.warning={is_lacking(supply)}>
       if supply.boards == 0 {
-        "On no board"
+        "No board in use"
       } else {
         "On {supply.boards.with_noun("board", "boards")}"
       }

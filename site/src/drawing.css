@@ -40,8 +40,8 @@
   top: 68%;
   left: 50%;
   width: max-content;
-  max-width: 96%;
-  padding: 0.1em 0.45em;
+  max-width: 90%;
+  padding: 0.1em 0.35em;
   translate: -50% 0;
   border-radius: 0.25em;
   background: #fffdf7;
@@ -52,6 +52,6 @@
 }
 
 @media (max-width: 30rem) {
-  .drawing { aspect-ratio: 1 / 1.02 }
+  .drawing { aspect-ratio: 1 / 1.1 }
   .mount { width: 14.5cqw }
 }

@@ -17,4 +17,4 @@
 .tile.unmet { border: 1px dashed var(--input); background: none; color: var(--muted-foreground); font-weight: 400 }
 .tile.swatch { width: 1rem; height: 1rem }
 
-@media (max-width: 30rem) { .tiles { flex-wrap: wrap } .tiles .tile { width: 1.6rem } }
+@media (max-width: 30rem) { .tiles { display: inline-grid; grid-template-columns: repeat(5, auto) } }

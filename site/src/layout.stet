@@ -24,8 +24,8 @@ pub view Layout(children: view()) {
   if Server.session_ended { <title>"Sign in again"</title> }
 }
 
-// Goes around the screens that a visitor can see.
-pub view Doorway(children: view()) in Layout {
+// Frames the sign-in form, and the other things that a visitor can see.
+pub view Doorway(children: view()) {
   <main class="doorway">
     <hgroup>
       <p class="brand"><Logo/>"Practice boards"</p>

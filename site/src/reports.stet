@@ -59,8 +59,14 @@ pub view RepairButton(condition: Condition) {
       >
         <h2>"Repair board {@number}"</h2>
         if not condition.suspects.is_empty() {
-          names = condition.suspects.map(it => condition.circuit.place_name(it.place))
-          <p>"This clears every report, so check {locale.list(names)}."</p>
+          <div class="stack">
+            <p>"This clears every report, so check each of these places."</p>
+            <ul class="marked-lines">
+              for suspect in condition.suspects {
+                <li><Pin mark={mark_of(suspect)}/>{condition.circuit.place_name(suspect.place)}</li>
+              }
+            </ul>
+          </div>
         }
         <RemedyChoice/>
         <label>"What you found (optional)" <textarea name="note" rows="2"></textarea></label>
