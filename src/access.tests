@@ -2,10 +2,10 @@ import server/access_test { Customer }
 import server/scenarios { anonymous }
 import server/two_worlds
 import ./account { joined, signed_in }
-import ./bench { sign_out_board, work_on }
+import ./bench { handing_in, sign_out_board, work_on }
 import ./main { play }
 import ./people { invited }
-import ./planting { add_board }
+import ./planting { add_board, planting_call }
 import ./boards
 
 // This fails if an apprentice can see or change what's another's, or use what's only for
@@ -18,9 +18,52 @@ test "each route keeps users apart" with scenarios {
   ])
 }
 
-// The test above lets a `:shared` route send anything. This one plays a scene twice, changing only
-// a secret, and fails if any route then sends an outsider something different.
-test "only staff can tell what a member's email address is" with scenarios {
+// ## Secrets
+// Each of these plays a scene twice, changing only a secret, and fails if any route then sends an
+// outsider something different.
+
+// She is meant to learn her counts, so these are the same in both worlds. Ann finds one of the two
+// faults, but not the same one, and Bo is about to.
+test "an apprentice can't tell where faults are or what kind, even once she's been marked"
+    with scenarios {
+  set_time_limit(5m)
+  two_worlds.run(play, worlds => {
+    (admin, ann, bo, cy) = (signed_in("admin"), joined("ann"), joined("bo"), joined("cy"))
+    add_board(admin, 1, [])
+    _ = worlds.secretly_either(
+      owner: admin,
+      outsiders: [ann, bo, cy, anonymous()],
+      () => admin.post_call(planting_call(admin, 1, [(3, :open_line), (5, :loose_joint)])),
+      () => admin.post_call(planting_call(admin, 1, [(8, :earth_fault), (9, :failed_part)])),
+    )
+
+    work_on(ann, 1, [3, 8])
+    _ = sign_out_board(bo)
+    _ = handing_in(bo, [5, 9])
+  })
+}
+
+// Bo agrees with Ann in one world, which flags the board, and not in the other.
+test "an apprentice can't tell what anyone else found" with scenarios {
+  set_time_limit(5m)
+  two_worlds.run(play, worlds => {
+    (admin, ann, bo, cy) = (signed_in("admin"), joined("ann"), joined("bo"), joined("cy"))
+    add_board(admin, 1, [(3, :open_line)])
+    _ = sign_out_board(ann)
+    _ = worlds.secretly_either(
+      owner: ann,
+      outsiders: [bo, cy, anonymous()],
+      () => ann.post_call(handing_in(ann, [3, 8], "Loose cord")),
+      () => ann.post_call(handing_in(ann, [4, 9], "Cracked rocker")),
+    )
+
+    work_on(bo, 1, [8])
+    add_board(admin, 2, [(1, :failed_part)])
+    expect sign_out_board(cy).number == 2
+  })
+}
+
+test "only instructors can tell what someone's email address is" with scenarios {
   set_time_limit(5m)
   two_worlds.run(play, worlds => {
     (admin, (bo, _)) = (signed_in("admin"), invited("bo"))
@@ -30,8 +73,14 @@ test "only staff can tell what a member's email address is" with scenarios {
       () => admin.post_call(Server.people.invite("Ann", "ann@example.com", :apprentice)),
       () => admin.post_call(Server.people.invite("Ann", "amy@example.com", :apprentice)),
     )
+
+    // This gives each route something to work on.
+    add_board(admin, 1, [(3, :open_line)])
+    _ = sign_out_board(bo)
   })
 }
+
+// ## The set-up
 
 // List what a lower role may use after `except`, so that a route that's added later is refused too.
 const only_for_admins = """

@@ -13,6 +13,8 @@ pub data Sheet { loan_id: Text, ticks: List<Place> }
 pub data OpenBoard { number: Int, circuit: Circuit, location: Text, since: Moment, sheet: Sheet }
 
 export query current(user: User, db: State) -> OpenBoard? {
+  claim never uses access.MasterKey.open
+
   (number, loan) = try access.apprentice(user).loan(db)
   board = db.used_board(number)
   OpenBoard {

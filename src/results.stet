@@ -21,6 +21,8 @@ pub data OwnResult {
 
 // The newest is first.
 export query mine(user: User, db: State) -> List<OwnResult> {
+  claim never uses access.MasterKey.open
+
   results = access.apprentice(user).attempts(db).map((((number, _, id), attempt)) => OwnResult {
     id,
     number,
@@ -36,6 +38,8 @@ export query mine(user: User, db: State) -> List<OwnResult> {
 }
 
 export query one(user: User, db: State, id: Text) -> OwnResult {
+  claim never uses access.MasterKey.open
+
   mine(user, db).first_where(it => it.id == id)
     else fail calls.not_found("You have no such result.")
 }
