@@ -77,12 +77,22 @@ pub fn Apprentice.attempts(self, db: State) -> List<(AttemptKey, Attempt)> {
 }
 
 // ## What the master key does for an apprentice
-// These two are the only ways that a planted fault affects what she is told. One gives a board's
-// number, and the other gives counts.
+// These are the only ways that a planted fault affects what she is told. They give a board's
+// number, a yes or a no, and counts.
 
 pub fn Apprentice.next_board(self, db: State) -> Int? {
   key = MasterKey {}
   choosing.choose(records.standings(db, key), records.kinds_met(db, key, @id))
+}
+
+// `State.rules` asks this of each new loan.
+pub fn may_be_given(db: State, apprentice_id: Str, number: Int) -> Bool {
+  key = MasterKey {}
+  saved = db.boards.get(number) else return false
+  choosing.suits(
+    records.standing(db, key, number, saved),
+    records.kinds_met(db, key, apprentice_id),
+  )
 }
 
 pub fn Apprentice.score(self, db: State, number: Int, ticks: [Place]) -> Score {

@@ -6,7 +6,6 @@ import server/scenarios { TestClient, kill, start }
 import ../share/circuits { Place }
 import ./account { joined, signed_in }
 import ./bench { handing_in, is_turned_away, open_board, sign_out_board }
-import ./boards
 import ./main { play }
 import ./planting { add_board, planting_call }
 import ./repairs { flagged, repair_call }

@@ -8,6 +8,7 @@ import ../share/circuits { Circuit, Place }
 import ../share/faults { Faults, Note }
 import ./marking { Score }
 import ./roles { Role }
+import ./rules
 
 // A form shows the message that follows each `where`.
 pub type UserName = Text
@@ -102,66 +103,57 @@ pub State is saved_state.Stored {
   // This runs after every change, whichever mutation, job or sign-up made it. If a rule is broken,
   // nothing is saved. Each `proved require` shows that no mutation can break its rule.
   fn rules(before: State, after: State, edit tx: Tx) {
-    State { names, boards, plantings, repairs, loans, attempts } = after
-    is_instructor = tx.role >= Role.instructor.rank()
+    // A new table won't compile until it's listed here, as a reminder to give it a rule.
+    State { attempts, names: _, boards: _, plantings: _, repairs: _, loans: _ } = after
 
-    only_own_name = names.all_changes(before.names, (member_id, _, _) => member_id == tx.user_id)
-    tx.guard_rule("only an instructor can set someone else's name", only_own_name or is_instructor)
+    tx.guard_rule(
+      "only an instructor can set someone else's name",
+      rules.names_are_own(before, after, tx),
+    )
 
-    boards_by_instructors = boards.all_changes(before.boards, (_, _, _) => is_instructor)
-      and plantings.all_changes(before.plantings, (_, _, _) => is_instructor)
-      and repairs.all_changes(before.repairs, (_, _, _) => is_instructor)
-    kept_boards = tx.keeps_rule("only an instructor changes a board", boards_by_instructors)
+    kept_boards = tx.keeps_rule(
+      "only an instructor changes a board",
+      rules.boards_are_by_instructors(before, after, tx),
+    )
     proved require kept_boards
 
-    history_stays = plantings.all_old_rows(before.plantings, _ => false)
-      and repairs.all_old_rows(before.repairs, _ => false)
-      and attempts.all_old_rows(before.attempts, _ => false)
-    kept_history = tx.keeps_rule("the history is never changed", history_stays)
+    kept_history = tx.keeps_rule("the history is never changed", rules.history_stays(before, after))
     proved require kept_history
 
-    is_left_alone = plantings.all_changes(
-      before.plantings,
-      (key, _, _) => not before.loans.has(key.0),
-    ) and repairs.all_changes(before.repairs, (key, _, _) => not before.loans.has(key.0))
-    kept_left_alone = tx.keeps_rule("nobody works on a board while it's out", is_left_alone)
+    kept_left_alone = tx.keeps_rule(
+      "nobody works on a board while it's out",
+      rules.boards_out_are_left_alone(before, after),
+    )
     proved require kept_left_alone
 
-    stays_with_holder = loans.all_changes(before.loans, (_, old_loan, new_loan) => {
-      old_loan is none or new_loan is none or old_loan?.owner == new_loan?.owner
-    })
-
-    kept_holder = tx.keeps_rule("a board is out to one person at a time", stays_with_holder)
+    kept_holder = tx.keeps_rule(
+      "a board is out to one person at a time",
+      rules.loans_keep_their_holders(before, after),
+    )
     proved require kept_holder
 
-    has_one_board = loans.all_new_values(
-      before.loans,
-      loan => loan.owner,
-      holder => loans.count_by(it => it.holder, holder) <= 1,
-    )
-    kept_one_board = tx.keeps_rule("a person has one board at a time", has_one_board)
+    kept_one_board =
+      tx.keeps_rule("a person has one board at a time", rules.holders_have_one_board(before, after))
     proved require kept_one_board
 
-    only_own_loan = loans.all_changes(before.loans, (_, old_loan, new_loan) => match new_loan {
-      some(loan) => loan.owner == tx.user_id and not is_instructor
-      none => old_loan?.owner == tx.user_id or is_instructor
-    })
-
-    kept_own_loan =
-      tx.keeps_rule("an apprentice signs out and ticks only her own board", only_own_loan)
+    kept_own_loan = tx.keeps_rule(
+      "an apprentice signs out and ticks only her own board",
+      rules.loans_are_own(before, after, tx),
+    )
     proved require kept_own_loan
 
-    is_from_holder = attempts.all_changes(before.attempts, (key, _, row) => {
-      row?.owner == tx.user_id
-        and not is_instructor
-        and before.loans.get(key.0)?.owner == tx.user_id
-        and not loans.has(key.0)
-    })
+    tx.guard_rule(
+      "she is only given a board that's ready and has a kind new to her",
+      rules.new_loans_suit(before, after),
+    )
 
-    kept_from_holder =
-      tx.keeps_rule("findings come from the apprentice who hands the board in", is_from_holder)
+    kept_from_holder = tx.keeps_rule(
+      "findings come from the apprentice who hands the board in",
+      rules.findings_are_from_holders(before, after, tx),
+    )
     proved require kept_from_holder
 
+    // This one looks inside a private row, which main.stet allows only here.
     is_filed_right = attempts.all_changes(before.attempts, (key, _, row) => {
       stored = row else return true
       stored.read(private_rows.read_as(stored.owner))?.planting == before.planting_count(key.0)

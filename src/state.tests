@@ -1,10 +1,15 @@
 // These tests break each rule in `State.rules` on purpose. The mutations never do, so nothing else
 // would notice if a rule were weakened or removed.
 
+import ../share/faults { Fault }
+
 const spare_board = Board { circuit: :lighting, location: "" }
 
-const planting =
-  Private(instructors, Planting { faults: [], instructor_id: "ivy", at: Moment.epoch() })
+const planting = Private(instructors, Planting {
+  faults: [Fault { place: 3, kind: :open_line }],
+  instructor_id: "ivy",
+  at: Moment.epoch(),
+})
 
 const repair = Private(instructors, Repair {
   remedy: :fixed,
@@ -37,7 +42,8 @@ fn hand_in(edit db: State, attempt: Private<Attempt>) {
   db.loans.remove(2)
 }
 
-// Ann has handed in board 1, which was then repaired, and she has board 2 out.
+// Ann has handed in board 1, which was then repaired, and she has board 2 out. Board 3 has
+// never been planted.
 fn sample_state() -> State {
   var sample = State {}
   for number in 1..=2 {
@@ -47,6 +53,7 @@ fn sample_state() -> State {
 
   sample.attempts.insert((1, 0, "earlier"), attempt_by("ann"))
   sample.repairs.insert((1, 1), repair)
+  sample.boards.insert(3, spare_board)
   sample.loans.insert(2, loan_to("ann"))
   sample
 }
@@ -80,6 +87,9 @@ test "the history is never changed" {
   rule = "the history is never changed"
   expect broken_by("ivy", db => db.plantings.put((1, 2), planting)) is none
   expect broken_by("ivy", db => db.plantings.remove((1, 1))) == rule
+  expect broken_by("ivy", db => db.boards.remove(1)) == rule
+  expect broken_by("ivy", db => db.boards.put(1, Board { ..spare_board, circuit: :ring_final }))
+    == rule
   expect broken_by("ivy", db => db.repairs.remove((1, 1))) == rule
   expect broken_by(each("ann", "ivy"), db => db.attempts.remove((1, 0, "earlier"))) == rule
 }
@@ -104,6 +114,15 @@ test "an apprentice signs out and ticks only her own board" {
   expect broken_by("bo", db => db.loans.remove(2)) == rule
   expect broken_by(each("cy", "ivy"), db => db.loans.put(1, loan_to("bo"))) == rule
   expect broken_by("ivy", db => db.loans.put(1, loan_to("ivy"))) == rule
+}
+
+test "she is only given a board that's ready and has a kind new to her" {
+  rule = "she is only given a board that's ready and has a kind new to her"
+  expect broken_by("bo", db => db.loans.put(each(3, 9), loan_to("bo"))) == rule
+  expect broken_by("ann", db => {
+    db.loans.remove(2)
+    db.loans.put(1, loan_to("ann"))
+  }) == rule
 }
 
 test "findings come from the apprentice who hands the board in" {

@@ -1,0 +1,79 @@
+// The tests that `State.rules` makes of every change. Each compares the State before the change
+// with the State after it, and looks only at the rows that changed.
+import server/saved_state { Tx }
+import ./access
+import ./roles { Role }
+import ./state { State }
+
+fn is_instructor(tx: Tx) -> Bool { tx.role >= Role.instructor.rank() }
+
+pub fn names_are_own(before: State, after: State, tx: Tx) -> Bool {
+  after.names.all_changes(before.names, (id, _, _) => id == tx.user_id or is_instructor(tx))
+}
+
+// ## Boards
+
+pub fn boards_are_by_instructors(before: State, after: State, tx: Tx) -> Bool {
+  after.boards.all_changes(before.boards, (_, _, _) => is_instructor(tx))
+    and after.plantings.all_changes(before.plantings, (_, _, _) => is_instructor(tx))
+    and after.repairs.all_changes(before.repairs, (_, _, _) => is_instructor(tx))
+}
+
+// A board's circuit counts too, since it says what each place in the history was.
+pub fn history_stays(before: State, after: State) -> Bool {
+  after.plantings.all_old_rows(before.plantings, _ => false)
+    and after.repairs.all_old_rows(before.repairs, _ => false)
+    and after.attempts.all_old_rows(before.attempts, _ => false)
+    and after.boards.all_changes(before.boards, (number, old_board, new_board) => {
+      old_board is none
+        or not before.has_history(number)
+        or old_board?.circuit == new_board?.circuit
+    })
+}
+
+pub fn boards_out_are_left_alone(before: State, after: State) -> Bool {
+  after.plantings.all_changes(before.plantings, (key, _, _) => not before.loans.has(key.0))
+    and after.repairs.all_changes(before.repairs, (key, _, _) => not before.loans.has(key.0))
+}
+
+// ## Loans
+
+pub fn loans_keep_their_holders(before: State, after: State) -> Bool {
+  after.loans.all_changes(before.loans, (_, old_loan, new_loan) => {
+    old_loan is none or new_loan is none or old_loan?.owner == new_loan?.owner
+  })
+}
+
+pub fn holders_have_one_board(before: State, after: State) -> Bool {
+  after.loans.all_new_values(
+    before.loans,
+    loan => loan.owner,
+    holder => after.loans.count_by(it => it.holder, holder) <= 1,
+  )
+}
+
+// An instructor may end anyone's loan, but can't start one or tick for her.
+pub fn loans_are_own(before: State, after: State, tx: Tx) -> Bool {
+  after.loans.all_changes(before.loans, (_, old_loan, new_loan) => match new_loan {
+    some(loan) => loan.owner == tx.user_id and not is_instructor(tx)
+    none => old_loan?.owner == tx.user_id or is_instructor(tx)
+  })
+}
+
+pub fn new_loans_suit(before: State, after: State) -> Bool {
+  after.loans.all_changes(before.loans, (number, old_loan, new_loan) => {
+    old_loan is not none
+      or (new_loan is some(loan) and access.may_be_given(before, loan.owner, number))
+  })
+}
+
+// ## Findings
+
+pub fn findings_are_from_holders(before: State, after: State, tx: Tx) -> Bool {
+  after.attempts.all_changes(before.attempts, (key, _, attempt) => {
+    attempt?.owner == tx.user_id
+      and not is_instructor(tx)
+      and before.loans.get(key.0)?.owner == tx.user_id
+      and not after.loans.has(key.0)
+  })
+}
