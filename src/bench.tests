@@ -2,6 +2,7 @@ import tasks
 import server/scenarios { TestClient, kill, start }
 import ./account { joined, signed_in }
 import ./main { play }
+import ./people { invited }
 import ./planting { add_board, planting_call }
 import ./boards
 
@@ -127,5 +128,38 @@ test "her board and her ticks outlast a restart" {
     kill()
     start([])
     expect open_board(ann).sheet.ticks == [3, 9] and is_turned_away(joined("bo"))
+  })
+}
+
+test "an apprentice who becomes an instructor can't hand in, and her board can be called back" {
+  play(() => {
+    (admin, (ann, ann_id)) = (signed_in("admin"), invited("ann"))
+    add_board(admin, 1, [(3, :open_line)])
+    _ = sign_out_board(ann)
+    call = handing_in(ann, [3])
+    admin.send(Server.people.set_role(ann_id, :instructor))
+    expect ann.send(call) fails e and e.kind is :forbidden
+    holder = admin.send(Server.boards.details(1)).holder else panic("Ann has it")
+    admin.send(Server.boards.call_back(Seen.of(holder)))
+    expect sign_out_board(joined("bo")).number == 1
+  })
+}
+
+test "a hand-in that races a call-back is either marked or refused" {
+  play(() => {
+    (admin, ann) = (signed_in("admin"), joined("ann"))
+    add_board(admin, 1, [(3, :open_line)])
+    _ = sign_out_board(ann)
+    holder = admin.send(Server.boards.details(1)).holder else panic("Ann has it")
+    racers = [
+      (copy ann, handing_in(ann, [3])),
+      (copy admin, Server.boards.call_back(Seen.of(holder))),
+    ]
+    simulate(only: [], () => {
+      is_done = tasks.map_index(2, i => racers[i].0.post_call(racers[i].1).status() == 200)
+      expect is_done[0] != is_done[1]
+      expect admin.send(Server.boards.details(1)).uses == if is_done[0] { 1 } else { 0 }
+      expect ann.send(Server.bench.current()) is none
+    })
   })
 }

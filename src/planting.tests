@@ -1,8 +1,9 @@
-import test_tabs { css }
+import test_tabs { css, wait }
 import server/scenarios { TestClient }
 import ../share/circuits { Place }
 import ../share/faults { Fault, FaultKind }
 import ./account { joined, signed_in }
+import ./bench { sign_out_board }
 import ./boards
 import ./main { play }
 
@@ -69,5 +70,36 @@ test "a place can't have two faults, and a planted board can't be removed" {
 
     _ = admin.send(call)
     expect admin.send(Server.boards.remove(7)) fails e and e.message.contains("Set it aside")
+  })
+}
+
+test "two instructors who plant at once end up with both of their faults" {
+  play(() => {
+    admin = signed_in("admin")
+    add_board(admin, 7, [(5, :open_earth)])
+    tab = admin.open_tab("/boards/7/faults")
+    tab.click("2 Breaker")
+    tab.type("Kind of fault at place 2", "failed_part")
+    plant_faults(admin, 7, [(5, :open_earth), (9, :crossed_wires)])
+    wait(5s)
+    expect tab.is_checked("9 Upstairs switch")
+    tab.click("Save the faults")
+    expect tab.address() == "/boards/7/faults"
+    tab.click("Save the faults")
+    expect admin.send(Server.boards.details(7)).faults.map(it => it.place) == [2, 5, 9]
+  })
+}
+
+test "faults that are being typed when the board goes out aren't saved, and stay in the form" {
+  play(() => {
+    admin = signed_in("admin")
+    add_board(admin, 7, [(5, :open_earth)])
+    tab = admin.open_tab("/boards/7/faults")
+    tab.type("Kind of fault at place 5", "loose_joint")
+    _ = sign_out_board(joined("ann"))
+    tab.click("Save the faults")
+    expect tab.is_visible("Board 7 is out. Wait until it's handed in, or call it back.")
+    expect tab.value("Kind of fault at place 5") == "loose_joint"
+    expect admin.send(Server.boards.details(7)).faults[0].kind is :open_earth
   })
 }
