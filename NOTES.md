@@ -31,12 +31,16 @@ There are apprentices, instructors and admins. An admin is an instructor who als
 
 ## Other rules that a user would notice
 - Nobody joins by themselves. An instructor invites each apprentice, since one person with two accounts could flag a board alone.
+- Instructors can correct anyone's name. Apprentices can't change their own.
 - Every board has twelve numbered places, and a place has at most one planted fault.
 - Apprentices tick places, so "the same fault" means the same place on the same board.
 - A report is of an unplanted fault if nothing was planted at that place while she had the board. Planting there later, or changing any other fault, doesn't clear a report or a flag.
 - A repair clears all of the board's reports, including those that only one apprentice has made. An instructor can repair a board that isn't flagged.
 - Of the boards that suit her, an apprentice is given the one that has been handed in least often, and then the lowest number.
+- She is turned away in the same words whether the boards that would suit her are out, flagged, set aside or not yet planted.
 - An apprentice may put a board back, and an instructor may call it back. Her ticks are then dropped, she gets no score, and she hasn't met its faults.
 - Findings with no ticks can be handed in. They say that she found nothing wrong.
 - An apprentice who is made an instructor while she has a board can't hand it in. An instructor calls it back.
 - A board can be removed until it has been planted or repaired. After that it can only be set aside.
+- A board's circuit and number can't be changed. Where it's kept can, and apprentices see that.
+- Someone who has been disabled is left off the class list. Her findings stay, and still count toward a flag.

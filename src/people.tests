@@ -1,4 +1,4 @@
-import test_tabs { open_tab }
+import test_tabs { css, open_tab }
 import server/scenarios { TestClient, anonymous, checkpoint }
 import ./account { mailed_code, signed_in }
 import ./main { play }
@@ -58,5 +58,23 @@ test "an admin can disable another, even the first, but not themselves" with sce
     ann.send(Server.people.set_disabled(id_of(ann, "admin"), true))
     expect first.send(Server.people.list()) fails e and e.kind is :signed_out
     expect ann.send(Server.people.set_disabled(ann_id, true)) fails e and e.kind is :forbidden
+  })
+}
+
+test "an instructor corrects a name, and an apprentice can't" with scenarios, test_tabs {
+  play(() => {
+    ((ivy, _), (ann, ann_id)) = (invited("ivy", :instructor), invited("ann"))
+    expect ann.send(Server.people.rename(ann_id, Edit.of("ann", "Bo"))) fails e
+      and e.kind is :forbidden
+    tab = ivy.open_tab("/people")
+    tab.click("Change ann@example.com")
+    tab.click("Rename")
+    tab.type("Their name", "Ann Okafor")
+    tab.click("Save")
+    expect tab.texts(css("tbody tr")) == [
+      "Admin admin@example.com Admin",
+      "Ann Okafor ann@example.com Apprentice",
+      "ivy ivy@example.com Instructor",
+    ]
   })
 }

@@ -1,5 +1,6 @@
 // The instructors' list of accounts. For anyone else the query is refused, and they get the error
 // page.
+import editing { Draft }
 import icons { Icon }
 import extra/data_table { column }
 import widgets/dialog
@@ -35,7 +36,7 @@ view PeopleScreen() at "/people" in Shell {
     view cell(person, field) {
       match field {
         "name" => <PersonName person={person}/>
-        "actions" => if person.may_change { <PersonMenu person={person} is_admin={@is_admin}/> }
+        "actions" => <PersonMenu person={person} is_admin={@is_admin}/>
         else => "{@table.cell_text(person, field)}"
       }
     }
@@ -55,22 +56,54 @@ view PersonName(person: Person) {
 }
 
 view PersonMenu(person: Person, is_admin: Bool) {
+  var is_renaming = false
+
   <menus.Menu class="icon ghost small" aria-label="Change {person.email}">
     view label() { <Icon name={icons.ellipsis}/> }
-    for role in Role.all.filter(it => is_admin and it != person.role) key role {
-      <menus.MenuItem on.click={await Server.people.set_role(person.id, role)}>
-        "Make an {role.name}"
-      </menus.MenuItem>
-    }
-    <menus.MenuItem on.click={await Server.people.set_disabled(person.id, not person.is_disabled)}>
-      if person.is_disabled { "Enable" } else { "Disable" }
-    </menus.MenuItem>
-    if person.is_invited {
-      <menus.MenuItem on.click={await Server.people.withdraw(person.id)}>
-        "Withdraw the invitation"
-      </menus.MenuItem>
-    }
+    <menus.MenuItem on.click={@is_renaming = true}>"Rename"</menus.MenuItem>
+    if person.may_change { <AccountItems person={person} is_admin={is_admin}/> }
   </menus.Menu>
+  if @is_renaming {
+    <RenameDialog person={person} on.close={@is_renaming = false}/>
+  }
+}
+
+view AccountItems(person: Person, is_admin: Bool) {
+  for role in Role.all.filter(it => is_admin and it != person.role) key role {
+    <menus.MenuItem on.click={await Server.people.set_role(person.id, role)}>
+      "Make an {role.name}"
+    </menus.MenuItem>
+  }
+  <menus.MenuItem on.click={await Server.people.set_disabled(person.id, not person.is_disabled)}>
+    if person.is_disabled { "Enable" } else { "Disable" }
+  </menus.MenuItem>
+  if person.is_invited {
+    <menus.MenuItem on.click={await Server.people.withdraw(person.id)}>
+      "Withdraw the invitation"
+    </menus.MenuItem>
+  }
+}
+
+view RenameDialog(person: Person, on.close) {
+  var draft = Draft.of(person.name)
+
+  <dialog.Dialog aria-label="Change a name" on.close={on.close()}>
+    <form
+      edits={edit @draft}
+      key={person.id}
+      on.submit={
+        await Server.people.rename(person.id, form)
+        on.close()
+      }
+    >
+      <h2>"Change a name"</h2>
+      <Field label="Their name" value={edit @draft} required autofocus/>
+      <footer>
+        <button type="button" on.click={on.close()}>"Cancel"</button>
+        <button class="primary">"Save"</button>
+      </footer>
+    </form>
+  </dialog.Dialog>
 }
 
 view InviteDialog(is_admin: Bool, on.close) {
