@@ -44,6 +44,14 @@ test "a board's screen draws its own circuit's places" {
     tab.click("Board 2")
     labels = tab.texts(css(".place"))
     expect labels.size == 12 and labels[0] == "1 Isolator" and labels[11] == "12 Motor"
+
+    // The motor starter's first cable runs along the top row, and its last from place 10 to
+    // place 11.
+    ends = ["x1", "y1", "x2", "y2"]
+    expect ends.map(it => tab.attribute(css(".cables line:first-of-type"), it) else "")
+      == ["0.5", "0.4", "1.5", "0.4"]
+    expect ends.map(it => tab.attribute(css(".cables line:last-of-type"), it) else "")
+      == ["1.5", "2.4", "2.5", "2.4"]
     tab.visit("/boards/3")
     expect tab.is_visible("There's no board 3.")
   })
@@ -108,10 +116,10 @@ test "an instructor calls a board back, and its apprentice's screen lets go of i
     _ = sign_out_board(ann)
     late_hand_in = handing_in(ann, [3])
     (bench, office) = (ann.open_tab("/"), admin.open_tab("/boards/1"))
-    expect not office.is_visible("Change the faults")
+    expect not office.is_visible("Change the faults") and not office.is_visible("Record a repair")
     office.click("Call it back")
     office.click("Call back")
-    expect office.is_visible("Change the faults")
+    expect office.is_visible("Change the faults") and office.is_visible("Record a repair")
     expect becomes_true(15s, () => bench.is_visible("Sign out a board"))
     expect ann.send(late_hand_in) fails e and e.message.contains("called back")
   })

@@ -1,7 +1,8 @@
-import test_tabs { css }
+import test_tabs { css, wait }
 import server/scenarios { TestClient }
+import ../share/circuits { Place }
 import ./account { joined, signed_in }
-import ./bench { sign_out_board, work_on }
+import ./bench { handing_in, sign_out_board, work_on }
 import ./main { play }
 import ./people { invited }
 import ./planting { add_board }
@@ -72,5 +73,19 @@ test "an apprentice's screen draws each board that she did, newest first, with t
     expect tab.texts(css(".place:has(.mark-missed)"))
       == ["4 Bathroom lamp", "3 Junction box", "5 Earth bar"]
     expect tab.texts(css(".place:has(.mark-unplanted)")) == ["9 Upstairs switch"]
+  })
+}
+
+test "someone who has met every kind is shown as finished, with how long she took" {
+  play(() => {
+    (admin, ann) = (signed_in("admin"), joined("ann"))
+    add_board(admin, 1, FaultKind.all.map(kind => (Place(Int(kind) + 1), kind)))
+    _ = sign_out_board(ann)
+    wait(25m)
+    ann.send(handing_in(ann, [1]))
+    tab = admin.open_tab("/apprentices")
+    expect tab.is_visible("Met every kind")
+    tab.click("ann")
+    expect tab.has_text(css(".marked-board"), "took 25 min")
   })
 }
