@@ -47,7 +47,6 @@ fieldset[name=code] { display: contents }
 
 /* Marks, on a drawing and in the lists beside it. White can be read on each of these. */
 .mark-planted, .mark-ticked { --mark: #1f4fa8 }
-
 .mark-worn { --mark: #c81e1e }
 .mark-reported, .mark-unplanted { --mark: #b45f06 }
 .mark-found { --mark: #15803d }

@@ -39,7 +39,7 @@ test "the class list shows who has met what, and who has nothing to take" {
   })
 }
 
-test "the kinds that are shortest come first, and a board that's set aside doesn't count" {
+test "the scarcest kinds come first, and a board that's set aside doesn't count" {
   play(() => {
     admin = signed_in("admin")
     ann_does_two_boards(admin)

@@ -42,9 +42,7 @@ view ClassScreen() at "/apprentices" in Shell {
   <section>
     <hgroup>
       <h2>"What to plant next"</h2>
-      <p>
-        "The kinds that are shortest come first. Only boards that are ready or out are counted."
-      </p>
+      <p>"The scarcest kinds come first. Only boards that are ready or out are counted."</p>
     </hgroup>
     <ul class="supply">
       for supply in @class.supply.sorted_by(it => shortage_order(it)) {
