@@ -25,11 +25,14 @@ pub fn compare(ticks: [Place], planted: [Fault]) -> Comparison {
       and result.unplanted.has(place) == (is_ticked and not is_planted)
   }
 
-  faulty = planted.map(fault => fault.place)
+  claim result.found.size == found_count(ticks, planted)
+  claim result.missed.size == missed_count(ticks, planted)
+  claim result.unplanted.size == unplanted_count(ticks, planted)
+
   Comparison {
-    found: places.filter(place => ticks.has(place) and faulty.has(place)),
-    missed: places.filter(place => faulty.has(place) and not ticks.has(place)),
-    unplanted: places.filter(place => ticks.has(place) and not faulty.has(place)),
+    found: places.filter(place => ticks.has(place) and has_place(planted, place)),
+    missed: places.filter(place => has_place(planted, place) and not ticks.has(place)),
+    unplanted: places.filter(place => ticks.has(place) and not has_place(planted, place)),
   }
 }
 
@@ -38,6 +41,11 @@ pub data Score { found: Size, missed: Size, unplanted: Size, new_kinds: Size }
 
 // `met` is the kinds that she had met before this board.
 pub fn score(ticks: [Place], planted: [Fault], met: [FaultKind]) -> Score {
+  claim is_right_score(result, ticks, planted, met)
+
+  // Each planted fault is either found or missed, so no tick can earn more than was planted.
+  claim result.found + result.missed == places.count(place => is_planted_at(planted, place))
+
   Comparison { found, missed, unplanted } = compare(ticks, planted)
   Score {
     found: found.size,
@@ -47,6 +55,47 @@ pub fn score(ticks: [Place], planted: [Fault], met: [FaultKind]) -> Score {
   }
 }
 
+fn has_place(faults: [Fault], place: Place) -> Bool {
+  claim result == is_planted_at(faults, place)
+
+  faults.any(fault => fault.place == place)
+}
+
 pub fn has_kind(faults: [Fault], kind: FaultKind) -> Bool {
   faults.any(fault => fault.kind == kind)
 }
+
+// ## What a score has to be
+
+pub spec fn is_right_score(
+  given: Score,
+  ticks: [Place],
+  planted: [Fault],
+  met: [FaultKind],
+) -> Bool {
+  given.found == found_count(ticks, planted)
+    and given.missed == missed_count(ticks, planted)
+    and given.unplanted == unplanted_count(ticks, planted)
+    and given.new_kinds == FaultKind.all.count(
+      kind => (any fault in planted { fault.kind == kind }) and not met.has(kind)
+    )
+}
+
+spec fn found_count(ticks: [Place], planted: [Fault]) -> Int {
+  places.count(place => ticks.has(place) and is_planted_at(planted, place))
+}
+
+spec fn missed_count(ticks: [Place], planted: [Fault]) -> Int {
+  places.count(place => is_planted_at(planted, place) and not ticks.has(place))
+}
+
+spec fn unplanted_count(ticks: [Place], planted: [Fault]) -> Int {
+  places.count(place => ticks.has(place) and not is_planted_at(planted, place))
+}
+
+pub spec fn is_planted_at(planted: [Fault], place: Place) -> Bool {
+  any fault in planted { fault.place == place }
+}
+
+// The counts go over this list, so it mustn't skip a place or have one twice.
+pub proof fn each_place_counts_once(place: Place) { claim places.count(it => it == place) == 1 }
