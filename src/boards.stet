@@ -6,6 +6,7 @@ import ../share/faults { Faults }
 import ./access { MasterKey }
 import ./account
 import ./choosing { Status }
+import ./meaning
 import ./records
 import ./state { Board, BoardNumber, Location, State }
 
@@ -30,6 +31,11 @@ export query list(staff: Staff, db: State) -> List<BoardDetails> {
 }
 
 export query details(staff: Staff, db: State, number: Int) -> BoardDetails {
+  claim if succeeds {
+    (result.status is :flagged) == (meaning.is_flagged(db, number) and not db.loans.has(number))
+      and every place: Place { result.worn.has(place) == meaning.is_worn(db, number, place) }
+  }
+
   (board, key) = (access.board(db, staff, number), access.master_key(staff))
   standing = records.standing(db, key, number, board)
   BoardDetails {

@@ -1,20 +1,27 @@
 // Reads the school's private rows. Each of these takes the master key, so what it returns is never
 // for an apprentice's eyes.
+part records_proofs
+
 import server/private_rows { Private }
 import ../share/circuits { Place }
 import ../share/faults { FaultKind, Faults }
 import ./access { MasterKey }
 import ./choosing { Standing, Status }
 import ./marking { Findings, has_kind }
+import ./meaning
 import ./state { Attempt, AttemptKey, Board, Planting, Repair, State }
 import ./wear
 
 // The faults that are in a board now.
 pub fn planted(db: State, key: MasterKey, number: Int) -> Faults {
+  claim result == meaning.faults_now(db, number)
+
   planted_in(db, key, number, db.planting_count(number))
 }
 
 fn planted_in(db: State, key: MasterKey, number: Int, planting: Int) -> Faults {
+  claim result == meaning.faults_in(db, number, planting)
+
   stored = db.plantings.get((number, planting)) else return []
   key.open(stored).faults
 }
@@ -28,6 +35,9 @@ pub fn repairs_of(db: State, key: MasterKey, number: Int) -> List<Repair> {
 }
 
 fn findings(db: State, key: MasterKey, at: AttemptKey, stored: Private<Attempt>) -> Findings {
+  proved require identical(db.attempts.row(at), some(stored))
+  claim are_saved_at(db, at, result)
+
   (number, _, id) = at
   Attempt { planting, signed_out, handed_in, ticks, note, .. } = key.open(stored)
   planted = planted_in(db, key, number, planting)
@@ -39,12 +49,21 @@ pub fn findings_on(db: State, key: MasterKey, number: Int) -> List<Findings> {
 }
 
 pub fn findings_since_repair(db: State, key: MasterKey, number: Int) -> List<Findings> {
+  claim every place: Place {
+    wear.two_agree(result, place) == meaning.is_worn(db, number, place)
+  }
+
   rows = db.attempts.all().under((number, db.repair_count(number))).to_list()
-  rows.map(((at, stored)) => findings(db, key, at, stored))
+  gathered = rows.map(((at, stored)) => findings(db, key, at, stored))
+  proof reports_agree(db, number, gathered)
+  gathered
 }
 
 // A board is flagged if it has any of these.
 pub fn worn_places(db: State, key: MasterKey, number: Int) -> List<Place> {
+  claim every place: Place { result.has(place) == meaning.is_worn(db, number, place) }
+  claim result.is_empty() == not meaning.is_flagged(db, number)
+
   wear.worn_places(findings_since_repair(db, key, number))
 }
 
@@ -64,6 +83,10 @@ pub fn standings(db: State, key: MasterKey) -> List<Standing> {
 }
 
 pub fn standing(db: State, key: MasterKey, number: Int, board: Board) -> Standing {
+  claim result.number == number and result.faults == meaning.faults_now(db, number)
+  claim (result.status is :flagged) == (meaning.is_flagged(db, number) and not db.loans.has(number))
+  claim if result.status is :ready { not meaning.is_flagged(db, number) }
+
   faults = planted(db, key, number)
   status = status_of(
     db.loans.has(number),

@@ -5,6 +5,7 @@ import ../share/circuits { Circuit, Place, places }
 import ../share/faults { Note }
 import ./access
 import ./account
+import ./meaning
 import ./records
 import ./state { Remedy, State }
 import ./wear
@@ -28,6 +29,9 @@ pub data Condition {
 }
 
 export query condition(staff: Staff, db: State, number: Int) -> Condition {
+  claim succeeds == db.boards.has(number)
+  claim if succeeds { result.number == number and shows_the_wear(db, result) }
+
   board = access.board(db, staff, number)
   since_repair = records.findings_since_repair(db, access.master_key(staff), number)
   worn = wear.worn_places(since_repair)
@@ -42,6 +46,13 @@ export query condition(staff: Staff, db: State, number: Int) -> Condition {
     }),
   })
 
+  prove every place in worn { not wear.reports_of(since_repair, place).is_empty() }
+  prove every place in worn {
+    suspects[place - 1].place == place
+      and suspects[place - 1].is_worn
+      and not suspects[place - 1].reports.is_empty()
+  }
+
   Condition {
     number,
     circuit: board.circuit,
@@ -55,6 +66,15 @@ export query condition(staff: Staff, db: State, number: Int) -> Condition {
 
 // Every board that has a report, whether or not that's enough to flag it.
 export query reported(staff: Staff, db: State) -> List<Condition> {
+  // A board is listed for repair exactly when it's flagged.
+  claim succeeds
+    and every listed in result { db.boards.has(listed.number) and shows_the_wear(db, listed) }
+  claim succeeds and every number: Int {
+    if db.boards.has(number) and meaning.is_flagged(db, number) {
+      any listed in result { listed.number == number and listed.is_flagged }
+    }
+  }
+
   conditions = db.boards.all().keys().map(number => condition(staff, db, number))
   conditions.filter(it => not it.suspects.is_empty())
 }
@@ -79,4 +99,11 @@ export mutation record(
   db.add_repair(tx, number, remedy, worn, note)
   has_faults = not records.planted(db, access.master_key(staff), number).is_empty()
   if remedy is :reset and has_faults { db.add_planting(tx, number, []) }
+}
+
+spec fn shows_the_wear(db: State, shown: Condition) -> Bool {
+  shown.is_flagged == meaning.is_flagged(db, shown.number) and every place: Place {
+    meaning.is_worn(db, shown.number, place)
+      == any suspect in shown.suspects { suspect.place == place and suspect.is_worn }
+  }
 }

@@ -32,6 +32,8 @@ fn is_worn(since_repair: [Findings], place: Place) -> Bool {
 
 // The findings that ticked this place while nothing was planted there.
 pub fn reports_of(since_repair: [Findings], place: Place) -> List<Findings> {
+  claim if two_agree(since_repair, place) { not result.is_empty() }
+
   since_repair.filter(it => is_report(it, place))
 }
 
@@ -43,7 +45,7 @@ fn is_report(findings: Findings, place: Place) -> Bool {
 
 // ## The rule, as the brief gives it
 
-spec fn two_agree(since_repair: [Findings], place: Place) -> Bool {
+pub spec fn two_agree(since_repair: [Findings], place: Place) -> Bool {
   any first in since_repair {
     any second in since_repair {
       first.apprentice_id != second.apprentice_id
