@@ -6,6 +6,7 @@ import server/private_rows { Private }
 import ../share/circuits { Place }
 import ./choosing
 import ./marking { Score }
+import ./meaning
 import ./records
 import ./roles { Role }
 import ./state { Attempt, AttemptKey, Board, Loan, State }
@@ -81,17 +82,27 @@ pub fn Apprentice.attempts(self, db: State) -> List<(AttemptKey, Attempt)> {
 // number, a yes or a no, and counts.
 
 pub fn Apprentice.next_board(self, db: State) -> Int? {
+  claim if result is some(number) { meaning.is_next_for(db, @id, number) }
+  claim if result is none {
+    every number: Int { not meaning.suits(db, @id, number) }
+  }
+
   key = MasterKey {}
   choosing.choose(records.standings(db, key), records.kinds_met(db, key, @id))
 }
 
-// `State.rules` asks this of each new loan.
-pub fn may_be_given(db: State, apprentice_id: Str, number: Int) -> Bool {
+// `State.rules` asks this of each new loan. What she has met goes by `after`, in case the same
+// change hands in another board.
+pub fn may_be_given(before: State, after: State, apprentice_id: Str, number: Int) -> Bool {
+  claim result
+    == (meaning.is_on_shelf(before, number)
+      and meaning.has_new_kind(after, apprentice_id, meaning.faults_now(before, number)))
+
   key = MasterKey {}
-  saved = db.boards.get(number) else return false
+  saved = before.boards.get(number) else return false
   choosing.suits(
-    records.standing(db, key, number, saved),
-    records.kinds_met(db, key, apprentice_id),
+    records.standing(before, key, number, saved),
+    records.kinds_met(after, key, apprentice_id),
   )
 }
 

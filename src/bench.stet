@@ -5,6 +5,8 @@ import server/private_rows { Private }
 import ../share/circuits { Circuit, Place, with_tick }
 import ../share/faults { Note }
 import ./access
+import ./meaning
+import ./roles { Role }
 import ./state { Attempt, Loan, State }
 
 // What she has ticked on one loan. Handing in sends it back, so that what's marked is what she saw.
@@ -27,6 +29,18 @@ export query current(user: User, db: State) -> OpenBoard? {
 }
 
 export mutation sign_out(edit db: State, edit tx: Tx) {
+  // An apprentice with no board is given one whenever one suits her, and it's the next for her.
+  spec may_ask =
+    old tx.role < Role.instructor.rank() and not meaning.has_board(old db, old tx.user_id)
+  claim succeeds == (may_ask and any number: Int { meaning.suits(old db, old tx.user_id, number) })
+  claim if succeeds {
+    any number: Int {
+      meaning.is_next_for(old db, old tx.user_id, number)
+        and db.loans.differs_only_at(old db.loans, number)
+        and db.loans.row(number)?.owner == old tx.user_id
+    }
+  }
+
   apprentice = access.acting_apprentice(tx)
   if db.loans.count_by(it => it.holder, apprentice.id) > 0 {
     fail calls.invalid("You already have a board. Hand it in or put it back first.")

@@ -24,6 +24,17 @@ pub fn choose(boards: [Standing], met: [FaultKind]) -> Int? {
     }
   }
 
+  // No board that suits her has been used less, and none before it has been used as little.
+  claim if result is some(number) {
+    any i, board in boards {
+      board.number == number and suits(board, met) and every j, other in boards {
+        if suits(other, met) {
+          board.uses < other.uses or (board.uses == other.uses and i <= j)
+        }
+      }
+    }
+  }
+
   boards.filter(board => suits(board, met)).min_by(board => board.uses)?.number
 }
 

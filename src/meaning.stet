@@ -17,6 +17,8 @@ pub spec fn last_planting(db: State, number: Int) -> Int { db.plantings.count_in
 pub spec fn last_repair(db: State, number: Int) -> Int { db.repairs.count_in(:under(number)) }
 
 pub spec fn faults_in(db: State, number: Int, planting: Int) -> [Fault] {
+  // A proof's numbers have no limit.
+  if not Int.min_value() <= planting <= Int.max_value() { return [] }
   inside(db.plantings.row((number, planting)))?.faults else []
 }
 
@@ -51,4 +53,51 @@ pub spec fn is_worn(db: State, number: Int, place: Place) -> Bool {
 
 pub spec fn is_flagged(db: State, number: Int) -> Bool {
   any place: Place { is_worn(db, number, place) }
+}
+
+// ## The choice of board
+
+// She has met a kind once she has handed in a board that had it.
+pub spec fn has_met(db: State, apprentice_id: Str, kind: FaultKind) -> Bool {
+  any at: AttemptKey { met_at(db, at, apprentice_id, kind) }
+}
+
+spec fn met_at(db: State, at: AttemptKey, apprentice_id: Str, kind: FaultKind) -> Bool {
+  db.attempts.row(at) is some(stored)
+    and stored.owner == apprentice_id
+    and inside(db.attempts.row(at)) is some(attempt)
+    and any fault in faults_in(db, at.0, attempt.planting) { fault.kind == kind }
+}
+
+pub spec fn has_board(db: State, apprentice_id: Str) -> Bool {
+  any number: Int {
+    db.loans.row(number) is some(loan) and loan.owner == apprentice_id
+  }
+}
+
+pub spec fn is_on_shelf(db: State, number: Int) -> Bool {
+  db.boards.row(number) is some(board)
+    and not board.is_set_aside
+    and db.loans.row(number) is none
+    and not is_flagged(db, number)
+}
+
+pub spec fn has_new_kind(db: State, apprentice_id: Str, faults: [Fault]) -> Bool {
+  any fault in faults { not has_met(db, apprentice_id, fault.kind) }
+}
+
+pub spec fn suits(db: State, apprentice_id: Str, number: Int) -> Bool {
+  is_on_shelf(db, number) and has_new_kind(db, apprentice_id, faults_now(db, number))
+}
+
+pub spec fn uses(db: State, number: Int) -> Int { db.attempts.count_in(:under(number)) }
+
+// Of the boards that suit her, this is the least used, and then has the lowest number.
+pub spec fn is_next_for(db: State, apprentice_id: Str, number: Int) -> Bool {
+  suits(db, apprentice_id, number) and every other: Int {
+    if suits(db, apprentice_id, other) {
+      uses(db, number) < uses(db, other)
+        or (uses(db, number) == uses(db, other) and number <= other)
+    }
+  }
 }

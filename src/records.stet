@@ -68,24 +68,56 @@ pub fn worn_places(db: State, key: MasterKey, number: Int) -> List<Place> {
 }
 
 pub fn findings_by(db: State, key: MasterKey, apprentice_id: Str) -> List<Findings> {
+  claim every findings in result {
+    findings.apprentice_id == apprentice_id
+      and any at: AttemptKey { are_saved_at(db, at, findings) }
+  }
+
+  claim every at: AttemptKey {
+    if db.attempts.row(at) is some(stored) and stored.owner == apprentice_id {
+      any findings in result { are_saved_at(db, at, findings) }
+    }
+  }
+
   rows = db.attempts.all_with_key(it => it.apprentice, apprentice_id).to_list()
   rows.map(((at, stored)) => findings(db, key, at, stored))
 }
 
 pub fn kinds_met(db: State, key: MasterKey, apprentice_id: Str) -> List<FaultKind> {
+  claim every kind: FaultKind { result.has(kind) == meaning.has_met(db, apprentice_id, kind) }
+
   faults = findings_by(db, key, apprentice_id).flat_map(it => it.planted)
   FaultKind.all.filter(kind => has_kind(faults, kind))
 }
 
 // Every board, in the order of their numbers.
 pub fn standings(db: State, key: MasterKey) -> List<Standing> {
-  db.boards.all().to_list().map(((number, board)) => standing(db, key, number, board))
+  claim every board in result { is_how_it_stands(db, board) }
+  claim every number: Int {
+    if db.boards.has(number) {
+      any board in result { board.number == number }
+    }
+  }
+
+  claim every j in 0..result.size {
+    every i in 0..j { result[i].number < result[j].number }
+  }
+
+  rows = db.boards.all().to_list()
+  prove identical(rows, db.boards.entries())
+  prove every j in 0..rows.size {
+    every i in 0..j { rows[i].0 < rows[j].0 }
+  }
+
+  all = rows.map(((number, board)) => standing(db, key, number, board))
+  prove all.size == rows.size and every i in 0..rows.size { all[i].number == rows[i].0 }
+  all
 }
 
 pub fn standing(db: State, key: MasterKey, number: Int, board: Board) -> Standing {
-  claim result.number == number and result.faults == meaning.faults_now(db, number)
+  proved require db.boards.row(number) == board
+  claim result.number == number and is_how_it_stands(db, result)
   claim (result.status is :flagged) == (meaning.is_flagged(db, number) and not db.loans.has(number))
-  claim if result.status is :ready { not meaning.is_flagged(db, number) }
 
   faults = planted(db, key, number)
   status = status_of(
@@ -103,4 +135,11 @@ table status_of(is_out: Bool, is_flagged: Bool, is_set_aside: Bool, has_faults: 
   _    | _    | true | _     => :set_aside
   _    | _    | _    | false => :unplanted
   _    | _    | _    | true  => :ready
+}
+
+pub spec fn is_how_it_stands(db: State, board: Standing) -> Bool {
+  board.faults == meaning.faults_now(db, board.number)
+    and board.uses == meaning.uses(db, board.number)
+    and (board.status is :ready)
+      == (meaning.is_on_shelf(db, board.number) and board.faults.size > 0)
 }

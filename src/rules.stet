@@ -63,7 +63,7 @@ pub fn loans_are_own(before: State, after: State, tx: Tx) -> Bool {
 pub fn new_loans_suit(before: State, after: State) -> Bool {
   after.loans.all_changes(before.loans, (number, old_loan, new_loan) => {
     old_loan is not none
-      or (new_loan is some(loan) and access.may_be_given(before, loan.owner, number))
+      or (new_loan is some(loan) and access.may_be_given(before, after, loan.owner, number))
   })
 }
 

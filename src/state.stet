@@ -142,10 +142,11 @@ pub State is saved_state.Stored {
     )
     proved require kept_own_loan
 
-    tx.guard_rule(
+    kept_suitable = tx.keeps_rule(
       "she is only given a board that's ready and has a kind new to her",
       rules.new_loans_suit(before, after),
     )
+    proved require kept_suitable
 
     kept_from_holder = tx.keeps_rule(
       "findings come from the apprentice who hands the board in",

@@ -23,12 +23,16 @@ fn loan_to(holder: Str) -> Private<Loan> {
   Private(holder, Loan { id: "loan", since: Moment.epoch() })
 }
 
-fn attempt_by(apprentice_id: Str, planting_number: Int = 1) -> Private<Attempt> {
+fn attempt_by(
+  apprentice_id: Str,
+  planting_number: Int = 1,
+  ticks: [Place] = [],
+) -> Private<Attempt> {
   attempt = Attempt {
     planting: planting_number,
     signed_out: Moment.epoch(),
     handed_in: Moment.epoch(),
-    ticks: [],
+    ticks,
     note: "",
     score: Score { found: 0, missed: 0, unplanted: 0, new_kinds: 0 },
   }
@@ -58,9 +62,12 @@ fn sample_state() -> State {
   sample
 }
 
-// Returns the name of the rule that refuses this edit, if any does. Ivy is the only instructor.
 fn broken_by(user_id: Str, make_edit: fn(edit State)) -> Text? {
-  before = sample_state()
+  broken_in(sample_state(), user_id, make_edit)
+}
+
+// Returns the name of the rule that refuses this edit, if any does. Ivy is the only instructor.
+fn broken_in(before: State, user_id: Str, make_edit: fn(edit State)) -> Text? {
   role = if user_id == "ivy" { Role.instructor } else { Role.apprentice }
   var after = copy before, tx = saved_state.fake_tx(user_id, Moment.epoch(), role.rank())
   make_edit(edit after)
@@ -123,6 +130,27 @@ test "she is only given a board that's ready and has a kind new to her" {
     db.loans.remove(2)
     db.loans.put(1, loan_to("ann"))
   }) == rule
+}
+
+test "she isn't given a board that's set aside or flagged" {
+  rule = "she is only given a board that's ready and has a kind new to her"
+  var set_aside = sample_state(), reported = sample_state()
+  set_aside.boards.put(1, Board { ..spare_board, is_set_aside: true })
+  expect broken_in(set_aside, "bo", db => db.loans.put(1, loan_to("bo"))) == rule
+
+  reported.attempts.insert((1, 1, "first"), attempt_by("cy", ticks: [8]))
+  expect broken_in(reported, "bo", db => db.loans.put(1, loan_to("bo"))) is none
+  reported.attempts.insert((1, 1, "second"), attempt_by("di", ticks: [8]))
+  expect broken_in(reported, "bo", db => db.loans.put(1, loan_to("bo"))) == rule
+}
+
+test "a kind isn't new to her if the same change hands it in" {
+  var before = sample_state()
+  before.attempts.remove((1, 0, "earlier"))
+  expect broken_in(before, "ann", db => {
+    hand_in(edit db, attempt_by("ann"))
+    db.loans.put(1, loan_to("ann"))
+  }) == "she is only given a board that's ready and has a kind new to her"
 }
 
 test "findings come from the apprentice who hands the board in" {
