@@ -107,6 +107,13 @@ pub fn may_be_given(before: State, after: State, apprentice_id: Str, number: Int
 }
 
 pub fn Apprentice.score(self, db: State, number: Int, ticks: [Place]) -> Score {
+  score_of(db, @id, number, ticks)
+}
+
+// `State.rules` asks this of each hand-in.
+pub fn score_of(db: State, apprentice_id: Str, number: Int, ticks: [Place]) -> Score {
+  claim meaning.is_her_score(db, apprentice_id, number, ticks, result)
+
   key = MasterKey {}
-  marking.score(ticks, records.planted(db, key, number), records.kinds_met(db, key, @id))
+  marking.score(ticks, records.planted(db, key, number), records.kinds_met(db, key, apprentice_id))
 }

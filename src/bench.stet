@@ -7,7 +7,7 @@ import ../share/faults { Note }
 import ./access
 import ./meaning
 import ./roles { Role }
-import ./state { Attempt, Loan, State }
+import ./state { Attempt, AttemptKey, Loan, State }
 
 // What she has ticked on one loan. Handing in sends it back, so that what's marked is what she saw.
 pub data Sheet { loan_id: Text, ticks: List<Place> }
@@ -55,6 +55,19 @@ export mutation sign_out(edit db: State, edit tx: Tx) {
 }
 
 export mutation tick(edit db: State, edit tx: Tx, loan_id: Text, place: Place, is_ticked: Bool) {
+  // It changes that one tick on her own loan.
+  claim if succeeds {
+    any number: Int {
+      db.loans.differs_only_at(old db.loans, number)
+        and meaning.inside((old db).loans.row(number)) is some(was)
+        and meaning.inside(db.loans.row(number)) is some(loan)
+        and was.id == loan_id
+        and every other: Place {
+          loan.ticks.has(other) == if other == place { is_ticked } else { was.ticks.has(other) }
+        }
+    }
+  }
+
   apprentice = access.acting_apprentice(tx)
   (number, loan) = apprentice.held_loan(db, loan_id)
   ticks = with_tick(loan.ticks, place, is_ticked)
@@ -68,6 +81,17 @@ export mutation put_back(edit db: State, edit tx: Tx, loan_id: Text) {
 }
 
 export mutation hand_in(edit db: State, edit tx: Tx, seen: Seen<Sheet>, note: Note) {
+  // What's saved is the sheet that she saw.
+  claim if succeeds {
+    any at: AttemptKey {
+      (old db).attempts.row(at) is none
+        and meaning.inside(db.attempts.row(at)) is some(saved)
+        and at.2 == seen.value.loan_id
+        and saved.ticks == seen.value.ticks
+        and saved.note == note
+    }
+  }
+
   apprentice = access.acting_apprentice(tx)
   (number, loan) = apprentice.held_loan(db, seen.value.loan_id)
   seen.check_unchanged(

@@ -3,6 +3,7 @@
 import server/private_rows { Private }
 import ../share/circuits { Place }
 import ../share/faults { Fault, FaultKind }
+import ./marking { Score }
 import ./state { Attempt, AttemptKey, State }
 
 pub spec fn inside<T>(row: Private<T>?) -> T? {
@@ -100,4 +101,17 @@ pub spec fn is_next_for(db: State, apprentice_id: Str, number: Int) -> Bool {
         or (uses(db, number) == uses(db, other) and number <= other)
     }
   }
+}
+
+// ## The score
+
+pub spec fn is_her_score(
+  db: State,
+  apprentice_id: Str,
+  number: Int,
+  ticks: [Place],
+  given: Score,
+) -> Bool {
+  met = FaultKind.all.filter(kind => has_met(db, apprentice_id, kind))
+  marking.is_right_score(given, ticks, faults_now(db, number), met)
 }

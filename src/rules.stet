@@ -1,11 +1,18 @@
 // The tests that `State.rules` makes of every change. Each compares the State before the change
 // with the State after it, and looks only at the rows that changed.
+import server/private_rows { Private }
 import server/saved_state { Tx }
 import ./access
 import ./roles { Role }
 import ./state { State }
 
 fn is_instructor(tx: Tx) -> Bool { tx.role >= Role.instructor.rank() }
+
+// main.stet allows this only under `State.rules`.
+fn opened<T: Copy + Owned>(row: Private<T>?) -> T? {
+  stored = try row
+  stored.read(private_rows.read_as(stored.owner))
+}
 
 pub fn names_are_own(before: State, after: State, tx: Tx) -> Bool {
   after.names.all_changes(before.names, (id, _, _) => id == tx.user_id or is_instructor(tx))
@@ -75,5 +82,31 @@ pub fn findings_are_from_holders(before: State, after: State, tx: Tx) -> Bool {
       and not is_instructor(tx)
       and before.loans.get(key.0)?.owner == tx.user_id
       and not after.loans.has(key.0)
+  })
+}
+
+pub fn findings_are_filed_right(before: State, after: State) -> Bool {
+  after.attempts.all_changes(before.attempts, (key, _, row) => {
+    attempt = opened(row) else return true
+    attempt.planting == before.planting_count(key.0) and key.1 == before.repair_count(key.0)
+  })
+}
+
+pub fn findings_match_their_loans(before: State, after: State, tx: Tx) -> Bool {
+  after.attempts.all_changes(before.attempts, (key, _, row) => {
+    attempt = opened(row) else return true
+    opened(before.loans.get(key.0)) is some(loan)
+      and key.2 == loan.id
+      and attempt.ticks == loan.ticks
+      and attempt.signed_out == loan.since
+      and attempt.handed_in == tx.now
+  })
+}
+
+pub fn scores_are_right(before: State, after: State) -> Bool {
+  after.attempts.all_changes(before.attempts, (key, _, row) => {
+    stored = row else return true
+    opened(row) is some(attempt)
+      and attempt.score == access.score_of(before, stored.owner, key.0, attempt.ticks)
   })
 }

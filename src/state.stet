@@ -104,7 +104,7 @@ pub State is saved_state.Stored {
   // nothing is saved. Each `proved require` shows that no mutation can break its rule.
   fn rules(before: State, after: State, edit tx: Tx) {
     // A new table won't compile until it's listed here, as a reminder to give it a rule.
-    State { attempts, names: _, boards: _, plantings: _, repairs: _, loans: _ } = after
+    State { attempts: _, names: _, boards: _, plantings: _, repairs: _, loans: _ } = after
 
     tx.guard_rule(
       "only an instructor can set someone else's name",
@@ -154,15 +154,23 @@ pub State is saved_state.Stored {
     )
     proved require kept_from_holder
 
-    // This one looks inside a private row, which main.stet allows only here.
-    is_filed_right = attempts.all_changes(before.attempts, (key, _, row) => {
-      stored = row else return true
-      stored.read(private_rows.read_as(stored.owner))?.planting == before.planting_count(key.0)
-        and key.1 == before.repair_count(key.0)
-    })
-
-    kept_filing = tx.keeps_rule("findings are filed against the board as it is now", is_filed_right)
+    kept_filing = tx.keeps_rule(
+      "findings are filed against the board as it is now",
+      rules.findings_are_filed_right(before, after),
+    )
     proved require kept_filing
+
+    kept_ticks = tx.keeps_rule(
+      "her findings are what she ticked",
+      rules.findings_match_their_loans(before, after, tx),
+    )
+    proved require kept_ticks
+
+    kept_score = tx.keeps_rule(
+      "her score is her ticks against what was planted",
+      rules.scores_are_right(before, after),
+    )
+    proved require kept_score
   }
 }
 

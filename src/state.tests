@@ -23,21 +23,23 @@ fn loan_to(holder: Str) -> Private<Loan> {
   Private(holder, Loan { id: "loan", since: Moment.epoch() })
 }
 
+// These are what Ann would hand in for board 2. She has ticked nothing, and has met its kind
+// before.
+const fair_attempt = Attempt {
+  planting: 1,
+  signed_out: Moment.epoch(),
+  handed_in: Moment.epoch(),
+  ticks: [],
+  note: "",
+  score: Score { found: 0, missed: 1, unplanted: 0, new_kinds: 0 },
+}
+
 fn attempt_by(
   apprentice_id: Str,
   planting_number: Int = 1,
   ticks: [Place] = [],
 ) -> Private<Attempt> {
-  attempt = Attempt {
-    planting: planting_number,
-    signed_out: Moment.epoch(),
-    handed_in: Moment.epoch(),
-    ticks,
-    note: "",
-    score: Score { found: 0, missed: 0, unplanted: 0, new_kinds: 0 },
-  }
-
-  Private(apprentice_id, attempt)
+  Private(apprentice_id, Attempt { ..fair_attempt, planting: planting_number, ticks })
 }
 
 // Saves an attempt at board 2, and ends its loan.
@@ -168,4 +170,33 @@ test "findings are filed against the board as it is now" {
     db.attempts.put((2, 1, "loan"), attempt_by("ann"))
     db.loans.remove(2)
   }) == rule
+}
+
+test "her findings are what she ticked" {
+  rule = "her findings are what she ticked"
+  later = Moment.epoch() + 1s
+  forged = each(
+    Attempt { ..fair_attempt, ticks: [3] },
+    Attempt { ..fair_attempt, signed_out: later },
+    Attempt { ..fair_attempt, handed_in: later },
+  )
+  expect broken_by("ann", db => hand_in(edit db, Private("ann", forged))) == rule
+
+  // One loan can't be handed in twice.
+  expect broken_by("ann", db => {
+    hand_in(edit db, attempt_by("ann"))
+    db.attempts.put((2, 0, "again"), attempt_by("ann"))
+  }) == rule
+}
+
+test "her score is her ticks against what was planted" {
+  fair = fair_attempt.score
+  score = each(
+    Score { ..fair, found: 1 },
+    Score { ..fair, missed: 0 },
+    Score { ..fair, unplanted: 1 },
+    Score { ..fair, new_kinds: 1 },
+  )
+  expect broken_by("ann", db => hand_in(edit db, Private("ann", Attempt { ..fair_attempt, score })))
+    == "her score is her ticks against what was planted"
 }
