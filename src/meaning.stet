@@ -27,6 +27,24 @@ pub spec fn faults_now(db: State, number: Int) -> [Fault] {
   faults_in(db, number, last_planting(db, number))
 }
 
+// No row is later than the last, and no findings are filed against what hasn't happened yet.
+// `State.invariants` proves that this is always true.
+pub spec fn is_in_order(db: State) -> Bool {
+  (every key: (Int, Int) {
+    if db.plantings.row(key) is not none { 1 <= key.1 <= last_planting(db, key.0) }
+  })
+    and (every key: (Int, Int) {
+      if db.repairs.row(key) is not none { 1 <= key.1 <= last_repair(db, key.0) }
+    })
+    and every at: AttemptKey {
+      if inside(db.attempts.row(at)) is some(attempt) {
+        attempt.planting <= last_planting(db, at.0) and at.1 <= last_repair(db, at.0)
+      }
+    }
+}
+
+pub proof fn new_state_is_in_order() { claim is_in_order(State {}) }
+
 // ## The flag
 
 pub spec fn is_since_repair(db: State, at: AttemptKey, number: Int) -> Bool {

@@ -7,7 +7,7 @@ import ./access
 import ./account
 import ./meaning
 import ./records
-import ./state { Remedy, State }
+import ./state { AttemptKey, Remedy, State }
 import ./wear
 
 pub data Report { key id: Text, apprentice: Text, at: Moment, note: Text }
@@ -87,6 +87,20 @@ export mutation record(
   remedy: Remedy,
   note: Note,
 ) {
+  claim if succeeds {
+    any nth: Int {
+      nth == meaning.last_repair(db, seen.value.number)
+        and meaning.inside(db.repairs.row((seen.value.number, nth)))?.remedy == remedy
+    }
+  }
+
+  // Either remedy clears the flag, and every report that could go toward another.
+  claim if succeeds and meaning.is_in_order(old db) {
+    every at: AttemptKey {
+      every place: Place { not meaning.is_report(db, at, seen.value.number, place) }
+    }
+  }
+
   number = seen.value.number
   _ = access.board_to_work_on(db, staff, number)
   current = condition(staff, db, number)
@@ -99,6 +113,8 @@ export mutation record(
   db.add_repair(tx, number, remedy, worn, note)
   has_faults = not records.planted(db, access.master_key(staff), number).is_empty()
   if remedy is :reset and has_faults { db.add_planting(tx, number, []) }
+  prove identical(db.attempts, old db.attempts)
+  prove meaning.last_repair(db, number) == meaning.last_repair(old db, number) + 1
 }
 
 spec fn shows_the_wear(db: State, shown: Condition) -> Bool {

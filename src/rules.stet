@@ -3,12 +3,13 @@
 import server/private_rows { Private }
 import server/saved_state { Tx }
 import ./access
+import ./meaning
 import ./roles { Role }
 import ./state { State }
 
 fn is_instructor(tx: Tx) -> Bool { tx.role >= Role.instructor.rank() }
 
-// main.stet allows this only under `State.rules`.
+// main.stet allows this only under `State.rules` and `State.invariants`.
 fn opened<T: Copy + Owned>(row: Private<T>?) -> T? {
   stored = try row
   stored.read(private_rows.read_as(stored.owner))
@@ -41,6 +42,27 @@ pub fn history_stays(before: State, after: State) -> Bool {
 pub fn boards_out_are_left_alone(before: State, after: State) -> Bool {
   after.plantings.all_changes(before.plantings, (key, _, _) => not before.loans.has(key.0))
     and after.repairs.all_changes(before.repairs, (key, _, _) => not before.loans.has(key.0))
+}
+
+// A board's last planting and last repair are found by counting its rows.
+pub fn history_is_numbered(before: State, after: State) -> Bool {
+  after.plantings.all_changes(before.plantings, ((number, nth), _, _) => {
+    after.boards.has(number) and before.planting_count(number) < nth <= after.planting_count(number)
+  })
+    and after.repairs.all_changes(before.repairs, ((number, nth), _, _) => {
+      after.boards.has(number) and before.repair_count(number) < nth <= after.repair_count(number)
+    })
+}
+
+pub fn remedies_take_effect(before: State, after: State) -> Bool {
+  after.repairs.all_changes(before.repairs, ((number, _), _, row) => {
+    repair = opened(row) else return true
+    last = after.planting_count(number)
+    match repair.remedy {
+      :fixed => last == before.planting_count(number)
+      :reset => opened(after.plantings.get((number, last)))?.faults.is_empty() else true
+    }
+  })
 }
 
 // ## Loans
@@ -109,4 +131,18 @@ pub fn scores_are_right(before: State, after: State) -> Bool {
     opened(row) is some(attempt)
       and attempt.score == access.score_of(before, stored.owner, key.0, attempt.ticks)
   })
+}
+
+// ## All of the rows
+
+pub fn history_is_in_order(db: State) -> Bool {
+  claim result == meaning.is_in_order(db)
+
+  db.plantings.all().keys().all(((number, nth)) => 1 <= nth <= db.planting_count(number))
+    and db.repairs.all().keys().all(((number, nth)) => 1 <= nth <= db.repair_count(number))
+    and db.attempts.all().to_list().all((((number, repair, _), row)) => {
+      opened(row) is some(attempt)
+        and attempt.planting <= db.planting_count(number)
+        and repair <= db.repair_count(number)
+    })
 }

@@ -7,6 +7,7 @@ import server/store
 import ../share/circuits { Circuit, Place }
 import ../share/faults { Faults, Note }
 import ./marking { Score }
+import ./meaning
 import ./roles { Role }
 import ./rules
 
@@ -126,6 +127,18 @@ pub State is saved_state.Stored {
     )
     proved require kept_left_alone
 
+    kept_numbers = tx.keeps_rule(
+      "a planting or a repair takes its board's next number",
+      rules.history_is_numbered(before, after),
+    )
+    proved require kept_numbers
+
+    kept_remedy = tx.keeps_rule(
+      "a fix leaves the planted faults in, and a reset takes them out",
+      rules.remedies_take_effect(before, after),
+    )
+    proved require kept_remedy
+
     kept_holder = tx.keeps_rule(
       "a board is out to one person at a time",
       rules.loans_keep_their_holders(before, after),
@@ -172,6 +185,16 @@ pub State is saved_state.Stored {
     )
     proved require kept_score
   }
+
+  // A release tests the rows that it starts with, for which `before` is empty. From then on, each
+  // change is proved to keep them in order, so it needn't walk them.
+  fn invariants(before: State, after: State, edit checks: saved_state.Checks) {
+    is_in_order = before.plantings.size() > 0 or rules.history_is_in_order(after)
+    checks.guard_rule("the history is in order", is_in_order)
+    proved require if meaning.is_in_order(before) and checks.have_passed() and is_in_order {
+      meaning.is_in_order(after)
+    }
+  }
 }
 
 // The board that a loan or an attempt refers to.
@@ -188,6 +211,8 @@ pub fn State.has_history(self, number: Int) -> Bool {
 }
 
 pub fn State.add_planting(edit self, tx: Tx, number: Int, faults: Faults) {
+  claim meaning.faults_now(self, number) == faults
+
   planting = Planting { faults, instructor_id: tx.user_id, at: tx.now }
   @plantings.insert((number, @planting_count(number) + 1), Private(instructors, planting))
 }

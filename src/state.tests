@@ -5,19 +5,22 @@ import ../share/faults { Fault }
 
 const spare_board = Board { circuit: :lighting, location: "" }
 
-const planting = Private(instructors, Planting {
-  faults: [Fault { place: 3, kind: :open_line }],
-  instructor_id: "ivy",
-  at: Moment.epoch(),
-})
+const planting = planting_of([Fault { place: 3, kind: :open_line }])
+const repair = repair_by(:fixed)
 
-const repair = Private(instructors, Repair {
-  remedy: :fixed,
-  worn: [],
-  note: "",
-  instructor_id: "ivy",
-  at: Moment.epoch(),
-})
+fn planting_of(faults: Faults) -> Private<Planting> {
+  Private(instructors, Planting { faults, instructor_id: "ivy", at: Moment.epoch() })
+}
+
+fn repair_by(remedy: Remedy) -> Private<Repair> {
+  Private(instructors, Repair {
+    remedy,
+    worn: [],
+    note: "",
+    instructor_id: "ivy",
+    at: Moment.epoch(),
+  })
+}
 
 fn loan_to(holder: Str) -> Private<Loan> {
   Private(holder, Loan { id: "loan", since: Moment.epoch() })
@@ -107,6 +110,47 @@ test "nobody works on a board while it's out" {
   rule = "nobody works on a board while it's out"
   expect broken_by("ivy", db => db.plantings.put((2, 2), planting)) == rule
   expect broken_by("ivy", db => db.repairs.put((2, 1), repair)) == rule
+}
+
+test "a planting or a repair takes its board's next number" {
+  rule = "a planting or a repair takes its board's next number"
+  next = each((1, 2), (3, 1))
+  expect broken_by("ivy", db => db.plantings.put(next, planting)) is none
+  expect broken_by("ivy", db => db.repairs.put(next, repair)) is none
+
+  // The last of these is for a board that isn't in the register.
+  wrong = each((1, 3), (1, 0), (3, 2), (3, 0), (9, 1))
+  expect broken_by("ivy", db => db.plantings.put(wrong, planting)) == rule
+  expect broken_by("ivy", db => db.repairs.put(wrong, repair)) == rule
+}
+
+test "a fix leaves the planted faults in, and a reset takes them out" {
+  rule = "a fix leaves the planted faults in, and a reset takes them out"
+  (remedy, takes_them_out) = (each(Remedy.all), each(false, true))
+  broken = broken_by("ivy", db => {
+    db.repairs.put((1, 2), repair_by(remedy))
+    if takes_them_out { db.plantings.put((1, 2), planting_of([])) }
+  })
+
+  expect broken == if takes_them_out == (remedy is :reset) { none } else { some(rule) }
+
+  // Board 3 has nothing to take out.
+  expect broken_by("ivy", db => db.repairs.put((3, 1), repair_by(:reset))) is none
+}
+
+type Disorder = skipped_planting | skipped_repair | later_planting | later_repair
+
+test "the test that a release makes of its rows finds a history that's out of order" {
+  var saved = sample_state()
+  expect rules.history_is_in_order(saved)
+  match each(Disorder.all) {
+    :skipped_planting => saved.plantings.put((1, 3), planting)
+    :skipped_repair => saved.repairs.put((2, 2), repair)
+    :later_planting => saved.attempts.put((1, 1, "odd"), attempt_by("bo", planting_number: 2))
+    :later_repair => saved.attempts.put((1, 2, "odd"), attempt_by("bo"))
+  }
+
+  expect not rules.history_is_in_order(saved)
 }
 
 test "a board is out to one person at a time, and a person has one board" {
