@@ -60,8 +60,24 @@ pub fn Apprentice.open<T: Copy + Owned>(self, stored: Private<T>) -> T? {
   stored.read(private_rows.read_as(@id))
 }
 
+pub fn Apprentice.has_board(self, db: State) -> Bool {
+  claim result == meaning.has_board(db, @id)
+
+  db.loans.count_by(it => it.holder, @id) > 0
+}
+
 // The board that she has out, by its number.
 pub fn Apprentice.loan(self, db: State) -> (Int, Loan)? {
+  claim if result is some((number, loan)) {
+    db.loans.row(number)?.owner == @id
+      and identical(meaning.inside(db.loans.row(number)), some(loan))
+      and every other: Int {
+        if db.loans.row(other)?.owner == @id { number <= other }
+      }
+  } else {
+    not meaning.has_board(db, @id)
+  }
+
   (number, stored) = try db.loans.all_with_key(it => it.holder, @id).to_list().first()
   (number, try @open(stored))
 }
@@ -73,8 +89,14 @@ pub fn Apprentice.held_loan(self, db: State, loan_id: Str) -> (Int, Loan) {
 }
 
 pub fn Apprentice.attempts(self, db: State) -> List<(AttemptKey, Attempt)> {
+  spec hers = meaning.attempts_by(db, @id)
+  claim result.size == hers.size and every i, (at, stored) in hers {
+    result[i].0 == at and identical(some(result[i].1), meaning.inside(some(stored)))
+  }
+
   rows = db.attempts.all_with_key(it => it.apprentice, @id).to_list()
-  rows.filter_map(((key, stored)) => (key, try @open(stored)))
+  proof same_members_sorted(rows, hers, (a, b) => a.0 < b.0)
+  rows.map(((key, stored)) => (key, @open(stored) else panic("that index goes by owner")))
 }
 
 // ## What the master key does for an apprentice

@@ -42,7 +42,7 @@ export mutation sign_out(edit db: State, edit tx: Tx) {
   }
 
   apprentice = access.acting_apprentice(tx)
-  if db.loans.count_by(it => it.holder, apprentice.id) > 0 {
+  if apprentice.has_board(db) {
     fail calls.invalid("You already have a board. Hand it in or put it back first.")
   }
 

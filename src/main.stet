@@ -13,7 +13,9 @@ import server/http
 import server/private_rows
 import server/saved_state
 import ./access
+import ./bench
 import ./people
+import ./privacy
 import ./routes
 import ./state { database }
 
@@ -24,6 +26,12 @@ claim never uses private_rows.read_as except [
   state.State.rules,
   state.State.invariants,
 ]
+
+// These use the master key for an apprentice, so only what privacy.stet covers may ask them. An
+// export that scored her ticks before she handed them in would let her probe for the faults.
+claim never uses access.Apprentice.next_board except [bench.sign_out]
+claim never uses access.score_of except [bench.hand_in, state.State.rules]
+claim never uses access.may_be_given except [state.State.rules]
 
 fn main() {
   system.private_file_modes()  // so that this machine's other users can't read what it saves

@@ -133,3 +133,9 @@ pub spec fn is_her_score(
   met = FaultKind.all.filter(kind => has_met(db, apprentice_id, kind))
   marking.is_right_score(given, ticks, faults_now(db, number), met)
 }
+
+// ## Her own rows
+
+pub spec fn attempts_by(db: State, apprentice_id: Str) -> [(AttemptKey, Private<Attempt>)] {
+  db.attempts.entries().filter(row => row.1.owner == apprentice_id)
+}

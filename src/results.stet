@@ -4,7 +4,7 @@ import calls
 import time
 import server/backend { User }
 import ../share/circuits { Circuit, Place }
-import ./access
+import ./access { Apprentice }
 import ./marking { Score }
 import ./state { State }
 
@@ -23,7 +23,18 @@ pub data OwnResult {
 export query mine(user: User, db: State) -> List<OwnResult> {
   claim never uses access.MasterKey.open
 
-  results = access.apprentice(user).attempts(db).map((((number, _, id), attempt)) => OwnResult {
+  in_saved_order(access.apprentice(user), db).sorted_by(it => it.id[..]).reversed()
+}
+
+export query one(user: User, db: State, id: Text) -> OwnResult {
+  claim never uses access.MasterKey.open
+
+  mine(user, db).first_where(it => it.id == id)
+    else fail calls.not_found("You have no such result.")
+}
+
+pub fn in_saved_order(apprentice: Apprentice, db: State) -> List<OwnResult> {
+  apprentice.attempts(db).map((((number, _, id), attempt)) => OwnResult {
     id,
     number,
     circuit: db.used_board(number).circuit,
@@ -33,13 +44,4 @@ export query mine(user: User, db: State) -> List<OwnResult> {
     note: attempt.note,
     score: attempt.score,
   })
-
-  results.sorted_by(it => it.id[..]).reversed()
-}
-
-export query one(user: User, db: State, id: Text) -> OwnResult {
-  claim never uses access.MasterKey.open
-
-  mine(user, db).first_where(it => it.id == id)
-    else fail calls.not_found("You have no such result.")
 }
