@@ -1,11 +1,14 @@
+import calls { Edit, Seen }
 import server/access_test { Customer }
-import server/scenarios { anonymous }
+import server/scenarios { TestClient, anonymous }
 import server/two_worlds
+import ../share/faults { Fault, Faults }
 import ./account { joined, signed_in }
-import ./bench { handing_in, sign_out_board, work_on }
+import ./bench { handing_in, is_turned_away, sign_out_board, work_on }
 import ./main { play }
 import ./people { invited }
-import ./planting { add_board, planting_call }
+import ./planting { add_board, plant_faults, planting_call }
+import ./repairs { repair_call, wear_out_board }
 import ./boards
 
 // This fails if an apprentice can see or change what's another's, or use what's only for
@@ -40,6 +43,119 @@ test "an apprentice can't tell where faults are or what kind, even once she's be
     work_on(ann, 1, [3, 8])
     _ = sign_out_board(bo)
     _ = handing_in(bo, [5, 9])
+    try_instructors_calls(admin, [ann, bo, cy, anonymous()])
+  })
+}
+
+// Here the secret is also how the fault was done, and it's taken out before anyone looks.
+test "an apprentice can't tell what was planted, even after the board has been reset"
+    with scenarios {
+  set_time_limit(5m)
+  two_worlds.run(play, worlds => {
+    (admin, ann, bo) = (signed_in("admin"), joined("ann"), joined("bo"))
+    add_board(admin, 1, [])
+    _ = worlds.secretly_either(
+      owner: admin,
+      outsiders: [ann, bo, anonymous()],
+      () => admin.post_call(first_planting([
+        Fault { place: 3, kind: :open_line, detail: "Sleeved" },
+      ])),
+      () => admin.post_call(first_planting([
+        Fault { place: 8, kind: :earth_fault, detail: "A wire to the box" },
+      ])),
+    )
+
+    work_on(ann, 1, [3, 8])
+    admin.send(repair_call(admin, 1, :reset))
+    expect is_turned_away(bo)
+    plant_faults(admin, 1, [(1, :failed_part)])
+    _ = sign_out_board(bo)
+    try_instructors_calls(admin, [ann, bo, anonymous()])
+  })
+}
+
+test "an apprentice can't tell how the fault on her board was done" with scenarios {
+  set_time_limit(5m)
+  two_worlds.run(play, worlds => {
+    (admin, ann, bo) = (signed_in("admin"), joined("ann"), joined("bo"))
+    add_board(admin, 1, [])
+    _ = worlds.secretly_either(
+      owner: admin,
+      outsiders: [ann, bo, anonymous()],
+      () => admin.post_call(first_planting([
+        Fault { place: 3, kind: :open_line, detail: "Sleeved" },
+      ])),
+      () => admin.post_call(first_planting([Fault { place: 3, kind: :open_line }])),
+    )
+
+    work_on(ann, 1, [3])
+    _ = sign_out_board(bo)
+    try_instructors_calls(admin, [ann, bo, anonymous()])
+  })
+}
+
+// In one world it's never repaired, so Bo's findings are filed differently, and flag the board.
+test "an apprentice can't tell whether a board was repaired" with scenarios {
+  set_time_limit(5m)
+  two_worlds.run(play, worlds => {
+    (admin, ann, bo) = (signed_in("admin"), joined("ann"), joined("bo"))
+    add_board(admin, 1, [(3, :open_line)])
+    work_on(ann, 1, [8])
+    _ = worlds.secretly(
+      owner: admin,
+      outsiders: [ann, bo, anonymous()],
+      () => admin.post_call(repair_call(admin, 1, :fixed, "New pull switch")),
+    )
+
+    work_on(bo, 1, [8])
+    add_board(admin, 2, [(1, :failed_part)])
+    _ = sign_out_board(bo)
+    try_instructors_calls(admin, [ann, bo, anonymous()])
+  })
+}
+
+// The board ends up with the same faults, after two more plantings in one world than in the other.
+test "an apprentice can't tell a fix from a reset, or read a repair's note" with scenarios {
+  set_time_limit(5m)
+  two_worlds.run(play, worlds => {
+    (admin, cy, di) = (signed_in("admin"), joined("cy"), joined("di"))
+    wear_out_board(admin)
+    ann = signed_in("ann")
+    _ = worlds.secretly_either(
+      owner: admin,
+      outsiders: [ann, cy, di, anonymous()],
+      () => admin.post_call(repair_call(admin, 1, :fixed, "New pull switch")),
+      () => admin.post_call(repair_call(admin, 1, :reset, "Rewired")),
+    )
+
+    plant_faults(admin, 1, [(3, :open_line)])
+    work_on(cy, 1, [3])
+    _ = sign_out_board(di)
+    try_instructors_calls(admin, [ann, cy, di, anonymous()])
+  })
+}
+
+// Ann's tick would agree with Bo's report in one world, if it counted before she handed it in.
+test "an apprentice can't tell what's ticked on a board that's still out" with scenarios {
+  set_time_limit(5m)
+  two_worlds.run(play, worlds => {
+    (admin, ann, bo, cy) = (signed_in("admin"), joined("ann"), joined("bo"), joined("cy"))
+    for number in 1..=2 { add_board(admin, number, [(3, :open_line)]) }
+    work_on(bo, 1, [8])
+    _ = sign_out_board(cy)
+    loan_id = sign_out_board(ann).sheet.loan_id
+    _ = worlds.secretly_either(
+      owner: ann,
+      outsiders: [bo, cy, anonymous()],
+      () => ann.post_call(Server.bench.tick(loan_id, 8, true)),
+      () => ann.post_call(Server.bench.tick(loan_id, 3, true)),
+    )
+
+    for outsider in [bo, cy] {
+      expect outsider.send(Server.bench.tick(loan_id, 8, false)) fails e and e.kind is :not_found
+    }
+
+    try_instructors_calls(admin, [bo, cy, anonymous()])
   })
 }
 
@@ -77,7 +193,28 @@ test "only instructors can tell what someone's email address is" with scenarios 
     // This gives each route something to work on.
     add_board(admin, 1, [(3, :open_line)])
     _ = sign_out_board(bo)
+    try_instructors_calls(admin, [bo, anonymous()])
   })
+}
+
+fn first_planting(faults: Faults) -> calls.ExportCall<Faults> {
+  Server.planting.plant(1, Edit.of([], faults))
+}
+
+// The test can't make up arguments for these, so each outsider sends those that an instructor
+// would.
+fn try_instructors_calls(admin: TestClient, outsiders: [TestClient]) {
+  repair = repair_call(admin, 1, :reset)
+  holder = admin.send(Server.boards.list()).filter_map(board => board.holder)[0]
+  for outsider in outsiders {
+    replies = [
+      outsider.post_call(repair),
+      outsider.post_call(Server.boards.move(1, Edit.of("Bay 1", "Bay 2"))),
+      outsider.post_call(Server.boards.remove(1)),
+      outsider.post_call(Server.boards.call_back(Seen.of(holder))),
+    ]
+    expect replies.all(reply => reply.status() is 401 | 403)
+  }
 }
 
 // ## The set-up
