@@ -1,19 +1,24 @@
-// The proofs cover the flag and the choice of board, given the right rows. This checks that the
-// right rows are found. It plays a term of random lessons on the real server, beside a plain model
-// that keeps running tallies, where the server works everything out from its history.
+// The proofs are about one call at a time, and take the store's word for its rows. This plays a
+// term of random lessons on the real server, beside a plain model that keeps running tallies, where
+// the server works everything out from its history.
+import calls { Seen }
 import random
 import server/scenarios { TestClient, kill, start }
-import ../share/circuits { Place }
-import ./account { joined, signed_in }
+import ../share/circuits { Place, places }
+import ./account { signed_in }
 import ./bench { handing_in, is_turned_away, open_board, sign_out_board }
+import ./boards
 import ./main { play }
+import ./people { invited }
 import ./planting { add_board, planting_call }
 import ./repairs { flagged, repair_call }
 import ./results
 import ./state { Remedy }
+import ./roles
 
-const board_count = 3
+const board_count = 4
 const apprentice_count = 6
+const step_count = 400
 
 // Boards and apprentices go by their positions, so a board's number is one more.
 data ModelBoard {
@@ -21,19 +26,49 @@ data ModelBoard {
   holder: Int? = none,
   reports: List<(Int, Place)> = [],
   uses: Int = 0,
+  is_set_aside: Bool = false,
+  has_history: Bool = false,
+  is_removed: Bool = false,
 }
 
-data Model { boards: List<ModelBoard>, met: List<Set<FaultKind>> }
+data ModelPerson { met: Set<FaultKind> = Set(), is_promoted: Bool = false }
 
-fn ModelBoard.is_flagged(self) -> Bool {
-  @reports.any(a => @reports.any(b => a.0 != b.0 and a.1 == b.1))
+// A term in which any of these never happened would show too little.
+type Event =
+  | flagged
+  | repaired
+  | turned_away
+  | set_aside
+  | called_back
+  | removed
+  | kept_for_its_history
+  | promoted
+  | demoted
+
+data Model { boards: List<ModelBoard>, people: List<ModelPerson>, events: Set<Event> = Set() }
+
+data School { admin: TestClient, class: List<(TestClient, Text)> }
+
+fn ModelBoard.worn(self) -> List<Place> {
+  places.filter(
+    place => @reports.any(a => @reports.any(b => a.0 != b.0 and a.1 == place and b.1 == place))
+  )
 }
+
+fn ModelBoard.status(self) -> Status {
+  if @holder is not none { return :out }
+  if not @worn().is_empty() { return :flagged }
+  if @is_set_aside { return :set_aside }
+  if @faults.is_empty() { :unplanted } else { :ready }
+}
+
+// ## What apprentices do
 
 fn Model.next_board(self, who: Int) -> Int? {
   var best: Int? = none
   for i, board in @boards {
-    if board.holder is not none or board.is_flagged() { continue }
-    if board.faults.all(fault => @met[who].has(fault.1)) { continue }
+    if board.status() is not :ready { continue }
+    if board.faults.all(fault => @people[who].met.has(fault.1)) { continue }
     if best is some(other) and @boards[other].uses <= board.uses { continue }
     best = i
   }
@@ -42,33 +77,57 @@ fn Model.next_board(self, who: Int) -> Int? {
 }
 
 fn Model.sign_out(edit self, apprentice: TestClient, who: Int) {
-  if @next_board(who) is some(i) {
+  if @people[who].is_promoted {
+    expect apprentice.send(Server.bench.sign_out()) fails e and e.kind is :forbidden
+  } else if @next_board(who) is some(i) {
     expect sign_out_board(apprentice).number == i + 1
     @boards[i].holder = who
   } else {
     expect is_turned_away(apprentice)
+    @events.add(:turned_away)
   }
 }
 
 fn Model.hand_in(edit self, apprentice: TestClient, who: Int, i: Int, ticks: [Place]) {
   apprentice.send(handing_in(apprentice, ticks))
-  (faults, met_before) = (copy @boards[i].faults, @met[who].size)
+  (faults, met_before) = (copy @boards[i].faults, @people[who].met.size)
   unplanted = ticks.filter(place => faults.all(fault => fault.0 != place))
   for place in unplanted { @boards[i].reports.push((who, place)) }
-  for (_, kind) in faults { @met[who].add(kind) }
+  for (_, kind) in faults { @people[who].met.add(kind) }
   @boards[i].holder = none
   @boards[i].uses += 1
+  if @boards[i].status() is :flagged { @events.add(:flagged) }
 
   score = apprentice.send(Server.results.mine())[0].score
   expect score.unplanted == unplanted.size and score.found == ticks.size - unplanted.size
   expect score.missed == faults.size - score.found
-  expect score.new_kinds == @met[who].size - met_before
+  expect score.new_kinds == @people[who].met.size - met_before
 }
+
+// She ticks some places first, which mustn't count as reports.
+fn Model.put_back(edit self, apprentice: TestClient, i: Int, ticks: [Place]) {
+  _ = handing_in(apprentice, ticks)
+  apprentice.send(Server.bench.put_back(open_board(apprentice).sheet.loan_id))
+  @boards[i].holder = none
+}
+
+// She was made an instructor while she had this board, so it stays out.
+fn try_to_give_back(admin: TestClient, promoted: TestClient, i: Int) {
+  loan_id = holder_of(admin, i).loan_id
+  sheet = bench.Sheet { loan_id, ticks: [] }
+  for call in [Server.bench.hand_in(Seen.of(sheet), ""), Server.bench.put_back(loan_id)] {
+    expect promoted.send(call) fails e and e.kind is :forbidden
+  }
+}
+
+// ## What instructors do
 
 fn Model.plant(edit self, instructor: TestClient, i: Int, faults: [(Place, FaultKind)]) {
   is_refused = instructor.send(planting_call(instructor, i + 1, faults)) fails _
   expect is_refused == (@boards[i].holder is not none)
-  if not is_refused { @boards[i].faults = faults }
+  if is_refused or @boards[i].faults == faults { return }
+  @boards[i].faults = faults
+  @boards[i].has_history = true
 }
 
 fn Model.repair(edit self, instructor: TestClient, i: Int, remedy: Remedy) {
@@ -76,8 +135,49 @@ fn Model.repair(edit self, instructor: TestClient, i: Int, remedy: Remedy) {
   expect is_refused == (@boards[i].holder is not none)
   if is_refused { return }
   @boards[i].reports.clear()
+  @boards[i].has_history = true
   if remedy is :reset { @boards[i].faults.clear() }
+  @events.add(:repaired)
 }
+
+fn Model.set_aside(edit self, instructor: TestClient, i: Int, is_set_aside: Bool) {
+  instructor.send(Server.boards.set_aside(i + 1, is_set_aside))
+  @boards[i].is_set_aside = is_set_aside
+  if @boards[i].status() is :set_aside { @events.add(:set_aside) }
+}
+
+fn holder_of(instructor: TestClient, i: Int) -> boards.Holder {
+  instructor.send(Server.boards.details(i + 1)).holder else panic("it's out")
+}
+
+fn Model.call_back(edit self, instructor: TestClient, i: Int) {
+  instructor.send(Server.boards.call_back(Seen.of(holder_of(instructor, i))))
+  @boards[i].holder = none
+  @events.add(:called_back)
+}
+
+fn Model.remove(edit self, instructor: TestClient, i: Int) {
+  is_refused = instructor.send(Server.boards.remove(i + 1)) fails _
+  expect is_refused == @boards[i].has_history
+  if not is_refused { @boards[i] = ModelBoard { is_removed: true } }
+  @events.add(if is_refused { :kept_for_its_history } else { :removed })
+}
+
+fn Model.add_again(edit self, instructor: TestClient, i: Int) {
+  expect instructor.send(Server.boards.set_aside(i + 1, true)) fails e and e.kind is :not_found
+  add_board(instructor, i + 1, [])
+  @boards[i].is_removed = false
+}
+
+fn Model.change_role(edit self, school: School, who: Int) {
+  is_promoted = not @people[who].is_promoted
+  role = if is_promoted { roles.Role.instructor } else { roles.Role.apprentice }
+  school.admin.send(Server.people.set_role(school.class[who].1, role))
+  @people[who].is_promoted = is_promoted
+  @events.add(if is_promoted { :promoted } else { :demoted })
+}
+
+// ## The term
 
 // Only three places are used, so that reports often agree.
 fn some_places(edit rng: random.Rng) -> List<Place> {
@@ -89,21 +189,49 @@ fn some_places(edit rng: random.Rng) -> List<Place> {
   chosen
 }
 
-fn Model.take_step(edit self, edit rng: random.Rng, admin: TestClient, class: [TestClient]) {
+fn Model.take_step(edit self, edit rng: random.Rng, school: School, step: Int) {
   (who, i) = (rng.below(apprentice_count), rng.below(board_count))
+  person = school.class[who].0
   held = @boards.find_where(board => board.holder == who)
-  match (rng.below(30), held) {
+
+  // Whoever has been promoted does an instructor's work herself.
+  is_promoted = @people[who].is_promoted
+  instructor = if is_promoted { copy person } else { copy school.admin }
+
+  // The last board is left alone for half of the term, so that it can still be removed.
+  is_spare = i == board_count - 1 and step < step_count / 2
+  match (rng.below(40), held) {
+    (0..=10, _) if @boards[i].is_removed => @add_again(instructor, i)
+    (0..=7, _) if is_spare => @remove(instructor, i)
     (0..=4, _) => {
       faults = some_places(edit rng).map(place => (place, FaultKind.all[rng.below(10)]))
-      @plant(admin, i, faults)
+      @plant(instructor, i, faults)
     }
-    (5..=6, _) => @repair(admin, i, Remedy.all[rng.below(2)])
-    (_, none) => @sign_out(class[who], who)
-    (7, some(board)) => {
-      class[who].send(Server.bench.put_back(open_board(class[who]).sheet.loan_id))
-      @boards[board].holder = none
-    }
-    (_, some(board)) => @hand_in(class[who], who, board, some_places(edit rng))
+    (5..=7, _) => @repair(instructor, i, Remedy.all[rng.below(2)])
+    (8..=9, _) => @set_aside(instructor, i, not @boards[i].is_set_aside and rng.below(2) == 0)
+    (10, _) => @remove(instructor, i)
+    (11, _) => @change_role(school, who)
+    (12..=19, _) if is_promoted => @change_role(school, who)
+    (_, none) => @sign_out(person, who)
+    (20..=22, some(board)) => @call_back(instructor, board)
+    (_, some(board)) if is_promoted => try_to_give_back(school.admin, person, board)
+    (23..=24, some(board)) => @put_back(person, board, some_places(edit rng))
+    (_, some(board)) => @hand_in(person, who, board, some_places(edit rng))
+  }
+}
+
+fn Model.check_register(self, admin: TestClient) {
+  numbers = List.filled_by(board_count, i => i + 1).filter(it => not @boards[it - 1].is_removed)
+  expect flagged(admin) == numbers.filter(it => not @boards[it - 1].worn().is_empty())
+
+  register = admin.send(Server.boards.list())
+  expect register.map(it => it.number) == numbers
+  for shown in register {
+    board = @boards[shown.number - 1]
+    expect shown.status == board.status() and shown.worn == board.worn()
+    expect shown.faults.map(it => (it.place, it.kind)) == board.faults
+    expect shown.holder?.name == board.holder.map(who => "apprentice-{who}")
+    expect shown.uses == board.uses and shown.may_remove == not board.has_history
   }
 }
 
@@ -111,27 +239,25 @@ test "the server agrees with a plain model through a term of random lessons" wit
   set_time_limit(5m)
   seed = each(0..8)
   play(() => {
-    admin = signed_in("admin")
-    class = List.filled_by(apprentice_count, i => joined("apprentice-{i}"))
-    for number in 1..=board_count { add_board(admin, number, []) }
-    var rng = random.new(u64(seed)), has_flagged = false
+    class = List.filled_by(apprentice_count, i => invited("apprentice-{i}"))
+    school = School { admin: signed_in("admin"), class }
+    for number in 1..=board_count { add_board(school.admin, number, []) }
+    var rng = random.new(u64(seed))
     var model = Model {
       boards: List.filled(board_count, ModelBoard {}),
-      met: List.filled(apprentice_count, Set<FaultKind>()),
+      people: List.filled(apprentice_count, ModelPerson {}),
     }
 
-    for step in 0..200 {
-      model.take_step(edit rng, admin, class)
-      if step == 100 {
+    for step in 0..step_count {
+      model.take_step(edit rng, school, step)
+      if step == step_count / 2 {
         kill()
         start([])
       }
 
-      expected = [1, 2, 3].filter(number => model.boards[number - 1].is_flagged())
-      expect flagged(admin) == expected
-      if not expected.is_empty() { has_flagged = true }
+      model.check_register(school.admin)
     }
 
-    expect has_flagged  // Otherwise this term showed little.
+    expect Event.all.filter(event => not model.events.has(event)) == []
   })
 }
