@@ -2,7 +2,7 @@
 import calls { Edit }
 import server/backend { Staff, Tx }
 import ../share/circuits { Place }
-import ../share/faults { Faults }
+import ../share/faults { Faults, in_place_order }
 import ./access
 import ./meaning
 import ./records
@@ -16,7 +16,15 @@ export mutation plant(
   number: Int,
   change: Edit<Faults>,
 ) -> Faults {
+  // The board now has the faults that she typed.
   claim if succeeds { meaning.faults_now(db, number) == result }
+  claim every saved: Faults {
+    if succeeds
+        and saved == meaning.faults_now(old db, number)
+        and change.over(saved) returns typed {
+      is_permutation(result, typed)
+    }
+  }
 
   // Planting neither makes a report nor clears one, on any board.
   claim if meaning.is_in_order(old db) {
@@ -29,7 +37,7 @@ export mutation plant(
 
   _ = access.board_to_work_on(db, staff, number)
   saved = records.planted(db, access.master_key(staff), number)
-  faults: Faults = change.over(saved).sorted_by(fault => fault.place)
+  faults = in_place_order(change.over(saved))
   if faults != saved { db.add_planting(tx, number, faults) }
   faults
 }

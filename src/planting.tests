@@ -1,11 +1,12 @@
 import test_tabs { css, wait }
 import server/scenarios { TestClient }
-import ../share/circuits { Place }
+import ../share/circuits { Place, places }
 import ../share/faults { Fault, FaultKind }
 import ./account { joined, signed_in }
 import ./bench { sign_out_board }
 import ./boards
 import ./main { play }
+import ./repairs
 
 with scenarios, test_tabs
 
@@ -70,6 +71,17 @@ test "a place can't have two faults, and a planted board can't be removed" {
 
     _ = admin.send(call)
     expect admin.send(Server.boards.remove(7)) fails e and e.message.contains("Set it aside")
+  })
+}
+
+test "all twelve places can be planted in any order, and reordering them isn't a new planting" {
+  play(() => {
+    admin = signed_in("admin")
+    faults = places.map(place => (place, FaultKind.open_line))
+    add_board(admin, 7, faults.reversed())
+    expect admin.send(Server.boards.details(7)).faults.map(it => it.place) == places
+    plant_faults(admin, 7, faults[6..] + faults[..6])
+    expect admin.send(Server.repairs.condition(7)).planting_count == 1
   })
 }
 
