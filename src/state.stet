@@ -107,10 +107,11 @@ pub State is saved_state.Stored {
     // A new table won't compile until it's listed here, as a reminder to give it a rule.
     State { attempts: _, names: _, boards: _, plantings: _, repairs: _, loans: _ } = after
 
-    tx.guard_rule(
+    kept_names = tx.keeps_rule(
       "only an instructor can set someone else's name",
       rules.names_are_own(before, after, tx),
     )
+    proved require kept_names
 
     kept_boards = tx.keeps_rule(
       "only an instructor changes a board",
