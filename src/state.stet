@@ -208,6 +208,13 @@ pub fn State.planting_count(self, number: Int) -> Int { @plantings.count_under(n
 pub fn State.repair_count(self, number: Int) -> Int { @repairs.count_under(number) }
 
 pub fn State.has_history(self, number: Int) -> Bool {
+  // Removing a board and the rule against it both ask this, so no other proof would see a slip.
+  claim if not result {
+    every nth: Int {
+      @plantings.row((number, nth)) is none and @repairs.row((number, nth)) is none
+    }
+  }
+
   @planting_count(number) > 0 or @repair_count(number) > 0
 }
 
