@@ -18,15 +18,19 @@ import ./state { Attempt, AttemptKey, Loan, Location, State }
 // They may differ in every planting and repair, in everyone else's loans and findings, and in which
 // boards are set aside.
 spec fn look_alike(id: Str, one: State, other: State) -> Bool {
-  (every number: Int { identical(outside(one, number), outside(other, number)) })
-    and identical(one.names.row(id), other.names.row(id))
-    and (every number: Int {
-      identical(her_loan(one, id, number), her_loan(other, id, number))
-    })
+  look_alike_but_for_results(id, one, other)
     and identical(
       meaning.attempts_by(one, id).map(without_filing),
       meaning.attempts_by(other, id).map(without_filing),
     )
+}
+
+spec fn look_alike_but_for_results(id: Str, one: State, other: State) -> Bool {
+  (every number: Int { identical(outside(one, number), outside(other, number)) })
+    and identical(one.names.row(id), other.names.row(id))
+    and every number: Int {
+      identical(her_loan(one, id, number), her_loan(other, id, number))
+    }
 }
 
 spec fn outside(db: State, number: Int) -> (Circuit, Location)? {
@@ -169,7 +173,7 @@ pub fn putting_back_tells_nothing(
   proof_only(identical(first, second) and one.looks_like(other))
 }
 
-// She learns her score from the results afterward, and nothing from this reply.
+// Only her new result may differ afterward, and `State.rules` says what that holds.
 pub fn handing_in_tells_nothing(
   edit one: School,
   edit other: School,
@@ -181,5 +185,7 @@ pub fn handing_in_tells_nothing(
 
   first = outcome(() => bench.hand_in(edit one.db, edit one.tx, seen, note))
   second = outcome(() => bench.hand_in(edit other.db, edit other.tx, seen, note))
-  proof_only(identical(first, second))
+  proof_only(
+    identical(first, second) and look_alike_but_for_results(one.tx.user_id, one.db, other.db)
+  )
 }
