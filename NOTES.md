@@ -5,6 +5,7 @@
 2. **Is resetting a board a repair?** We take it to be. Fixing mends the real wear and leaves the planted faults in. Resetting rewires the board, which takes the planted faults out too. Either one starts the count of reports again.
 3. **When has an apprentice met a kind of fault?** We say when she has handed in a board that had it, whether or not she found it. Instructors can see which kinds she has met and missed.
 4. **What if no board has a kind that's new to her?** She is given none, and is told so. So someone who has met every kind has finished.
+5. **May someone who has been an instructor work as an apprentice?** Today she may, though she could have seen every planted fault. If she had a board out all along, she can still hand it in, and her reports count toward a flag. Only an admin can bring that about.
 
 ## Rules that always hold
 There are apprentices, instructors and admins. An admin is an instructor who also gives out roles.
@@ -27,6 +28,8 @@ There are apprentices, instructors and admins. An admin is an instructor who als
 - A board that's listed for repair, or set aside, isn't given out.
 - Nobody changes a board's faults or repairs it while it's out, so findings are compared with what was really in it.
 - A board is flagged exactly when two different apprentices have reported the same unplanted fault since its last repair.
+- Her findings are the places that she ticked, and her score compares them with what was planted.
+- A fix leaves a board's planted faults in, and a reset takes them out.
 - Findings that were handed in, plantings and repairs are never changed or removed.
 
 ## Other rules that a user would notice
@@ -40,7 +43,7 @@ There are apprentices, instructors and admins. An admin is an instructor who als
 - She is turned away in the same words whether the boards that would suit her are out, flagged, set aside or not yet planted.
 - An apprentice may put a board back, and an instructor may call it back. Her ticks are then dropped, she gets no score, and she hasn't met its faults.
 - Findings with no ticks can be handed in. They say that she found nothing wrong.
-- An apprentice who is made an instructor while she has a board can't hand it in. An instructor calls it back.
+- An apprentice who is made an instructor while she has a board can't hand it in, unless she is made an apprentice again. An instructor calls it back.
 - A board can be removed until it has been planted or repaired. After that it can only be set aside.
 - A board's circuit and number can't be changed. Where it's kept can, and apprentices see that.
 - Someone who has been disabled is left off the class list. Her findings stay, and still count toward a flag.

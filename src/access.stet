@@ -101,7 +101,7 @@ pub fn Apprentice.attempts(self, db: State) -> List<(AttemptKey, Attempt)> {
 
 // ## What the master key does for an apprentice
 // These are the only ways that a planted fault affects what she is told. They give a board's
-// number, a yes or a no, and counts.
+// number, a yes or a no, and counts. main.stet limits who may call each.
 
 pub fn Apprentice.next_board(self, db: State) -> Int? {
   claim if result is some(number) { meaning.is_next_for(db, @id, number) }

@@ -192,6 +192,8 @@ pub State is saved_state.Stored {
   fn invariants(before: State, after: State, edit checks: saved_state.Checks) {
     is_in_order = before.plantings.size() > 0 or rules.history_is_in_order(after)
     checks.guard_rule("the history is in order", is_in_order)
+
+    // `have_passed` implies `is_in_order`, but the prover has to be told.
     proved require if meaning.is_in_order(before) and checks.have_passed() and is_in_order {
       meaning.is_in_order(after)
     }
