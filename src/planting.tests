@@ -115,3 +115,16 @@ test "faults that are being typed when the board goes out aren't saved, and stay
     expect admin.send(Server.boards.details(7)).faults[0].kind is :open_earth
   })
 }
+
+test "faults that haven't been saved outlast a link to see what to plant next" {
+  play(() => {
+    admin = signed_in("admin")
+    add_board(admin, 7, [])
+    tab = admin.open_tab("/boards/7/faults")
+    tab.click("5 Earth bar")
+    tab.type("Kind of fault at place 5", "open_earth")
+    tab.click("Apprentices")
+    if tab.address() == "/apprentices" { tab.back() }
+    expect tab.is_checked("5 Earth bar") and tab.value("Kind of fault at place 5") == "open_earth"
+  })
+}
