@@ -1,0 +1,82 @@
+// Leaves each form half filled in. A new form goes here too, unless it's for signing in.
+import test_tabs { BrowserTab, css, wait }
+import server/scenarios
+import ./account { joined, signed_in }
+import ./main { play }
+import ./planting { add_board }
+
+with scenarios, test_tabs
+
+type Form = faults | repair | new_board | location | invitation | name | findings
+
+// The clicks that lead to each form from the first screen.
+table way_to(form: Form) -> List<Str> {
+  :faults     => ["Board 1", "Change the faults"]
+  :repair     => ["Board 1", "Record a repair of board 1"]
+  :new_board  => ["Add a board"]
+  :location   => ["Board 1", "More", "Change where it's kept"]
+  :invitation => ["People", "Invite someone"]
+  :name       => ["People", "Change admin@example.com", "Rename"]
+  :findings   => ["Sign out a board"]
+}
+
+// Each field, and what's entered in it.
+fn entries(form: Form) -> List<(Text, Text)> {
+  match form {
+    :faults => [
+      ("Kind of fault at place 5", "open_earth"),
+      ("How it was done at place 5", "Sleeved"),
+    ]
+    :repair | :findings => [(css("textarea"), "Loose cord")]
+    :new_board => [("Number", "4321"), ("Circuit", "ring_final"), ("Where it's kept", "Top rack")]
+    :location => [("Where it's kept", "Top rack")]
+    :invitation => [("Their name", "Zadie"), ("Their email", "zed@example.com")]
+    :name => [("Their name", "Zadie")]
+  }
+}
+
+// The tab has been at another screen first, so Back stays in the app.
+fn open_form(form: Form) -> BrowserTab {
+  admin = signed_in("admin")
+  add_board(admin, 1, [(3, :open_line)])
+  tab = (if form is :findings { joined("ann") } else { admin }).open_tab("/account")
+  tab.click("Practice boards")
+  for target in way_to(form) { tab.click(target) }
+  tab
+}
+
+type Exit = reload | back
+
+fn leave_and_return(tab: BrowserTab, exit: Exit) {
+  address = tab.address()
+  match exit {
+    :reload => tab.reload()
+    :back => tab.back()
+  }
+
+  if tab.address() != address { tab.forward() }
+  wait(1s)
+}
+
+fn was_asked(tab: BrowserTab) -> Bool { not tab.browser_messages().is_empty() }
+
+test "whatever is entered in a form is still on the screen afterward, unless she was asked first" {
+  (form, exit) = (each(Form.all), each(Exit.all))
+  play(() => {
+    tab = open_form(form)
+    if form is :faults { tab.click("5 Earth bar") }
+    for (field, text) in entries(form) { tab.type(field, text) }
+    leave_and_return(tab, exit)
+    lost = entries(form).filter(((_, text)) => not tab.screen().contains(text))
+    expect lost == [] or was_asked(tab)
+  })
+}
+
+test "nobody is asked about a form that she hasn't touched" {
+  (form, exit) = (each(Form.all), each(Exit.all))
+  play(() => {
+    tab = open_form(form)
+    leave_and_return(tab, exit)
+    expect not was_asked(tab)
+  })
+}
