@@ -47,3 +47,4 @@ There are apprentices, instructors and admins. An admin is an instructor who als
 - A board can be removed until it has been planted or repaired. After that it can only be set aside.
 - A board's circuit and number can't be changed. Where it's kept can, and apprentices see that.
 - Someone who has been disabled is left off the class list. Her findings stay, and still count toward a flag.
+- Someone who leaves unsaved faults, a repair, a new board or an invitation by a link, Back or a reload is asked first, since the page can't put those back. Faults and repairs are never kept on the device.

@@ -128,3 +128,18 @@ test "faults that haven't been saved outlast a link to see what to plant next" {
     expect tab.is_checked("5 Earth bar") and tab.value("Kind of fault at place 5") == "open_earth"
   })
 }
+
+test "she can still leave faults unsaved, and isn't asked after a save or a Cancel" {
+  play(() => {
+    admin = signed_in("admin")
+    add_board(admin, 7, [(5, :open_earth)])
+    tab = admin.open_tab("/boards/7/faults")
+    tab.set_allowed(:dialogs, true)
+    tab.click("5 Earth bar")
+    way_out = each("Boards", "Cancel", "Save the faults")
+    tab.click(way_out)
+    expect tab.address() == if way_out == "Boards" { "/boards" } else { "/boards/7" }
+    tab.click("Apprentices")
+    expect tab.browser_messages().size == if way_out == "Boards" { 1 } else { 0 }
+  })
+}

@@ -9,7 +9,7 @@ import ../../share/faults { FaultKind }
 import ../../src/boards { BoardDetails }
 import ../../src/choosing { Status }
 import ./board_status { StatusBadge, status_label }
-import ./layout { Field, Shell }
+import ./layout { AskBeforeLeaving, Field, Shell }
 import ./words { circuit_and_location }
 
 view BoardsScreen(edit show: Status? = none) at "/boards" in Shell {
@@ -93,11 +93,13 @@ view NewBoardDialog(next_number: Int, on.close) {
   <dialog.Dialog aria-label="New board" on.close={on.close()}>
     // allow(unchecked-edit): The number is only a suggestion, and the form replaces nothing.
     <form
+      id="new-board"
       on.submit={
         number = await Server.boards.add(form)
         router.push("/boards/{number}")
       }
     >
+      <AskBeforeLeaving form_id="new-board"/>
       <h2>"New board"</h2>
       <Field label="Number" name="number" inputmode="numeric" value="{next_number}" required/>
       <label>

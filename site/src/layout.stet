@@ -1,5 +1,6 @@
 // What the screens share.
 import avatar { Avatar }
+import form_state
 import icons { Icon }
 import router
 import widgets/dialog
@@ -94,3 +95,13 @@ view NavLink(to: Href, section: Str, children: view()) {
 // An input and its label. If what's typed is refused, Stet puts the reason after the label, inside
 // the div.
 pub view Field(label: Str, ...input) {<div><label>{label} <input .../></label></div>}
+
+// Goes in a form whose entries the page can't put back after a link, Back or a reload. A Cancel or
+// a save that leaves by code isn't asked about.
+pub view AskBeforeLeaving(form_id: Str) {
+  task ask {
+    run while form_state.is_dirty(form_id)
+
+    await router.ask_before_leaving("Leave without saving what you've entered?")
+  }
+}

@@ -9,7 +9,7 @@ import widgets/toasts
 import ../../src/account
 import ../../src/people { Person }
 import ../../src/roles { Role }
-import ./layout { Field, Shell }
+import ./layout { AskBeforeLeaving, Field, Shell }
 
 view PeopleScreen() at "/people" in Shell {
   live everyone = await Server.people.list()
@@ -109,12 +109,14 @@ view RenameDialog(person: Person, on.close) {
 view InviteDialog(is_admin: Bool, on.close) {
   <dialog.Dialog aria-label="New invitation" on.close={on.close()}>
     <form
+      id="invitation"
       on.submit={
         await Server.people.invite(form)
         toasts.show("The invitation is on its way.", kind: :success)
         on.close()
       }
     >
+      <AskBeforeLeaving form_id="invitation"/>
       <h2>"New invitation"</h2>
       <Field label="Their name" name="name" required autocomplete="off"/>
       <Field label="Their email" name="email" type="email" required autocomplete="off"/>

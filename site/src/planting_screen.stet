@@ -7,7 +7,7 @@ import ../../share/faults { Fault, FaultKind }
 import ../../src/boards
 import ../../src/planting
 import ./drawing { TickableDrawing }
-import ./layout { Shell }
+import ./layout { AskBeforeLeaving, Shell }
 
 view PlantingScreen(number: Int) at "/boards/{number}/faults" in Shell {
   live board = await Server.boards.details(number)
@@ -46,6 +46,7 @@ view PlantingScreen(number: Int) at "/boards/{number}/faults" in Shell {
       on.tick={choose(value.0, value.1)}
     />
     <form
+      id="faults"
       edits={edit @draft}
       key={number}
       data-never-store=""
@@ -55,6 +56,7 @@ view PlantingScreen(number: Int) at "/boards/{number}/faults" in Shell {
         router.push("/boards/{number}")
       }
     >
+      <AskBeforeLeaving form_id="faults"/>
       if @chosen.is_empty() {
         <p class="empty">"Nothing is planted. A board with no faults isn't given out."</p>
       }

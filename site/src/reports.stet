@@ -4,6 +4,7 @@ import locale
 import widgets/dialog
 import widgets/toasts
 import ../../src/repairs { Condition, Suspect }
+import ./layout { AskBeforeLeaving }
 import ./marks { Mark, MarkedPlace, Pin }
 
 fn mark_of(suspect: Suspect) -> Mark {
@@ -50,6 +51,7 @@ pub view RepairButton(condition: Condition) {
   if @is_open {
     <dialog.Dialog aria-label="Repair board {@number}" on.close={@is_open = false}>
       <form
+        id="repair"
         data-never-store=""
         on.submit={
           await Server.repairs.record(@decision.seen, form)
@@ -57,6 +59,7 @@ pub view RepairButton(condition: Condition) {
           @is_open = false
         }
       >
+        <AskBeforeLeaving form_id="repair"/>
         <h2>"Repair board {@number}"</h2>
         if not condition.suspects.is_empty() {
           <div class="stack">
