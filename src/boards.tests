@@ -27,6 +27,22 @@ test "an instructor adds boards, which are listed by number" {
   })
 }
 
+test "a new board's number stays as she read it, though someone else takes that number" {
+  play(() => {
+    admin = signed_in("admin")
+    add_board(admin, 12, [])
+    tab = admin.open_tab("/boards")
+    tab.click("Add a board")
+    expect tab.value("Number") == "13"
+    tab.type("Where it's kept", "Bay 9")
+    add_board(admin, 13, [])
+    wait(3s)
+    tab.click("Add the board")
+    expect admin.send(Server.boards.list()).map(it => it.number) == [12, 13]
+    expect tab.is_visible("There's already a board 13.")
+  })
+}
+
 test "an apprentice can't see the register or add to it" {
   play(() => {
     ann = joined("ann")
