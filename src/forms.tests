@@ -1,9 +1,13 @@
-// Leaves each form half filled in. A new form goes here too, unless it's for signing in.
+// What has to be true of every form. Add each new one here, unless it's for a password.
 import test_tabs { BrowserTab, css, wait }
 import server/scenarios
 import ./account { joined, signed_in }
+import ./bench { work_on }
+import ./boards
 import ./main { play }
+import ./people { invited }
 import ./planting { add_board }
+import ./repairs { repair_call }
 
 with scenarios, test_tabs
 
@@ -45,6 +49,30 @@ fn open_form(form: Form) -> BrowserTab {
   tab
 }
 
+// A fault has no fields until its place is ticked.
+fn open_fields(form: Form) -> BrowserTab {
+  tab = open_form(form)
+  if form is :faults { tab.click("5 Earth bar") }
+  tab
+}
+
+test "what other people add or do elsewhere changes none of a form's fields" {
+  form = each(Form.all)
+  play(() => {
+    tab = open_fields(form)
+    shown = entries(form).map(((field, _)) => tab.value(field))
+    (ivy, _) = invited("ivy", :instructor)
+    add_board(ivy, 2, [(1, :failed_part)])
+    ivy.send(Server.boards.set_aside(1, true))
+    for name in ["bo", "cy"] { work_on(joined(name), 2, [8]) }
+    ivy.send(repair_call(ivy, 2, :reset))
+    wait(3s)
+    expect entries(form).map(((field, _)) => tab.value(field)) == shown
+  })
+}
+
+// ## Leaving a form half filled in
+
 type Exit = reload | back
 
 fn leave_and_return(tab: BrowserTab, exit: Exit) {
@@ -63,8 +91,7 @@ fn was_asked(tab: BrowserTab) -> Bool { not tab.browser_messages().is_empty() }
 test "whatever is entered in a form is still on the screen afterward, unless she was asked first" {
   (form, exit) = (each(Form.all), each(Exit.all))
   play(() => {
-    tab = open_form(form)
-    if form is :faults { tab.click("5 Earth bar") }
+    tab = open_fields(form)
     for (field, text) in entries(form) { tab.type(field, text) }
     leave_and_return(tab, exit)
     lost = entries(form).filter(((_, text)) => not tab.screen().contains(text))
