@@ -90,6 +90,9 @@ view Miniature(board: BoardDetails) {
 }
 
 view NewBoardDialog(next_number: Int, on.close) {
+  // This doesn't follow the register, so the number that she has read is the one that's sent.
+  var suggested = next_number
+
   <dialog.Dialog aria-label="New board" on.close={on.close()}>
     // allow(unchecked-edit): The number is only a suggestion, and the form replaces nothing.
     <form
@@ -101,7 +104,7 @@ view NewBoardDialog(next_number: Int, on.close) {
     >
       <AskBeforeLeaving form_id="new-board"/>
       <h2>"New board"</h2>
-      <Field label="Number" name="number" inputmode="numeric" value="{next_number}" required/>
+      <Field label="Number" name="number" inputmode="numeric" value="{@suggested}" required/>
       <label>
         "Circuit"
         <select name="circuit">
