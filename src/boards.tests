@@ -3,6 +3,7 @@ import server/scenarios
 import ./account { joined, signed_in }
 import ./bench { handing_in, open_board, sign_out_board, work_on }
 import ./main { play }
+import ./people { invited }
 import ./planting { add_board }
 import ./repairs { wear_out_board }
 
@@ -154,5 +155,21 @@ test "a late call-back doesn't end the next loan, and an apprentice can't make o
     _ = sign_out_board(bo)
     expect admin.send(late) fails e and e.message.contains("signed out again")
     expect open_board(bo).number == 1
+  })
+}
+
+test "correcting an apprentice's name doesn't stop her board from being called back" {
+  play(() => {
+    (admin, (ann, ann_id)) = (signed_in("admin"), invited("ann"))
+    add_board(admin, 1, [(3, :open_line)])
+    _ = sign_out_board(ann)
+    office = admin.open_tab("/boards/1")
+    office.click("Call it back")
+    office.set_network(:late_request(2s))
+    office.click("Call back")
+    _ = admin.send(Server.people.rename(ann_id, Edit.of("ann", "Ann Okafor")))
+    wait(10s)
+    expect not office.has_text(css("body"), "signed out again")
+    expect ann.send(Server.bench.current()) is none
   })
 }
