@@ -86,6 +86,14 @@ export mutation set_aside(staff: Staff, edit db: State, number: Int, is_set_asid
 
 // Ends a loan with no findings, as when an apprentice has gone home and left the board signed out.
 export mutation call_back(staff: Staff, edit db: State, seen: Seen<Holder>) {
+  // It's refused only if that loan is already over, and it ends no other.
+  claim succeeds
+    == (meaning.inside((old db).loans.row(seen.value.number))?.id == seen.value.loan_id)
+  claim if succeeds {
+    db.loans.row(seen.value.number) is none
+      and db.loans.differs_only_at(old db.loans, seen.value.number)
+  }
+
   number = seen.value.number
   holder = holder_of(db, access.master_key(staff), number)
     else fail calls.invalid("Board {number} has already come back.")
