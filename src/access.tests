@@ -2,7 +2,8 @@ import calls { Edit, Seen }
 import server/access_test { Customer }
 import server/scenarios { TestClient, anonymous }
 import server/two_worlds
-import ../share/faults { Fault, Faults }
+import ../share/circuits { Place }
+import ../share/faults { Fault, FaultKind, Faults }
 import ./account { joined, signed_in }
 import ./bench { handing_in, is_turned_away, sign_out_board, work_on }
 import ./main { play }
@@ -211,7 +212,7 @@ fn try_instructors_calls(admin: TestClient, outsiders: [TestClient]) {
       outsider.post_call(repair),
       outsider.post_call(Server.boards.move(1, Edit.of("Bay 1", "Bay 2"))),
       outsider.post_call(Server.boards.remove(1)),
-      outsider.post_call(Server.boards.call_back(Seen.of(holder))),
+      outsider.post_call(Server.boards.call_back(holder.number, holder.loan_id)),
     ]
     expect replies.all(reply => reply.status() is 401 | 403)
   }
@@ -240,6 +241,10 @@ fn set_up_users(name: Str) -> Customer {
   admin.send(Server.boards.set_aside(first, true))
   add_board(admin, first + 1, [(4, :open_earth)])
   _ = sign_out_board(user)
+
+  // This shows the test how to plant each kind.
+  add_board(admin, first + 2, FaultKind.all.map(kind => (Place(Int(kind) + 1), kind)))
+  admin.send(Server.boards.set_aside(first + 2, true))
 
   Customer {
     people: [user],

@@ -140,7 +140,7 @@ test "an apprentice who becomes an instructor can't hand in, and her board can b
     admin.send(Server.people.set_role(ann_id, :instructor))
     expect ann.send(call) fails e and e.kind is :forbidden
     holder = admin.send(Server.boards.details(1)).holder else panic("Ann has it")
-    admin.send(Server.boards.call_back(Seen.of(holder)))
+    admin.send(Server.boards.call_back(holder.number, holder.loan_id))
     expect sign_out_board(joined("bo")).number == 1
   })
 }
@@ -153,7 +153,7 @@ test "a hand-in that races a call-back is either marked or refused" {
     holder = admin.send(Server.boards.details(1)).holder else panic("Ann has it")
     racers = [
       (copy ann, handing_in(ann, [3])),
-      (copy admin, Server.boards.call_back(Seen.of(holder))),
+      (copy admin, Server.boards.call_back(holder.number, holder.loan_id)),
     ]
     simulate(only: [], () => {
       is_done = tasks.map_index(2, i => racers[i].0.post_call(racers[i].1).status() == 200)

@@ -1,5 +1,5 @@
 // The register of boards, which only instructors may see or change.
-import calls { Edit, Seen }
+import calls { Edit }
 import server/backend { Staff }
 import ../share/circuits { Circuit, Place }
 import ../share/faults { Faults }
@@ -10,7 +10,7 @@ import ./meaning
 import ./records
 import ./state { Board, BoardNumber, Location, State }
 
-// Who has a board. Calling it back sends this, so that it can't end a later loan.
+// Who has a board. Calling it back sends the loan's id, so that it can't end a later loan.
 pub data Holder { number: Int, loan_id: Text, name: Text, since: Moment }
 
 pub data BoardDetails {
@@ -85,19 +85,19 @@ export mutation set_aside(staff: Staff, edit db: State, number: Int, is_set_asid
 }
 
 // Ends a loan with no findings, as when an apprentice has gone home and left the board signed out.
-export mutation call_back(staff: Staff, edit db: State, seen: Seen<Holder>) {
+export mutation call_back(staff: Staff, edit db: State, number: Int, loan_id: Text) {
   // It's refused only if that loan is already over, and it ends no other.
-  claim succeeds
-    == (meaning.inside((old db).loans.row(seen.value.number))?.id == seen.value.loan_id)
+  claim succeeds == (meaning.inside((old db).loans.row(number))?.id == loan_id)
   claim if succeeds {
-    db.loans.row(seen.value.number) is none
-      and db.loans.differs_only_at(old db.loans, seen.value.number)
+    db.loans.row(number) is none and db.loans.differs_only_at(old db.loans, number)
   }
 
-  number = seen.value.number
   holder = holder_of(db, access.master_key(staff), number)
     else fail calls.invalid("Board {number} has already come back.")
-  seen.check_unchanged(holder, "Board {number} has come back and been signed out again.")
+  if holder.loan_id != loan_id {
+    fail calls.invalid("Board {number} has come back and been signed out again.")
+  }
+
   db.loans.remove(number)
 }
 

@@ -148,7 +148,7 @@ test "a late call-back doesn't end the next loan, and an apprentice can't make o
     add_board(admin, 1, [(3, :open_line)])
     _ = sign_out_board(ann)
     holder = admin.send(Server.boards.details(1)).holder else panic("Ann has it")
-    late = Server.boards.call_back(Seen.of(holder))
+    late = Server.boards.call_back(holder.number, holder.loan_id)
     expect bo.send(late) fails e and e.kind is :forbidden
     ann.send(handing_in(ann, []))
     expect admin.send(late) fails e and e.message == "Board 1 has already come back."
@@ -171,5 +171,22 @@ test "correcting an apprentice's name doesn't stop her board from being called b
     wait(10s)
     expect not office.has_text(css("body"), "signed out again")
     expect ann.send(Server.bench.current()) is none
+  })
+}
+
+test "a call-back that she's still confirming doesn't end the next loan" {
+  play(() => {
+    (admin, ann, bo) = (signed_in("admin"), joined("ann"), joined("bo"))
+    add_board(admin, 1, [(3, :open_line)])
+    _ = sign_out_board(ann)
+    office = admin.open_tab("/boards/1")
+    office.click("Call it back")
+    office.hide()
+    ann.send(handing_in(ann, []))
+    _ = sign_out_board(bo)
+    office.show()
+    wait(3s)
+    expect office.has_text(css(".notice"), "bo signed this board out")
+    expect office.count(css("dialog[open]")) == 0 and open_board(bo).number == 1
   })
 }

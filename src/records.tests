@@ -151,7 +151,7 @@ fn holder_of(instructor: TestClient, i: Int) -> boards.Holder {
 }
 
 fn Model.call_back(edit self, instructor: TestClient, i: Int) {
-  instructor.send(Server.boards.call_back(Seen.of(holder_of(instructor, i))))
+  instructor.send(Server.boards.call_back(i + 1, holder_of(instructor, i).loan_id))
   @boards[i].holder = none
   @events.add(:called_back)
 }

@@ -1,5 +1,4 @@
 // Everything that instructors know about one board.
-import calls
 import editing { Draft }
 import icons { Icon }
 import router
@@ -71,8 +70,6 @@ view Reports(condition: Condition, is_out: Bool) {
 }
 
 view LoanNotice(holder: Holder) {
-  live decision = calls.deciding_on(holder)
-
   action call_back() {
     skip if running
 
@@ -82,7 +79,7 @@ view LoanNotice(holder: Holder) {
       detail: detail,
       accept: "Call back",
     ) {
-      await Server.boards.call_back(@decision.seen)
+      await Server.boards.call_back(holder.number, holder.loan_id)
     }
   }
 
