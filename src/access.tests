@@ -95,6 +95,24 @@ test "an apprentice can't tell how the fault on her board was done" with scenari
   })
 }
 
+// Handing in is meant to tell her.
+test "an apprentice can't tell how many faults her board has until she hands it in" with scenarios {
+  set_time_limit(5m)
+  two_worlds.run(play, except: ["POST /_calls/bench/hand_in"], worlds => {
+    (admin, ann) = (signed_in("admin"), joined("ann"))
+    add_board(admin, 1, [])
+    _ = worlds.secretly_either(
+      owner: admin,
+      outsiders: [ann, anonymous()],
+      () => admin.post_call(planting_call(admin, 1, [(3, :open_line)])),
+      () => admin.post_call(planting_call(admin, 1, [(3, :open_line), (5, :loose_joint)])),
+    )
+
+    _ = sign_out_board(ann)
+    try_instructors_calls(admin, [ann, anonymous()])
+  })
+}
+
 // In one world it's never repaired, so Bo's findings are filed differently, and flag the board.
 test "an apprentice can't tell whether a board was repaired" with scenarios {
   set_time_limit(5m)

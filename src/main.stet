@@ -14,8 +14,13 @@ import server/private_rows
 import server/saved_state
 import ./access
 import ./bench
+import ./boards
+import ./history
 import ./people
+import ./planting
 import ./privacy
+import ./progress
+import ./repairs
 import ./routes
 import ./state { database }
 
@@ -27,7 +32,25 @@ claim never uses private_rows.read_as except [
   state.State.invariants,
 ]
 
-// These use the master key for an apprentice, so only what privacy.stet covers may ask them. An
+// The master key is only used by these exports, which each take `Staff`, and by the last three
+// functions, whose claims say just what they return. Never list an export that apprentices may call.
+claim never uses access.MasterKey.open except [
+  boards.list,
+  boards.details,
+  boards.call_back,
+  history.of_board,
+  planting.plant,
+  progress.class,
+  progress.of_apprentice,
+  repairs.condition,
+  repairs.reported,
+  repairs.record,
+  access.Apprentice.next_board,
+  access.score_of,
+  access.may_be_given,
+]
+
+// Those three use it for an apprentice, so only what privacy.stet covers may ask them. An
 // export that scored her ticks before she handed them in would let her probe for the faults.
 claim never uses access.Apprentice.next_board except [bench.sign_out]
 claim never uses access.score_of except [bench.hand_in, state.State.rules]
