@@ -1,4 +1,5 @@
 import calls { Edit, Seen }
+import test_tabs { wait }
 import server/access_test { Customer }
 import server/scenarios { TestClient, anonymous }
 import server/two_worlds
@@ -234,6 +235,30 @@ fn try_instructors_calls(admin: TestClient, outsiders: [TestClient]) {
     ]
     expect replies.all(reply => reply.status() is 401 | 403)
   }
+}
+
+// ## Live updates
+
+test "nothing is sent to her open page when another board is reported, repaired or planted"
+    with scenarios, test_tabs {
+  play(() => {
+    (admin, ann, bo, cy) = (signed_in("admin"), joined("ann"), joined("bo"), joined("cy"))
+    for number in 1..=2 { add_board(admin, number, [(3, :open_line)]) }
+    _ = sign_out_board(ann)
+    tab = ann.open_tab("/bench")
+    wait(2s)
+    received = tab.received_text()
+    for other in [bo, cy] { work_on(other, 2, [8]) }
+    admin.send(repair_call(admin, 2, :reset))
+    plant_faults(admin, 2, [(1, :open_earth)])
+    wait(5s)
+    expect tab.received_text() == received
+
+    // This shows that the page was listening.
+    _ = admin.send(Server.boards.move(1, Edit.of("Bay 1", "Bay 2")))
+    wait(5s)
+    expect tab.received_text().contains("Bay 2")
+  })
 }
 
 // ## The set-up
