@@ -1,11 +1,13 @@
 # Notes
 
 ## Open questions about the spec
-1. **How much may an apprentice learn from the comparison?** The spec says that she never sees planted faults, and also that her findings are compared with them. She is given counts only: how many she found, how many she missed, how many of her ticks weren't planted, and how many kinds were new to her. She isn't told which. A count can still imply something, as full marks do, so she is given no count until she has handed in, and is never given the same planting again.
+1. **How much may an apprentice learn from the comparison?** The spec says that she never sees planted faults, and also that her findings are compared with them. She is given counts only: how many she found, how many she missed, how many of her ticks weren't planted, and how many kinds were new to her. She isn't told which. A count can still imply something, as full marks do, so she is given no count until she has handed in, and is never given the same planting again. She can be given the same board once a new kind has been added to it, with the faults that she has worked out still in. The alternative is to tell her no counts.
 2. **Is resetting a board a repair?** We take it to be. Fixing mends the real wear and leaves the planted faults in. Resetting rewires the board, which takes the planted faults out too. Either one starts the count of reports again.
 3. **When has an apprentice met a kind of fault?** We say when she has handed in a board that had it, whether or not she found it. Instructors can see which kinds she has met and missed.
 4. **What if no board has a kind that's new to her?** She is given none, and is told so. So someone who has met every kind has finished.
-5. **May someone who has been an instructor work as an apprentice?** Today she may, though she could have seen every planted fault. If she had a board out all along, she can still hand it in, and her reports count toward a flag. Only an admin can bring that about.
+5. **May someone who has been an instructor work as an apprentice?** Today she may, on any board, though she could have seen every planted fault and every report. So she can get full marks, and flag a board by copying someone's report. Only an admin can bring that about, but "Make an instructor" takes one click and doesn't ask. The alternative is to refuse to make her an apprentice again, and then a slip couldn't be undone.
+6. **Should ticking every place count?** Today it does. The class list shows her as having found every fault, with no count of her wrong ticks, and two apprentices who both do it get the board flagged at every unplanted place. The alternatives are to show wrong ticks there, or to limit the ticks.
+7. **Do people share computers?** We assume that they log out. A session lasts 30 days, however long it's idle, so an instructor who walks away leaves every answer open to the next person. An apprentice's unsent note also stays in the browser until she logs out or someone else signs in. The alternative is to end a session that has been idle for a while.
 
 ## Rules that always hold
 There are apprentices, instructors and admins. An admin is an instructor who also gives out roles.
@@ -45,6 +47,7 @@ There are apprentices, instructors and admins. An admin is an instructor who als
 - Findings with no ticks can be handed in. They say that she found nothing wrong.
 - An apprentice who is made an instructor while she has a board can't hand it in, unless she is made an apprentice again. An instructor calls it back.
 - A board can be removed until it has been planted or repaired. After that it can only be set aside.
+- A board's history goes by the server's clock, so if that's set back, entries can be listed out of order. The flag doesn't depend on it.
 - A board's circuit and number can't be changed. Where it's kept can, and apprentices see that.
 - Someone who has been disabled is left off the class list. Her findings stay, and still count toward a flag.
 - Someone who leaves unsaved faults, a repair, a new board or an invitation by a link, Back or a reload is asked first, since the page can't put those back. Faults and repairs are never kept on the device.
