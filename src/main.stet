@@ -33,7 +33,8 @@ claim never uses private_rows.read_as except [
 ]
 
 // The master key is only used by these exports, which each take `Staff`, and by the last three
-// functions, whose claims say just what they return. Never list an export that apprentices may call.
+// functions, whose claims say just what they return. Never list an export that apprentices may
+// call.
 claim never uses access.MasterKey.open except [
   boards.list,
   boards.details,
