@@ -17,9 +17,10 @@ test "a board's history compares each hand-in with what was planted then" {
     plant_faults(ivy, 1, [(12, :failed_part)])
     work_on(joined("bo"), 1, [3, 8, 12])
     wait(1h)
-    ivy.send(repair_call(ivy, 1, :reset, "New cord"))
+    ivy_again = signed_in("ivy")
+    ivy_again.send(repair_call(ivy_again, 1, :reset, "New cord"))
 
-    tab = admin.open_tab("/boards/1")
+    tab = signed_in("admin").open_tab("/boards/1")
     expect tab.texts(css(".history .what")) == [
       "ivy took out the planted faults",
       "ivy reset the board Real wear: 8 · Pull switch New cord",

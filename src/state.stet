@@ -6,6 +6,7 @@ import server/saved_state { Tx }
 import server/store
 import ../share/circuits { Circuit, Place }
 import ../share/faults { Faults, Note }
+import ../share/sessions { idle_limit }
 import ./marking { Score }
 import ./meaning
 import ./roles { Role }
@@ -91,6 +92,7 @@ pub const store_options: saved_state.Options = saved_state.Options {
   members: members.Options {
     token_transport: :cookie,
     names: :confirmed_emails,
+    idle_timeout: idle_limit,
     // This lets an admin who leaves be removed by another.
     top_role: Role.admin.rank(),
   },

@@ -1,0 +1,145 @@
+// What happens when someone walks away from a shared computer.
+import test_tabs { BrowserTab, becomes_true, css, wait }
+import server/scenarios { kill, start }
+import ./account { joined, sign_in_by_form, signed_in }
+import ./bench { handing_in, open_board, sign_out_board, work_on }
+import ./boards
+import ./main { play }
+import ./people { invited }
+import ./planting { add_board, planting_call }
+import ./results { ticked_places }
+import ./roles
+
+with scenarios, test_tabs
+
+pub fn asks_for_sign_in(tab: BrowserTab) -> Bool { tab.is_visible("Your session has ended.") }
+
+test "a session lasts for 30 minutes after its last use, whatever the role, and across a restart" {
+  (role, restarts) = (each(roles.Role.all), each(false, true))
+  play(() => {
+    (person, _) = invited("ann", role)
+    for _ in 0..2 {
+      wait(15m)
+      if restarts {
+        kill()
+        start([])
+      }
+
+      wait(14m + 50s)
+      expect person.send(Server.account.me()).name == "ann"
+    }
+
+    wait(30m + 1s)
+    expect person.send(Server.account.me()) fails e and e.kind is :signed_out
+  })
+}
+
+test "an idle session reads and changes nothing, and her board stays out with its ticks" {
+  play(() => {
+    (admin, ann) = (signed_in("admin"), joined("ann"))
+    for number in 1..=2 { add_board(admin, number, [(3, :open_line)]) }
+    loan_id = sign_out_board(ann).sheet.loan_id
+    (hand_in, plant) = (handing_in(ann, [3, 8]), planting_call(admin, 2, []))
+    register = admin.send(Server.boards.list())
+    wait(30m + 1s)
+    replies = [
+      ann.post_call(Server.bench.current()),
+      ann.post_call(Server.results.mine()),
+      ann.post_call(Server.bench.tick(loan_id, 3, false)),
+      ann.post_call(Server.bench.put_back(loan_id)),
+      ann.post_call(hand_in),
+      admin.post_call(Server.boards.list()),
+      admin.post_call(Server.people.list()),
+      admin.post_call(Server.boards.call_back(1, loan_id)),
+      admin.post_call(plant),
+    ]
+    expect replies.all(reply => reply.status() == 401)
+    expect signed_in("admin").send(Server.boards.list()) == register
+    expect open_board(signed_in("ann")).sheet.ticks == [3, 8]
+  })
+}
+
+test "a register that's only being updated asks for a sign-in, and saving keeps a session going" {
+  set_time_limit(3m)
+  play(() => {
+    (admin, (ivy, _)) = (signed_in("admin"), invited("ivy", :instructor))
+    add_board(admin, 1, [(3, :open_line)])
+    tab = ivy.open_tab("/boards")
+    for minutes in 5..=35 by 5 {
+      wait(5m)
+      work_on(joined("apprentice-{minutes}"), 1, [3])
+      if minutes == 20 { admin.send(Server.boards.set_aside(1, false)) }
+      if minutes == 25 {
+        expect becomes_true(15s, () => tab.has_text(css(".board-card"), "5 attempts so far"))
+        expect not asks_for_sign_in(tab)
+      }
+    }
+
+    expect asks_for_sign_in(tab) and not tab.screen().contains("Board 1")
+    expect tab.title() == "Sign in again"
+    expect ivy.send(Server.boards.list()) fails e and e.kind is :signed_out
+
+    tab.close()
+    wait(5m)
+    for _ in 40..120 by 20 {
+      admin.send(Server.boards.set_aside(1, false))
+      wait(20m)
+    }
+
+    expect admin.send(Server.boards.list()).size == 1
+  })
+}
+
+test "opening a screen is use, even one that asks the server for nothing of its own" {
+  play(() => {
+    tab = joined("ann").open_tab("/bench")
+    wait(20m)
+    tab.click("Kinds of fault")
+    wait(25m)
+    expect not asks_for_sign_in(tab)
+    wait(11m)
+    expect asks_for_sign_in(tab)
+  })
+}
+
+test "she signs in again at her bench, finds her ticks and her note, and hands in" {
+  play(() => {
+    add_board(signed_in("admin"), 1, [(3, :open_line)])
+    tab = joined("ann").open_tab("/")
+    for target in ["Sign out a board", "3 Junction box", "8 Pull switch"] { tab.click(target) }
+    tab.type(css("textarea"), "Loose cord")
+    wait(40m)
+    expect asks_for_sign_in(tab) and not tab.screen().contains("Loose cord")
+    expect signed_in("admin").send(Server.boards.details(1)).holder?.name == "ann"
+
+    sign_in_by_form(tab, "ann", "a-password")
+    expect ticked_places(tab) == ["3 Junction box", "8 Pull switch"]
+    expect tab.value(css("textarea")) == "Loose cord"
+    tab.click("Hand in")
+    tab.click("Hand it in")
+    expect tab.is_visible("You found 1 of 1 planted fault") and tab.is_visible("Loose cord")
+  })
+}
+
+// She has entered two faults for board 1 without saving, and has been gone for 40 minutes.
+fn leave_faults_unsaved() -> BrowserTab {
+  admin = signed_in("admin")
+  add_board(admin, 1, [])
+  tab = admin.open_tab("/boards")
+  for target in ["Board 1", "Plant faults", "5 Earth bar", "8 Pull switch"] { tab.click(target) }
+  tab.type("Kind of fault at place 5", "open_earth")
+  tab.type("Kind of fault at place 8", "loose_joint")
+  tab.type("How it was done at place 8", "Sleeved")
+  wait(40m)
+  tab
+}
+
+test "she signs in again over unsaved faults, finds both, and saves them" {
+  play(() => {
+    tab = leave_faults_unsaved()
+    sign_in_by_form(tab, "admin", "a-password")
+    tab.click("Save the faults")
+    expect tab.texts(css(".planted li"))
+      == ["Open earth 5 · Earth bar", "Loose joint 8 · Pull switch Sleeved"]
+  })
+}
