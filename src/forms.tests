@@ -1,13 +1,14 @@
 // What has to be true of every form. Add each new one here, unless it's for a password.
 import test_tabs { BrowserTab, css, wait }
 import server/scenarios
-import ./account { joined, signed_in }
+import ./account { joined, sign_in_by_form, signed_in }
 import ./bench { work_on }
 import ./boards
 import ./main { play }
 import ./people { invited }
 import ./planting { add_board }
 import ./repairs { repair_call }
+import ./sessions { shows_only_the_sign_in }
 
 with scenarios, test_tabs
 
@@ -105,5 +106,20 @@ test "nobody is asked about a form that she hasn't touched" {
     tab = open_form(form)
     leave_and_return(tab, exit)
     expect not was_asked(tab)
+  })
+}
+
+// ## Walking away from a form half filled in
+
+test "a form is hidden when her session ends, and has all of its entries when she signs in again" {
+  set_time_limit(3m)
+  form = each(Form.all)
+  play(() => {
+    tab = open_fields(form)
+    for (field, text) in entries(form) { tab.type(field, text) }
+    wait(40m)
+    expect shows_only_the_sign_in(tab)
+    sign_in_by_form(tab, if form is :findings { "ann" } else { "admin" }, "a-password")
+    for (field, text) in entries(form) { expect tab.value(field) == text }
   })
 }

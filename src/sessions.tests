@@ -12,7 +12,11 @@ import ./roles
 
 with scenarios, test_tabs
 
-pub fn asks_for_sign_in(tab: BrowserTab) -> Bool { tab.is_visible("Your session has ended.") }
+fn asks_for_sign_in(tab: BrowserTab) -> Bool { tab.is_visible("Your session has ended.") }
+
+pub fn shows_only_the_sign_in(tab: BrowserTab) -> Bool {
+  asks_for_sign_in(tab) and tab.texts(css("h1, h2")) == ["Welcome"]
+}
 
 test "a session lasts for 30 minutes after its last use, whatever the role, and across a restart" {
   (role, restarts) = (each(roles.Role.all), each(false, true))
@@ -75,7 +79,7 @@ test "a register that's only being updated asks for a sign-in, and saving keeps 
       }
     }
 
-    expect asks_for_sign_in(tab) and not tab.screen().contains("Board 1")
+    expect shows_only_the_sign_in(tab) and not tab.screen().contains("Board 1")
     expect tab.title() == "Sign in again"
     expect ivy.send(Server.boards.list()) fails e and e.kind is :signed_out
 
@@ -102,6 +106,18 @@ test "opening a screen is use, even one that asks the server for nothing of its 
   })
 }
 
+test "a question that's open when her session ends is hidden too" {
+  play(() => {
+    admin = signed_in("admin")
+    add_board(admin, 1, [(3, :open_line)])
+    _ = sign_out_board(joined("ann"))
+    tab = admin.open_tab("/boards/1")
+    tab.click("Call it back")
+    wait(40m)
+    expect shows_only_the_sign_in(tab) and not tab.screen().contains("ann's ticks")
+  })
+}
+
 test "she signs in again at her bench, finds her ticks and her note, and hands in" {
   play(() => {
     add_board(signed_in("admin"), 1, [(3, :open_line)])
@@ -109,7 +125,7 @@ test "she signs in again at her bench, finds her ticks and her note, and hands i
     for target in ["Sign out a board", "3 Junction box", "8 Pull switch"] { tab.click(target) }
     tab.type(css("textarea"), "Loose cord")
     wait(40m)
-    expect asks_for_sign_in(tab) and not tab.screen().contains("Loose cord")
+    expect shows_only_the_sign_in(tab) and not tab.screen().contains("Loose cord")
     expect signed_in("admin").send(Server.boards.details(1)).holder?.name == "ann"
 
     sign_in_by_form(tab, "ann", "a-password")

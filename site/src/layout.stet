@@ -16,10 +16,12 @@ pub view Layout(children: view()) {
   if Server.session_ended { <SignInAgain/> }
 
   // An invisible screen keeps its typing and its scroll position.
-  <div class.signed-out={Server.session_ended}>children()</div>
-  <dialog.ConfirmDialog/>
-  <toasts.ToastList/>
-  <tooltips.Tooltips/>
+  <div class.signed-out={Server.session_ended}>
+    children()
+    <dialog.ConfirmDialog/>
+    <toasts.ToastList/>
+    <tooltips.Tooltips/>
+  </div>
 
   // The last title wins, and the screen's may be private.
   if Server.session_ended { <title>"Sign in again"</title> }
