@@ -1,5 +1,5 @@
 // What happens when someone walks away from a shared computer.
-import test_tabs { BrowserTab, becomes_true, css, wait }
+import test_tabs { BrowserTab, TabStorageArea, becomes_true, css, wait }
 import server/scenarios { kill, start }
 import ./account { joined, sign_in_by_form, signed_in }
 import ./bench { handing_in, open_board, sign_out_board, work_on }
@@ -8,7 +8,7 @@ import ./main { play }
 import ./people { invited }
 import ./planting { add_board, planting_call }
 import ./results { ticked_places }
-import ./roles
+import ./roles { Role }
 
 with scenarios, test_tabs
 
@@ -19,7 +19,7 @@ pub fn shows_only_the_sign_in(tab: BrowserTab) -> Bool {
 }
 
 test "a session lasts for 30 minutes after its last use, whatever the role, and across a restart" {
-  (role, restarts) = (each(roles.Role.all), each(false, true))
+  (role, restarts) = (each(Role.all), each(false, true))
   play(() => {
     (person, _) = invited("ann", role)
     for _ in 0..2 {
@@ -157,5 +157,48 @@ test "she signs in again over unsaved faults, finds both, and saves them" {
     tab.click("Save the faults")
     expect tab.texts(css(".planted li"))
       == ["Open earth 5 · Earth bar", "Loose joint 8 · Pull switch Sleeved"]
+  })
+}
+
+fn stored_text(tab: BrowserTab) -> Text {
+  TabStorageArea.all
+    .flat_map(area => tab.stored_keys(area).filter_map(key => tab.stored(area, key)))
+    .join(" ")
+}
+
+test "someone else who signs in there starts at her own screen, and Back shows her neither fault" {
+  (name, role, first_screen) =
+    each(("ann", Role.apprentice, "/bench"), ("ivy", Role.instructor, "/boards"))
+  play(() => {
+    _ = invited(name, role)
+    tab = leave_faults_unsaved()
+    sign_in_by_form(tab, name, "a-password")
+    expect tab.address() == first_screen
+    for step in 0..4 {
+      match step {
+        0 => {}
+        1 | 2 => tab.back()
+        else => tab.visit("/boards/1/faults")
+      }
+
+      shown = (tab.screen() + stored_text(tab)).lower_ascii().replace("_", " ")
+      expect not ["open earth", "loose joint", "sleeved"].any(secret => shown.contains(secret))
+    }
+  })
+}
+
+test "another apprentice who signs in at her bench gets neither her board nor her note" {
+  play(() => {
+    admin = signed_in("admin")
+    for number in 1..=2 { add_board(admin, number, [(3, :open_line)]) }
+    tab = joined("ann").open_tab("/")
+    for target in ["Sign out a board", "8 Pull switch"] { tab.click(target) }
+    tab.type(css("textarea"), "Loose cord")
+    _ = sign_out_board(joined("bo"))
+    wait(40m)
+    sign_in_by_form(tab, "bo", "a-password")
+    expect tab.is_visible("You have board 2") and ticked_places(tab).is_empty()
+    expect not (tab.screen() + stored_text(tab)).contains("Loose cord")
+    expect open_board(signed_in("ann")).sheet.ticks == [8]
   })
 }

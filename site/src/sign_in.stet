@@ -1,5 +1,6 @@
-// Signing in and joining. Either one loads the page afresh, at the same address.
+// Signing in and joining. For a visitor, either one loads the page afresh, at the same address.
 import calls
+import router
 import ../../share/joining { anyone_may_join }
 import ../../src/account
 import ./layout { Field }
@@ -12,7 +13,14 @@ pub view SignInForm() {
     if @is_joining {
       <JoinForm/>
     } else {
-      <form on.submit={await Server.account.sign_in(form)}>
+      <form
+        on.submit={
+          await Server.account.sign_in(form)
+
+          // If the old session didn't resume, this is someone else, and the address isn't theirs.
+          if Server.session_ended { router.replace("/") }
+        }
+      >
         <Field label="Email" name="email" type="email" required autocomplete="username"/>
         <Field
           label="Password"
