@@ -137,6 +137,25 @@ test "she signs in again at her bench, finds her ticks and her note, and hands i
   })
 }
 
+test "ticks that she makes before the page learns that her session has ended are saved when she signs in" {
+  next_person = each("ann", "bo")
+  play(() => {
+    add_board(signed_in("admin"), 1, [(3, :open_line)])
+    (tab, _) = (joined("ann").open_tab("/"), joined("bo"))
+    for target in ["Sign out a board", "3 Junction box"] { tab.click(target) }
+    wait(30m + 1s)
+    tab.set_network(:late_request(1s))
+    for target in ["8 Pull switch", "3 Junction box"] { tab.click(target) }
+    wait(5s)
+    expect asks_for_sign_in(tab)
+    sign_in_by_form(tab, next_person, "a-password")
+    wait(2s)
+    is_hers = next_person == "ann"
+    expect ticked_places(tab) == if is_hers { ["8 Pull switch"] } else { [] }
+    expect open_board(signed_in("ann")).sheet.ticks == if is_hers { [8] } else { [3] }
+  })
+}
+
 // She has entered two faults for board 1 without saving, and has been gone for 40 minutes.
 fn leave_faults_unsaved() -> BrowserTab {
   admin = signed_in("admin")

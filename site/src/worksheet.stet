@@ -25,6 +25,17 @@ pub view Worksheet(board: OpenBoard) {
     shown
   }
 
+  // The page can take half a minute to learn that her session has ended, so she may tick first.
+  action tick(place: Place, is_ticked: Bool) {
+    overlap if running
+
+    await Server.bench.tick(@loan_id, place, is_ticked) catch error {
+      if error.kind is not :signed_out { fail error }
+      await until not Server.session_ended
+      await Server.bench.tick(@loan_id, place, is_ticked)
+    }
+  }
+
   action hand_in(note: Note) {
     skip if running
 
@@ -68,7 +79,7 @@ pub view Worksheet(board: OpenBoard) {
       circuit={board.circuit}
       ticked={@ticks}
       mark={:ticked}
-      on.tick={Server.bench.tick(@loan_id, value.0, value.1)}
+      on.tick={tick(value.0, value.1)}
     />
     <form class="card panel findings" key={@loan_id} on.submit={hand_in(form)}>
       <h2>"Your findings"</h2>
