@@ -35,7 +35,8 @@ There are apprentices, instructors and admins. An admin is an instructor who als
 
 **Sessions**
 - Everyone's session ends after 30 minutes without use. Opening a screen or saving something is use. Updates that reach an open page by themselves aren't, and nor is typing that hasn't been saved.
-- An open page then hides what it showed, without being touched, and asks for a sign-in.
+- An open page then hides what it showed within about a minute, without being touched, and asks for a sign-in. A tick that she makes in that minute is saved when she signs in.
+- A page that can't reach the server hides itself once nobody has clicked on it for 30 minutes, and stays hidden until the server answers.
 - If the same person signs in on that page, whatever she had entered is still there. Anyone else starts at their own first screen, and gets nothing of hers.
 
 **Roles**

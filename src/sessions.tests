@@ -95,6 +95,7 @@ test "a register that's only being updated asks for a sign-in, and saving keeps 
 }
 
 test "opening a screen is use, even one that asks the server for nothing of its own" {
+  set_time_limit(3m)
   play(() => {
     tab = joined("ann").open_tab("/bench")
     wait(20m)
@@ -107,6 +108,7 @@ test "opening a screen is use, even one that asks the server for nothing of its 
 }
 
 test "a question that's open when her session ends is hidden too" {
+  set_time_limit(3m)
   play(() => {
     admin = signed_in("admin")
     add_board(admin, 1, [(3, :open_line)])
@@ -119,6 +121,7 @@ test "a question that's open when her session ends is hidden too" {
 }
 
 test "she signs in again at her bench, finds her ticks and her note, and hands in" {
+  set_time_limit(3m)
   play(() => {
     add_board(signed_in("admin"), 1, [(3, :open_line)])
     tab = joined("ann").open_tab("/")
@@ -138,6 +141,7 @@ test "she signs in again at her bench, finds her ticks and her note, and hands i
 }
 
 test "ticks that she makes before the page learns that her session has ended are saved when she signs in" {
+  set_time_limit(3m)
   next_person = each("ann", "bo")
   play(() => {
     add_board(signed_in("admin"), 1, [(3, :open_line)])
@@ -156,6 +160,74 @@ test "ticks that she makes before the page learns that her session has ended are
   })
 }
 
+test "a tab that's behind another is hidden before anyone brings it forward" {
+  set_time_limit(3m)
+  play(() => {
+    admin = signed_in("admin")
+    add_board(admin, 1, [(3, :open_line)])
+    tab = admin.open_tab("/boards/1")
+    tab.hide()
+    wait(25m)
+    expect tab.title() == "Board 1"
+    wait(11m)
+    expect shows_only_the_sign_in(tab)
+  })
+}
+
+test "an idle page that can't reach the server is hidden too, and keeps what was entered" {
+  set_time_limit(3m)
+  outage = each("network", "server")
+  play(() => {
+    add_board(signed_in("admin"), 1, [(3, :open_line)])
+    tab = joined("ann").open_tab("/")
+    wait(20m)
+    tab.click("Sign out a board")
+    tab.type(css("textarea"), "Loose cord")
+    if outage == "network" { tab.set_network(:offline) } else { kill() }
+    wait(25m)
+    expect tab.is_visible("You have board 1")
+    tab.click("Dismiss")
+    wait(36m)
+    tab.click("Carry on")
+    wait(1m)
+    expect tab.texts(css("h1, h2")).is_empty() and tab.has_text(css("dialog"), "left idle")
+
+    if outage == "network" { tab.set_network(:ok) } else { start([]) }
+    expect becomes_true(1m, () => shows_only_the_sign_in(tab))
+    sign_in_by_form(tab, "ann", "a-password")
+    expect tab.value(css("textarea")) == "Loose cord" and tab.is_visible("You have board 1")
+  })
+}
+
+test "a page that was hidden in an outage comes back with no sign-in if her session is still going" {
+  set_time_limit(3m)
+  play(() => {
+    admin = signed_in("admin")
+    tab = admin.open_tab("/boards")
+    wait(20m)
+    add_board(admin, 1, [])
+    tab.set_network(:offline)
+    wait(15m)
+    tab.set_network(:ok)
+    tab.click("Carry on")
+    expect becomes_true(15s, () => tab.is_visible("Board 1"))
+  })
+}
+
+test "an idle tab stays open while she works in another, and doesn't keep her session going" {
+  set_time_limit(3m)
+  play(() => {
+    admin = signed_in("admin")
+    tab = admin.open_tab("/boards")
+    wait(20m)
+    add_board(admin, 1, [])
+    wait(25m)
+    expect becomes_true(15s, () => tab.is_visible("Board 1"))
+    wait(11m)
+    expect shows_only_the_sign_in(tab)
+  })
+}
+
 // She has entered two faults for board 1 without saving, and has been gone for 40 minutes.
 fn leave_faults_unsaved() -> BrowserTab {
   admin = signed_in("admin")
@@ -170,6 +242,7 @@ fn leave_faults_unsaved() -> BrowserTab {
 }
 
 test "she signs in again over unsaved faults, finds both, and saves them" {
+  set_time_limit(3m)
   play(() => {
     tab = leave_faults_unsaved()
     sign_in_by_form(tab, "admin", "a-password")
@@ -186,6 +259,7 @@ fn stored_text(tab: BrowserTab) -> Text {
 }
 
 test "someone else who signs in there starts at her own screen, and Back shows her neither fault" {
+  set_time_limit(3m)
   (name, role, first_screen) =
     each(("ann", Role.apprentice, "/bench"), ("ivy", Role.instructor, "/boards"))
   play(() => {
@@ -207,6 +281,7 @@ test "someone else who signs in there starts at her own screen, and Back shows h
 }
 
 test "another apprentice who signs in at her bench gets neither her board nor her note" {
+  set_time_limit(3m)
   play(() => {
     admin = signed_in("admin")
     for number in 1..=2 { add_board(admin, number, [(3, :open_line)]) }

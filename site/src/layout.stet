@@ -9,14 +9,17 @@ import widgets/tooltips
 import ../../src/account
 import ../../src/repairs
 import ./sign_in { SignInAgain }
+import ./unattended { StrandedNotice, WatchForIdleness }
 
 // Goes around every screen.
 pub view Layout(children: view()) {
+  live is_hidden = Server.session_ended or unattended.is_stranded
+
   <title>"Practice boards"</title>
-  if Server.session_ended { <SignInAgain/> }
+  if Server.session_ended { <SignInAgain/> } else if unattended.is_stranded { <StrandedNotice/> }
 
   // An invisible screen keeps its typing and its scroll position.
-  <div class.signed-out={Server.session_ended}>
+  <div class.signed-out={@is_hidden}>
     children()
     <dialog.ConfirmDialog/>
     <toasts.ToastList/>
@@ -24,7 +27,7 @@ pub view Layout(children: view()) {
   </div>
 
   // The last title wins, and the screen's may be private.
-  if Server.session_ended { <title>"Sign in again"</title> }
+  if @is_hidden { <title>"Sign in again"</title> }
 }
 
 // Frames the sign-in form, and the other things that a visitor can see.
@@ -44,6 +47,7 @@ pub view Shell(children: view()) in Layout {
 
   task live { await Server.follow_changes() }
 
+  <WatchForIdleness/>
   <div class="shell">
     <header>
       <a class="brand" href="/"><Logo/>"Practice boards"</a>

@@ -1,0 +1,69 @@
+// The server ends an idle session, and a page that follows changes hears of it and hides its screen.
+// This looks after the pages that wouldn't hear.
+import tab
+import ../../share/sessions { idle_limit }
+import ../../src/account
+
+// Nobody has used the page for as long as a session lasts, and it can't ask the server.
+pub var is_stranded = false
+
+// Unlike a query, this doesn't count as use.
+port Health at "/" {
+  check() -> Text at "GET /healthz"
+}
+
+pub view WatchForIdleness() {
+  // A tab that's behind another doesn't follow changes. A refresh doesn't count as use.
+  task keep_asking {
+    run while not tab.visible and not Server.session_ended
+
+    loop {
+      await sleep(30s)
+      Server.refresh()
+    }
+  }
+
+  task hand_over_to_the_sign_in {
+    run while Server.session_ended
+
+    @is_stranded = false
+  }
+
+  // Clicks aren't noted in a var, since a reload would then only quote what was typed.
+  task watch_the_clicks {
+    run while not @is_stranded and not Server.session_ended
+
+    loop {
+      await race(() => await Window.wait_for(["click"]), () => await strand_when_idle())
+    }
+  }
+}
+
+fn strand_when_idle() {
+  // One long sleep wouldn't count the time that the computer spends asleep.
+  deadline = Clock.now() + idle_limit
+  while Clock.now() < deadline { await sleep(30s) }
+  loop {
+    _ = await Health.check() catch _ { break }
+    await sleep(30s)
+  }
+
+  @is_stranded = true
+}
+
+// Only the server's answer takes this away. It has no sign-in form, since that needs the server too.
+pub view StrandedNotice() {
+  <dialog aria-label="Left idle" class="sign-in-again" on.cancel={}>
+    <p>"This page was left idle while it couldn't reach the server, so it has been hidden."</p>
+
+    // Her session may still be going, if she has been using another tab.
+    <button
+      on.click={
+        _ = await Server.account.me()
+        @is_stranded = false
+      }
+    >
+      "Carry on"
+    </button>
+  </dialog>
+}
