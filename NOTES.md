@@ -40,7 +40,7 @@ There are apprentices, instructors and admins. An admin is an instructor who als
 - If the same person signs in on that page, whatever she had entered is still there. Anyone else starts at their own first screen, and gets nothing of hers.
 
 **Roles**
-- Every change of role asks first, naming the person and the new role. Cancelling changes nothing.
+- Every change of role asks first, naming the person and the new role. Cancelling changes nothing. Inviting someone again with another role is a change of role.
 - Promoting an apprentice warns that she'll see every planted fault and everyone's findings.
 - A former instructor may work as an apprentice, on any board, since that's how a slip is undone. Making someone an apprentice warns that she may know the faults that are planted now.
 

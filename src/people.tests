@@ -1,10 +1,11 @@
-import test_tabs { css, open_tab }
+import test_tabs { BrowserTab, css, open_tab }
 import server/scenarios { TestClient, anonymous, checkpoint }
 import ./account { mailed_code, signed_in }
 import ./main { play }
 import ./people
 import ./reset
 import ./roles { Role }
+import ./boards
 
 // Returns someone whom the admin has invited, and their account's id.
 pub fn invited(name: Str, role: Role = :apprentice) -> (TestClient, Text) {
@@ -34,10 +35,67 @@ test "an admin invites an instructor, demotes them, and disables them" with scen
     expect ann.send(Server.people.list()).size == 2
     office.click("Change ann@example.com")
     office.click("Make an apprentice")
+    office.click("Change the role")
     expect ann.send(Server.people.list()) fails e and e.kind is :forbidden
     office.click("Change ann@example.com")
     office.click("Disable")
     expect ann.send(Server.people.list()) fails e and e.kind is :signed_out
+  })
+}
+
+const sees_the_answers = "They'll see every planted fault and everyone's findings."
+const knows_the_answers = "They may know the faults that are planted now."
+
+fn question(tab: BrowserTab) -> Text { tab.texts(css("dialog[open]")).last() else "" }
+
+fn role_of(name: Str) -> Role? {
+  signed_in("admin").send(Server.people.list()).first_where(it => it.name == name)?.role
+}
+
+test "every change of role asks first, with its own warning, and cancelling changes nothing"
+    with scenarios, test_tabs {
+  (from, to, asked) = each(
+    (Role.apprentice, Role.instructor, "Make ann an instructor? {sees_the_answers}"),
+    (Role.apprentice, Role.admin, "Make ann an admin? {sees_the_answers}"),
+    (Role.instructor, Role.apprentice, "Make ann an apprentice? {knows_the_answers}"),
+    (Role.admin, Role.apprentice, "Make ann an apprentice? {knows_the_answers}"),
+    (Role.instructor, Role.admin, "Make ann an admin?"),
+    (Role.admin, Role.instructor, "Make ann an instructor?"),
+  )
+  play(() => {
+    (ann, _) = invited("ann", from)
+    office = signed_in("admin").open_tab("/people")
+    for (answer, role) in [("Cancel", from), ("Change the role", to)] {
+      office.click("Change ann@example.com")
+      office.click("Make an {to.name}")
+      expect question(office) == "{asked} Cancel Change the role" and role_of("ann") == from
+      office.click(answer)
+      expect role_of("ann") == role
+      expect (ann.send(Server.boards.list()) fails _) == (role is :apprentice)
+    }
+  })
+}
+
+test "inviting someone again asks first if that would change her role" with scenarios, test_tabs {
+  role = each(Role.apprentice, Role.instructor)
+  play(() => {
+    admin = signed_in("admin")
+    admin.send(Server.people.invite("ann", "ann@example.com", :apprentice))
+    office = admin.open_tab("/people")
+    office.click("Invite someone")
+    office.type("Their name", "ann")
+    office.type("Their email", "Ann@Example.com")
+    office.type("Their role", role.name)
+    office.click("Invite")
+    if role is :instructor {
+      expect question(office).starts_with("Make ann an instructor? {sees_the_answers}")
+      office.press("escape")
+      expect role_of("ann") == Role.apprentice
+      office.click("Invite")
+      office.click("Change the role")
+    }
+
+    expect office.is_visible("The invitation is on its way.") and role_of("ann") == role
   })
 }
 

@@ -1,7 +1,9 @@
 // The page. Each screen is a view with an address, in one of the files that's imported here.
 import calls { CallError }
 import router
+import widgets/dialog
 import ../../src/account
+import ../../src/people
 import ./layout { Doorway, Layout, Shell }
 import ./account_screen
 import ./apprentice_screen
@@ -16,6 +18,9 @@ import ./repairs_screen
 import ./reset_screens
 import ./result_screen
 import ./sign_in { SignInForm }
+
+// No screen changes anyone's role without asking.
+claim before Server.people.set_role(_, _) { dialog.confirm returned true }
 
 // Sends each person to the screen where their work starts.
 view Home() at "/" in Shell {

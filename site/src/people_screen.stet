@@ -42,7 +42,7 @@ view PeopleScreen() at "/people" in Shell {
     }
   </data_table.DataTable>
   if @is_inviting {
-    <InviteDialog is_admin={@is_admin} on.close={@is_inviting = false}/>
+    <InviteDialog everyone={@everyone} is_admin={@is_admin} on.close={@is_inviting = false}/>
   }
 }
 
@@ -70,7 +70,11 @@ view PersonMenu(person: Person, is_admin: Bool) {
 
 view AccountItems(person: Person, is_admin: Bool) {
   for role in Role.all.filter(it => is_admin and it != person.role) key role {
-    <menus.MenuItem on.click={await Server.people.set_role(person.id, role)}>
+    <menus.MenuItem
+      on.click={
+        if await confirm_role(person, role) { await Server.people.set_role(person.id, role) }
+      }
+    >
       "Make an {role.name}"
     </menus.MenuItem>
   }
@@ -82,6 +86,20 @@ view AccountItems(person: Person, is_admin: Bool) {
       "Withdraw the invitation"
     </menus.MenuItem>
   }
+}
+
+fn confirm_role(person: Person, role: Role) -> Bool {
+  await dialog.confirm(
+    "Make {person.name} an {role.name}?",
+    detail: role_warning(person.role, role),
+    accept: "Change the role",
+  )
+}
+
+table role_warning(from: Role, to: Role) -> Str {
+  _           | :apprentice => "They may know the faults that are planted now."
+  :apprentice | _           => "They'll see every planted fault and everyone's findings."
+  _           | _           => ""
 }
 
 view RenameDialog(person: Person, on.close) {
@@ -106,16 +124,23 @@ view RenameDialog(person: Person, on.close) {
   </dialog.Dialog>
 }
 
-view InviteDialog(is_admin: Bool, on.close) {
+view InviteDialog(everyone: [Person], is_admin: Bool, on.close) {
+  action invite(name: account.UserName, email: Text, role: Role) {
+    skip if running
+
+    // Inviting someone again gives them this role in place of the one that they had.
+    earlier = everyone.first_where(it => it.is_invited and it.email.equals_no_case_ascii(email))
+    if earlier is some(person) and person.may_change and person.role != role {
+      if not await confirm_role(person, role) { return }
+    }
+
+    await Server.people.invite(name, email, role)
+    toasts.show("The invitation is on its way.", kind: :success)
+    on.close()
+  }
+
   <dialog.Dialog aria-label="New invitation" on.close={on.close()}>
-    <form
-      id="invitation"
-      on.submit={
-        await Server.people.invite(form)
-        toasts.show("The invitation is on its way.", kind: :success)
-        on.close()
-      }
-    >
+    <form id="invitation" on.submit={invite(form)}>
       <AskBeforeLeaving form_id="invitation"/>
       <h2>"New invitation"</h2>
       <Field label="Their name" name="name" required autocomplete="off"/>
