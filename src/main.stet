@@ -10,6 +10,7 @@ import server/compression
 import server/config
 import server/earlier_pages
 import server/http
+import server/members
 import server/private_rows
 import server/saved_state
 import ./access
@@ -56,6 +57,9 @@ claim never uses access.MasterKey.open except [
 claim never uses access.Apprentice.next_board except [bench.sign_out]
 claim never uses access.score_of except [bench.hand_in, state.State.rules]
 claim never uses access.may_be_given except [state.State.rules]
+
+// Only an admin changes a role, as that function claims.
+claim never uses members.set_role except [people.give_role]
 
 fn main() {
   system.private_file_modes()  // so that this machine's other users can't read what it saves

@@ -66,7 +66,7 @@ Invitation is backend.Change {
   fn save(self, staff: Staff, edit db: State, edit tx: Tx) {
     if @role is not :apprentice { roles.check_at_least(staff.role, :admin) }
     member = password_reset.invite(edit tx, @email, members.as_staff(staff), database)
-    members.set_role(edit tx, member.id, @role.rank(), members.as_staff(staff), database)
+    if member.role != @role.rank() { give_role(staff, edit tx, member.id, @role) }
     db.names.put(member.id, @name)
   }
 }
@@ -85,7 +85,14 @@ export mutation rename(_: Staff, edit db: State, id: Text, change: Edit<UserName
 }
 
 export mutation set_role(staff: Staff, edit _db: State, edit tx: Tx, id: Text, role: Role) {
-  roles.check_at_least(staff.role, :admin)
+  give_role(staff, edit tx, id, role)
+}
+
+// main.stet allows no other way to change a role.
+pub fn give_role(staff: Staff, edit tx: Tx, id: Str, role: Role) {
+  claim if old tx.role < Role.admin.rank() { fails and members.set_role never called }
+
+  roles.check_at_least(tx.role, :admin)
   members.set_role(edit tx, id, role.rank(), members.as_staff(staff), database)
 }
 

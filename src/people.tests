@@ -110,6 +110,27 @@ test "instructors can't give a role, or change their equals or an admin" with sc
   })
 }
 
+test "nobody but an admin changes a role, by either call" with scenarios {
+  (caller_role, role) = (each(Role.apprentice, Role.instructor), each(Role.all))
+  play(() => {
+    (admin, (caller, _)) = (signed_in("admin"), invited("ann", caller_role))
+    for pending in Role.all {
+      admin.send(Server.people.invite(pending.name, "new-{pending.name}@example.com", pending))
+    }
+
+    everyone = admin.send(Server.people.list())
+    for person in everyone {
+      expect caller.send(Server.people.set_role(person.id, role)) fails e and e.kind is :forbidden
+      is_sent =
+        caller.post_call(Server.people.invite(person.name, person.email, role)).status() == 200
+      expect is_sent
+        == (caller_role is :instructor and role is :apprentice and person.name == "apprentice")
+    }
+
+    expect admin.send(Server.people.list()) == everyone
+  })
+}
+
 test "an admin can disable another, even the first, but not themselves" with scenarios {
   play(() => {
     ((ann, ann_id), first) = (invited("ann", :admin), signed_in("admin"))
