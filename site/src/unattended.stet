@@ -1,5 +1,5 @@
-// The server ends an idle session, and a page that follows changes hears of it and hides its screen.
-// This looks after the pages that wouldn't hear.
+// The server ends an idle session, and a page that follows changes hears of it and hides its
+// screen. This looks after the pages that wouldn't hear.
 import tab
 import ../../share/sessions { idle_limit }
 import ../../src/account
@@ -33,25 +33,36 @@ pub view WatchForIdleness() {
   task watch_the_clicks {
     run while not @is_stranded and not Server.session_ended
 
-    loop {
-      await race(() => await Window.wait_for(["click"]), () => await strand_when_idle())
+    var was_clicked = true
+    while was_clicked {
+      was_clicked = await race(
+        () => {
+          await Window.wait_for(["click"])
+          true
+        },
+        () => {
+          await wait_until_idle_and_cut_off()
+          false
+        },
+      )
     }
+
+    @is_stranded = true
   }
 }
 
-fn strand_when_idle() {
+fn wait_until_idle_and_cut_off() {
   // One long sleep wouldn't count the time that the computer spends asleep.
   deadline = Clock.now() + idle_limit
   while Clock.now() < deadline { await sleep(30s) }
   loop {
-    _ = await Health.check() catch _ { break }
+    _ = await Health.check() catch _ { return }
     await sleep(30s)
   }
-
-  @is_stranded = true
 }
 
-// Only the server's answer takes this away. It has no sign-in form, since that needs the server too.
+// Only the server's answer takes this away. It has no sign-in form, since that needs the server
+// too.
 pub view StrandedNotice() {
   <dialog aria-label="Left idle" class="sign-in-again" on.cancel={}>
     <p>"This page was left idle while it couldn't reach the server, so it has been hidden."</p>
