@@ -30,6 +30,10 @@ pub data Progress {
   boards_done: Int,
   found: Int,
   planted: Int,
+
+  // Her ticks where nothing was planted while she had the board, or none if she has handed nothing
+  // in.
+  not_planted: Int?,
 }
 
 pub Progress is fields.Fields
@@ -88,6 +92,7 @@ fn progress_of(db: State, key: MasterKey, boards: [Standing], id: Str) -> Progre
     boards_done: done.size,
     found: found.size,
     planted: found.size + missed.size,
+    not_planted: if done.is_empty() { none } else { done.sum(it => it.unplanted.size) },
   }
 }
 

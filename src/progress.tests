@@ -1,11 +1,12 @@
-import test_tabs { css, wait }
+import test_tabs { BrowserTab, css, wait }
 import server/scenarios { TestClient }
-import ../share/circuits { Place }
+import ../share/circuits { Place, places }
 import ./account { joined, signed_in }
 import ./bench { handing_in, sign_out_board, work_on }
 import ./main { play }
 import ./people { invited }
-import ./planting { add_board }
+import ./planting { add_board, plant_faults }
+import ./repairs { repair_call }
 import ./boards
 
 with scenarios, test_tabs
@@ -29,13 +30,62 @@ test "the class list shows who has met what, and who has nothing to take" {
 
     tab = admin.open_tab("/apprentices")
     cells = tab.texts(css("tbody tr > :not(:has(.tiles))"))
-    expect cells.chunks(5).map(row => row.join(" | ")) == [
-      "ann | No board suits | 3 | 2 | 2 of 5",
-      "bo | Has board 1 | 0 | 0 | –",
-      "cy | Can take a board | 0 | 0 | –",
+    expect cells.chunks(6).map(row => row.join(" | ")) == [
+      "ann | No board suits | 3 | 2 | 2 of 5 | 1",
+      "bo | Has board 1 | 0 | 0 | – | –",
+      "cy | Can take a board | 0 | 0 | – | –",
     ]
     expect tab.texts(css("tbody .tile.found")) == ["OL", "FP"]
     expect tab.texts(css("tbody .tile.missed")) == ["LJ"]
+  })
+}
+
+// Each row's name, faults found and ticks that weren't planted.
+fn scores(tab: BrowserTab) -> List<Text> {
+  cells = tab.texts(css("tbody tr > :not(:has(.tiles))"))
+  cells.chunks(6).map(row => "{row[0]} | {row[4]} | {row[5]}")
+}
+
+test "ticking every place shows as not planted, by what was planted while she had the board" {
+  is_changed_since = each(false, true)
+  play(() => {
+    (admin, ann, bo) = (signed_in("admin"), joined("ann"), joined("bo"))
+    add_board(admin, 1, [(3, :open_line), (7, :loose_joint)])
+    add_board(admin, 2, [(5, :open_earth)])
+    work_on(ann, 1, places)
+    work_on(ann, 2, [5, 6])
+    loan_id = sign_out_board(bo).sheet.loan_id
+    _ = handing_in(bo, [1, 2])
+    bo.send(Server.bench.put_back(loan_id))
+    if is_changed_since {
+      admin.send(repair_call(admin, 1, :fixed))
+      plant_faults(admin, 2, [(5, :open_earth), (6, :short_circuit)])
+    }
+
+    tab = admin.open_tab("/apprentices")
+    expect scores(tab) == ["ann | 3 of 3 | 11", "bo | – | –"]
+    tab.click("ann")
+    expect tab.is_visible("Found 3 of 3 planted faults, on 2 boards · Not planted: 11")
+    tab.back()
+    tab.click("bo")
+    expect tab.is_visible("Found 0 of 0 planted faults, on 0 boards")
+  })
+}
+
+test "the ticks that weren't planted sort as numbers, with the dashes last" {
+  play(() => {
+    admin = signed_in("admin")
+    for number in 1..=3 { add_board(admin, number, [(3, :open_line)]) }
+    work_on(joined("ann"), 1, [1, 2])
+    _ = joined("bo")
+    work_on(joined("cy"), 2, places)
+    work_on(joined("di"), 3, [3])
+    tab = admin.open_tab("/apprentices")
+    (ann, bo, cy, di) = ("ann | 0 of 1 | 2", "bo | – | –", "cy | 1 of 1 | 11", "di | 1 of 1 | 0")
+    tab.click(css("th button", showing: "Not planted"))
+    expect scores(tab) == [di, ann, cy, bo]
+    tab.click(css("th button", showing: "Not planted"))
+    expect scores(tab) == [cy, ann, di, bo]
   })
 }
 
@@ -65,7 +115,7 @@ test "an apprentice's screen draws each board that she did, newest first, with t
     ann_does_two_boards(admin)
     tab = admin.open_tab("/apprentices")
     tab.click("ann")
-    expect tab.is_visible("Found 2 of 5 planted faults, on 2 boards")
+    expect tab.is_visible("Found 2 of 5 planted faults, on 2 boards · Not planted: 1")
     expect tab.texts(css(".kinds li:not(:has(.unmet))"))
       == ["OL Open line Found", "LJ Loose joint Met, but missed", "FP Failed part Found"]
     expect tab.texts(css(".marked-board h2")) == ["Board 1: found 2 of 3", "Board 2: found 0 of 2"]

@@ -15,6 +15,7 @@ import ./repairs { flagged, repair_call }
 import ./results
 import ./state { Remedy }
 import ./roles
+import ./progress
 
 const board_count = 4
 const apprentice_count = 6
@@ -31,7 +32,11 @@ data ModelBoard {
   is_removed: Bool = false,
 }
 
-data ModelPerson { met: Set<FaultKind> = Set(), is_promoted: Bool = false }
+data ModelPerson {
+  met: Set<FaultKind> = Set(),
+  is_promoted: Bool = false,
+  not_planted: Int? = none,
+}
 
 // A term in which any of these never happened would show too little.
 type Event =
@@ -94,6 +99,7 @@ fn Model.hand_in(edit self, apprentice: TestClient, who: Int, i: Int, ticks: [Pl
   unplanted = ticks.filter(place => faults.all(fault => fault.0 != place))
   for place in unplanted { @boards[i].reports.push((who, place)) }
   for (_, kind) in faults { @people[who].met.add(kind) }
+  @people[who].not_planted = (@people[who].not_planted else 0) + unplanted.size
   @boards[i].holder = none
   @boards[i].uses += 1
   if @boards[i].status() is :flagged { @events.add(:flagged) }
@@ -235,6 +241,15 @@ fn Model.check_register(self, admin: TestClient) {
   }
 }
 
+fn Model.check_class(self, school: School) {
+  shown = school.admin.send(Server.progress.class()).apprentices
+  for who, person in @people {
+    row = shown.first_where(it => it.id == school.class[who].1)
+    expect (row is none) == person.is_promoted
+    if row is some(listed) { expect listed.not_planted == person.not_planted }
+  }
+}
+
 test "the server agrees with a plain model through a term of random lessons" with scenarios {
   set_time_limit(5m)
   seed = each(0..8)
@@ -256,6 +271,7 @@ test "the server agrees with a plain model through a term of random lessons" wit
       }
 
       model.check_register(school.admin)
+      model.check_class(school)
     }
 
     expect Event.all.filter(event => not model.events.has(event)) == []

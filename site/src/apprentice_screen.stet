@@ -18,6 +18,7 @@ view ApprenticeScreen(id: Text) at "/apprentices/{id}" in Shell {
     <div class="row"><h1>{@so_far.name}</h1><SituationBadge progress={@so_far}/></div>
     <p>
       "Found {@so_far.found} of {@so_far.planted} planted faults, on {@so_far.boards_done.with_noun("board", "boards")}"
+      if @so_far.not_planted is some(count) { " · Not planted: {count}" }
     </p>
   </hgroup>
   <ul class="card kinds">

@@ -13,6 +13,7 @@ view ClassScreen() at "/apprentices" in Shell {
     column("kinds", "Which kinds", has_data: false),
     column("boards_done", "Boards", searchable: false),
     column("found", "Faults found", searchable: false),
+    column("not_planted", "Not planted", searchable: false),
   ]
 
   live table = data_table.table(@class.apprentices, it => it.id, @columns, default_sort: "name")
@@ -33,6 +34,7 @@ view ClassScreen() at "/apprentices" in Shell {
         "situation" => <SituationBadge progress={row}/>
         "kinds" => <KindTiles kinds={row.kinds}/>
         "found" => if row.planted > 0 { "{row.found} of {row.planted}" } else { "–" }
+        "not_planted" => if row.not_planted is some(count) { "{count}" } else { "–" }
         else => "{@table.cell_text(row, field)}"
       }
     }
