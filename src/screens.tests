@@ -1,16 +1,32 @@
 // What has to be true of every screen.
 import calls { Edit }
 import test_tabs { BrowserTab, css }
-import server/scenarios
+import server/scenarios { TestClient }
+import ../share/faults { Fault }
 import ./account { joined, signed_in }
 import ./bench { sign_out_board, work_on }
 import ./boards
 import ./main { play }
+import ./people { invited }
 import ./planting { add_board }
+import ./repairs { repair_call }
+import ./results
 
 with scenarios, test_tabs
 
+// ## On a phone
+
 const phone_width = 390
+
+// Whether the page scrolls sideways, or anything that shows this text spills out or is clipped.
+fn is_cut_off(tab: BrowserTab, text: Str) -> Bool {
+  // A data table's rows let their menu buttons stick out into the margin, so this goes by the
+  // cells.
+  holders = css("body *:not(.sr-only, tr, :has(tr))", showing: text)
+  tab.overflows_horizontally(css("html"))
+    or tab.overflows_horizontally(holders)
+    or tab.bounding_boxes(holders).any(box => box.x < 0.0 or box.x + box.width > F64(phone_width))
+}
 
 test "a long location can be read whole on a phone" {
   set_time_limit(3m)
@@ -30,13 +46,61 @@ test "a long location can be read whole on a phone" {
     ] {
       tab = person.open_tab(address)
       tab.resize(phone_width, 800)
-      line = css("p", showing: location)
-      box = tab.bounding_box(line)
-      if box.x + box.width > F64(phone_width)
-          or tab.overflows_horizontally(line)
-          or tab.overflows_horizontally(css("html")) {
-        cut_off.push(address)
-      }
+      if is_cut_off(tab, location) { cut_off.push(address) }
+    }
+
+    expect cut_off == []
+  })
+}
+
+// One word of the widest letter.
+fn word(length: Size) -> Text { "W".repeat(length) }
+
+test "all that people type wraps on a phone, at its longest and with no spaces" {
+  set_time_limit(5m)
+  play(() => {
+    admin = signed_in("admin")
+    class = ["ann", "bo", "cy"].map(name => invited(name))
+    admin.send(Server.people.invite(word(100), "{word(60)}@example.com", :apprentice))
+    for person in admin.send(Server.people.list()) {
+      _ = admin.send(Server.people.rename(person.id, Edit.of(person.name, word(100))))
+    }
+
+    // Board 1 has been repaired and is flagged again, and Cy has board 2.
+    for number in 1..=2 {
+      _ = admin.send(Server.boards.add(number, :lighting, word(60)))
+    }
+
+    first = Fault { place: 3, kind: :open_line, detail: word(300) }
+    _ = admin.send(Server.planting.plant(1, Edit.of([], [first])))
+    admin.send(repair_call(admin, 1, :fixed, word(300)))
+    for (apprentice, _) in class[..2] { work_on(apprentice, 1, [3, 8], word(300)) }
+    _ = admin.send(Server.planting.plant(2, Edit.of([], [first])))
+    _ = sign_out_board(class[2].0)
+
+    // Add each new screen or question that shows what someone has typed.
+    (ann, ann_id) = class[0]
+    screens: List<(TestClient, Text, List<Text>)> = [
+      (admin, "/boards", []),
+      (admin, "/boards/1", []),
+      (admin, "/boards/2", []),
+      (admin, "/boards/2", ["Call it back"]),
+      (admin, "/boards/2/faults", []),
+      (admin, "/repairs", []),
+      (admin, "/apprentices", []),
+      (admin, "/apprentices/{ann_id}", []),
+      (admin, "/people", []),
+      (admin, "/people", ["Change ann@example.com", "Make an instructor"]),
+      (ann, "/results/{ann.send(Server.results.mine())[0].id}", []),
+      (class[2].0, "/bench", []),
+    ]
+    var cut_off = List<Text>()
+    for (person, address, clicks) in screens {
+      tab = person.open_tab(address)
+      tab.resize(phone_width, 800)
+      for target in clicks { tab.click(target) }
+      if is_cut_off(tab, word(20)) { cut_off.push("{address} {clicks.join(", ")}") }
+      tab.close()
     }
 
     expect cut_off == []
