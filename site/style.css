@@ -3,6 +3,9 @@
 /* Blue is the app's own color, which leaves red and amber to mean real wear. */
 @palette { color: #1f4fa8; gray: warm }
 
+/* People can type one long word, such as a location with no spaces. */
+main, dialog { overflow-wrap: anywhere }
+
 .logo {
   display: inline-grid;
   place-items: center;
@@ -16,7 +19,7 @@
 
 .me { display: flex; align-items: center; gap: 0.5rem; color: inherit; text-decoration: none }
 .flagged-count { border-radius: 1rem; background: var(--destructive-fill); color: var(--destructive-foreground) }
-blockquote { margin: 0; padding: 0.1rem 0 0.1rem 0.75rem; border-inline-start: 3px solid var(--border); font-style: italic; white-space: pre-line; overflow-wrap: anywhere }
+blockquote { margin: 0; padding: 0.1rem 0 0.1rem 0.75rem; border-inline-start: 3px solid var(--border); font-style: italic; white-space: pre-line }
 .list small { overflow: visible; white-space: normal }
 .narrow-form { max-width: 26rem }
 
@@ -80,5 +83,5 @@ fieldset[name=code] { display: contents }
 .panel > header { display: flex; flex-wrap: nowrap; align-items: center; justify-content: space-between; gap: 1rem }
 .panel > header > :is(a, button) { flex: none }
 .panel h2 { margin: 0; font-size: 1.05rem }
-.panel .list > li { align-items: start; flex-wrap: nowrap; overflow-wrap: anywhere }
+.panel .list > li { align-items: start; flex-wrap: nowrap }
 .panel .list:empty { display: none }

@@ -12,7 +12,6 @@
 .board-card:hover { border-color: var(--input) }
 .board-card header { display: flex; align-items: center; justify-content: space-between; gap: 0.5rem; margin-bottom: 0.2rem }
 .board-card h2 { margin: 0; font-size: 1.15rem }
-.board-card p { overflow-wrap: anywhere }
 .board-card > :last-child { margin-top: auto; font-size: 0.875em }
 
 /* The heading's link covers the whole card. */
