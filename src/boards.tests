@@ -126,6 +126,15 @@ test "the register shows each board's status, and counts and filters by it" {
   })
 }
 
+test "a board that has just been signed out was taken just now" {
+  play(() => {
+    admin = signed_in("admin")
+    add_board(admin, 1, [(3, :open_line)])
+    _ = sign_out_board(joined("bo"))
+    expect admin.open_tab("/boards").texts(css(".board-card > p")) == ["bo took it just now"]
+  })
+}
+
 test "an instructor calls a board back, and its apprentice's screen lets go of it" {
   play(() => {
     (admin, ann) = (signed_in("admin"), joined("ann"))
