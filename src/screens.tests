@@ -1,6 +1,6 @@
 // What has to be true of every screen.
 import calls { Edit }
-import test_tabs { BrowserTab, css }
+import test_tabs { BrowserTab, css, wait }
 import server/scenarios { TestClient }
 import ../share/faults { Fault }
 import ./account { joined, signed_in }
@@ -104,5 +104,29 @@ test "all that people type wraps on a phone, at its longest and with no spaces" 
     }
 
     expect cut_off == []
+  })
+}
+
+// ## Times
+
+test "every screen that says when a board went out speaks of the past, and keeps up with the clock" {
+  (name, address, lead) = each(
+    ("admin", "/boards", "bo took it"),
+    ("admin", "/boards/1", "bo signed this board out"),
+    ("bo", "/bench", "signed out"),
+  )
+  play(() => {
+    add_board(signed_in("admin"), 1, [(3, :open_line)])
+    _ = sign_out_board(joined("bo"))
+    tab = signed_in(name).open_tab(address)
+    for (pause, words) in [
+      (0s, "just now"),
+      (57s, "just now"),
+      (4s, "1 minute ago"),
+      (4m, "5 minutes ago"),
+    ] {
+      wait(pause)
+      expect tab.texts(css("time")) == [words] and tab.has_text(css("main"), "{lead} {words}")
+    }
   })
 }
