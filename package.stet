@@ -13,6 +13,8 @@ limits src/main.stet
 // The sites that the page may load from or send to. It checks each address against this as it runs (stet doc NEEDS, Pages).
 limits site
   may connect to self
+  // That widget says "now" of what has just happened, so the screens use TimeAgo.
+  only site/src/time_ago may use relative_time.RelativeTime
 
 ui site/
 shared share/  // Both the server and the page may import these files, so anyone can read them.

@@ -1,10 +1,10 @@
 // What has to be true of every screen.
 import calls { Edit }
-import test_tabs { BrowserTab, css, wait }
+import test_tabs { BrowserTab, becomes_true, css, wait }
 import server/scenarios { TestClient }
 import ../share/faults { Fault }
 import ./account { joined, signed_in }
-import ./bench { sign_out_board, work_on }
+import ./bench { handing_in, sign_out_board, work_on }
 import ./boards
 import ./main { play }
 import ./people { invited }
@@ -128,5 +128,20 @@ test "every screen that says when a board went out speaks of the past, and keeps
       wait(pause)
       expect tab.texts(css("time")) == [words] and tab.has_text(css("main"), "{lead} {words}")
     }
+  })
+}
+
+test "a board that goes out again while the register is open was taken just now" {
+  play(() => {
+    (admin, ann, bo) = (signed_in("admin"), joined("ann"), joined("bo"))
+    add_board(admin, 1, [(3, :open_line)])
+    _ = sign_out_board(ann)
+    tab = admin.open_tab("/boards")
+    wait(5m)
+    tab.hide()
+    ann.send(handing_in(ann, []))
+    _ = sign_out_board(bo)
+    tab.show()
+    expect becomes_true(15s, () => tab.texts(css(".board-card > p")) == ["bo took it just now"])
   })
 }

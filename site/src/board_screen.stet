@@ -4,7 +4,6 @@ import icons { Icon }
 import router
 import widgets/dialog
 import widgets/menus
-import widgets/relative_time { RelativeTime }
 import ../../src/boards { BoardDetails, Holder }
 import ../../src/repairs { Condition }
 import ./board_history { BoardHistory }
@@ -13,6 +12,7 @@ import ./drawing { BoardDrawing }
 import ./layout { Field, Shell }
 import ./marks { Legend, Pin, mark_all }
 import ./reports { RepairButton, SuspectList, suspect_marks }
+import ./time_ago { TimeAgo }
 import ./words { circuit_and_location }
 
 view BoardScreen(number: Int) at "/boards/{number}" in Shell {
@@ -86,7 +86,7 @@ view LoanNotice(holder: Holder) {
   <div class="alert primary notice">
     <p>
       "{holder.name} signed this board out "
-      <RelativeTime at={holder.since} is_past={true}/>
+      <TimeAgo at={holder.since}/>
       ". Its faults can't be changed or repaired until it's back."
     </p>
     <button class="small" on.click={call_back()}>"Call it back"</button>

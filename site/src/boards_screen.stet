@@ -3,13 +3,13 @@ import icons { Icon }
 import locale
 import router
 import widgets/dialog
-import widgets/relative_time { RelativeTime }
 import ../../share/circuits { Circuit, places }
 import ../../share/faults { FaultKind }
 import ../../src/boards { BoardDetails }
 import ../../src/choosing { Status }
 import ./board_status { StatusBadge, status_label }
 import ./layout { AskBeforeLeaving, Field, Shell }
+import ./time_ago { TimeAgo }
 import ./words { circuit_and_location }
 
 view BoardsScreen(edit show: Status? = none) at "/boards" in Shell {
@@ -67,7 +67,7 @@ view BoardCard(board: BoardDetails) {
       </p>
     </div>
     if board.holder is some(holder) {
-      <p>"{holder.name} took it " <RelativeTime at={holder.since} is_past={true}/></p>
+      <p>"{holder.name} took it " <TimeAgo at={holder.since}/></p>
     } else if not board.worn.is_empty() {
       <p class="danger">"Real wear at {locale.list(board.worn.map(place => "place {place}"))}"</p>
     } else if board.uses == 0 {

@@ -2,12 +2,12 @@
 import calls { Seen }
 import router
 import widgets/dialog
-import widgets/relative_time { RelativeTime }
 import ../../share/circuits { Place, with_tick }
 import ../../share/faults { Note }
 import ../../src/bench { OpenBoard, Sheet }
 import ./drawing { TickableDrawing }
 import ./marks { PlaceList }
+import ./time_ago { TimeAgo }
 import ./words { circuit_and_location }
 
 pub view Worksheet(board: OpenBoard) {
@@ -71,7 +71,7 @@ pub view Worksheet(board: OpenBoard) {
     <h1>"You have board {board.number}"</h1>
     <p>
       "{circuit_and_location(board.circuit, board.location)} · signed out "
-      <RelativeTime at={board.since} is_past={true}/>
+      <TimeAgo at={board.since}/>
     </p>
   </hgroup>
   <div class="bench">
