@@ -199,6 +199,29 @@ test "an apprentice can't tell what anyone else found" with scenarios {
   })
 }
 
+// Board 1 is out to Bo in one world and to Cy in the other. Ann has board 2, and Di could take
+// board 3.
+test "an apprentice can't tell who has another board" with scenarios {
+  set_time_limit(5m)
+  two_worlds.run(play, worlds => {
+    (admin, bo, cy) = (signed_in("admin"), joined("bo"), joined("cy"))
+    (ann, di) = (joined("ann"), joined("di"))
+    add_board(admin, 1, [(3, :open_line)])
+    work_on(ann, 1, [3])
+    _ = worlds.secretly_either(
+      owner: admin,
+      outsiders: [ann, di, anonymous()],
+      () => bo.post_call(Server.bench.sign_out()),
+      () => cy.post_call(Server.bench.sign_out()),
+    )
+
+    expect is_turned_away(ann) and is_turned_away(di)
+    for number in 2..=3 { add_board(admin, number, [(5, :open_earth)]) }
+    expect sign_out_board(ann).number == 2
+    try_instructors_calls(admin, [ann, di, anonymous()])
+  })
+}
+
 test "only instructors can tell what someone's email address is" with scenarios {
   set_time_limit(5m)
   two_worlds.run(play, worlds => {
