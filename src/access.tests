@@ -292,6 +292,16 @@ const only_for_admins = """
   /_calls/people/set_disabled /_calls/people/rename
   """
 
+// An export can read who has a board with no key, so apprentices have to be refused by every route
+// but these. Only list a new one once it has a proof in privacy.stet, as the first two lines' have.
+// The rest are for signing in and passwords, or are Stet's own.
+const not_for_apprentices = """
+  /_calls/* except /_calls/account/me /_calls/results/mine /_calls/results/one /_calls/bench/current
+  /_calls/bench/sign_out /_calls/bench/tick /_calls/bench/put_back /_calls/bench/hand_in
+  /_calls/account/join /_calls/account/sign_in /_calls/account/change_password
+  /_calls/reset/send_link /_calls/reset/set_password /_calls/session /_calls/sign_out
+  """
+
 // This is called for each of two users, on one server. If the test can't make an export work, it
 // prints a line to add here, and a release waits for that.
 fn set_up_users(name: Str) -> Customer {
@@ -319,7 +329,11 @@ fn set_up_users(name: Str) -> Customer {
       "/_calls/people/*", "/_calls/boards/*", "/_calls/history/*", "/_calls/planting/*",
       "/_calls/progress/*", "/_calls/repairs/*",
     ],
-    refused: [(signed_out, "/_calls/account/me"), (clerk, only_for_admins)],
+    refused: [
+      (signed_out, "/_calls/account/me"),
+      (user, not_for_apprentices),
+      (clerk, only_for_admins),
+    ],
     leavers: [(leaver, admin.new_call(Server.people.set_disabled(leaver_id, true)))],
   }
 }
