@@ -9,6 +9,8 @@ limits src/main.stet
   may edit ($DATA or data) including $MORE_DATA
   // No change may opt out of the proofs of the rules in src/state.stet.
   nobody may use saved_state.Tx.skip_proof
+  // A row's key and owner aren't private, so never list a module that apprentices may call.
+  only src/state, src/rules, src/access, src/records, src/boards, src/people, src/progress, src/repairs may use server/store except store.Table.insert, store.Table.put, store.Table.remove
 
 // The sites that the page may load from or send to. It checks each address against this as it runs (stet doc NEEDS, Pages).
 limits site

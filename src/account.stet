@@ -8,12 +8,10 @@ import ./state { database, State }
 
 pub type UserName = state.UserName
 
-pub fn name_of(db: State, user_id: Str) -> Text { db.names.get(user_id) else "" }
-
 pub data Me { name: Text, role: Role }
 
 export query me(user: User, db: State) -> Me {
-  Me { name: name_of(db, user.id), role: roles.with_rank(user.role) }
+  Me { name: db.name_of(user.id), role: roles.with_rank(user.role) }
 }
 
 // The page calls this twice: the first call mails a code, and the second brings it. Without that, a

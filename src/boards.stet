@@ -4,7 +4,6 @@ import server/backend { Staff }
 import ../share/circuits { Circuit, Place }
 import ../share/faults { Faults }
 import ./access { MasterKey }
-import ./account
 import ./choosing { Status }
 import ./meaning
 import ./records
@@ -55,7 +54,7 @@ export query details(staff: Staff, db: State, number: Int) -> BoardDetails {
 fn holder_of(db: State, key: MasterKey, number: Int) -> Holder? {
   stored = try db.loans.get(number)
   loan = key.open(stored)
-  Holder { number, loan_id: loan.id, name: account.name_of(db, stored.owner), since: loan.since }
+  Holder { number, loan_id: loan.id, name: db.name_of(stored.owner), since: loan.since }
 }
 
 export mutation add(

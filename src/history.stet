@@ -4,7 +4,6 @@ import server/backend { Staff }
 import ../share/circuits { Circuit, Place }
 import ../share/faults { Fault }
 import ./access
-import ./account
 import ./marking { Findings, compare }
 import ./records
 import ./state { Remedy, State }
@@ -50,21 +49,18 @@ export query of_board(staff: Staff, db: State, number: Int, limit: Size) -> Hist
   key = access.master_key(staff)
   hand_ins = records.findings_on(db, key, number).map(it => Entry {
     at: it.handed_in,
-    by: account.name_of(db, it.apprentice_id),
+    by: db.name_of(it.apprentice_id),
     event: :handed_in(marked(db, it)),
   })
 
   repairs = records.repairs_of(db, key, number).map(it => Entry {
     at: it.at,
-    by: account.name_of(db, it.instructor_id),
+    by: db.name_of(it.instructor_id),
     event: :repaired(RepairDone { remedy: it.remedy, worn: it.worn, note: it.note }),
   })
 
-  plantings = records.plantings_of(db, key, number).map(it => Entry {
-    at: it.at,
-    by: account.name_of(db, it.instructor_id),
-    event: :planted(it.faults),
-  })
+  plantings = records.plantings_of(db, key, number)
+    .map(it => Entry { at: it.at, by: db.name_of(it.instructor_id), event: :planted(it.faults) })
 
   // A reset saves a repair and an empty planting at one instant, and the sort keeps that order.
   entries = (hand_ins + repairs + plantings).sorted_by(entry => entry.at).reversed()

@@ -148,12 +148,23 @@ pub fn signing_out_tells_only_the_board(edit one: School, edit other: School) ->
 // Nor does which board is next for her depend on who has the boards that are out.
 pub proof fn her_next_board_tells_no_holder(id: Str, one: State, other: State, number: Int) {
   require identical(other, State { ..one, loans: other.loans })
-  require every out: Int { (one.loans.row(out) is none) == (other.loans.row(out) is none) }
+  require every out: Int {
+    (one.loans.row(out) is none) == (other.loans.row(out) is none)
+  }
+
   claim meaning.is_next_for(one, id, number) == meaning.is_next_for(other, id, number)
 
-  prove every board: Int { meaning.is_flagged(one, board) == meaning.is_flagged(other, board) }
-  prove every kind: FaultKind { meaning.has_met(one, id, kind) == meaning.has_met(other, id, kind) }
-  prove every board: Int { meaning.suits(one, id, board) == meaning.suits(other, id, board) }
+  prove every board: Int {
+    meaning.is_flagged(one, board) == meaning.is_flagged(other, board)
+  }
+
+  prove every kind: FaultKind {
+    meaning.has_met(one, id, kind) == meaning.has_met(other, id, kind)
+  }
+
+  prove every board: Int {
+    meaning.suits(one, id, board) == meaning.suits(other, id, board)
+  }
 }
 
 pub fn ticking_tells_nothing(

@@ -4,7 +4,6 @@ import fields
 import server/backend { Staff }
 import ../share/faults { FaultKind }
 import ./access { MasterKey }
-import ./account
 import ./choosing { Standing }
 import ./history { MarkedFindings }
 import ./marking { has_kind }
@@ -77,7 +76,7 @@ fn progress_of(db: State, key: MasterKey, boards: [Standing], id: Str) -> Progre
   board: Int? = db.loans.all_with_key(it => it.holder, id).keys().first()
   Progress {
     id,
-    name: account.name_of(db, id),
+    name: db.name_of(id),
     situation: situation_of(
       board is not none,
       met.size == FaultKind.all.size,

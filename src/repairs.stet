@@ -4,7 +4,6 @@ import server/backend { Staff, Tx }
 import ../share/circuits { Circuit, Place, places }
 import ../share/faults { Note }
 import ./access
-import ./account
 import ./meaning
 import ./records
 import ./state { AttemptKey, Remedy, State }
@@ -40,7 +39,7 @@ export query condition(staff: Staff, db: State, number: Int) -> Condition {
     is_worn: worn.has(place),
     reports: wear.reports_of(since_repair, place).map(it => Report {
       id: it.id,
-      apprentice: account.name_of(db, it.apprentice_id),
+      apprentice: db.name_of(it.apprentice_id),
       at: it.handed_in,
       note: it.note,
     }),

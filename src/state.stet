@@ -202,6 +202,8 @@ pub State is saved_state.Stored {
   }
 }
 
+pub fn State.name_of(self, user_id: Str) -> Text { @names.get(user_id) else "" }
+
 // The board that a loan or an attempt refers to.
 pub fn State.used_board(self, number: Int) -> Board {
   @boards.get(number) else panic("a board that has been planted is never removed")
