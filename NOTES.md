@@ -13,21 +13,23 @@ There are apprentices, instructors and admins. An admin is an instructor who als
 - An apprentice is never told who has another board, and nothing that she is told depends on it.
 - Instructors see every board, every planted fault and everyone's findings.
 - Someone who isn't signed in sees nothing.
-- A session that has been idle for over 30 minutes reads and changes nothing, and its ending loses no loan or tick.
+- A session that has been idle for over 30 minutes reads and changes nothing, and its ending loses no loan, tick or chosen kind.
 
 **Who does what**
 - Only an admin changes a role.
 - Only an instructor adds or changes a board, plants faults or records a repair.
 - Only an apprentice signs out a board, and only for herself.
-- Only the apprentice who has a board ticks its places or hands in findings for it.
+- Only the apprentice who has a board ticks its places, names its faults or hands in findings for it.
 
 **Boards**
 - A board is out to one person at a time, and a person has one board at a time.
-- An apprentice is only given a board that has a kind of fault she hasn't met. If there's such a board on the shelf, she is given one.
+- An apprentice is only given a board that has a fresh fault of a kind that she hasn't passed. If there's such a board on the shelf, she is given one. A fault is fresh to her unless she has handed in that board with that kind at that place.
+- If a board on the shelf has a kind that she hasn't met, she is given such a board.
 - A board that's listed for repair, or set aside, isn't given out.
 - Nobody changes a board's faults or repairs it while it's out, so findings are compared with what was really in it.
-- A board is flagged exactly when two different apprentices have reported the same unplanted fault since its last repair.
-- Her findings are the places that she ticked, and her score compares them with what was planted.
+- A board is flagged exactly when two different apprentices have reported the same unplanted fault since its last repair, whatever kinds they chose.
+- Her findings are the places that she ticked and the kinds that she chose, and her score compares them with what was planted.
+- She has passed a kind exactly when some hand-in of hers named it right, with at most two ticks that weren't planted. A fault is named right if she ticked its place and chose its kind. A pass is never lost.
 - A fix leaves a board's planted faults in, and a reset takes them out.
 - Findings that were handed in, plantings and repairs are never changed or removed.
 
@@ -35,7 +37,7 @@ There are apprentices, instructors and admins. An admin is an instructor who als
 
 **Sessions**
 - Everyone's session ends after 30 minutes without use. Opening a screen or saving something is use. Updates that reach an open page by themselves aren't, and nor is typing that hasn't been saved.
-- An open page then hides what it showed within about a minute, without being touched, and asks for a sign-in. A tick that she makes in that minute is saved when she signs in.
+- An open page then hides what it showed within about a minute, without being touched, and asks for a sign-in. A tick that she makes or a kind that she chooses in that minute is saved when she signs in.
 - A page that can't reach the server hides itself once nobody has clicked on it for 30 minutes, and stays hidden until the server answers.
 - If the same person signs in on that page, whatever she had entered is still there. Anyone else starts at their own first screen, and gets nothing of hers.
 
@@ -44,14 +46,33 @@ There are apprentices, instructors and admins. An admin is an instructor who als
 - Promoting an apprentice warns that she'll see every planted fault and everyone's findings.
 - A former instructor may work as an apprentice, on any board, since that's how a slip is undone. Making someone an apprentice warns that she may know the faults that are planted now.
 
+**Naming**
+- A tick starts as "Not sure", and unticking drops its kind. Kinds are saved as she goes, and she can go back to "Not sure".
+- Ticking a place that's already ticked, as from a second tab, keeps its kind. Choosing a kind for a place that's no longer ticked is refused.
+- She may hand in with "Not sure", after being told how many there are. A sheet whose ticks or kinds have changed since she looked is refused.
+- Ticks that were saved before kinds could be chosen are "Not sure". Those findings keep their scores and pass nothing, and their faults aren't fresh.
+
 **Scores**
-- An apprentice is told counts only: how many faults she found, how many she missed, how many of her ticks weren't planted, and how many kinds were new to her. She isn't told which, and is given no count until she has handed in.
-- She has met a kind of fault once she has handed in a board that had it, whether or not she found it. Instructors can see which kinds she has met and missed.
-- She is never given the same planting again. She can be given the same board once a new kind has been added to it, with the faults that she has worked out still in.
-- If no board has a kind that's new to her, she is given none, and is told so. Someone who has met every kind has finished.
+- An apprentice is told counts only: how many faults she found, how many she missed, how many of her ticks weren't planted, how many kinds were new to her, how many faults she named right, and how many kinds she newly passed. She isn't told which, and is given no count until she has handed in.
+- She has met a kind of fault once she has handed in a board that had it, whether or not she found it.
+- A hand-in with more than two ticks that weren't planted still counts its faults as found and named right. She is told the limit on her sheet, and on a result that went over it.
+- She has finished when she has passed all ten kinds. Her bench says how many she has passed and met, and its lamps count passes.
 - Ticks aren't limited, and all of them count toward a flag.
 - Beside the faults that she found, the class list and her page for instructors show how many of her ticks weren't planted, over all the boards that she has handed in. Each tick is judged by what was planted while she had the board. On the list, someone who has handed nothing in gets a dash.
 - Those ticks are called "Not planted" and never wrong, since some are real wear.
+
+**Second tries**
+- Boards with a kind that she hasn't met come first. Among those, or else among the rest that suit her, she is given the one that has been handed in least often, and then the lowest number. She isn't told which sort she got.
+- Rewording a fault, or taking it out and planting it again, doesn't make it fresh. Moving it does.
+- She is never given the same planting again. She can be given the same board once it has a fresh fault of a kind that she hasn't passed, with the faults that she has worked out still in. Naming one of those right passes its kind too.
+- She is turned away in the same words whether the boards that would suit her are out, flagged, set aside or not yet planted, or she has finished.
+
+**What instructors see**
+- Her marked findings have the kind that she chose beside the planted one, and each report of an unplanted fault has its chosen kind.
+- Each of her kinds is the best of: not met, missed, found, passed. Each of those has its own mark as well as its color.
+- Every figure on the class list can be read without scrolling sideways, at 800 pixels wide and on a phone.
+- Someone is waiting for a kind if she hasn't passed it, and no board that's ready or out has a fault of that kind that's fresh to her. A board that she has out herself counts.
+- "What to plant next" has the most waiting first, and then the most yet to pass per board. There, a kind that someone has yet to pass and that's on no board comes before any that's on one.
 
 **The rest**
 - Nobody joins by themselves. An instructor invites each apprentice, since one person with two accounts could flag a board alone.
@@ -61,9 +82,7 @@ There are apprentices, instructors and admins. An admin is an instructor who als
 - A report is of an unplanted fault if nothing was planted at that place while she had the board. Planting there later, or changing any other fault, doesn't clear a report or a flag.
 - Fixing a board mends its real wear, and resetting it rewires it. Both are repairs.
 - A repair clears all of the board's reports, including those that only one apprentice has made. An instructor can repair a board that isn't flagged.
-- Of the boards that suit her, an apprentice is given the one that has been handed in least often, and then the lowest number.
-- She is turned away in the same words whether the boards that would suit her are out, flagged, set aside or not yet planted.
-- An apprentice may put a board back, and an instructor may call it back. Her ticks are then dropped, she gets no score, and she hasn't met its faults.
+- An apprentice may put a board back, and an instructor may call it back. Her ticks are then dropped, she gets no score, she hasn't met or passed its kinds, and its faults stay fresh.
 - Findings with no ticks can be handed in. They say that she found nothing wrong.
 - An apprentice who is made an instructor while she has a board can't hand it in, unless she is made an apprentice again. An instructor calls it back.
 - A board can be removed until it has been planted or repaired. After that it can only be set aside.
