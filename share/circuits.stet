@@ -6,16 +6,6 @@ pub type Place = Int where 1 <= it <= place_count, "Choose a place from 1 to 12.
 
 pub const places: List<Place> = [1, 2, 3, 4, 5, 6, 7, 8, 9, 10, 11, 12]
 
-// Ticks or unticks one place. The result is in order, and has no place twice.
-pub fn with_tick(ticks: [Place], place: Place, is_ticked: Bool) -> List<Place> {
-  claim result.has(place) == is_ticked
-  claim every other: Place {
-    if other != place { result.has(other) == ticks.has(other) }
-  }
-
-  places.filter(it => if it == place { is_ticked } else { ticks.has(it) })
-}
-
 pub table Circuit | label: Str {
   lighting        | "Lighting circuit"
   ring_final      | "Ring final circuit"

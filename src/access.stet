@@ -3,7 +3,7 @@
 import calls
 import server/backend { Staff, Tx, User }
 import server/private_rows { Private }
-import ../share/circuits { Place }
+import ../share/ticks { Tick }
 import ./choosing
 import ./marking { Score }
 import ./meaning
@@ -128,12 +128,12 @@ pub fn may_be_given(before: State, after: State, apprentice_id: Str, number: Int
   )
 }
 
-pub fn Apprentice.score(self, db: State, number: Int, ticks: [Place]) -> Score {
+pub fn Apprentice.score(self, db: State, number: Int, ticks: [Tick]) -> Score {
   score_of(db, @id, number, ticks)
 }
 
 // `State.rules` asks this of each hand-in.
-pub fn score_of(db: State, apprentice_id: Str, number: Int, ticks: [Place]) -> Score {
+pub fn score_of(db: State, apprentice_id: Str, number: Int, ticks: [Tick]) -> Score {
   claim meaning.is_her_score(db, apprentice_id, number, ticks, result)
 
   key = MasterKey {}

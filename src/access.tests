@@ -6,7 +6,7 @@ import server/two_worlds
 import ../share/circuits { Place }
 import ../share/faults { Fault, FaultKind, Faults }
 import ./account { joined, signed_in }
-import ./bench { handing_in, is_turned_away, sign_out_board, work_on }
+import ./bench { handing_in, is_turned_away, name_faults, sign_out_board, work_on }
 import ./main { play }
 import ./people { invited }
 import ./planting { add_board, plant_faults, planting_call }
@@ -172,7 +172,12 @@ test "an apprentice can't tell what's ticked on a board that's still out" with s
     )
 
     for outsider in [bo, cy] {
-      expect outsider.send(Server.bench.tick(loan_id, 8, false)) fails e and e.kind is :not_found
+      for call in [
+        Server.bench.tick(loan_id, 8, false),
+        Server.bench.name_fault(loan_id, 8, :open_line),
+      ] {
+        expect outsider.send(call) fails e and e.kind is :not_found
+      }
     }
 
     try_instructors_calls(admin, [bo, cy, anonymous()])
@@ -196,6 +201,28 @@ test "an apprentice can't tell what anyone else found" with scenarios {
     work_on(bo, 1, [8])
     add_board(admin, 2, [(1, :failed_part)])
     expect sign_out_board(cy).number == 2
+    name_faults(cy, [(1, :failed_part)])
+  })
+}
+
+test "an apprentice can't tell which kind anyone else chose" with scenarios {
+  set_time_limit(5m)
+  two_worlds.run(play, worlds => {
+    (admin, ann, bo) = (signed_in("admin"), joined("ann"), joined("bo"))
+    add_board(admin, 1, [(3, :open_line)])
+    loan_id = sign_out_board(ann).sheet.loan_id
+    _ = handing_in(ann, [3])
+    _ = worlds.secretly_either(
+      owner: ann,
+      outsiders: [bo, anonymous()],
+      () => ann.post_call(Server.bench.name_fault(loan_id, 3, :open_line)),
+      () => ann.post_call(Server.bench.name_fault(loan_id, 3, :open_earth)),
+    )
+
+    ann.send(handing_in(ann, []))
+    _ = sign_out_board(bo)
+    name_faults(bo, [(3, :open_line)])
+    try_instructors_calls(admin, [bo, anonymous()])
   })
 }
 
@@ -293,11 +320,12 @@ const only_for_admins = """
   """
 
 // An export can read who has a board with no key, so apprentices have to be refused by every route
-// but these. Only list a new one once it has a proof in privacy.stet, as the first two lines' have.
-// The rest are for signing in and passwords, or are Stet's own.
+// but these. Only list a new one once it has a proof in privacy.stet, as the first three lines'
+// have. The rest are for signing in and passwords, or are Stet's own.
 const not_for_apprentices = """
   /_calls/* except /_calls/account/me /_calls/results/mine /_calls/results/one /_calls/bench/current
-  /_calls/bench/sign_out /_calls/bench/tick /_calls/bench/put_back /_calls/bench/hand_in
+  /_calls/bench/sign_out /_calls/bench/tick /_calls/bench/name_fault
+  /_calls/bench/put_back /_calls/bench/hand_in
   /_calls/account/join /_calls/account/sign_in /_calls/account/change_password
   /_calls/reset/send_link /_calls/reset/set_password /_calls/session /_calls/sign_out
   """

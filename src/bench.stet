@@ -1,16 +1,18 @@
-// An apprentice signs out a board, ticks its places, and hands it in.
+// An apprentice signs out a board, ticks its places, names their faults, and hands it in.
 import calls { Seen }
 import server/backend { Tx, User }
 import server/private_rows { Private }
-import ../share/circuits { Circuit, Place, with_tick }
-import ../share/faults { Note }
+import ../share/circuits { Circuit, Place }
+import ../share/faults { FaultKind, Note }
+import ../share/ticks { Tick, is_ticked_at, with_kind, with_tick }
 import ./access
 import ./meaning
 import ./roles { Role }
 import ./state { Attempt, AttemptKey, Loan, State }
 
-// What she has ticked on one loan. Handing in sends it back, so that what's marked is what she saw.
-pub data Sheet { loan_id: Text, ticks: List<Place> }
+// What she has ticked and named on one loan. Handing in sends it back, so that what's marked is
+// what she saw.
+pub data Sheet { loan_id: Text, ticks: List<Tick> }
 
 pub data OpenBoard { number: Int, circuit: Circuit, location: Text, since: Moment, sheet: Sheet }
 
@@ -55,15 +57,23 @@ export mutation sign_out(edit db: State, edit tx: Tx) {
 }
 
 export mutation tick(edit db: State, edit tx: Tx, loan_id: Text, place: Place, is_ticked: Bool) {
-  // It changes that one tick on her own loan.
+  // It changes that one tick on her own loan. A new tick is "Not sure", and unticking drops the
+  // kind.
   claim if succeeds {
     any number: Int {
       db.loans.differs_only_at(old db.loans, number)
         and meaning.inside((old db).loans.row(number)) is some(was)
         and meaning.inside(db.loans.row(number)) is some(loan)
         and was.id == loan_id
-        and every other: Place {
-          loan.ticks.has(other) == if other == place { is_ticked } else { was.ticks.has(other) }
+        and every other: Tick {
+          loan.ticks.has(other)
+            == if other.place != place {
+              was.ticks.has(other)
+            } else if is_ticked_at(was.ticks, place) {
+              is_ticked and was.ticks.has(other)
+            } else {
+              is_ticked and other.kind is none
+            }
         }
     }
   }
@@ -71,6 +81,39 @@ export mutation tick(edit db: State, edit tx: Tx, loan_id: Text, place: Place, i
   apprentice = access.acting_apprentice(tx)
   (number, loan) = apprentice.held_loan(db, loan_id)
   ticks = with_tick(loan.ticks, place, is_ticked)
+  db.loans.put(number, Private(apprentice.id, Loan { ..loan, ticks }))
+}
+
+// Chooses the kind of fault at a place that she has ticked, or with none goes back to "Not sure".
+export mutation name_fault(
+  edit db: State,
+  edit tx: Tx,
+  loan_id: Text,
+  place: Place,
+  kind: FaultKind?,
+) {
+  // That place then has just that kind, and no other tick changes.
+  claim if succeeds {
+    any number: Int {
+      db.loans.differs_only_at(old db.loans, number)
+        and meaning.inside((old db).loans.row(number)) is some(was)
+        and meaning.inside(db.loans.row(number)) is some(loan)
+        and was.id == loan_id
+        and is_ticked_at(was.ticks, place)
+        and every other: Tick {
+          loan.ticks.has(other)
+            == if other.place == place { other.kind == kind } else { was.ticks.has(other) }
+        }
+    }
+  }
+
+  apprentice = access.acting_apprentice(tx)
+  (number, loan) = apprentice.held_loan(db, loan_id)
+  if not is_ticked_at(loan.ticks, place) {
+    fail calls.invalid("Place {place} isn't ticked. Tick it, and then choose its kind.")
+  }
+
+  ticks = with_kind(loan.ticks, place, kind)
   db.loans.put(number, Private(apprentice.id, Loan { ..loan, ticks }))
 }
 

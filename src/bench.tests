@@ -1,10 +1,12 @@
 import tasks
 import server/scenarios { TestClient, kill, start }
+import ../share/ticks { not_sure }
 import ./account { joined, signed_in }
 import ./main { play }
 import ./people { invited }
 import ./planting { add_board, planting_call }
 import ./boards
+import ./results
 
 with scenarios
 
@@ -15,6 +17,15 @@ pub fn sign_out_board(apprentice: TestClient) -> OpenBoard {
 
 pub fn open_board(apprentice: TestClient) -> OpenBoard {
   apprentice.send(Server.bench.current()) else panic("she has no board")
+}
+
+// Ticks these places on the board that she has, and chooses these kinds for them.
+pub fn name_faults(apprentice: TestClient, named: [(Place, FaultKind)]) {
+  loan_id = open_board(apprentice).sheet.loan_id
+  for (place, kind) in named {
+    apprentice.send(Server.bench.tick(loan_id, place, true))
+    apprentice.send(Server.bench.name_fault(loan_id, place, kind))
+  }
 }
 
 // Ticks these places on the board that she has, and returns the call that would hand it in.
@@ -83,7 +94,12 @@ test "a board that's put back isn't met, and its old screen can't touch the next
     ann.send(Server.bench.put_back(first))
 
     expect sign_out_board(ann).sheet.ticks.is_empty()
-    for call in [late_hand_in, Server.bench.tick(first, 1, true), Server.bench.put_back(first)] {
+    for call in [
+      late_hand_in,
+      Server.bench.tick(first, 1, true),
+      Server.bench.name_fault(first, 4, :open_line),
+      Server.bench.put_back(first),
+    ] {
       expect ann.send(call) fails e and e.message.starts_with("You no longer have that board.")
     }
   })
@@ -100,6 +116,47 @@ test "ticks that she hasn't seen aren't handed in" {
   })
 }
 
+test "a tick keeps its kind until she changes it or unticks it, and only a tick can have one" {
+  play(() => {
+    ann = joined("ann")
+    add_board(signed_in("admin"), 1, [(3, :open_line)])
+    loan_id = sign_out_board(ann).sheet.loan_id
+    name_faults(ann, [(9, :loose_joint), (3, :open_earth), (5, :failed_part), (3, :open_line)])
+    for (place, is_ticked) in [(Place(3), true), (Place(5), false), (Place(5), true)] {
+      ann.send(Server.bench.tick(loan_id, place, is_ticked))
+    }
+
+    ann.send(Server.bench.name_fault(loan_id, 9, none))
+    expect ann.send(Server.bench.name_fault(loan_id, 4, :open_line)) fails e
+      and e.message.starts_with("Place 4 isn't ticked.")
+    kill()
+    start([])
+    expect open_board(ann).sheet.ticks == [Tick { place: 3, kind: :open_line }] + not_sure([5, 9])
+  })
+}
+
+test "a kind that races an untick and a hand-in is only saved if she saw it" {
+  play(() => {
+    ann = joined("ann")
+    add_board(signed_in("admin"), 1, [(3, :open_line)])
+    loan_id = sign_out_board(ann).sheet.loan_id
+    racers = [
+      handing_in(ann, [3]),
+      Server.bench.name_fault(loan_id, 3, :open_line),
+      Server.bench.tick(loan_id, 3, false),
+    ]
+    simulate(only: [], () => {
+      is_done = tasks.map_index(3, i => ann.post_call(racers[i]).status() == 200)
+      if is_done[0] {
+        expect not is_done[1] and not is_done[2]
+        expect ann.send(Server.results.mine())[0].ticks == not_sure([3])
+      } else {
+        expect open_board(ann).sheet.ticks.is_empty()
+      }
+    })
+  })
+}
+
 test "nobody else can act on her loan, or change the board's faults under her" {
   play(() => {
     (admin, ann, bo) = (signed_in("admin"), joined("ann"), joined("bo"))
@@ -108,6 +165,7 @@ test "nobody else can act on her loan, or change the board's faults under her" {
     for call in [
       handing_in(ann, [3]),
       Server.bench.tick(loan_id, 1, true),
+      Server.bench.name_fault(loan_id, 3, :open_line),
       Server.bench.put_back(loan_id),
     ] {
       expect bo.send(call) fails e and e.kind is :not_found
@@ -127,7 +185,7 @@ test "her board and her ticks outlast a restart" {
     _ = handing_in(ann, [9, 3])
     kill()
     start([])
-    expect open_board(ann).sheet.ticks == [3, 9] and is_turned_away(joined("bo"))
+    expect open_board(ann).sheet.ticks == not_sure([3, 9]) and is_turned_away(joined("bo"))
   })
 }
 

@@ -1,6 +1,7 @@
 // Compares an apprentice's findings with what was planted.
 import ../share/circuits { Place, places }
 import ../share/faults { Fault, FaultKind }
+import ../share/ticks { Tick, is_ticked_at }
 
 // What an apprentice handed in, with the faults that were in the board at the time.
 pub data Findings {
@@ -9,16 +10,16 @@ pub data Findings {
   apprentice_id: Text,
   signed_out: Moment,
   handed_in: Moment,
-  ticks: List<Place>,
+  ticks: List<Tick>,
   note: Text,
   planted: List<Fault>,
 }
 
 pub data Comparison { found: List<Place>, missed: List<Place>, unplanted: List<Place> }
 
-pub fn compare(ticks: [Place], planted: [Fault]) -> Comparison {
+pub fn compare(ticks: [Tick], planted: [Fault]) -> Comparison {
   claim every place: Place {
-    is_ticked = ticks.has(place)
+    is_ticked = is_ticked_at(ticks, place)
     is_planted = any fault in planted { fault.place == place }
     result.found.has(place) == (is_ticked and is_planted)
       and result.missed.has(place) == (is_planted and not is_ticked)
@@ -30,9 +31,9 @@ pub fn compare(ticks: [Place], planted: [Fault]) -> Comparison {
   claim result.unplanted.size == unplanted_count(ticks, planted)
 
   Comparison {
-    found: places.filter(place => ticks.has(place) and has_place(planted, place)),
-    missed: places.filter(place => has_place(planted, place) and not ticks.has(place)),
-    unplanted: places.filter(place => ticks.has(place) and not has_place(planted, place)),
+    found: places.filter(place => is_ticked_at(ticks, place) and has_place(planted, place)),
+    missed: places.filter(place => has_place(planted, place) and not is_ticked_at(ticks, place)),
+    unplanted: places.filter(place => is_ticked_at(ticks, place) and not has_place(planted, place)),
   }
 }
 
@@ -40,7 +41,7 @@ pub fn compare(ticks: [Place], planted: [Fault]) -> Comparison {
 pub data Score { found: Size, missed: Size, unplanted: Size, new_kinds: Size }
 
 // `met` is the kinds that she had met before this board.
-pub fn score(ticks: [Place], planted: [Fault], met: [FaultKind]) -> Score {
+pub fn score(ticks: [Tick], planted: [Fault], met: [FaultKind]) -> Score {
   claim is_right_score(result, ticks, planted, met)
 
   // Each planted fault is either found or missed, so no tick can earn more than was planted.
@@ -69,7 +70,7 @@ pub fn has_kind(faults: [Fault], kind: FaultKind) -> Bool {
 
 pub spec fn is_right_score(
   given: Score,
-  ticks: [Place],
+  ticks: [Tick],
   planted: [Fault],
   met: [FaultKind],
 ) -> Bool {
@@ -81,16 +82,16 @@ pub spec fn is_right_score(
     )
 }
 
-spec fn found_count(ticks: [Place], planted: [Fault]) -> Int {
-  places.count(place => ticks.has(place) and is_planted_at(planted, place))
+spec fn found_count(ticks: [Tick], planted: [Fault]) -> Int {
+  places.count(place => is_ticked_at(ticks, place) and is_planted_at(planted, place))
 }
 
-spec fn missed_count(ticks: [Place], planted: [Fault]) -> Int {
-  places.count(place => is_planted_at(planted, place) and not ticks.has(place))
+spec fn missed_count(ticks: [Tick], planted: [Fault]) -> Int {
+  places.count(place => is_planted_at(planted, place) and not is_ticked_at(ticks, place))
 }
 
-spec fn unplanted_count(ticks: [Place], planted: [Fault]) -> Int {
-  places.count(place => ticks.has(place) and not is_planted_at(planted, place))
+spec fn unplanted_count(ticks: [Tick], planted: [Fault]) -> Int {
+  places.count(place => is_ticked_at(ticks, place) and not is_planted_at(planted, place))
 }
 
 pub spec fn is_planted_at(planted: [Fault], place: Place) -> Bool {

@@ -3,6 +3,7 @@
 import server/private_rows { Private }
 import ../share/circuits { Place }
 import ../share/faults { Fault, FaultKind }
+import ../share/ticks { Tick }
 import ./marking { Score }
 import ./state { Attempt, AttemptKey, State }
 
@@ -56,7 +57,7 @@ pub spec fn is_since_repair(db: State, at: AttemptKey, number: Int) -> Bool {
 pub spec fn is_report(db: State, at: AttemptKey, number: Int, place: Place) -> Bool {
   is_since_repair(db, at, number)
     and inside(db.attempts.row(at)) is some(attempt)
-    and attempt.ticks.has(place)
+    and (any tick in attempt.ticks { tick.place == place })
     and every fault in faults_in(db, number, attempt.planting) { fault.place != place }
 }
 
@@ -127,7 +128,7 @@ pub spec fn is_her_score(
   db: State,
   apprentice_id: Str,
   number: Int,
-  ticks: [Place],
+  ticks: [Tick],
   given: Score,
 ) -> Bool {
   met = FaultKind.all.filter(kind => has_met(db, apprentice_id, kind))

@@ -114,7 +114,7 @@ fn compare_results(her: Apprentice, one: State, other: State) {
 }
 
 // ## Mutations
-// The schools still look alike after the first three, so no later query tells her more.
+// The schools still look alike after all but the last, so no later query tells her more.
 
 // The saved data, and the change that she is making to it.
 pub data School { db: State, tx: Tx }
@@ -179,6 +179,21 @@ pub fn ticking_tells_nothing(
 
   first = outcome(() => bench.tick(edit one.db, edit one.tx, loan_id, place, is_ticked))
   second = outcome(() => bench.tick(edit other.db, edit other.tx, loan_id, place, is_ticked))
+  proof_only(identical(first, second) and one.looks_like(other))
+}
+
+pub fn naming_tells_nothing(
+  edit one: School,
+  edit other: School,
+  loan_id: Text,
+  place: Place,
+  kind: FaultKind?,
+) -> ProofOnly<Bool> fails nothing {
+  proved require one.looks_like(other)
+  claim result
+
+  first = outcome(() => bench.name_fault(edit one.db, edit one.tx, loan_id, place, kind))
+  second = outcome(() => bench.name_fault(edit other.db, edit other.tx, loan_id, place, kind))
   proof_only(identical(first, second) and one.looks_like(other))
 }
 

@@ -3,7 +3,8 @@
 import calls
 import time
 import server/backend { User }
-import ../share/circuits { Circuit, Place }
+import ../share/circuits { Circuit }
+import ../share/ticks { Tick }
 import ./access { Apprentice }
 import ./marking { Score }
 import ./state { State }
@@ -14,7 +15,7 @@ pub data OwnResult {
   circuit: Circuit,
   handed_in: Moment,
   time_taken: time.Milliseconds,
-  ticks: List<Place>,
+  ticks: List<Tick>,
   note: Text,
   score: Score,
 }

@@ -1,6 +1,7 @@
 // An apprentice's screens, from signing out a board to reading her result.
 import test_tabs { BrowserTab, css, wait }
 import server/scenarios
+import ../share/circuits { Place }
 import ../share/faults { FaultKind }
 import ./account { joined, signed_in }
 import ./bench { handing_in, open_board, sign_out_board, work_on }

@@ -1,6 +1,7 @@
 // What happens when someone walks away from a shared computer.
 import test_tabs { BrowserTab, TabStorageArea, becomes_true, css, wait }
 import server/scenarios { kill, start }
+import ../share/ticks { not_sure }
 import ./account { joined, sign_in_by_form, signed_in }
 import ./bench { handing_in, open_board, sign_out_board, work_on }
 import ./boards
@@ -50,6 +51,7 @@ test "an idle session reads and changes nothing, and her board stays out with it
       ann.post_call(Server.bench.current()),
       ann.post_call(Server.results.mine()),
       ann.post_call(Server.bench.tick(loan_id, 3, false)),
+      ann.post_call(Server.bench.name_fault(loan_id, 3, :open_line)),
       ann.post_call(Server.bench.put_back(loan_id)),
       ann.post_call(hand_in),
       admin.post_call(Server.boards.list()),
@@ -59,7 +61,7 @@ test "an idle session reads and changes nothing, and her board stays out with it
     ]
     expect replies.all(reply => reply.status() == 401)
     expect signed_in("admin").send(Server.boards.list()) == register
-    expect open_board(signed_in("ann")).sheet.ticks == [3, 8]
+    expect open_board(signed_in("ann")).sheet.ticks == not_sure([3, 8])
   })
 }
 
@@ -156,7 +158,7 @@ test "ticks that she makes before the page learns that her session has ended are
     wait(2s)
     is_hers = next_person == "ann"
     expect ticked_places(tab) == if is_hers { ["8 Pull switch"] } else { [] }
-    expect open_board(signed_in("ann")).sheet.ticks == if is_hers { [8] } else { [3] }
+    expect open_board(signed_in("ann")).sheet.ticks == not_sure(if is_hers { [8] } else { [3] })
   })
 }
 
@@ -293,6 +295,6 @@ test "another apprentice who signs in at her bench gets neither her board nor he
     sign_in_by_form(tab, "bo", "a-password")
     expect tab.is_visible("You have board 2") and ticked_places(tab).is_empty()
     expect not (tab.screen() + stored_text(tab)).contains("Loose cord")
-    expect open_board(signed_in("ann")).sheet.ticks == [8]
+    expect open_board(signed_in("ann")).sheet.ticks == not_sure([8])
   })
 }

@@ -7,6 +7,7 @@ import server/store
 import ../share/circuits { Circuit, Place }
 import ../share/faults { Faults, Note }
 import ../share/sessions { idle_limit }
+import ../share/ticks { Tick, not_sure }
 import ./marking { Score }
 import ./meaning
 import ./roles { Role }
@@ -28,7 +29,18 @@ pub data Board { circuit: Circuit, location: Location, is_set_aside: Bool = fals
 pub data Planting { faults: Faults, instructor_id: Text, at: Moment }
 
 // A board that's out, and what its apprentice has ticked so far.
-pub data Loan { id: Text, since: Moment, ticks: List<Place> = [] }
+pub data Loan { id: Text, since: Moment, ticks: List<Tick> = [] }
+
+pub Loan is store.Row {
+  version = 2
+  fn upgrade(take old: LoanV1) -> Loan {
+    Loan { id: old.id, since: old.since, ticks: not_sure(old.ticks) }
+  }
+}
+
+// In the first version of a loan and of an attempt, a tick was just a place.
+data LoanV1 { id: Text, since: Moment, ticks: List<Place> = [] }
+pub LoanV1 is store.Row
 
 pub data LoanIndexes { holder: store.Index<Text> }
 
@@ -42,10 +54,35 @@ pub data Attempt {
   planting: Int,
   signed_out: Moment,
   handed_in: Moment,
+  ticks: List<Tick>,
+  note: Note,
+  score: Score,
+}
+
+pub Attempt is store.Row {
+  version = 2
+  fn upgrade(take old: AttemptV1) -> Attempt {
+    Attempt {
+      planting: old.planting,
+      signed_out: old.signed_out,
+      handed_in: old.handed_in,
+      ticks: not_sure(old.ticks),
+      note: old.note,
+      score: old.score,
+    }
+  }
+}
+
+data AttemptV1 {
+  planting: Int,
+  signed_out: Moment,
+  handed_in: Moment,
   ticks: List<Place>,
   note: Note,
   score: Score,
 }
+
+pub AttemptV1 is store.Row
 
 // The board's number, how many repairs it had had, and the loan's id. So the attempts since a
 // board's last repair are next to each other, and finding them doesn't depend on any clock.

@@ -42,7 +42,11 @@ fn attempt_by(
   planting_number: Int = 1,
   ticks: [Place] = [],
 ) -> Private<Attempt> {
-  Private(apprentice_id, Attempt { ..fair_attempt, planting: planting_number, ticks })
+  Private(apprentice_id, Attempt {
+    ..fair_attempt,
+    planting: planting_number,
+    ticks: not_sure(ticks),
+  })
 }
 
 // Saves an attempt at board 2, and ends its loan.
@@ -220,7 +224,7 @@ test "her findings are what she ticked" {
   rule = "her findings are what she ticked"
   later = Moment.epoch() + 1s
   forged = each(
-    Attempt { ..fair_attempt, ticks: [3] },
+    Attempt { ..fair_attempt, ticks: not_sure([3]) },
     Attempt { ..fair_attempt, signed_out: later },
     Attempt { ..fair_attempt, handed_in: later },
   )

@@ -1,6 +1,7 @@
 // Tells real wear from planted faults. Each function here takes the findings for one board since
 // its last repair.
 import ../share/circuits { Place, places }
+import ../share/ticks { is_ticked_at }
 import ./marking { Findings }
 
 // The places that get a board flagged.
@@ -40,7 +41,7 @@ pub fn reports_of(since_repair: [Findings], place: Place) -> List<Findings> {
 fn is_report(findings: Findings, place: Place) -> Bool {
   claim result == reported_unplanted(findings, place)
 
-  findings.ticks.has(place) and not findings.planted.any(fault => fault.place == place)
+  is_ticked_at(findings.ticks, place) and not findings.planted.any(fault => fault.place == place)
 }
 
 // ## The rule, as the brief gives it
@@ -56,5 +57,6 @@ pub spec fn two_agree(since_repair: [Findings], place: Place) -> Bool {
 }
 
 spec fn reported_unplanted(findings: Findings, place: Place) -> Bool {
-  findings.ticks.has(place) and every fault in findings.planted { fault.place != place }
+  (any tick in findings.ticks { tick.place == place })
+    and every fault in findings.planted { fault.place != place }
 }

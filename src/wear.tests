@@ -1,4 +1,5 @@
 import ../share/faults { Fault }
+import ../share/ticks { not_sure }
 
 fn by(apprentice_id: Str, ticks: [Place], planted: [Place] = []) -> Findings {
   Findings {
@@ -7,7 +8,7 @@ fn by(apprentice_id: Str, ticks: [Place], planted: [Place] = []) -> Findings {
     apprentice_id,
     signed_out: Moment.epoch(),
     handed_in: Moment.epoch(),
-    ticks,
+    ticks: not_sure(ticks),
     note: "",
     planted: planted.map(place => Fault { place, kind: :open_line }),
   }

@@ -1,5 +1,6 @@
 // What an apprentice is told about the boards that she has handed in.
 import locale
+import ../../share/ticks { places_of }
 import ../../src/marking { Score }
 import ../../src/results { OwnResult }
 import ./drawing { BoardDrawing }
@@ -28,10 +29,10 @@ view ResultScreen(id: Text) at "/results/{id}" in Shell {
     <div><dt>"Kinds new to you"</dt><dd>"{@score.new_kinds}"</dd></div>
   </dl>
   <div class="bench">
-    <BoardDrawing circuit={@own.circuit} marks={mark_all(@own.ticks, :ticked)}/>
+    <BoardDrawing circuit={@own.circuit} marks={mark_all(places_of(@own.ticks), :ticked)}/>
     <section class="card stack panel findings">
       <h2>"What you ticked"</h2>
-      <PlaceList circuit={@own.circuit} places={@own.ticks} mark={:ticked}/>
+      <PlaceList circuit={@own.circuit} places={places_of(@own.ticks)} mark={:ticked}/>
       if not @own.note.is_blank() { <blockquote>{@own.note}</blockquote> }
       <p class="muted">
         "You aren't shown which ticks were right, since others will use this board after you."

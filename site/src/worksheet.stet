@@ -2,8 +2,9 @@
 import calls { Seen }
 import router
 import widgets/dialog
-import ../../share/circuits { Place, with_tick }
+import ../../share/circuits { Place }
 import ../../share/faults { Note }
+import ../../share/ticks { Tick, places_of, with_tick }
 import ../../src/bench { OpenBoard, Sheet }
 import ./drawing { TickableDrawing }
 import ./marks { PlaceList }
@@ -15,7 +16,7 @@ pub view Worksheet(board: OpenBoard) {
 
   // A tick shows at once, and goes back if it can't be saved.
   live ticks = {
-    var shown: List<Place> = board.sheet.ticks
+    var shown: List<Tick> = board.sheet.ticks
     for call in Server.bench.tick.pending {
       if call.args.loan_id == @loan_id {
         shown = with_tick(shown, call.args.place, call.args.is_ticked)
@@ -77,7 +78,7 @@ pub view Worksheet(board: OpenBoard) {
   <div class="bench">
     <TickableDrawing
       circuit={board.circuit}
-      ticked={@ticks}
+      ticked={places_of(@ticks)}
       mark={:ticked}
       on.tick={tick(value.0, value.1)}
     />
@@ -86,7 +87,7 @@ pub view Worksheet(board: OpenBoard) {
       <p class="muted">
         "Test the board, and tick each place on the drawing where you find a fault. Your ticks are saved as you go."
       </p>
-      <PlaceList circuit={board.circuit} places={@ticks} mark={:ticked}/>
+      <PlaceList circuit={board.circuit} places={places_of(@ticks)} mark={:ticked}/>
       <label>
         "What you measured (optional)"
         <textarea name="note" rows="3"></textarea>
