@@ -32,7 +32,8 @@ fn entries(form: Form) -> List<(Text, Text)> {
       ("Kind of fault at place 5", "open_earth"),
       ("How it was done at place 5", "Sleeved"),
     ]
-    :repair | :findings => [(css("textarea"), "Loose cord")]
+    :repair => [(css("textarea"), "Loose cord")]
+    :findings => [("Kind of fault at place 5", "open_earth"), (css("textarea"), "Loose cord")]
     :new_board => [("Number", "4321"), ("Circuit", "ring_final"), ("Where it's kept", "Top rack")]
     :location => [("Where it's kept", "Top rack")]
     :invitation => [("Their name", "Zadie"), ("Their email", "zed@example.com")]
@@ -53,7 +54,7 @@ fn open_form(form: Form) -> BrowserTab {
 // A fault has no fields until its place is ticked.
 fn open_fields(form: Form) -> BrowserTab {
   tab = open_form(form)
-  if form is :faults { tab.click("5 Earth bar") }
+  if form is :faults | :findings { tab.click("5 Earth bar") }
   tab
 }
 

@@ -29,7 +29,7 @@ test "she signs out a board, ticks it, hands it in, and is given counts" {
 
     tab.reload()
     expect ticked_places(tab) == ["3 Junction box", "12 Extractor fan"]
-    expect tab.texts(css(".findings li")) == ["3 · Junction box", "12 · Extractor fan"]
+    expect tab.texts(css(".findings li label > span")) == ["3 · Junction box", "12 · Extractor fan"]
 
     tab.click("10 Middle switch")
     tab.type(css("textarea"), "No continuity at 3")

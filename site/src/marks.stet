@@ -1,6 +1,6 @@
 // What a drawing can say about a place.
 import icons { Icon }
-import ../../share/circuits { Circuit, Place }
+import ../../share/circuits { Place }
 
 pub table Mark | label: Str {
   planted      | "Planted"
@@ -29,14 +29,6 @@ pub view Pin(mark: Mark) {
       :missed => <Icon name={icons.x}/>
     }
   </span>
-}
-
-pub view PlaceList(circuit: Circuit, places: [Place], mark: Mark) {
-  <ul class="list">
-    for place in places key place {
-      <li><Pin mark={mark}/><div>{circuit.place_name(place)}</div></li>
-    }
-  </ul>
 }
 
 pub view Legend(marks: [Mark]) {

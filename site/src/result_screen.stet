@@ -5,7 +5,7 @@ import ../../src/marking { Score }
 import ../../src/results { OwnResult }
 import ./drawing { BoardDrawing }
 import ./layout { Shell }
-import ./marks { PlaceList, mark_all }
+import ./marks { Pin, mark_all }
 import ./words
 
 view ResultScreen(id: Text) at "/results/{id}" in Shell {
@@ -32,10 +32,19 @@ view ResultScreen(id: Text) at "/results/{id}" in Shell {
     <BoardDrawing circuit={@own.circuit} marks={mark_all(places_of(@own.ticks), :ticked)}/>
     <section class="card stack panel findings">
       <h2>"What you ticked"</h2>
-      <PlaceList circuit={@own.circuit} places={places_of(@own.ticks)} mark={:ticked}/>
+      <ul class="list">
+        for tick in @own.ticks {
+          <li>
+            <Pin mark={:ticked}/>
+            <div>
+              {@own.circuit.place_name(tick.place)}<small>{words.chosen_kind(tick.kind)}</small>
+            </div>
+          </li>
+        }
+      </ul>
       if not @own.note.is_blank() { <blockquote>{@own.note}</blockquote> }
       <p class="muted">
-        "You aren't shown which ticks were right, since others will use this board after you."
+        "You aren't shown which ticks or kinds were right, since others will use this board after you."
       </p>
       if @score.unplanted > 0 {
         <p class="muted">

@@ -1,25 +1,33 @@
-// The board that an apprentice has out, where she ticks the places that she finds faulty.
+// The board that an apprentice has out, where she ticks the faulty places and names their faults.
 import calls { Seen }
 import router
 import widgets/dialog
-import ../../share/circuits { Place }
-import ../../share/faults { Note }
-import ../../share/ticks { Tick, places_of, with_tick }
+import ../../share/circuits { Circuit, Place }
+import ../../share/faults { FaultKind, Note }
+import ../../share/ticks { Tick, places_of, with_kind, with_tick }
 import ../../src/bench { OpenBoard, Sheet }
 import ./drawing { TickableDrawing }
-import ./marks { PlaceList }
+import ./marks { Pin }
 import ./time_ago { TimeAgo }
-import ./words { circuit_and_location }
+import ./words { chosen_kind, circuit_and_location }
 
 pub view Worksheet(board: OpenBoard) {
   live loan_id = board.sheet.loan_id
 
-  // A tick shows at once, and goes back if it can't be saved.
+  // A tick or a kind shows at once, and goes back if it can't be saved.
   live ticks = {
     var shown: List<Tick> = board.sheet.ticks
-    for call in Server.bench.tick.pending {
-      if call.args.loan_id == @loan_id {
-        shown = with_tick(shown, call.args.place, call.args.is_ticked)
+    ticking = Server.bench.tick.pending.filter(call => call.args.loan_id == @loan_id)
+    for call in ticking {
+      shown = with_tick(shown, call.args.place, call.args.is_ticked)
+    }
+
+    for call in Server.bench.name_fault.pending {
+      is_unticked_since = ticking.any(
+        it => it.number > call.number and it.args.place == call.args.place and not it.args.is_ticked
+      )
+      if call.args.loan_id == @loan_id and not is_unticked_since {
+        shown = with_kind(shown, call.args.place, call.args.kind)
       }
     }
 
@@ -37,17 +45,21 @@ pub view Worksheet(board: OpenBoard) {
     }
   }
 
+  action name_fault(place: Place, kind: FaultKind?) {
+    overlap if running
+
+    await Server.bench.name_fault(@loan_id, place, kind) catch error {
+      if error.kind is not :signed_out { fail error }
+      await until not Server.session_ended
+      await Server.bench.name_fault(@loan_id, place, kind)
+    }
+  }
+
   action hand_in(note: Note) {
     skip if running
 
     sheet = Sheet { loan_id: @loan_id, ticks: @ticks }
-    ticked = if @ticks.is_empty() {
-      "You haven't ticked any place"
-    } else {
-      "You've ticked {@ticks.size.with_noun("place", "places")}"
-    }
-
-    detail = "{ticked}. You can't change your findings afterward."
+    detail = "{summary(@ticks)} You can't change your findings afterward."
     if await dialog.confirm("Hand in board {board.number}?", detail: detail, accept: "Hand it in") {
       // allow(unchecked-edit): These are the ticks that were on her screen when she pressed.
       await Server.bench.hand_in(Seen.of(sheet), note)
@@ -85,9 +97,13 @@ pub view Worksheet(board: OpenBoard) {
     <form class="card panel findings" key={@loan_id} on.submit={hand_in(form)}>
       <h2>"Your findings"</h2>
       <p class="muted">
-        "Test the board, and tick each place on the drawing where you find a fault. Your ticks are saved as you go."
+        "Test the board, and tick each place on the drawing where you find a fault. Then choose what kind of fault it is. Both are saved as you go."
       </p>
-      <PlaceList circuit={board.circuit} places={places_of(@ticks)} mark={:ticked}/>
+      <ul class="list">
+        for it in @ticks {
+          <KindChoice circuit={board.circuit} tick={it} on.choose={name_fault(it.place, value)}/>
+        }
+      </ul>
       <label>
         "What you measured (optional)"
         <textarea name="note" rows="3"></textarea>
@@ -99,4 +115,31 @@ pub view Worksheet(board: OpenBoard) {
       </footer>
     </form>
   </div>
+}
+
+view KindChoice(circuit: Circuit, tick: Tick, on.choose: FaultKind?) {
+  <li>
+    <Pin mark={:ticked}/>
+    <label class="kind-choice">
+      <span>{circuit.place_name(tick.place)}</span>
+      <select
+        aria-label="Kind of fault at place {tick.place}"
+        value={tick.kind}
+        on.change={on.choose(value)}
+      >
+        <option value="">{chosen_kind(none)}</option>
+        for kind in FaultKind.all {
+          <option value={kind.name}>{kind.label}</option>
+        }
+      </select>
+    </label>
+  </li>
+}
+
+fn summary(ticks: [Tick]) -> Text {
+  if ticks.is_empty() { return "You haven't ticked any place." }
+  ticked = "You've ticked {ticks.size.with_noun("place", "places")}"
+  unnamed = ticks.count(tick => tick.kind is none)
+  if unnamed == 0 { return "{ticked}." }
+  "{ticked}, and {unnamed.with_noun("tick is", "ticks are")} “{chosen_kind(none)}”."
 }

@@ -1,0 +1,2 @@
+.kind-choice { flex: 1; min-width: 0 }
+.kind-choice select { width: 100% }
