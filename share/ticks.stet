@@ -2,6 +2,9 @@
 import ./circuits { Place }
 import ./faults { FaultKind }
 
+// A hand-in with more ticks than this that weren't planted passes nothing. They allow for real wear.
+pub const unplanted_limit = 2
+
 // A tick with no kind is "Not sure".
 pub data Tick { key place: Place, kind: FaultKind? = none }
 

@@ -137,5 +137,5 @@ pub fn score_of(db: State, apprentice_id: Str, number: Int, ticks: [Tick]) -> Sc
   claim meaning.is_her_score(db, apprentice_id, number, ticks, result)
 
   key = MasterKey {}
-  marking.score(ticks, records.planted(db, key, number), records.kinds_met(db, key, apprentice_id))
+  marking.score(ticks, records.planted(db, key, number), records.kinds_met(db, key, apprentice_id), records.kinds_passed(db, key, apprentice_id))
 }

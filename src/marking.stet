@@ -1,7 +1,7 @@
 // Compares an apprentice's findings with what was planted.
 import ../share/circuits { Place, places }
 import ../share/faults { Fault, FaultKind }
-import ../share/ticks { Tick, is_ticked_at }
+import ../share/ticks { Tick, is_ticked_at, unplanted_limit }
 
 // What an apprentice handed in, with the faults that were in the board at the time.
 pub data Findings {
@@ -38,14 +38,30 @@ pub fn compare(ticks: [Tick], planted: [Fault]) -> Comparison {
 }
 
 // All that an apprentice is told of a comparison. It has counts, and no place or kind.
-pub data Score { found: Size, missed: Size, unplanted: Size, new_kinds: Size }
+pub data Score {
+  found: Size,
+  missed: Size,
+  unplanted: Size,
+  new_kinds: Size,
 
-// `met` is the kinds that she had met before this board.
-pub fn score(ticks: [Tick], planted: [Fault], met: [FaultKind]) -> Score {
-  claim is_right_score(result, ticks, planted, met)
+  // Findings from before kinds were chosen have neither of these.
+  named_right: Size = 0,
+  newly_passed: Size = 0,
+}
+
+// `met` and `passed` are her kinds from before this board.
+pub fn score(ticks: [Tick], planted: [Fault], met: [FaultKind], passed: [FaultKind]) -> Score {
+  claim is_right_score(result, ticks, planted, met, passed)
 
   // Each planted fault is either found or missed, so no tick can earn more than was planted.
   claim result.found + result.missed == places.count(place => is_planted_at(planted, place))
+
+  // Nobody passes without saying what's wrong, or by ticking everything on a board with few faults.
+  claim if (every tick in ticks { tick.kind is none }) {
+    result.named_right == 0 and result.newly_passed == 0
+  }
+
+  claim if result.unplanted > 2 { result.newly_passed == 0 }
 
   Comparison { found, missed, unplanted } = compare(ticks, planted)
   Score {
@@ -53,7 +69,25 @@ pub fn score(ticks: [Tick], planted: [Fault], met: [FaultKind]) -> Score {
     missed: missed.size,
     unplanted: unplanted.size,
     new_kinds: FaultKind.all.count(kind => has_kind(planted, kind) and not met.has(kind)),
+    named_right: planted.count(fault => is_named(ticks, fault)),
+    newly_passed: FaultKind.all.count(
+      kind => passes(ticks, planted, kind) and not passed.has(kind)
+    ),
   }
+}
+
+// Whether handing in these ticks passes this kind.
+pub fn passes(ticks: [Tick], planted: [Fault], kind: FaultKind) -> Bool {
+  claim result == earns_pass(ticks, planted, kind)
+
+  planted.any(fault => fault.kind == kind and is_named(ticks, fault))
+    and compare(ticks, planted).unplanted.size <= unplanted_limit
+}
+
+fn is_named(ticks: [Tick], fault: Fault) -> Bool {
+  claim result == is_named_right(ticks, fault)
+
+  ticks.has(Tick { place: fault.place, kind: fault.kind })
 }
 
 fn has_place(faults: [Fault], place: Place) -> Bool {
@@ -73,6 +107,7 @@ pub spec fn is_right_score(
   ticks: [Tick],
   planted: [Fault],
   met: [FaultKind],
+  passed: [FaultKind],
 ) -> Bool {
   given.found == found_count(ticks, planted)
     and given.missed == missed_count(ticks, planted)
@@ -80,6 +115,18 @@ pub spec fn is_right_score(
     and given.new_kinds == FaultKind.all.count(
       kind => (any fault in planted { fault.kind == kind }) and not met.has(kind)
     )
+    and given.named_right == planted.count(fault => is_named_right(ticks, fault))
+    and given.newly_passed
+      == FaultKind.all.count(kind => earns_pass(ticks, planted, kind) and not passed.has(kind))
+}
+
+spec fn is_named_right(ticks: [Tick], fault: Fault) -> Bool {
+  any tick in ticks { tick.place == fault.place and tick.kind == fault.kind }
+}
+
+pub spec fn earns_pass(ticks: [Tick], planted: [Fault], kind: FaultKind) -> Bool {
+  unplanted_count(ticks, planted) <= 2
+    and any fault in planted { fault.kind == kind and is_named_right(ticks, fault) }
 }
 
 spec fn found_count(ticks: [Tick], planted: [Fault]) -> Int {

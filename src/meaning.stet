@@ -89,6 +89,19 @@ spec fn met_at(db: State, at: AttemptKey, apprentice_id: Str, kind: FaultKind) -
     and any fault in faults_in(db, at.0, attempt.planting) { fault.kind == kind }
 }
 
+// She has passed a kind once a hand-in of hers has named it right, with at most two ticks that
+// weren't planted.
+pub spec fn has_passed(db: State, apprentice_id: Str, kind: FaultKind) -> Bool {
+  any at: AttemptKey { passed_at(db, at, apprentice_id, kind) }
+}
+
+spec fn passed_at(db: State, at: AttemptKey, apprentice_id: Str, kind: FaultKind) -> Bool {
+  db.attempts.row(at) is some(stored)
+    and stored.owner == apprentice_id
+    and inside(db.attempts.row(at)) is some(attempt)
+    and marking.earns_pass(attempt.ticks, faults_in(db, at.0, attempt.planting), kind)
+}
+
 pub spec fn has_board(db: State, apprentice_id: Str) -> Bool {
   any number: Int {
     db.loans.row(number) is some(loan) and loan.owner == apprentice_id
@@ -132,7 +145,8 @@ pub spec fn is_her_score(
   given: Score,
 ) -> Bool {
   met = FaultKind.all.filter(kind => has_met(db, apprentice_id, kind))
-  marking.is_right_score(given, ticks, faults_now(db, number), met)
+  passed = FaultKind.all.filter(kind => has_passed(db, apprentice_id, kind))
+  marking.is_right_score(given, ticks, faults_now(db, number), met, passed)
 }
 
 // ## Her own rows

@@ -7,7 +7,7 @@ import ../share/circuits { Place }
 import ../share/faults { FaultKind, Faults }
 import ./access { MasterKey }
 import ./choosing { Standing, Status }
-import ./marking { Findings, has_kind }
+import ./marking { Findings, has_kind, passes }
 import ./meaning
 import ./state { Attempt, AttemptKey, Board, Planting, Repair, State }
 import ./wear
@@ -88,6 +88,13 @@ pub fn kinds_met(db: State, key: MasterKey, apprentice_id: Str) -> List<FaultKin
 
   faults = findings_by(db, key, apprentice_id).flat_map(it => it.planted)
   FaultKind.all.filter(kind => has_kind(faults, kind))
+}
+
+pub fn kinds_passed(db: State, key: MasterKey, apprentice_id: Str) -> List<FaultKind> {
+  claim every kind: FaultKind { result.has(kind) == meaning.has_passed(db, apprentice_id, kind) }
+
+  done = findings_by(db, key, apprentice_id)
+  FaultKind.all.filter(kind => done.any(it => passes(it.ticks, it.planted, kind)))
 }
 
 // Every board, in the order of their numbers.

@@ -4,13 +4,15 @@ import server/scenarios
 import ../share/circuits { Place }
 import ../share/faults { FaultKind }
 import ./account { joined, signed_in }
-import ./bench { handing_in, open_board, sign_out_board, work_on }
+import ./bench { handing_in, name_faults, open_board, sign_out_board, work_on }
 import ./main { play }
 import ./planting { add_board }
 
 with scenarios, test_tabs
 
 pub fn ticked_places(tab: BrowserTab) -> List<Text> { tab.texts(css(".place:has(.mark-ticked)")) }
+
+pub const over_the_limit = "A hand-in with more than 2 ticks that weren't planted passes nothing."
 
 test "she signs out a board, ticks it, hands it in, and is given counts" {
   play(() => {
@@ -20,7 +22,7 @@ test "she signs out a board, ticks it, hands it in, and is given counts" {
     ]
     add_board(signed_in("admin"), 7, faults)
     tab = joined("ann").open_tab("/")
-    expect tab.is_visible("You've met 0 of the 10 kinds of fault.")
+    expect tab.is_visible("You've passed 0 and met 0 of the 10 kinds of fault.")
     tab.click("Sign out a board")
     expect tab.is_visible("You have board 7")
     for place in ["12 Extractor fan", "5 Earth bar", "3 Junction box", "5 Earth bar"] {
@@ -31,6 +33,8 @@ test "she signs out a board, ticks it, hands it in, and is given counts" {
     expect ticked_places(tab) == ["3 Junction box", "12 Extractor fan"]
     expect tab.texts(css(".findings li label > span")) == ["3 · Junction box", "12 · Extractor fan"]
 
+    expect tab.has_text(css(".findings"), over_the_limit)
+    tab.type("Kind of fault at place 3", "open_line")
     tab.click("10 Middle switch")
     tab.type(css("textarea"), "No continuity at 3")
     wait(12m)
@@ -39,12 +43,20 @@ test "she signs out a board, ticks it, hands it in, and is given counts" {
     expect tab.is_visible("You found 1 of 6 planted faults")
       and tab.is_visible("No continuity at 3")
     expect tab.has_text(css("hgroup"), "took 12 min")
-    expect tab.texts(css(".stats > div"))
-      == ["Found 1", "Missed 5", "Ticked but not planted 2", "Kinds new to you 4"]
+    expect tab.texts(css(".stats > div")) == [
+      "Found 1",
+      "Missed 5",
+      "Ticked but not planted 2",
+      "Kinds new to you 4",
+      "Named right 1",
+      "Kinds newly passed 1",
+    ]
+    expect not tab.has_text(css("main"), over_the_limit)
     expect ticked_places(tab) == ["3 Junction box", "10 Middle switch", "12 Extractor fan"]
 
     tab.click("Back to your bench")
-    expect tab.is_visible("You've met 4 of the 10 kinds of fault.") and tab.count(css(".lit")) == 4
+    expect tab.is_visible("You've passed 1 and met 4 of the 10 kinds of fault.")
+      and tab.count(css(".lit")) == 1
     tab.click("Sign out a board")
     expect tab.has_text(css("main"), "No board on the shelf has a kind of fault that's new to you.")
   })
@@ -63,20 +75,32 @@ test "her results are listed newest first, and are only hers" {
       "Board 2 Lighting circuit · Mar 1, 2027 Found 2 of 2",
       "Board 5 Lighting circuit · Mar 1, 2027 1 not planted Found 1 of 2",
     ]
-    expect tab.is_visible("You've met 3 of the 10 kinds of fault.")
+    expect tab.is_visible("You've passed 0 and met 3 of the 10 kinds of fault.")
     tab.visit("/results/{bo.send(Server.results.mine())[0].id}")
     expect tab.is_visible("You have no such result.")
   })
 }
 
-test "she has finished once she has met every kind" {
+test "she has finished once she has passed every kind, and a result that passed nothing says why" {
+  is_guessing = each(false, true)
   play(() => {
     ann = joined("ann")
-    add_board(signed_in("admin"), 1, FaultKind.all.map(kind => (Place(Int(kind) + 1), kind)))
-    work_on(ann, 1, [])
+    faults = FaultKind.all.map(kind => (Place(Int(kind) + 1), kind))
+    add_board(signed_in("admin"), 1, faults[..9])
+    add_board(signed_in("admin"), 2, faults[9..])
+    _ = sign_out_board(ann)
+    name_faults(ann, faults[..9])
+    ann.send(handing_in(ann, []))
+    _ = sign_out_board(ann)
+    name_faults(ann, faults[9..])
+    ann.send(handing_in(ann, if is_guessing { [1, 2, 3] } else { [1, 2] }))
+
     tab = ann.open_tab("/")
-    expect tab.is_visible("You've met every kind of fault")
-      and not tab.is_visible("Sign out a board")
+    expect tab.is_visible("You've passed every kind of fault") == not is_guessing
+    expect tab.is_visible("Sign out a board") == is_guessing
+    expect tab.count(css(".lit")) == if is_guessing { 9 } else { 10 }
+    tab.click("Board 2")
+    expect tab.is_visible("{over_the_limit} This one had 3.") == is_guessing
   })
 }
 

@@ -230,6 +230,17 @@ test "her findings are what she ticked" {
   )
   expect broken_by("ann", db => hand_in(edit db, Private("ann", forged))) == rule
 
+  // Nor can a kind be chosen on the way in.
+  var ticked = sample_state()
+  ticked.loans.put(2, Private("ann", Loan {
+    id: "loan",
+    since: Moment.epoch(),
+    ticks: not_sure([3]),
+  }))
+
+  renamed = Attempt { ..fair_attempt, ticks: [Tick { place: 3, kind: :open_line }] }
+  expect broken_in(ticked, "ann", db => hand_in(edit db, Private("ann", renamed))) == rule
+
   // One loan can't be handed in twice.
   expect broken_by("ann", db => {
     hand_in(edit db, attempt_by("ann"))
@@ -244,6 +255,8 @@ test "her score is her ticks against what was planted" {
     Score { ..fair, missed: 0 },
     Score { ..fair, unplanted: 1 },
     Score { ..fair, new_kinds: 1 },
+    Score { ..fair, named_right: 1 },
+    Score { ..fair, newly_passed: 1 },
   )
   expect broken_by("ann", db => hand_in(edit db, Private("ann", Attempt { ..fair_attempt, score })))
     == "her score is her ticks against what was planted"

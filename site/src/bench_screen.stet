@@ -16,18 +16,18 @@ view BenchScreen() at "/bench" in Shell {
     <Worksheet key={current.sheet.loan_id} board={current}/>
   } else {
     <h1>"Your bench"</h1>
-    <NextBoard kinds_met={@finished.sum(it => it.score.new_kinds)}/>
+    <NextBoard kinds_met={@finished.sum(it => it.score.new_kinds)} kinds_passed={@finished.sum(it => it.score.newly_passed)}/>
     <h2>"Boards you've handed in"</h2>
     <ResultList finished={@finished}/>
   }
 }
 
-view NextBoard(kinds_met: Int) {
+view NextBoard(kinds_met: Int, kinds_passed: Int) {
   kind_count = FaultKind.all.size
 
   <div class="card next-board">
     <div class="stack">
-      if kinds_met < kind_count {
+      if kinds_passed < kind_count {
         <h2>"Ready for a board?"</h2>
         <p class="muted">
           "You'll be given one with a kind of fault that you haven't met. Test it, tick the places that you find faulty, and hand it in."
@@ -36,7 +36,7 @@ view NextBoard(kinds_met: Int) {
           <button class="primary"><Icon name={icons.plug_zap}/>"Sign out a board"</button>
         </form>
       } else {
-        <h2>"You've met every kind of fault"</h2>
+        <h2>"You've passed every kind of fault"</h2>
         <p class="muted">
           "That's the whole course. Your instructor can go through your findings with you."
         </p>
@@ -44,9 +44,9 @@ view NextBoard(kinds_met: Int) {
     </div>
     <div class="stack meter">
       <div class="lamps" aria-hidden="true">
-        for i in 0..kind_count { <span class="lamp" class.lit={i < kinds_met}></span> }
+        for i in 0..kind_count { <span class="lamp" class.lit={i < kinds_passed}></span> }
       </div>
-      <p>"You've met {kinds_met} of the {kind_count} kinds of fault."</p>
+      <p>"You've passed {kinds_passed} and met {kinds_met} of the {kind_count} kinds of fault."</p>
     </div>
   </div>
 }

@@ -1,6 +1,6 @@
 // What an apprentice is told about the boards that she has handed in.
 import locale
-import ../../share/ticks { places_of }
+import ../../share/ticks { places_of, unplanted_limit }
 import ../../src/marking { Score }
 import ../../src/results { OwnResult }
 import ./drawing { BoardDrawing }
@@ -27,7 +27,12 @@ view ResultScreen(id: Text) at "/results/{id}" in Shell {
     <div><dt>"Missed"</dt><dd>"{@score.missed}"</dd></div>
     <div><dt>"Ticked but not planted"</dt><dd>"{@score.unplanted}"</dd></div>
     <div><dt>"Kinds new to you"</dt><dd>"{@score.new_kinds}"</dd></div>
+    <div><dt>"Named right"</dt><dd>"{@score.named_right}"</dd></div>
+    <div><dt>"Kinds newly passed"</dt><dd>"{@score.newly_passed}"</dd></div>
   </dl>
+  if @score.unplanted > unplanted_limit {
+    <p class="alert warning">"{words.limit_on_ticks} This one had {@score.unplanted}."</p>
+  }
   <div class="bench">
     <BoardDrawing circuit={@own.circuit} marks={mark_all(places_of(@own.ticks), :ticked)}/>
     <section class="card stack panel findings">

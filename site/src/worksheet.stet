@@ -9,7 +9,7 @@ import ../../src/bench { OpenBoard, Sheet }
 import ./drawing { TickableDrawing }
 import ./marks { Pin }
 import ./time_ago { TimeAgo }
-import ./words { chosen_kind, circuit_and_location }
+import ./words { chosen_kind, circuit_and_location, limit_on_ticks }
 
 pub view Worksheet(board: OpenBoard) {
   live loan_id = board.sheet.loan_id
@@ -99,6 +99,7 @@ pub view Worksheet(board: OpenBoard) {
       <p class="muted">
         "Test the board, and tick each place on the drawing where you find a fault. Then choose what kind of fault it is. Both are saved as you go."
       </p>
+      <p class="muted">"Name a fault right to pass its kind. {limit_on_ticks}"</p>
       <ul class="list">
         for it in @ticks {
           <KindChoice circuit={board.circuit} tick={it} on.choose={name_fault(it.place, value)}/>
