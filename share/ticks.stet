@@ -2,7 +2,8 @@
 import ./circuits { Place }
 import ./faults { FaultKind }
 
-// A hand-in with more ticks than this that weren't planted passes nothing. They allow for real wear.
+// A hand-in with more ticks than this that weren't planted passes nothing. They allow for real
+// wear.
 pub const unplanted_limit = 2
 
 // A tick with no kind is "Not sure".

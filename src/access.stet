@@ -110,21 +110,26 @@ pub fn Apprentice.next_board(self, db: State) -> Int? {
   }
 
   key = MasterKey {}
-  choosing.choose(records.standings(db, key), records.kinds_met(db, key, @id))
+  choosing.choose(records.standings(db, key), records.experience(db, key, @id))
 }
 
-// `State.rules` asks this of each new loan. What she has met goes by `after`, in case the same
+// `State.rules` asks this of each new loan. What she has done goes by `after`, in case the same
 // change hands in another board.
 pub fn may_be_given(before: State, after: State, apprentice_id: Str, number: Int) -> Bool {
   claim result
     == (meaning.is_on_shelf(before, number)
-      and meaning.has_new_kind(after, apprentice_id, meaning.faults_now(before, number)))
+      and meaning.has_fault_to_pass(
+        after,
+        apprentice_id,
+        number,
+        meaning.faults_now(before, number),
+      ))
 
   key = MasterKey {}
   saved = before.boards.get(number) else return false
   choosing.suits(
     records.standing(before, key, number, saved),
-    records.kinds_met(after, key, apprentice_id),
+    records.experience(after, key, apprentice_id),
   )
 }
 
@@ -137,5 +142,6 @@ pub fn score_of(db: State, apprentice_id: Str, number: Int, ticks: [Tick]) -> Sc
   claim meaning.is_her_score(db, apprentice_id, number, ticks, result)
 
   key = MasterKey {}
-  marking.score(ticks, records.planted(db, key, number), records.kinds_met(db, key, apprentice_id), records.kinds_passed(db, key, apprentice_id))
+  so_far = records.experience(db, key, apprentice_id)
+  marking.score(ticks, records.planted(db, key, number), so_far.met, so_far.passed)
 }

@@ -50,7 +50,7 @@ export mutation sign_out(edit db: State, edit tx: Tx) {
 
   // The words are the same whatever the reason, so that they say nothing about any one board.
   number = apprentice.next_board(db) else fail calls.invalid(
-    "No board on the shelf has a kind of fault that's new to you. Try again when one comes back, or ask an instructor to plant more."
+    "No board on the shelf suits you just now. Try again when one comes back, or ask an instructor to plant more."
   )
 
   db.loans.insert(number, Private(apprentice.id, Loan { id: tx.new_id(), since: tx.now }))

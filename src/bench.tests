@@ -41,12 +41,24 @@ pub fn work_on(apprentice: TestClient, number: Int, ticks: [Place], note: Note =
   apprentice.send(handing_in(apprentice, ticks, note))
 }
 
+// Like `work_on`, with a kind for each of `named`, and "Not sure" for the rest.
+pub fn diagnose(
+  apprentice: TestClient,
+  number: Int,
+  named: [(Place, FaultKind)],
+  unnamed: [Place] = [],
+) {
+  expect sign_out_board(apprentice).number == number
+  name_faults(apprentice, named)
+  apprentice.send(handing_in(apprentice, unnamed))
+}
+
 pub fn is_turned_away(apprentice: TestClient) -> Bool {
   apprentice.send(Server.bench.sign_out()) fails e
     and e.message.starts_with("No board on the shelf")
 }
 
-test "she is only given kinds that she hasn't met, whether or not she found them" {
+test "she is given kinds that she hasn't met first, and then a second try at one that she missed" {
   play(() => {
     (admin, ann) = (signed_in("admin"), joined("ann"))
     expect is_turned_away(ann)
@@ -55,8 +67,9 @@ test "she is only given kinds that she hasn't met, whether or not she found them
     add_board(admin, 3, [(1, :open_line), (2, :loose_joint)])
     work_on(ann, 1, [])
     work_on(ann, 3, [1, 2])
+    work_on(ann, 2, [])
     expect is_turned_away(ann)
-    work_on(joined("bo"), 2, [])
+    work_on(joined("bo"), 1, [])
   })
 }
 

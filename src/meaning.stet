@@ -102,6 +102,22 @@ spec fn passed_at(db: State, at: AttemptKey, apprentice_id: Str, kind: FaultKind
     and marking.earns_pass(attempt.ticks, faults_in(db, at.0, attempt.planting), kind)
 }
 
+// A board's fault is fresh to her unless she has handed in that board with that kind at that place.
+pub spec fn is_fresh(db: State, apprentice_id: Str, number: Int, fault: Fault) -> Bool {
+  every at: AttemptKey {
+    not (at.0 == number and faced_at(db, at, apprentice_id, fault))
+  }
+}
+
+spec fn faced_at(db: State, at: AttemptKey, apprentice_id: Str, fault: Fault) -> Bool {
+  db.attempts.row(at) is some(stored)
+    and stored.owner == apprentice_id
+    and inside(db.attempts.row(at)) is some(attempt)
+    and any earlier in faults_in(db, at.0, attempt.planting) {
+      earlier.place == fault.place and earlier.kind == fault.kind
+    }
+}
+
 pub spec fn has_board(db: State, apprentice_id: Str) -> Bool {
   any number: Int {
     db.loans.row(number) is some(loan) and loan.owner == apprentice_id
@@ -115,22 +131,39 @@ pub spec fn is_on_shelf(db: State, number: Int) -> Bool {
     and not is_flagged(db, number)
 }
 
-pub spec fn has_new_kind(db: State, apprentice_id: Str, faults: [Fault]) -> Bool {
-  any fault in faults { not has_met(db, apprentice_id, fault.kind) }
+pub spec fn has_fault_to_pass(db: State, apprentice_id: Str, number: Int, faults: [Fault]) -> Bool {
+  any fault in faults {
+    is_fresh(db, apprentice_id, number, fault) and not has_passed(db, apprentice_id, fault.kind)
+  }
 }
 
 pub spec fn suits(db: State, apprentice_id: Str, number: Int) -> Bool {
-  is_on_shelf(db, number) and has_new_kind(db, apprentice_id, faults_now(db, number))
+  is_on_shelf(db, number) and has_fault_to_pass(db, apprentice_id, number, faults_now(db, number))
+}
+
+pub spec fn has_new_kind(db: State, apprentice_id: Str, number: Int) -> Bool {
+  any fault in faults_now(db, number) { not has_met(db, apprentice_id, fault.kind) }
+}
+
+// Second tries only add to the boards that she can be given.
+pub proof fn a_new_kind_suits(db: State, apprentice_id: Str, number: Int) {
+  require is_on_shelf(db, number) and has_new_kind(db, apprentice_id, number)
+  claim suits(db, apprentice_id, number)
 }
 
 pub spec fn uses(db: State, number: Int) -> Int { db.attempts.count_in(:under(number)) }
 
-// Of the boards that suit her, this is the least used, and then has the lowest number.
+// Of the boards that suit her, those with a new kind come first, then the least used, and then the
+// lowest number.
 pub spec fn is_next_for(db: State, apprentice_id: Str, number: Int) -> Bool {
   suits(db, apprentice_id, number) and every other: Int {
     if suits(db, apprentice_id, other) {
-      uses(db, number) < uses(db, other)
-        or (uses(db, number) == uses(db, other) and number <= other)
+      if has_new_kind(db, apprentice_id, number) == has_new_kind(db, apprentice_id, other) {
+        uses(db, number) < uses(db, other)
+          or (uses(db, number) == uses(db, other) and number <= other)
+      } else {
+        has_new_kind(db, apprentice_id, number)
+      }
     }
   }
 }

@@ -10,6 +10,10 @@ import ./repairs
 
 with scenarios, test_tabs
 
+// Every kind, at places 1 to 10. The last is the failed part.
+pub const all_ten: List<(Place, FaultKind)> =
+  FaultKind.all.map(kind => (Place(Int(kind) + 1), kind))
+
 pub fn plant_faults(instructor: TestClient, number: Int, faults: [(Place, FaultKind)]) {
   _ = instructor.send(planting_call(instructor, number, faults))
 }

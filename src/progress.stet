@@ -72,22 +72,28 @@ fn marked_findings(db: State, key: MasterKey, id: Str) -> List<MarkedFindings> {
 fn progress_of(db: State, key: MasterKey, boards: [Standing], id: Str) -> Progress {
   done = marked_findings(db, key, id)
   (found, missed) = (done.flat_map(it => it.found), done.flat_map(it => it.missed))
-  met = records.kinds_met(db, key, id)
+  so_far = records.experience(db, key, id)
   board: Int? = db.loans.all_with_key(it => it.holder, id).keys().first()
   Progress {
     id,
     name: db.name_of(id),
     situation: situation_of(
       board is not none,
-      met.size == FaultKind.all.size,
-      choosing.choose(boards, met) is not none,
+      so_far.passed.size == FaultKind.all.size,
+      boards.any(it => choosing.suits(it, so_far)),
     ),
     board,
     kinds: FaultKind.all.map(kind => KindGrasp {
       kind,
-      grasp: if has_kind(found, kind) { :found } else if met.has(kind) { :missed } else { :unmet },
+      grasp: if has_kind(found, kind) {
+        :found
+      } else if so_far.met.has(kind) {
+        :missed
+      } else {
+        :unmet
+      },
     }),
-    kinds_met: met.size,
+    kinds_met: so_far.met.size,
     boards_done: done.size,
     found: found.size,
     planted: found.size + missed.size,
@@ -95,7 +101,7 @@ fn progress_of(db: State, key: MasterKey, boards: [Standing], id: Str) -> Progre
   }
 }
 
-table situation_of(has_board: Bool, has_met_all: Bool, would_get_one: Bool) -> Situation {
+table situation_of(has_board: Bool, has_passed_all: Bool, would_get_one: Bool) -> Situation {
   true | _    | _     => :working
   _    | true | _     => :finished
   _    | _    | true  => :free

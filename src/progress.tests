@@ -2,10 +2,10 @@ import test_tabs { BrowserTab, css, wait }
 import server/scenarios { TestClient }
 import ../share/circuits { Place, places }
 import ./account { joined, signed_in }
-import ./bench { handing_in, sign_out_board, work_on }
+import ./bench { handing_in, name_faults, sign_out_board, work_on }
 import ./main { play }
 import ./people { invited }
-import ./planting { add_board, plant_faults }
+import ./planting { add_board, all_ten, plant_faults }
 import ./repairs { repair_call }
 import ./boards
 
@@ -126,15 +126,16 @@ test "an apprentice's screen draws each board that she did, newest first, with t
   })
 }
 
-test "someone who has met every kind is shown as finished, with how long she took" {
+test "someone who has passed every kind is shown as finished, with how long she took" {
   play(() => {
     (admin, ann) = (signed_in("admin"), joined("ann"))
-    add_board(admin, 1, FaultKind.all.map(kind => (Place(Int(kind) + 1), kind)))
+    add_board(admin, 1, all_ten)
     _ = sign_out_board(ann)
+    name_faults(ann, all_ten)
     wait(25m)
     ann.send(handing_in(ann, [1]))
     tab = admin.open_tab("/apprentices")
-    expect tab.is_visible("Met every kind")
+    expect tab.is_visible("Passed every kind")
     tab.click("ann")
     expect tab.has_text(css(".marked-board"), "took 25 min")
   })

@@ -4,9 +4,9 @@ part records_proofs
 
 import server/private_rows { Private }
 import ../share/circuits { Place }
-import ../share/faults { FaultKind, Faults }
+import ../share/faults { Fault, FaultKind, Faults }
 import ./access { MasterKey }
-import ./choosing { Standing, Status }
+import ./choosing { Experience, Standing, Status }
 import ./marking { Findings, has_kind, passes }
 import ./meaning
 import ./state { Attempt, AttemptKey, Board, Planting, Repair, State }
@@ -83,18 +83,29 @@ pub fn findings_by(db: State, key: MasterKey, apprentice_id: Str) -> List<Findin
   rows.map(((at, stored)) => findings(db, key, at, stored))
 }
 
-pub fn kinds_met(db: State, key: MasterKey, apprentice_id: Str) -> List<FaultKind> {
-  claim every kind: FaultKind { result.has(kind) == meaning.has_met(db, apprentice_id, kind) }
+pub fn experience(db: State, key: MasterKey, apprentice_id: Str) -> Experience {
+  claim every kind: FaultKind {
+    result.met.has(kind) == meaning.has_met(db, apprentice_id, kind)
+  }
 
-  faults = findings_by(db, key, apprentice_id).flat_map(it => it.planted)
-  FaultKind.all.filter(kind => has_kind(faults, kind))
-}
+  claim every kind: FaultKind {
+    result.passed.has(kind) == meaning.has_passed(db, apprentice_id, kind)
+  }
 
-pub fn kinds_passed(db: State, key: MasterKey, apprentice_id: Str) -> List<FaultKind> {
-  claim every kind: FaultKind { result.has(kind) == meaning.has_passed(db, apprentice_id, kind) }
+  claim every number: Int {
+    every fault: Fault {
+      result.is_fresh(number, fault) == meaning.is_fresh(db, apprentice_id, number, fault)
+    }
+  }
 
   done = findings_by(db, key, apprentice_id)
-  FaultKind.all.filter(kind => done.any(it => passes(it.ticks, it.planted, kind)))
+  Experience {
+    met: FaultKind.all.filter(kind => done.any(it => has_kind(it.planted, kind))),
+    passed: FaultKind.all.filter(kind => done.any(it => passes(it.ticks, it.planted, kind))),
+    faced: Set.of(
+      done.flat_map(it => it.planted.map(fault => (it.number, fault.place, fault.kind)))
+    ),
+  }
 }
 
 // Every board, in the order of their numbers.

@@ -6,7 +6,7 @@ import random
 import server/scenarios { TestClient, kill, start }
 import ../share/circuits { Place, places }
 import ./account { signed_in }
-import ./bench { handing_in, is_turned_away, open_board, sign_out_board }
+import ./bench { handing_in, is_turned_away, name_faults, open_board, sign_out_board }
 import ./boards
 import ./main { play }
 import ./people { invited }
@@ -34,6 +34,8 @@ data ModelBoard {
 
 data ModelPerson {
   met: Set<FaultKind> = Set(),
+  passed: Set<FaultKind> = Set(),
+  stale: List<(Int, (Place, FaultKind))> = [],
   is_promoted: Bool = false,
   not_planted: Int? = none,
 }
@@ -43,6 +45,9 @@ type Event =
   | flagged
   | repaired
   | turned_away
+  | second_try
+  | passed
+  | over_the_limit
   | set_aside
   | called_back
   | removed
@@ -51,6 +56,9 @@ type Event =
   | demoted
 
 data Model { boards: List<ModelBoard>, people: List<ModelPerson>, events: Set<Event> = Set() }
+
+// The ticks that aren't named are "Not sure".
+data ModelSheet { ticks: List<Place>, named: List<(Place, FaultKind)> }
 
 data School { admin: TestClient, class: List<(TestClient, Text)> }
 
@@ -69,11 +77,11 @@ fn ModelBoard.status(self) -> Status {
 
 // ## What apprentices do
 
-fn Model.next_board(self, who: Int) -> Int? {
+fn Model.least_used(self, is_wanted: fn(Int, (Place, FaultKind)) -> Bool) -> Int? {
   var best: Int? = none
   for i, board in @boards {
     if board.status() is not :ready { continue }
-    if board.faults.all(fault => @people[who].met.has(fault.1)) { continue }
+    if not board.faults.any(fault => is_wanted(i, fault)) { continue }
     if best is some(other) and @boards[other].uses <= board.uses { continue }
     best = i
   }
@@ -81,11 +89,22 @@ fn Model.next_board(self, who: Int) -> Int? {
   best
 }
 
+fn Model.with_new_kind(self, who: Int) -> Int? {
+  @least_used((_, fault) => not @people[who].met.has(fault.1))
+}
+
+fn Model.next_board(self, who: Int) -> Int? {
+  if @with_new_kind(who) is some(i) { return i }
+  person = @people[who]
+  @least_used((i, fault) => not person.stale.has((i, fault)) and not person.passed.has(fault.1))
+}
+
 fn Model.sign_out(edit self, apprentice: TestClient, who: Int) {
   if @people[who].is_promoted {
     expect apprentice.send(Server.bench.sign_out()) fails e and e.kind is :forbidden
   } else if @next_board(who) is some(i) {
     expect sign_out_board(apprentice).number == i + 1
+    if @with_new_kind(who) is none { @events.add(:second_try) }
     @boards[i].holder = who
   } else {
     expect is_turned_away(apprentice)
@@ -93,12 +112,24 @@ fn Model.sign_out(edit self, apprentice: TestClient, who: Int) {
   }
 }
 
-fn Model.hand_in(edit self, apprentice: TestClient, who: Int, i: Int, ticks: [Place]) {
+fn Model.hand_in(edit self, apprentice: TestClient, who: Int, i: Int, sheet: ModelSheet) {
+  ModelSheet { ticks, named } = sheet
+  name_faults(apprentice, named)
   apprentice.send(handing_in(apprentice, ticks))
   (faults, met_before) = (copy @boards[i].faults, @people[who].met.size)
+  (right, passed_before) = (named.filter(it => faults.has(it)), @people[who].passed.size)
   unplanted = ticks.filter(place => faults.all(fault => fault.0 != place))
   for place in unplanted { @boards[i].reports.push((who, place)) }
-  for (_, kind) in faults { @people[who].met.add(kind) }
+  for fault in faults {
+    @people[who].met.add(fault.1)
+    @people[who].stale.push((i, fault))
+  }
+
+  for (_, kind) in right {
+    if unplanted.size <= 2 { @people[who].passed.add(kind) }
+    @events.add(if unplanted.size <= 2 { :passed } else { :over_the_limit })
+  }
+
   @people[who].not_planted = (@people[who].not_planted else 0) + unplanted.size
   @boards[i].holder = none
   @boards[i].uses += 1
@@ -108,11 +139,14 @@ fn Model.hand_in(edit self, apprentice: TestClient, who: Int, i: Int, ticks: [Pl
   expect score.unplanted == unplanted.size and score.found == ticks.size - unplanted.size
   expect score.missed == faults.size - score.found
   expect score.new_kinds == @people[who].met.size - met_before
+  expect score.named_right == right.size
+  expect score.newly_passed == @people[who].passed.size - passed_before
 }
 
-// She ticks some places first, which mustn't count as reports.
-fn Model.put_back(edit self, apprentice: TestClient, i: Int, ticks: [Place]) {
-  _ = handing_in(apprentice, ticks)
+// She fills in her sheet first, which mustn't count as reports or passes.
+fn Model.put_back(edit self, apprentice: TestClient, i: Int, sheet: ModelSheet) {
+  name_faults(apprentice, sheet.named)
+  _ = handing_in(apprentice, sheet.ticks)
   apprentice.send(Server.bench.put_back(open_board(apprentice).sheet.loan_id))
   @boards[i].holder = none
 }
@@ -185,7 +219,7 @@ fn Model.change_role(edit self, school: School, who: Int) {
 
 // ## The term
 
-// Only three places are used, so that reports often agree.
+// Faults and most ticks are at just three places, so that reports often agree.
 fn some_places(edit rng: random.Rng) -> List<Place> {
   var chosen = List<Place>()
   for place in [Place(1), Place(2), Place(12)] {
@@ -193,6 +227,30 @@ fn some_places(edit rng: random.Rng) -> List<Place> {
   }
 
   chosen
+}
+
+// Two of the kinds come up far more often, so that the same fault is often planted again.
+fn some_kind(edit rng: random.Rng) -> FaultKind {
+  among = if rng.below(2) == 0 { 2 } else { 10 }
+  FaultKind.all[rng.below(among)]
+}
+
+// Now and then she ticks two more places, which may take her over the limit.
+fn some_sheet(edit rng: random.Rng, board: ModelBoard) -> ModelSheet {
+  var sheet = ModelSheet { ticks: some_places(edit rng), named: [] }
+  if rng.below(3) == 0 {
+    sheet.ticks.extend([Place(3 + rng.below(4)), Place(7 + rng.below(4))])
+  }
+
+  for place in copy sheet.ticks {
+    match (rng.below(4), board.faults.first_where(it => it.0 == place)) {
+      (0, _) => {}
+      (1..=2, some(fault)) => sheet.named.push(fault)
+      else => sheet.named.push((place, some_kind(edit rng)))
+    }
+  }
+
+  sheet
 }
 
 fn Model.take_step(edit self, edit rng: random.Rng, school: School, step: Int) {
@@ -210,7 +268,7 @@ fn Model.take_step(edit self, edit rng: random.Rng, school: School, step: Int) {
     (0..=10, _) if @boards[i].is_removed => @add_again(instructor, i)
     (0..=7, _) if is_spare => @remove(instructor, i)
     (0..=4, _) => {
-      faults = some_places(edit rng).map(place => (place, FaultKind.all[rng.below(10)]))
+      faults = some_places(edit rng).map(place => (place, some_kind(edit rng)))
       @plant(instructor, i, faults)
     }
     (5..=7, _) => @repair(instructor, i, Remedy.all[rng.below(2)])
@@ -221,8 +279,8 @@ fn Model.take_step(edit self, edit rng: random.Rng, school: School, step: Int) {
     (_, none) => @sign_out(person, who)
     (20..=22, some(board)) => @call_back(instructor, board)
     (_, some(board)) if is_promoted => try_to_give_back(school.admin, person, board)
-    (23..=24, some(board)) => @put_back(person, board, some_places(edit rng))
-    (_, some(board)) => @hand_in(person, who, board, some_places(edit rng))
+    (23..=24, some(board)) => @put_back(person, board, some_sheet(edit rng, @boards[board]))
+    (_, some(board)) => @hand_in(person, who, board, some_sheet(edit rng, @boards[board]))
   }
 }
 

@@ -4,6 +4,7 @@ part of records
 // These findings are the row at this key, paired with the planting of its time.
 spec fn are_saved_at(db: State, at: AttemptKey, findings: Findings) -> Bool {
   db.attempts.row(at)?.owner == findings.apprentice_id
+    and findings.number == at.0
     and meaning.inside(db.attempts.row(at)) is some(attempt)
     and findings.ticks == attempt.ticks
     and findings.planted == meaning.faults_in(db, at.0, attempt.planting)

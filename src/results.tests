@@ -6,7 +6,7 @@ import ../share/faults { FaultKind }
 import ./account { joined, signed_in }
 import ./bench { handing_in, name_faults, open_board, sign_out_board, work_on }
 import ./main { play }
-import ./planting { add_board }
+import ./planting { add_board, all_ten }
 
 with scenarios, test_tabs
 
@@ -58,7 +58,7 @@ test "she signs out a board, ticks it, hands it in, and is given counts" {
     expect tab.is_visible("You've passed 1 and met 4 of the 10 kinds of fault.")
       and tab.count(css(".lit")) == 1
     tab.click("Sign out a board")
-    expect tab.has_text(css("main"), "No board on the shelf has a kind of fault that's new to you.")
+    expect tab.has_text(css("main"), "No board on the shelf suits you just now.")
   })
 }
 
@@ -85,14 +85,13 @@ test "she has finished once she has passed every kind, and a result that passed 
   is_guessing = each(false, true)
   play(() => {
     ann = joined("ann")
-    faults = FaultKind.all.map(kind => (Place(Int(kind) + 1), kind))
-    add_board(signed_in("admin"), 1, faults[..9])
-    add_board(signed_in("admin"), 2, faults[9..])
+    add_board(signed_in("admin"), 1, all_ten[..9])
+    add_board(signed_in("admin"), 2, all_ten[9..])
     _ = sign_out_board(ann)
-    name_faults(ann, faults[..9])
+    name_faults(ann, all_ten[..9])
     ann.send(handing_in(ann, []))
     _ = sign_out_board(ann)
-    name_faults(ann, faults[9..])
+    name_faults(ann, all_ten[9..])
     ann.send(handing_in(ann, if is_guessing { [1, 2, 3] } else { [1, 2] }))
 
     tab = ann.open_tab("/")

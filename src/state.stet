@@ -196,7 +196,7 @@ pub State is saved_state.Stored {
     proved require kept_own_loan
 
     kept_suitable = tx.keeps_rule(
-      "she is only given a board that's ready and has a kind new to her",
+      "she is only given a board that's ready and has a fresh fault for her to pass",
       rules.new_loans_suit(before, after),
     )
     proved require kept_suitable

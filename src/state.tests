@@ -173,17 +173,25 @@ test "an apprentice signs out and ticks only her own board" {
   expect broken_by("ivy", db => db.loans.put(1, loan_to("ivy"))) == rule
 }
 
-test "she is only given a board that's ready and has a kind new to her" {
-  rule = "she is only given a board that's ready and has a kind new to her"
+test "she is only given a board that's ready and has a fresh fault for her to pass" {
+  rule = "she is only given a board that's ready and has a fresh fault for her to pass"
   expect broken_by("bo", db => db.loans.put(each(3, 9), loan_to("bo"))) == rule
   expect broken_by("ann", db => {
     db.loans.remove(2)
     db.loans.put(1, loan_to("ann"))
   }) == rule
+
+  // Board 2's open line is fresh to Ann, so she may have it unless she has passed that kind.
+  var before = sample_state()
+  before.loans.remove(2)
+  expect broken_in(before, "ann", db => db.loans.put(2, loan_to("ann"))) is none
+  passing = Attempt { ..fair_attempt, ticks: [Tick { place: 3, kind: :open_line }] }
+  before.attempts.put((1, 0, "earlier"), Private("ann", passing))
+  expect broken_in(before, "ann", db => db.loans.put(2, loan_to("ann"))) == rule
 }
 
 test "she isn't given a board that's set aside or flagged" {
-  rule = "she is only given a board that's ready and has a kind new to her"
+  rule = "she is only given a board that's ready and has a fresh fault for her to pass"
   var set_aside = sample_state(), reported = sample_state()
   set_aside.boards.put(1, Board { ..spare_board, is_set_aside: true })
   expect broken_in(set_aside, "bo", db => db.loans.put(1, loan_to("bo"))) == rule
@@ -194,13 +202,17 @@ test "she isn't given a board that's set aside or flagged" {
   expect broken_in(reported, "bo", db => db.loans.put(1, loan_to("bo"))) == rule
 }
 
-test "a kind isn't new to her if the same change hands it in" {
+test "she isn't given a board for a kind that the same change passes" {
   var before = sample_state()
   before.attempts.remove((1, 0, "earlier"))
   expect broken_in(before, "ann", db => {
-    hand_in(edit db, attempt_by("ann"))
+    hand_in(edit db, Private("ann", Attempt {
+      ..fair_attempt,
+      ticks: [Tick { place: 3, kind: :open_line }],
+    }))
+
     db.loans.put(1, loan_to("ann"))
-  }) == "she is only given a board that's ready and has a kind new to her"
+  }) == "she is only given a board that's ready and has a fresh fault for her to pass"
 }
 
 test "findings come from the apprentice who hands the board in" {

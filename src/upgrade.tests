@@ -1,13 +1,15 @@
 // Starts this build on a data folder that an earlier one wrote.
-import server/scenarios
+import test_tabs { wait }
+import server/scenarios { start }
 import ../share/circuits { places }
 import ../share/ticks { not_sure }
 import ./account { signed_in }
-import ./bench { open_board }
+import ./bench { handing_in, is_turned_away, name_faults, open_board }
 import ./main { play_on }
+import ./marking { Score }
 import ./results
 
-with scenarios
+with scenarios, test_tabs
 
 // The last build in which a tick was just a place wrote these, in a scene. Ann had found all ten
 // kinds on board 1, at places 1 to 10. Bo has board 2 out, and has ticked its open line at 3.
@@ -16,10 +18,16 @@ const old_log: [u8] = embed "../fixtures/before_naming/state.1"
 const old_end: [u8] = embed "../fixtures/before_naming/state.end"
 
 fn play_on_old_data(scene: fn()) {
-  play_on(
-    [("data/state.0", old_start), ("data/state.1", old_log), ("data/state.end", old_end)],
-    scene,
-  )
+  files: [(Str, [u8])] = [
+    ("data/state.0", old_start),
+    ("data/state.1", old_log),
+    ("data/state.end", old_end),
+  ]
+  play_on(files, () => {
+    // Every scene makes up the same idempotency keys, so those in the data have to expire first.
+    wait(48h)
+    scene()
+  })
 }
 
 test "ticks from before kinds were chosen are all Not sure" {
@@ -28,5 +36,30 @@ test "ticks from before kinds were chosen are all Not sure" {
     [earlier] = ann.send(Server.results.mine()) else panic("she had one result")
     expect earlier.ticks == not_sure(places[..10]) and earlier.note == "All ten"
     expect open_board(bo).number == 2 and open_board(bo).sheet.ticks == not_sure([3])
+  })
+}
+
+test "earlier findings keep their scores and pass nothing, and a board that was out can pass" {
+  play_on_old_data(() => {
+    (ann, bo) = (signed_in("ann"), signed_in("bo"))
+    expect ann.send(Server.results.mine())[0].score == Score {
+      found: 10,
+      missed: 0,
+      unplanted: 0,
+      new_kinds: 10,
+      named_right: 0,
+      newly_passed: 0,
+    }
+
+    tab = ann.open_tab("/")
+    expect tab.is_visible("You've passed 0 and met 10 of the 10 kinds of fault.")
+    expect is_turned_away(ann)
+
+    name_faults(bo, [(3, :open_line)])
+    bo.send(handing_in(bo, []))
+    expect bo.send(Server.results.mine())[0].score.newly_passed == 1
+    start([])
+    tab.click("Sign out a board")
+    expect tab.is_visible("You have board 2")
   })
 }

@@ -16,7 +16,10 @@ view BenchScreen() at "/bench" in Shell {
     <Worksheet key={current.sheet.loan_id} board={current}/>
   } else {
     <h1>"Your bench"</h1>
-    <NextBoard kinds_met={@finished.sum(it => it.score.new_kinds)} kinds_passed={@finished.sum(it => it.score.newly_passed)}/>
+    <NextBoard
+      kinds_met={@finished.sum(it => it.score.new_kinds)}
+      kinds_passed={@finished.sum(it => it.score.newly_passed)}
+    />
     <h2>"Boards you've handed in"</h2>
     <ResultList finished={@finished}/>
   }
@@ -30,7 +33,7 @@ view NextBoard(kinds_met: Int, kinds_passed: Int) {
       if kinds_passed < kind_count {
         <h2>"Ready for a board?"</h2>
         <p class="muted">
-          "You'll be given one with a kind of fault that you haven't met. Test it, tick the places that you find faulty, and hand it in."
+          "You'll be given one with a kind of fault that you haven't passed. Test it, tick the places that you find faulty, name each fault, and hand it in."
         </p>
         <form on.submit={await Server.bench.sign_out()}>
           <button class="primary"><Icon name={icons.plug_zap}/>"Sign out a board"</button>

@@ -38,7 +38,7 @@ pub view SituationBadge(progress: Progress) {
     </a>
     :free => <span class="badge">"Can take a board"</span>
     :stuck => <span class="badge warning">"No board suits"</span>
-    :finished => <span class="badge success">"Met every kind"</span>
+    :finished => <span class="badge success">"Passed every kind"</span>
   }
 }
 

@@ -10,7 +10,8 @@ pub fn circuit_and_location(circuit: Circuit, location: Str) -> Text {
 
 pub fn chosen_kind(kind: FaultKind?) -> Text { kind?.label else "Not sure" }
 
-pub const limit_on_ticks: Text = "A hand-in with more than {unplanted_limit} ticks that weren't planted passes nothing."
+pub const limit_on_ticks: Text =
+  "A hand-in with more than {unplanted_limit} ticks that weren't planted passes nothing."
 
 pub fn minutes(time: Duration) -> Text {
   count = time.ms() / 60_000
