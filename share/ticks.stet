@@ -15,6 +15,11 @@ pub fn is_ticked_at(ticks: [Tick], place: Place) -> Bool {
   ticks.any(tick => tick.place == place)
 }
 
+pub fn kind_at(ticks: [Tick], place: Place) -> FaultKind? {
+  tick = try ticks.first_where(it => it.place == place)
+  tick.kind
+}
+
 pub fn not_sure(places: [Place]) -> List<Tick> { places.map(place => Tick { place }) }
 
 pub fn places_of(ticks: [Tick]) -> List<Place> { ticks.map(tick => tick.place) }

@@ -3,6 +3,7 @@ import time
 import server/backend { Staff }
 import ../share/circuits { Circuit, Place }
 import ../share/faults { Fault }
+import ../share/ticks { Tick }
 import ./access
 import ./marking { Findings, compare }
 import ./records
@@ -16,6 +17,7 @@ pub data MarkedFindings {
   handed_in: Moment,
   time_taken: time.Milliseconds,
   note: Text,
+  ticks: List<Tick>,
   found: List<Fault>,
   missed: List<Fault>,
   unplanted: List<Place>,
@@ -30,6 +32,7 @@ pub fn marked(db: State, findings: Findings) -> MarkedFindings {
     handed_in: findings.handed_in,
     time_taken: findings.handed_in - findings.signed_out,
     note: findings.note,
+    ticks: findings.ticks,
     found: findings.planted.filter(fault => comparison.found.has(fault.place)),
     missed: findings.planted.filter(fault => comparison.missed.has(fault.place)),
     unplanted: comparison.unplanted,

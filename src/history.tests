@@ -1,7 +1,7 @@
 import test_tabs { css, wait }
 import server/scenarios
 import ./account { joined, signed_in }
-import ./bench { work_on }
+import ./bench { diagnose, work_on }
 import ./main { play }
 import ./people { invited }
 import ./planting { add_board, plant_faults }
@@ -15,7 +15,7 @@ test "a board's history compares each hand-in with what was planted then" {
     add_board(admin, 1, [(3, :open_line), (5, :open_earth)])
     work_on(joined("ann"), 1, [3, 8], "Feels loose")
     plant_faults(ivy, 1, [(12, :failed_part)])
-    work_on(joined("bo"), 1, [3, 8, 12])
+    diagnose(joined("bo"), 1, [(3, :open_line), (12, :loose_joint)], [8])
     wait(1h)
     ivy_again = signed_in("ivy")
     ivy_again.send(repair_call(ivy_again, 1, :reset, "New cord"))
@@ -24,9 +24,9 @@ test "a board's history compares each hand-in with what was planted then" {
     expect tab.texts(css(".history .what")) == [
       "ivy took out the planted faults",
       "ivy reset the board Real wear: 8 · Pull switch New cord",
-      "bo found 1 of 1 Found: 12 · Extractor fan (Failed part) Not planted: 3 · Junction box Not planted: 8 · Pull switch",
+      "bo found 1 of 1 Found: 12 · Extractor fan (Failed part; chose Loose joint) Not planted: 3 · Junction box (chose Open line) Not planted: 8 · Pull switch (chose Not sure)",
       "ivy recorded 1 planted fault Planted: 12 · Extractor fan (Failed part)",
-      "ann found 1 of 2 Found: 3 · Junction box (Open line) Missed: 5 · Earth bar (Open earth) Not planted: 8 · Pull switch Feels loose",
+      "ann found 1 of 2 Found: 3 · Junction box (Open line; chose Not sure) Missed: 5 · Earth bar (Open earth) Not planted: 8 · Pull switch (chose Not sure) Feels loose",
       "Admin recorded 2 planted faults Planted: 3 · Junction box (Open line) Planted: 5 · Earth bar (Open earth)",
     ]
     expect tab.texts(css(".history .when"))[1].starts_with("Mar 1, 2027, 10:0")

@@ -2,14 +2,15 @@
 import calls { Seen }
 import server/backend { Staff, Tx }
 import ../share/circuits { Circuit, Place, places }
-import ../share/faults { Note }
+import ../share/faults { FaultKind, Note }
+import ../share/ticks { kind_at }
 import ./access
 import ./meaning
 import ./records
 import ./state { AttemptKey, Remedy, State }
 import ./wear
 
-pub data Report { key id: Text, apprentice: Text, at: Moment, note: Text }
+pub data Report { key id: Text, apprentice: Text, at: Moment, kind: FaultKind?, note: Text }
 
 // A place that has been reported while nothing was planted there. It's worn once two different
 // apprentices agree.
@@ -41,6 +42,7 @@ export query condition(staff: Staff, db: State, number: Int) -> Condition {
       id: it.id,
       apprentice: db.name_of(it.apprentice_id),
       at: it.handed_in,
+      kind: kind_at(it.ticks, place),
       note: it.note,
     }),
   })

@@ -2,7 +2,7 @@ import tasks
 import test_tabs { becomes_true, css }
 import server/scenarios { TestClient }
 import ./account { joined, signed_in }
-import ./bench { is_turned_away, sign_out_board, work_on }
+import ./bench { diagnose, is_turned_away, sign_out_board, work_on }
 import ./boards
 import ./main { play }
 import ./planting { add_board, plant_faults }
@@ -133,8 +133,8 @@ test "a board moves onto the repair list with its second report, and off it when
     work_on(joined("bo"), 1, [3, 8])
     expect becomes_true(15s, () => tab.texts(css(".flagged-count")) == ["1"])
     expect tab.texts(css(".flagged li")) == [
-      "8 · Pull switch ann, Mar 1, 2027: “Feels loose” bo, Mar 1, 2027",
-      "2 · Breaker ann, Mar 1, 2027: “Feels loose”",
+      "8 · Pull switch ann, Mar 1, 2027 · Not sure: “Feels loose” bo, Mar 1, 2027 · Not sure",
+      "2 · Breaker ann, Mar 1, 2027 · Not sure: “Feels loose”",
     ]
     expect tab.count(css(".unconfirmed")) == 0
 
@@ -161,5 +161,23 @@ test "a board's drawing tells planted faults from real wear, until it's reset" w
     tab.click("Record the repair")
     expect tab.count(css(".place .pin")) == 0 and tab.is_visible("Needs faults")
     expect tab.is_visible("Nothing since its last repair.")
+  })
+}
+
+test "the flag goes by place whatever was named, and a second try waits for the repair"
+    with test_tabs {
+  play(() => {
+    (admin, di) = (signed_in("admin"), joined("di"))
+    add_board(admin, 1, [(3, :open_line)])
+    diagnose(joined("bo"), 1, [(8, :loose_joint)])
+    diagnose(joined("cy"), 1, [(8, :short_circuit)])
+    expect admin.open_tab("/repairs").texts(css(".flagged li"))
+      == ["8 · Pull switch bo, Mar 1, 2027 · Loose joint cy, Mar 1, 2027 · Short circuit"]
+
+    add_board(admin, 2, [(6, :open_line)])
+    work_on(di, 2, [])
+    expect is_turned_away(di)
+    admin.send(repair_call(admin, 1, :fixed))
+    expect sign_out_board(di).number == 1
   })
 }

@@ -1,32 +1,46 @@
 // An apprentice's findings beside the answers, for instructors.
-import ../../share/circuits { Circuit }
+import ../../share/circuits { Circuit, Place }
 import ../../share/faults { Fault }
+import ../../share/ticks { kind_at }
 import ../../src/history { MarkedFindings }
 import ./marks { Mark, Pin }
+import ./words { chosen_kind }
 
 pub view Comparison(findings: MarkedFindings) {
   circuit = findings.circuit
 
   <ul class="marked-lines">
     for fault in findings.found {
-      <FaultLine mark={:found} circuit={circuit} fault={fault}/>
+      <FaultLine mark={:found} circuit={circuit} fault={fault} choice={choice_at(findings, fault.place)}/>
     }
     for fault in findings.missed {
       <FaultLine mark={:missed} circuit={circuit} fault={fault}/>
     }
     for place in findings.unplanted key place {
-      <li><Pin mark={:unplanted}/><span>"Not planted: {circuit.place_name(place)}"</span></li>
+      <li>
+        <Pin mark={:unplanted}/>
+        <span>
+          "Not planted: {circuit.place_name(place)} "
+          <span class="muted">"({choice_at(findings, place)})"</span>
+        </span>
+      </li>
     }
   </ul>
   if not findings.note.is_blank() { <blockquote>{findings.note}</blockquote> }
 }
 
-pub view FaultLine(mark: Mark, circuit: Circuit, fault: Fault) {
+fn choice_at(findings: MarkedFindings, place: Place) -> Text {
+  "chose {chosen_kind(kind_at(findings.ticks, place))}"
+}
+
+pub view FaultLine(mark: Mark, circuit: Circuit, fault: Fault, choice: Text? = none) {
   <li>
     <Pin mark={mark}/>
     <span>
       "{mark.label}: {circuit.place_name(fault.place)} "
-      <span class="muted">"({fault.kind.label})"</span>
+      <span class="muted">
+        if choice is some(words) { "({fault.kind.label}; {words})" } else { "({fault.kind.label})" }
+      </span>
     </span>
   </li>
 }

@@ -6,6 +6,7 @@ import widgets/toasts
 import ../../src/repairs { Condition, Suspect }
 import ./layout { AskBeforeLeaving }
 import ./marks { Mark, MarkedPlace, Pin }
+import ./words { chosen_kind }
 
 fn mark_of(suspect: Suspect) -> Mark {
   if suspect.is_worn { :worn } else { :reported }
@@ -25,7 +26,7 @@ pub view SuspectList(condition: Condition) {
           <strong>{condition.circuit.place_name(suspect.place)}</strong>
           for report in suspect.reports {
             <small>
-              "{report.apprentice}, {locale.moment_date(report.at)}"
+              "{report.apprentice}, {locale.moment_date(report.at)} · {chosen_kind(report.kind)}"
               if not report.note.is_blank() { ": “{report.note}”" }
             </small>
           }
