@@ -11,8 +11,8 @@ import ./records
 import ./roles
 import ./state { database, State }
 
-// `missed` means that she has met the kind, but has never found it.
-pub type Grasp = unmet | missed | found
+// The best that she has done with a kind. `missed` means that she has met it, but never found it.
+pub type Grasp = unmet | missed | found | passed
 
 pub data KindGrasp { key kind: FaultKind, grasp: Grasp }
 
@@ -25,6 +25,7 @@ pub data Progress {
   situation: Situation,
   board: Int?,
   kinds: List<KindGrasp>,
+  kinds_passed: Int,
   kinds_met: Int,
   boards_done: Int,
   found: Int,
@@ -85,20 +86,22 @@ fn progress_of(db: State, key: MasterKey, boards: [Standing], id: Str) -> Progre
     board,
     kinds: FaultKind.all.map(kind => KindGrasp {
       kind,
-      grasp: if has_kind(found, kind) {
-        :found
-      } else if so_far.met.has(kind) {
-        :missed
-      } else {
-        :unmet
-      },
+      grasp: grasp_of(so_far.passed.has(kind), has_kind(found, kind), so_far.met.has(kind)),
     }),
+    kinds_passed: so_far.passed.size,
     kinds_met: so_far.met.size,
     boards_done: done.size,
     found: found.size,
     planted: found.size + missed.size,
     not_planted: if done.is_empty() { none } else { done.sum(it => it.unplanted.size) },
   }
+}
+
+table grasp_of(is_passed: Bool, is_found: Bool, is_met: Bool) -> Grasp {
+  true | _    | _     => :passed
+  _    | true | _     => :found
+  _    | _    | true  => :missed
+  _    | _    | false => :unmet
 }
 
 table situation_of(has_board: Bool, has_passed_all: Bool, would_get_one: Bool) -> Situation {

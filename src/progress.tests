@@ -2,7 +2,7 @@ import test_tabs { BrowserTab, css, wait }
 import server/scenarios { TestClient }
 import ../share/circuits { Place, places }
 import ./account { joined, signed_in }
-import ./bench { handing_in, name_faults, sign_out_board, work_on }
+import ./bench { diagnose, handing_in, name_faults, sign_out_board, work_on }
 import ./main { play }
 import ./people { invited }
 import ./planting { add_board, all_ten, plant_faults }
@@ -30,10 +30,10 @@ test "the class list shows who has met what, and who has nothing to take" {
 
     tab = admin.open_tab("/apprentices")
     cells = tab.texts(css("tbody tr > :not(:has(.tiles))"))
-    expect cells.chunks(6).map(row => row.join(" | ")) == [
-      "ann | No board suits | 3 | 2 | 2 of 5 | 1",
-      "bo | Has board 1 | 0 | 0 | – | –",
-      "cy | Can take a board | 0 | 0 | – | –",
+    expect cells.chunks(7).map(row => row.join(" | ")) == [
+      "ann | No board suits | 0 | 3 | 2 | 2 of 5 | 1",
+      "bo | Has board 1 | 0 | 0 | 0 | – | –",
+      "cy | Can take a board | 0 | 0 | 0 | – | –",
     ]
     expect tab.texts(css("tbody .tile.found")) == ["OL", "FP"]
     expect tab.texts(css("tbody .tile.missed")) == ["LJ"]
@@ -43,7 +43,7 @@ test "the class list shows who has met what, and who has nothing to take" {
 // Each row's name, faults found and ticks that weren't planted.
 fn scores(tab: BrowserTab) -> List<Text> {
   cells = tab.texts(css("tbody tr > :not(:has(.tiles))"))
-  cells.chunks(6).map(row => "{row[0]} | {row[4]} | {row[5]}")
+  cells.chunks(7).map(row => "{row[0]} | {row[5]} | {row[6]}")
 }
 
 test "ticking every place shows as not planted, by what was planted while she had the board" {
@@ -86,6 +86,39 @@ test "the ticks that weren't planted sort as numbers, with the dashes last" {
     expect scores(tab) == [di, ann, cy, bo]
     tab.click(css("th button", showing: "Not planted"))
     expect scores(tab) == [cy, ann, di, bo]
+  })
+}
+
+test "each kind is the best that she has done, with its own mark, and the kinds passed sort" {
+  play(() => {
+    (admin, ann) = (signed_in("admin"), joined("ann"))
+    add_board(admin, 1, all_ten)
+    diagnose(joined("bo"), 1, all_ten)
+    diagnose(joined("cy"), 1, all_ten[..1])
+    admin.send(Server.boards.set_aside(1, true))
+    add_board(admin, 2, [(1, :open_line), (2, :open_earth), (3, :loose_joint)])
+    diagnose(ann, 2, [(1, :open_line), (2, :open_earth), (3, :failed_part)])
+    add_board(admin, 3, [(1, :open_line), (2, :open_earth), (3, :loose_joint), (4, :failed_part)])
+    work_on(ann, 3, [2])
+
+    tab = admin.open_tab("/apprentices")
+    expect tab.texts(css(".legend > span")) == ["Passed", "Found", "Met, but missed", "Not met yet"]
+    shapes = Grasp.all.map(it => tab.attribute(css(".legend .{it.name} path:first-of-type"), "d"))
+    expect Set.of(shapes).size == 4 and tab.count(css("tbody .tile svg")) == 30
+    for order in ["cy 1, ann 2, bo 10", "bo 10, ann 2, cy 1"] {
+      tab.click(css("th button", showing: "Kinds passed"))
+      cells = tab.texts(css("tbody tr > :not(:has(.tiles))"))
+      expect cells.chunks(7).map(row => "{row[0]} {row[2]}").join(", ") == order
+    }
+
+    tab.click("ann")
+    expect tab.texts(css(".kinds li:not(:has(.unmet))")) == [
+      "OL Open line Passed",
+      "OE Open earth Passed",
+      "LJ Loose joint Found",
+      "FP Failed part Met, but missed",
+    ]
+    expect tab.count(css(".kinds .tile svg")) == 10
   })
 }
 

@@ -304,7 +304,17 @@ fn Model.check_class(self, school: School) {
   for who, person in @people {
     row = shown.first_where(it => it.id == school.class[who].1)
     expect (row is none) == person.is_promoted
-    if row is some(listed) { expect listed.not_planted == person.not_planted }
+    listed = row else continue
+    expect listed.not_planted == person.not_planted
+    expect listed.kinds_met == person.met.size and listed.kinds_passed == person.passed.size
+    for it in listed.kinds {
+      expect (it.grasp is :passed) == person.passed.has(it.kind)
+      expect (it.grasp is :unmet) == not person.met.has(it.kind)
+    }
+
+    has_board = @boards.any(board => board.holder == who)
+    expect (listed.situation is :free) == (not has_board and @next_board(who) is not none)
+    expect (listed.situation is :finished) == (person.passed.size == 10)
   }
 }
 

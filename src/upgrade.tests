@@ -7,6 +7,7 @@ import ./account { signed_in }
 import ./bench { handing_in, is_turned_away, name_faults, open_board }
 import ./main { play_on }
 import ./marking { Score }
+import ./progress
 import ./results
 
 with scenarios, test_tabs
@@ -54,6 +55,11 @@ test "earlier findings keep their scores and pass nothing, and a board that was 
     tab = ann.open_tab("/")
     expect tab.is_visible("You've passed 0 and met 10 of the 10 kinds of fault.")
     expect is_turned_away(ann)
+    listed = signed_in("admin")
+        .send(Server.progress.class()).apprentices
+        .first_where(it => it.name == "ann")
+      else panic("she's enrolled")
+    expect listed.situation is :stuck and listed.kinds.all(it => it.grasp is :found)
 
     name_faults(bo, [(3, :open_line)])
     bo.send(handing_in(bo, []))

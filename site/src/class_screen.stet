@@ -9,6 +9,7 @@ view ClassScreen() at "/apprentices" in Shell {
   live columns = [
     column("name", "Name"),
     column("situation", "Now", cell_class: "card-top", searchable: false),
+    column("kinds_passed", "Kinds passed", searchable: false),
     column("kinds_met", "Kinds met", searchable: false),
     column("kinds", "Which kinds", has_data: false),
     column("boards_done", "Boards", searchable: false),

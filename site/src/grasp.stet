@@ -1,8 +1,10 @@
-// Shows which kinds of fault an apprentice has met and found.
+// Shows which kinds of fault an apprentice has met, found and passed.
+import icons { Icon }
 import ../../share/faults { FaultKind }
 import ../../src/progress { Grasp, KindGrasp, Progress }
 
 pub table grasp_label(grasp: Grasp) -> Str {
+  :passed => "Passed"
   :found  => "Found"
   :missed => "Met, but missed"
   :unmet  => "Not met yet"
@@ -13,20 +15,33 @@ pub view KindTiles(kinds: [KindGrasp]) {
     for KindGrasp { kind, grasp } in kinds key kind {
       words = "{kind.label}: {grasp_label(grasp)}"
       <span class="tile {grasp.name}" role="img" aria-label={words} data-tip={words}>
-        {initials(kind)}
+        {initials(kind)}<GraspMark grasp={grasp}/>
       </span>
     }
   </span>
 }
 
 pub view KindTile(kind: FaultKind, grasp: Grasp? = none) {
-  <span class="tile {grasp?.name else "key"}" aria-hidden="true">{initials(kind)}</span>
+  <span class="tile {grasp?.name else "key"}" aria-hidden="true">
+    {initials(kind)}
+    if grasp is some(it) { <GraspMark grasp={it}/> }
+  </span>
+}
+
+// Each has a shape as well as a color.
+view GraspMark(grasp: Grasp) {
+  match grasp {
+    :passed => <Icon name={icons.check}/>
+    :found => <Icon name={icons.search}/>
+    :missed => <Icon name={icons.x}/>
+    :unmet => <Icon name={icons.minus}/>
+  }
 }
 
 pub view GraspLegend() {
   <div class="legend">
     for grasp in Grasp.all.reversed() {
-      <span><span class="tile swatch {grasp.name}"></span>{grasp_label(grasp)}</span>
+      <span><span class="tile swatch {grasp.name}"><GraspMark grasp={grasp}/></span>{grasp_label(grasp)}</span>
     }
   </div>
 }
