@@ -4,7 +4,7 @@ import fields
 import server/backend { Staff }
 import ../share/faults { FaultKind }
 import ./access { MasterKey }
-import ./choosing { Standing }
+import ./choosing { Experience, Standing }
 import ./history { MarkedFindings }
 import ./marking { has_kind }
 import ./records
@@ -38,8 +38,9 @@ pub data Progress {
 
 pub Progress is fields.Fields
 
-// `boards` counts those with this kind that are ready or out.
-pub data Supply { key kind: FaultKind, yet_to_meet: Int, boards: Int }
+// `boards` counts those with this kind that are ready or out. Of the apprentices who are yet to
+// pass it, `waiting` counts those to whom it isn't fresh on any of them.
+pub data Supply { key kind: FaultKind, yet_to_pass: Int, waiting: Int, boards: Int }
 
 pub data Class { apprentices: List<Progress>, supply: List<Supply> }
 
@@ -50,8 +51,14 @@ export query class(staff: Staff) -> Class {
   enrolled = database.members()
     .list().items
     .filter(member => roles.with_rank(member.role) is :apprentice and not member.disabled)
-  apprentices = enrolled.map(member => progress_of(db, key, boards, member.id))
-  Class { apprentices, supply: FaultKind.all.map(kind => supply_of(kind, apprentices, boards)) }
+  everyone = enrolled.map(member => records.experience(db, key, member.id))
+  Class {
+    apprentices: List.filled_by(
+      enrolled.size,
+      i => progress_of(db, key, boards, enrolled[i].id, everyone[i]),
+    ),
+    supply: FaultKind.all.map(kind => supply_of(kind, everyone, boards)),
+  }
 }
 
 // The newest findings are first.
@@ -61,7 +68,7 @@ export query of_apprentice(staff: Staff, db: State, id: Text) -> Record {
   if not db.names.has(id) { fail calls.not_found("There's no such apprentice.") }
   key = access.master_key(staff)
   Record {
-    progress: progress_of(db, key, records.standings(db, key), id),
+    progress: progress_of(db, key, records.standings(db, key), id, records.experience(db, key, id)),
     findings: marked_findings(db, key, id).sorted_by(it => it.id[..]).reversed(),
   }
 }
@@ -70,10 +77,15 @@ fn marked_findings(db: State, key: MasterKey, id: Str) -> List<MarkedFindings> {
   records.findings_by(db, key, id).map(findings => history.marked(db, findings))
 }
 
-fn progress_of(db: State, key: MasterKey, boards: [Standing], id: Str) -> Progress {
+fn progress_of(
+  db: State,
+  key: MasterKey,
+  boards: [Standing],
+  id: Str,
+  so_far: Experience,
+) -> Progress {
   done = marked_findings(db, key, id)
   (found, missed) = (done.flat_map(it => it.found), done.flat_map(it => it.missed))
-  so_far = records.experience(db, key, id)
   board: Int? = db.loans.all_with_key(it => it.holder, id).keys().first()
   Progress {
     id,
@@ -111,10 +123,17 @@ table situation_of(has_board: Bool, has_passed_all: Bool, would_get_one: Bool) -
   _    | _    | false => :stuck
 }
 
-fn supply_of(kind: FaultKind, apprentices: [Progress], boards: [Standing]) -> Supply {
+fn supply_of(kind: FaultKind, everyone: [Experience], boards: [Standing]) -> Supply {
+  in_use = boards.filter(it => it.status is :ready | :out and has_kind(it.faults, kind))
+  yet_to_pass = everyone.filter(it => not it.passed.has(kind))
   Supply {
     kind,
-    yet_to_meet: apprentices.count(it => it.kinds.has(KindGrasp { kind, grasp: :unmet })),
-    boards: boards.count(it => it.status is :ready | :out and has_kind(it.faults, kind)),
+    yet_to_pass: yet_to_pass.size,
+    waiting: yet_to_pass.count(so_far => not in_use.any(board => has_fresh(board, kind, so_far))),
+    boards: in_use.size,
   }
+}
+
+fn has_fresh(board: Standing, kind: FaultKind, so_far: Experience) -> Bool {
+  board.faults.any(fault => fault.kind == kind and so_far.is_fresh(board.number, fault))
 }

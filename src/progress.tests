@@ -132,12 +132,34 @@ test "the scarcest kinds come first, and a board that's set aside doesn't count"
     admin.send(Server.boards.set_aside(4, true))
 
     supply = admin.open_tab("/apprentices").texts(css(".supply li"))
-    expect supply[0] == "OE Open earth 2 yet to meet it No board in use"
+    expect supply[0] == "OE Open earth 2 yet to pass it · 2 waiting No board in use"
     expect supply[6..] == [
-      "ON Open neutral 2 yet to meet it On 1 board",
-      "FP Failed part 1 yet to meet it On 1 board",
-      "OL Open line 1 yet to meet it On 2 boards",
-      "LJ Loose joint 1 yet to meet it On 2 boards",
+      "FP Failed part 2 yet to pass it · 1 waiting On 1 board",
+      "OL Open line 2 yet to pass it · 1 waiting On 2 boards",
+      "LJ Loose joint 2 yet to pass it · 1 waiting On 2 boards",
+      "ON Open neutral 2 yet to pass it · 0 waiting On 1 board",
+    ]
+  })
+}
+
+test "a kind on no board comes first only among those with as many waiting" {
+  play(() => {
+    (admin, ann, bo, cy) = (signed_in("admin"), joined("ann"), joined("bo"), joined("cy"))
+    add_board(admin, 1, all_ten)
+    diagnose(ann, 1, all_ten[2..])
+    diagnose(bo, 1, all_ten[3..])
+    diagnose(cy, 1, all_ten[4..])
+
+    // Open line is now fresh to all three, open neutral to none, and the rest are on no board.
+    plant_faults(admin, 1, [(2, :open_neutral)])
+    add_board(admin, 2, [(1, :open_line)])
+    supply = admin.open_tab("/apprentices").texts(css(".supply li"))
+    expect supply[..5] == [
+      "ON Open neutral 3 yet to pass it · 3 waiting On 1 board",
+      "OE Open earth 2 yet to pass it · 2 waiting No board in use",
+      "RP Reversed polarity 1 yet to pass it · 1 waiting No board in use",
+      "OL Open line 3 yet to pass it · 0 waiting On 1 board",
+      "SC Short circuit 0 yet to pass it · 0 waiting No board in use",
     ]
   })
 }

@@ -299,10 +299,30 @@ fn Model.check_register(self, admin: TestClient) {
   }
 }
 
+fn Model.supply_of(self, kind: FaultKind) -> progress.Supply {
+  var supply = progress.Supply { kind, yet_to_pass: 0, waiting: 0, boards: 0 }
+  var planted = List<(Int, (Place, FaultKind))>()
+  for i, board in @boards {
+    if board.status() is not :ready | :out { continue }
+    of_kind = board.faults.filter(fault => fault.1 == kind)
+    for fault in of_kind { planted.push((i, fault)) }
+    if not of_kind.is_empty() { supply.boards += 1 }
+  }
+
+  for person in @people {
+    if person.is_promoted or person.passed.has(kind) { continue }
+    supply.yet_to_pass += 1
+    if planted.all(it => person.stale.has(it)) { supply.waiting += 1 }
+  }
+
+  supply
+}
+
 fn Model.check_class(self, school: School) {
-  shown = school.admin.send(Server.progress.class()).apprentices
+  class = school.admin.send(Server.progress.class())
+  for supply in class.supply { expect supply == @supply_of(supply.kind) }
   for who, person in @people {
-    row = shown.first_where(it => it.id == school.class[who].1)
+    row = class.apprentices.first_where(it => it.id == school.class[who].1)
     expect (row is none) == person.is_promoted
     listed = row else continue
     expect listed.not_planted == person.not_planted

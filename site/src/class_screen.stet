@@ -45,7 +45,9 @@ view ClassScreen() at "/apprentices" in Shell {
   <section>
     <hgroup>
       <h2>"What to plant next"</h2>
-      <p>"The scarcest kinds come first. Only boards that are ready or out are counted."</p>
+      <p>
+        "Someone is waiting for a kind if no board has a fault of that kind that's fresh to her. The most waiting come first, and then the scarcest. Only boards that are ready or out are counted."
+      </p>
     </hgroup>
     <ul class="supply">
       for supply in @class.supply.sorted_by(it => shortage_order(it)) {
@@ -55,10 +57,17 @@ view ClassScreen() at "/apprentices" in Shell {
   </section>
 }
 
-fn is_lacking(supply: Supply) -> Bool { supply.boards == 0 and supply.yet_to_meet > 0 }
+// A kind that's wanted and is on no board has more yet to pass per board than any other.
+fn shortage_order(supply: Supply) -> (Int, Bool, F64) {
+  is_lacking = supply.boards == 0 and supply.yet_to_pass > 0
+  (-supply.waiting, not is_lacking, -F64(supply.yet_to_pass) / F64(max(supply.boards, 1)))
+}
 
-fn shortage_order(supply: Supply) -> (Bool, Int) {
-  (not is_lacking(supply), -supply.yet_to_meet * 1_000 / max(supply.boards, 1))
+test "with as many waiting, a kind on no board comes first, and then the most yet to pass per board" {
+  supplies = [(2, 0), (9, 2), (4, 1), (7, 2), (3, 9_998), (3, 9_999)].map(
+    ((yet_to_pass, boards)) => Supply { kind: :open_line, yet_to_pass, waiting: 2, boards }
+  )
+  expect supplies.reversed().sorted_by(it => shortage_order(it)) == supplies
 }
 
 view SupplyRow(supply: Supply) {
@@ -66,9 +75,9 @@ view SupplyRow(supply: Supply) {
     <KindTile kind={supply.kind}/>
     <div>
       <strong>{supply.kind.label}</strong>
-      <div class="muted">"{supply.yet_to_meet} yet to meet it"</div>
+      <div class="muted">"{supply.yet_to_pass} yet to pass it · {supply.waiting} waiting"</div>
     </div>
-    <span class="badge" class.warning={is_lacking(supply)}>
+    <span class="badge" class.warning={supply.waiting > 0}>
       if supply.boards == 0 {
         "No board in use"
       } else {
