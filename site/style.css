@@ -85,3 +85,16 @@ fieldset[name=code] { display: contents }
 .panel h2 { margin: 0; font-size: 1.05rem }
 .panel .list > li { align-items: start; flex-wrap: nowrap }
 .panel .list:empty { display: none }
+
+/* The class list has eight columns, which only fit if its headings and names can wrap. */
+.class-list thead :is(th, button, span) { white-space: normal; overflow-wrap: normal }
+.class-list thead button { height: auto; text-align: inherit }
+.class-list tbody tr > :first-child { white-space: normal; overflow-wrap: anywhere }
+
+/* Below this, its rows are cards. */
+@media (48rem < width < 70rem) {
+  .class-list :is(th, td):not(:first-child, :last-child) { padding-inline: 0.3rem }
+  .class-list :is(th, td):last-child { padding-inline-start: 0.3rem }
+  .class-list tbody tr > :first-child { min-width: 6rem }
+  .class-list :is(td, .badge) { height: auto; white-space: normal; overflow-wrap: normal }
+}

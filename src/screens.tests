@@ -4,11 +4,11 @@ import test_tabs { BrowserTab, becomes_true, css, wait }
 import server/scenarios { TestClient }
 import ../share/faults { Fault }
 import ./account { joined, signed_in }
-import ./bench { handing_in, sign_out_board, work_on }
+import ./bench { diagnose, handing_in, sign_out_board, work_on }
 import ./boards
 import ./main { play }
 import ./people { invited }
-import ./planting { add_board }
+import ./planting { add_board, all_ten }
 import ./repairs { repair_call }
 import ./results
 
@@ -104,6 +104,39 @@ test "all that people type wraps on a phone, at its longest and with no spaces" 
     }
 
     expect cut_off == []
+  })
+}
+
+// ## The class list
+
+// Whether any cell of the class list, or any of its tiles, has to be scrolled to or is clipped.
+pub fn hides_a_figure(tab: BrowserTab, width: Int) -> Bool {
+  tab.resize(width, 800)
+  figures = css(".class-list :is(td, td *)")
+  tab.overflows_horizontally(css("html, .class-list"))
+    or tab.overflows_horizontally(css(".class-list td"))
+    or tab.bounding_boxes(figures).any(box => box.x < 0.0 or box.x + box.width > F64(width))
+    // A card needs room on the left for its labels.
+    or tab.bounding_boxes(css(".class-list .tiles")).any(box => box.x < 100.0)
+}
+
+test "every figure on the class list shows without scrolling sideways, whatever her name" {
+  set_time_limit(5m)
+  play(() => {
+    (admin, (ann, ann_id)) = (signed_in("admin"), invited("ann"))
+    add_board(admin, 9_999, all_ten)
+    diagnose(ann, 9_999, all_ten, [11, 12])
+    _ = sign_out_board(joined("bo"))
+    _ = joined("cy")
+    var was = Text("ann")
+    for name in [Text("Maria-Fernanda Okonkwo de la Cruz"), word(100)] {
+      was = admin.send(Server.people.rename(ann_id, Edit.of(was, name)))
+      tab = admin.open_tab("/apprentices")
+      expect [390, 640, 768, 769, 800, 900, 1_024, 1_120, 1_280].filter(
+        width => hides_a_figure(tab, width)
+      ) == []
+      tab.close()
+    }
   })
 }
 

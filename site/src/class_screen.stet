@@ -27,6 +27,7 @@ view ClassScreen() at "/apprentices" in Shell {
   <data_table.Table
     table={@table}
     label="Apprentices"
+    class="class-list"
     empty="There are no apprentices yet. Invite them under People."
   >
     view cell(row, field) {

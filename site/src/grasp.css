@@ -22,4 +22,4 @@
 .tile.unmet { border: 1px dashed var(--input); background: none; color: var(--muted-foreground); font-weight: 400 }
 .tile.swatch { width: 1.25rem; min-height: 1.25rem }
 
-@media (max-width: 30rem) { .tiles { display: inline-grid; grid-template-columns: repeat(5, auto) } }
+@media (width < 70rem) { .tiles { display: inline-grid; grid-template-columns: repeat(5, auto) } }
