@@ -114,6 +114,38 @@ test "an apprentice can't tell how many faults her board has until she hands it 
   })
 }
 
+// Her first choice is right in one world, so handing in then would tell her. Her last is wrong in
+// both.
+test "an apprentice can't tell whether she has named a fault right, at any step" with scenarios {
+  set_time_limit(5m)
+  step_count = each(0..=6)
+  except: List<Str> = if step_count < 5 { ["POST /_calls/bench/hand_in"] } else { [] }
+  two_worlds.run(play, except: except, worlds => {
+    (admin, ann) = (signed_in("admin"), joined("ann"))
+    add_board(admin, 1, [])
+    _ = worlds.secretly_either(
+      owner: admin,
+      outsiders: [ann],
+      () => admin.post_call(planting_call(admin, 1, [(3, :open_line)])),
+      () => admin.post_call(planting_call(admin, 1, [(3, :open_earth)])),
+    )
+
+    var loan_id = Text("none yet")
+    for step in 0..step_count {
+      match step {
+        0 => loan_id = sign_out_board(ann).sheet.loan_id
+        1 => ann.send(Server.bench.tick(loan_id, 3, true))
+        2 => ann.send(Server.bench.name_fault(loan_id, 3, :open_line))
+        3 => ann.send(Server.bench.name_fault(loan_id, 3, :short_circuit))
+        4 => ann.send(handing_in(ann, []))
+        else => expect is_turned_away(ann)
+      }
+    }
+
+    try_instructors_calls(admin, [ann])
+  })
+}
+
 // In one world it's never repaired, so Bo's findings are filed differently, and flag the board.
 test "an apprentice can't tell whether a board was repaired" with scenarios {
   set_time_limit(5m)
@@ -275,13 +307,15 @@ fn first_planting(faults: Faults) -> calls.ExportCall<Faults> {
 // would.
 fn try_instructors_calls(admin: TestClient, outsiders: [TestClient]) {
   repair = repair_call(admin, 1, :reset)
-  holder = admin.send(Server.boards.list()).filter_map(board => board.holder)[0]
+  holder = admin.send(Server.boards.list()).filter_map(board => board.holder).first()
   for outsider in outsiders {
     replies = [
       outsider.post_call(repair),
       outsider.post_call(Server.boards.move(1, Edit.of("Bay 1", "Bay 2"))),
       outsider.post_call(Server.boards.remove(1)),
-      outsider.post_call(Server.boards.call_back(holder.number, holder.loan_id)),
+      outsider.post_call(
+        Server.boards.call_back(holder?.number else 1, holder?.loan_id else "none")
+      ),
     ]
     expect replies.all(reply => reply.status() is 401 | 403)
   }
