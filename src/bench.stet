@@ -124,7 +124,7 @@ export mutation put_back(edit db: State, edit tx: Tx, loan_id: Text) {
 }
 
 export mutation hand_in(edit db: State, edit tx: Tx, seen: Seen<Sheet>, note: Note) {
-  // What's saved is the sheet that she saw.
+  // What's saved is the sheet that she saw, with its score.
   claim if succeeds {
     any at: AttemptKey {
       (old db).attempts.row(at) is none
@@ -132,8 +132,14 @@ export mutation hand_in(edit db: State, edit tx: Tx, seen: Seen<Sheet>, note: No
         and at.2 == seen.value.loan_id
         and saved.ticks == seen.value.ticks
         and saved.note == note
+        and db.attempts.differs_only_at(old db.attempts, at)
+        and db.attempts.row(at)?.owner == old tx.user_id
+        and meaning.is_her_score(old db, old tx.user_id, at.0, saved.ticks, saved.score)
     }
   }
+
+  // The proofs of `State.rules` need this said here.
+  claim if meaning.is_in_order(old db) { meaning.is_in_order(db) }
 
   apprentice = access.acting_apprentice(tx)
   (number, loan) = apprentice.held_loan(db, seen.value.loan_id)

@@ -6,7 +6,6 @@ import ../share/circuits { Circuit, Place }
 import ../share/faults { Fault, FaultKind }
 import ./account { joined, signed_in }
 import ./bench { diagnose, is_turned_away, sign_out_board }
-import ./boards
 import ./main { play }
 import ./planting { add_board, all_ten, plant_faults }
 import ./repairs { repair_call }

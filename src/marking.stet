@@ -56,32 +56,34 @@ pub fn score(ticks: [Tick], planted: [Fault], met: [FaultKind], passed: [FaultKi
   // Each planted fault is either found or missed, so no tick can earn more than was planted.
   claim result.found + result.missed == places.count(place => is_planted_at(planted, place))
 
-  // Nobody passes without saying what's wrong, or by ticking everything on a board with few faults.
+  // Nobody passes without saying both what's wrong and where, or by ticking everything.
   claim if (every tick in ticks { tick.kind is none }) {
     result.named_right == 0 and result.newly_passed == 0
   }
 
+  claim result.named_right <= result.found
   claim if result.unplanted > 2 { result.newly_passed == 0 }
 
   Comparison { found, missed, unplanted } = compare(ticks, planted)
+  earned = passes(ticks, planted)
   Score {
     found: found.size,
     missed: missed.size,
     unplanted: unplanted.size,
     new_kinds: FaultKind.all.count(kind => has_kind(planted, kind) and not met.has(kind)),
-    named_right: planted.count(fault => is_named(ticks, fault)),
-    newly_passed: FaultKind.all.count(
-      kind => passes(ticks, planted, kind) and not passed.has(kind)
+    named_right: places.count(
+      place => planted.any(fault => fault.place == place and is_named(ticks, fault))
     ),
+    newly_passed: FaultKind.all.count(kind => earned.has(kind) and not passed.has(kind)),
   }
 }
 
-// Whether handing in these ticks passes this kind.
-pub fn passes(ticks: [Tick], planted: [Fault], kind: FaultKind) -> Bool {
-  claim result == earns_pass(ticks, planted, kind)
+// The kinds that handing in these ticks passes. One that's planted twice may be there twice.
+pub fn passes(ticks: [Tick], planted: [Fault]) -> List<FaultKind> {
+  claim every kind: FaultKind { result.has(kind) == earns_pass(ticks, planted, kind) }
 
-  planted.any(fault => fault.kind == kind and is_named(ticks, fault))
-    and compare(ticks, planted).unplanted.size <= unplanted_limit
+  if compare(ticks, planted).unplanted.size > unplanted_limit { return [] }
+  planted.filter(fault => is_named(ticks, fault)).map(fault => fault.kind)
 }
 
 fn is_named(ticks: [Tick], fault: Fault) -> Bool {
@@ -115,7 +117,7 @@ pub spec fn is_right_score(
     and given.new_kinds == FaultKind.all.count(
       kind => (any fault in planted { fault.kind == kind }) and not met.has(kind)
     )
-    and given.named_right == planted.count(fault => is_named_right(ticks, fault))
+    and given.named_right == named_count(ticks, planted)
     and given.newly_passed
       == FaultKind.all.count(kind => earns_pass(ticks, planted, kind) and not passed.has(kind))
 }
@@ -131,6 +133,12 @@ pub spec fn earns_pass(ticks: [Tick], planted: [Fault], kind: FaultKind) -> Bool
 
 spec fn found_count(ticks: [Tick], planted: [Fault]) -> Int {
   places.count(place => is_ticked_at(ticks, place) and is_planted_at(planted, place))
+}
+
+spec fn named_count(ticks: [Tick], planted: [Fault]) -> Int {
+  places.count(place => any fault in planted {
+    fault.place == place and is_named_right(ticks, fault)
+  })
 }
 
 spec fn missed_count(ticks: [Tick], planted: [Fault]) -> Int {

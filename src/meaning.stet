@@ -102,6 +102,28 @@ spec fn passed_at(db: State, at: AttemptKey, apprentice_id: Str, kind: FaultKind
     and marking.earns_pass(attempt.ticks, faults_in(db, at.0, attempt.planting), kind)
 }
 
+// `State.rules` keeps every planting and every hand-in as it is, so nothing takes a pass away.
+pub proof fn a_pass_is_never_lost(
+  before: State,
+  after: State,
+  apprentice_id: Str,
+  kind: FaultKind,
+) {
+  require every key: (Int, Int) {
+    if before.plantings.row(key) is not none {
+      identical(after.plantings.row(key), before.plantings.row(key))
+    }
+  }
+
+  require every at: AttemptKey {
+    if before.attempts.row(at) is not none {
+      identical(after.attempts.row(at), before.attempts.row(at))
+    }
+  }
+
+  claim if has_passed(before, apprentice_id, kind) { has_passed(after, apprentice_id, kind) }
+}
+
 // A board's fault is fresh to her unless she has handed in that board with that kind at that place.
 pub spec fn is_fresh(db: State, apprentice_id: Str, number: Int, fault: Fault) -> Bool {
   every at: AttemptKey {

@@ -68,28 +68,18 @@ pub fn worn_places(db: State, key: MasterKey, number: Int) -> List<Place> {
 }
 
 pub fn findings_by(db: State, key: MasterKey, apprentice_id: Str) -> List<Findings> {
-  claim every findings in result {
-    findings.apprentice_id == apprentice_id
-      and any at: AttemptKey { are_saved_at(db, at, findings) }
-  }
-
-  claim every at: AttemptKey {
-    if db.attempts.row(at) is some(stored) and stored.owner == apprentice_id {
-      any findings in result { are_saved_at(db, at, findings) }
-    }
-  }
+  claim are_all_by(db, apprentice_id, result)
 
   rows = db.attempts.all_with_key(it => it.apprentice, apprentice_id).to_list()
   rows.map(((at, stored)) => findings(db, key, at, stored))
 }
 
 pub fn experience(db: State, key: MasterKey, apprentice_id: Str) -> Experience {
+  claim result.met == FaultKind.all.filter(kind => meaning.has_met(db, apprentice_id, kind))
+  claim result.passed == FaultKind.all.filter(kind => meaning.has_passed(db, apprentice_id, kind))
   claim every kind: FaultKind {
     result.met.has(kind) == meaning.has_met(db, apprentice_id, kind)
-  }
-
-  claim every kind: FaultKind {
-    result.passed.has(kind) == meaning.has_passed(db, apprentice_id, kind)
+      and result.passed.has(kind) == meaning.has_passed(db, apprentice_id, kind)
   }
 
   claim every number: Int {
@@ -99,13 +89,41 @@ pub fn experience(db: State, key: MasterKey, apprentice_id: Str) -> Experience {
   }
 
   done = findings_by(db, key, apprentice_id)
-  Experience {
-    met: FaultKind.all.filter(kind => done.any(it => has_kind(it.planted, kind))),
-    passed: FaultKind.all.filter(kind => done.any(it => passes(it.ticks, it.planted, kind))),
-    faced: Set.of(
-      done.flat_map(it => it.planted.map(fault => (it.number, fault.place, fault.kind)))
-    ),
+  so_far = Experience {
+    met: kinds_met(done),
+    passed: kinds_passed(done),
+    faced: faults_faced(done),
   }
+
+  proof meetings_agree(db, apprentice_id, done)
+  proof passes_agree(db, apprentice_id, done)
+  proof freshness_agrees(db, apprentice_id, done)
+  so_far
+}
+
+fn kinds_met(done: [Findings]) -> List<FaultKind> {
+  claim result == FaultKind.all.filter(kind => is_met_in(done, kind))
+
+  faults = done.flat_map(it => it.planted)
+  FaultKind.all.filter(kind => has_kind(faults, kind))
+}
+
+fn kinds_passed(done: [Findings]) -> List<FaultKind> {
+  claim result == FaultKind.all.filter(kind => is_passed_in(done, kind))
+
+  earned = done.flat_map(it => passes(it.ticks, it.planted))
+  prove every kind: FaultKind { earned.has(kind) == is_passed_in(done, kind) }
+  FaultKind.all.filter(kind => earned.has(kind))
+}
+
+fn faults_faced(done: [Findings]) -> Set<(Int, Place, FaultKind)> {
+  claim every number: Int {
+    every fault: Fault {
+      result.has((number, fault.place, fault.kind)) == is_faced_in(done, number, fault)
+    }
+  }
+
+  Set.of(done.flat_map(it => it.planted.map(fault => (it.number, fault.place, fault.kind))))
 }
 
 // Every board, in the order of their numbers.

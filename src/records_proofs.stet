@@ -32,3 +32,59 @@ proof fn reports_agree(db: State, number: Int, gathered: [Findings]) {
     if meaning.is_worn(db, number, place) { wear.two_agree(gathered, place) }
   }
 }
+
+// ## One apprentice's findings
+// A list that has just her rows shows the same of her as the table does.
+
+spec fn are_all_by(db: State, apprentice_id: Str, done: [Findings]) -> Bool {
+  (every findings in done {
+    findings.apprentice_id == apprentice_id
+      and any at: AttemptKey { are_saved_at(db, at, findings) }
+  })
+    and every at: AttemptKey {
+      if db.attempts.row(at) is some(stored) and stored.owner == apprentice_id {
+        any findings in done { are_saved_at(db, at, findings) }
+      }
+    }
+}
+
+spec fn is_met_in(done: [Findings], kind: FaultKind) -> Bool {
+  any findings in done {
+    any fault in findings.planted { fault.kind == kind }
+  }
+}
+
+proof fn meetings_agree(db: State, apprentice_id: Str, done: [Findings]) {
+  require are_all_by(db, apprentice_id, done)
+  claim every kind: FaultKind {
+    is_met_in(done, kind) == meaning.has_met(db, apprentice_id, kind)
+  }
+}
+
+spec fn is_passed_in(done: [Findings], kind: FaultKind) -> Bool {
+  any findings in done { marking.earns_pass(findings.ticks, findings.planted, kind) }
+}
+
+proof fn passes_agree(db: State, apprentice_id: Str, done: [Findings]) {
+  require are_all_by(db, apprentice_id, done)
+  claim every kind: FaultKind {
+    is_passed_in(done, kind) == meaning.has_passed(db, apprentice_id, kind)
+  }
+}
+
+spec fn is_faced_in(done: [Findings], number: Int, fault: Fault) -> Bool {
+  any findings in done {
+    findings.number == number and any earlier in findings.planted {
+      earlier.place == fault.place and earlier.kind == fault.kind
+    }
+  }
+}
+
+proof fn freshness_agrees(db: State, apprentice_id: Str, done: [Findings]) {
+  require are_all_by(db, apprentice_id, done)
+  claim every number: Int {
+    every fault: Fault {
+      is_faced_in(done, number, fault) == not meaning.is_fresh(db, apprentice_id, number, fault)
+    }
+  }
+}

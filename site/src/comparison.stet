@@ -11,7 +11,12 @@ pub view Comparison(findings: MarkedFindings) {
 
   <ul class="marked-lines">
     for fault in findings.found {
-      <FaultLine mark={:found} circuit={circuit} fault={fault} choice={choice_at(findings, fault.place)}/>
+      <FaultLine
+        mark={:found}
+        circuit={circuit}
+        fault={fault}
+        choice={choice_at(findings, fault.place)}
+      />
     }
     for fault in findings.missed {
       <FaultLine mark={:missed} circuit={circuit} fault={fault}/>

@@ -41,7 +41,9 @@ view GraspMark(grasp: Grasp) {
 pub view GraspLegend() {
   <div class="legend">
     for grasp in Grasp.all.reversed() {
-      <span><span class="tile swatch {grasp.name}"><GraspMark grasp={grasp}/></span>{grasp_label(grasp)}</span>
+      <span>
+        <span class="tile swatch {grasp.name}"><GraspMark grasp={grasp}/></span>{grasp_label(grasp)}
+      </span>
     }
   </div>
 }
