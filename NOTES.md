@@ -1,7 +1,7 @@
 # Notes
 
 ## Open questions about the spec
-There are none.
+- **Should a dismissed report still count toward a flag?** Today it does. SPEC.md flags a board exactly when two different apprentices report the same unplanted fault since its last repair, and a dismissal isn't a repair. So if Ann's report of place 8 is dismissed and Bo then reports 8, the board is flagged, even though an instructor found that place sound in between. To have Bo's report wait for a second opinion instead, that rule in SPEC.md has to change.
 
 ## Rules that always hold
 There are apprentices, instructors and admins. An admin is an instructor who also gives out roles.
@@ -10,6 +10,7 @@ There are apprentices, instructors and admins. An admin is an instructor who als
 - An apprentice sees the board that she has out, her own findings and her own scores.
 - An apprentice never sees where a fault was planted or what kind it was, even after the board has been reset.
 - An apprentice never sees anyone else's findings, or which boards are listed for repair.
+- An apprentice is never told of a dismissal, and nothing that she is told depends on one.
 - An apprentice is never told who has another board, and nothing that she is told depends on it.
 - Instructors see every board, every planted fault and everyone's findings.
 - Someone who isn't signed in sees nothing.
@@ -17,7 +18,7 @@ There are apprentices, instructors and admins. An admin is an instructor who als
 
 **Who does what**
 - Only an admin changes a role.
-- Only an instructor adds or changes a board, plants faults or records a repair.
+- Only an instructor adds or changes a board, plants faults, records a repair or dismisses a report.
 - Only an apprentice signs out a board, and only for herself.
 - Only the apprentice who has a board ticks its places, names its faults or hands in findings for it.
 
@@ -27,11 +28,12 @@ There are apprentices, instructors and admins. An admin is an instructor who als
 - If a board on the shelf has a kind that she hasn't met, she is given such a board.
 - A board that's listed for repair, or set aside, isn't given out.
 - Nobody changes a board's faults or repairs it while it's out, so findings are compared with what was really in it.
-- A board is flagged exactly when two different apprentices have reported the same unplanted fault since its last repair, whatever kinds they chose.
+- A board is flagged exactly when two different apprentices have reported the same unplanted fault since its last repair, whatever kinds they chose, and whether or not a report was dismissed.
 - Her findings are the places that she ticked and the kinds that she chose, and her score compares them with what was planted.
 - She has passed a kind exactly when some hand-in of hers named it right, with at most two ticks that weren't planted. A fault is named right if she ticked its place and chose its kind. A pass is never lost.
 - A fix leaves a board's planted faults in, and a reset takes them out.
-- Findings that were handed in, plantings and repairs are never changed or removed.
+- Dismissing changes nobody's findings, scores or passes. It isn't a repair, and leaves the planted faults in.
+- Findings that were handed in, plantings, repairs and dismissals are never changed or removed.
 
 ## Other rules that a user would notice
 
@@ -69,10 +71,19 @@ There are apprentices, instructors and admins. An admin is an instructor who als
 
 **What instructors see**
 - Her marked findings have the kind that she chose beside the planted one, and each report of an unplanted fault has its chosen kind.
+- In marked findings, a fault that she ticked is "Named right" if she chose its kind, and otherwise "Found". A hand-in with more than two ticks that weren't planted says that it passed nothing, and how many there were. Ticks whose reports were dismissed count too.
 - Each of her kinds is the best of: not met, missed, found, passed. Each of those has its own mark as well as its color.
 - Every figure on the class list can be read without scrolling sideways, at 800 pixels wide and on a phone.
 - Someone is waiting for a kind if she hasn't passed it, and no board that's ready or out has a fault of that kind that's fresh to her. A board that she has out herself counts.
 - "What to plant next" has the most waiting first, and then the most yet to pass per board. There, a kind that someone has yet to pass and that's on no board comes before any that's on one.
+
+**Dismissing**
+- Each place under "Waiting for a second opinion" can be dismissed, there or on its board's page, even while the board is out or set aside. It asks first, naming the board and place, and takes an optional note of up to 300 characters. There's no undo.
+- A flagged board isn't waiting for a second opinion, so none of its places can be dismissed, even one that only one apprentice has reported. Its repair clears them.
+- A dismissal takes all of that place's reports off both lists, and its mark off the board's drawing. A board with no places left isn't listed. If the same apprentice reports the place again, it's listed with just the new report.
+- If a different apprentice reports it, the board is flagged, and the place is listed with every report since the last repair. Those that were dismissed say so.
+- The board's history says who dismissed which place, when, and with what note.
+- She is refused, and told to look again, if that place's reports have changed since she pressed "Dismiss", if they've been dismissed or repaired, or if the board has been flagged. The question stays open meanwhile. Other changes, such as a report of another place or a corrected name, don't stop her.
 
 **The rest**
 - Nobody joins by themselves. An instructor invites each apprentice, since one person with two accounts could flag a board alone.
@@ -87,7 +98,7 @@ There are apprentices, instructors and admins. An admin is an instructor who als
 - An apprentice who is made an instructor while she has a board can't hand it in, unless she is made an apprentice again. An instructor calls it back.
 - A board can be removed until it has been planted or repaired. After that it can only be set aside.
 - A board's history goes by the server's clock, so if that's set back, entries can be listed out of order. The flag doesn't depend on it.
-- A repair is refused once if a name on its reports is corrected while she's recording it.
+- A repair is refused once if a name on its reports is corrected, or one of them is dismissed, while she's recording it.
 - A board's circuit and number can't be changed. Where it's kept can, and apprentices see that.
 - Someone who has been disabled is left off the class list. Her findings stay, and still count toward a flag.
-- Someone who leaves unsaved faults, a repair, a new board or an invitation by a link, Back or a reload is asked first, since the page can't put those back. Faults and repairs are never kept on the device.
+- Someone who leaves unsaved faults, a repair, a dismissal's note, a new board or an invitation by a link, Back or a reload is asked first, since the page can't put those back. Faults, repairs and dismissals are never kept on the device.
