@@ -53,7 +53,7 @@ fieldset[name=code] { display: contents }
 .mark-planted, .mark-ticked { --mark: #1f4fa8 }
 .mark-worn { --mark: #c81e1e }
 .mark-reported, .mark-unplanted { --mark: #b45f06 }
-.mark-found { --mark: #15803d }
+.mark-found, .mark-named_right { --mark: #15803d }
 .mark-missed { --mark: #57534e }
 
 .pin {

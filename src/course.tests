@@ -55,7 +55,7 @@ test "she passes by naming, within the limit, and only a fault that has moved is
     expect office.texts(css(".kinds li:not(:has(.unmet))"))
       == ["OL Open line Passed", "LJ Loose joint Found"]
     expect office.texts(css(".marked-lines li")) == [
-      "Found: 3 · Junction box (Open line; chose Open line)",
+      "Named right: 3 · Junction box (Open line; chose Open line)",
       "Found: 7 · Ceiling rose (Loose joint; chose Failed part)",
       "Not planted: 8 · Pull switch (chose Not sure)",
     ]

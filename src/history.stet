@@ -5,7 +5,7 @@ import ../share/circuits { Circuit, Place }
 import ../share/faults { Fault }
 import ../share/ticks { Tick }
 import ./access
-import ./marking { Findings, compare }
+import ./marking { Findings, compare, is_named }
 import ./records
 import ./state { Remedy, State }
 
@@ -19,6 +19,7 @@ pub data MarkedFindings {
   note: Text,
   ticks: List<Tick>,
   found: List<Fault>,
+  named_right: List<Place>,
   missed: List<Fault>,
   unplanted: List<Place>,
 }
@@ -34,6 +35,9 @@ pub fn marked(db: State, findings: Findings) -> MarkedFindings {
     note: findings.note,
     ticks: findings.ticks,
     found: findings.planted.filter(fault => comparison.found.has(fault.place)),
+    named_right: findings.planted
+      .filter(fault => is_named(findings.ticks, fault))
+      .map(it => it.place),
     missed: findings.planted.filter(fault => comparison.missed.has(fault.place)),
     unplanted: comparison.unplanted,
   }

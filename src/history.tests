@@ -6,6 +6,7 @@ import ./main { play }
 import ./people { invited }
 import ./planting { add_board, plant_faults }
 import ./repairs { repair_call }
+import ./results
 
 with scenarios, test_tabs
 
@@ -30,6 +31,35 @@ test "a board's history compares each hand-in with what was planted then" {
       "Admin recorded 2 planted faults Planted: 3 · Junction box (Open line) Planted: 5 · Earth bar (Open earth)",
     ]
     expect tab.texts(css(".history .when"))[1].starts_with("Mar 1, 2027, 10:0")
+  })
+}
+
+// Bo is at the limit, and has the right kinds at each other's places.
+test "marked findings say what was named right, and why a hand-in passed nothing" {
+  play(() => {
+    (admin, (ann, ann_id), (bo, bo_id)) = (signed_in("admin"), invited("ann"), invited("bo"))
+    add_board(admin, 1, [(3, :open_line), (7, :loose_joint)])
+    diagnose(ann, 1, [(3, :open_line), (7, :failed_part)], [1, 2, 4])
+    for (address, part) in [("/apprentices/{ann_id}", ".marked-board"), ("/boards/1", ".history")] {
+      tab = admin.open_tab(address)
+      expect tab.texts(css("{part} .marked-lines li"))[..2] == [
+        "Named right: 3 · Junction box (Open line; chose Open line)",
+        "Found: 7 · Ceiling rose (Loose joint; chose Failed part)",
+      ]
+      expect tab.texts(css("{part} .alert"))
+        == ["This hand-in passed nothing, since 3 ticks weren't planted. The limit is 2."]
+    }
+
+    own = ann.open_tab("/results/{ann.send(Server.results.mine())[0].id}")
+    expect own.texts(css(".stats dd")) == ["2", "0", "3", "2", "1", "0"]
+    expect own.texts(css(".findings li"))[2] == "3 · Junction box Open line"
+    expect own.texts(css("main .alert"))
+      == ["A hand-in with more than 2 ticks that weren't planted passes nothing. This one had 3."]
+
+    diagnose(bo, 1, [(3, :loose_joint), (7, :open_line)], [5, 6])
+    tab = admin.open_tab("/apprentices/{bo_id}")
+    expect tab.count(css(".marked-lines li", showing: "Found: ")) == 2
+    expect not tab.has_text(css("main"), "passed nothing")
   })
 }
 

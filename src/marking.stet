@@ -86,7 +86,7 @@ pub fn passes(ticks: [Tick], planted: [Fault]) -> List<FaultKind> {
   planted.filter(fault => is_named(ticks, fault)).map(fault => fault.kind)
 }
 
-fn is_named(ticks: [Tick], fault: Fault) -> Bool {
+pub fn is_named(ticks: [Tick], fault: Fault) -> Bool {
   claim result == is_named_right(ticks, fault)
 
   ticks.has(Tick { place: fault.place, kind: fault.kind })

@@ -1,7 +1,7 @@
 // An apprentice's findings beside the answers, for instructors.
 import ../../share/circuits { Circuit, Place }
 import ../../share/faults { Fault }
-import ../../share/ticks { kind_at }
+import ../../share/ticks { kind_at, unplanted_limit }
 import ../../src/history { MarkedFindings }
 import ./marks { Mark, Pin }
 import ./words { chosen_kind }
@@ -12,7 +12,7 @@ pub view Comparison(findings: MarkedFindings) {
   <ul class="marked-lines">
     for fault in findings.found {
       <FaultLine
-        mark={:found}
+        mark={if findings.named_right.has(fault.place) { :named_right } else { :found }}
         circuit={circuit}
         fault={fault}
         choice={choice_at(findings, fault.place)}
@@ -31,6 +31,11 @@ pub view Comparison(findings: MarkedFindings) {
       </li>
     }
   </ul>
+  if findings.unplanted.size > unplanted_limit {
+    <p class="alert warning">
+      "This hand-in passed nothing, since {findings.unplanted.size} ticks weren't planted. The limit is {unplanted_limit}."
+    </p>
+  }
   if not findings.note.is_blank() { <blockquote>{findings.note}</blockquote> }
 }
 

@@ -8,6 +8,7 @@ pub table Mark | label: Str {
   worn         | "Real wear"
   reported     | "Reported by one apprentice"
   found        | "Found"
+  named_right  | "Named right"
   missed       | "Missed"
   unplanted    | "Not planted"
 }
@@ -23,7 +24,7 @@ pub view Pin(mark: Mark) {
   <span class="pin mark-{mark.name}" role="img" aria-label={mark.label}>
     match mark {
       :planted => <Icon name={icons.sprout}/>
-      :ticked | :found => <Icon name={icons.check}/>
+      :ticked | :found | :named_right => <Icon name={icons.check}/>
       :worn => <Icon name={icons.wrench}/>
       :reported | :unplanted => <Icon name={icons.flag}/>
       :missed => <Icon name={icons.x}/>
