@@ -45,6 +45,7 @@ claim never uses access.MasterKey.open except [
   progress.class,
   progress.of_apprentice,
   repairs.condition,
+  repairs.dismiss,
   repairs.reported,
   repairs.record,
   access.Apprentice.next_board,

@@ -59,6 +59,13 @@ pub fn findings_since_repair(db: State, key: MasterKey, number: Int) -> List<Fin
   gathered
 }
 
+// The reports that have been dismissed since a board's last repair, by their findings' id and place.
+pub fn dismissed_reports(db: State, key: MasterKey, number: Int) -> Set<(Text, Place)> {
+  rows = db.dismissals.all().under((number, db.repair_count(number))).values()
+  dismissals = rows.map(stored => key.open(stored))
+  Set.of(dismissals.flat_map(it => it.report_ids.map(id => (id, it.place))))
+}
+
 // A board is flagged if it has any of these.
 pub fn worn_places(db: State, key: MasterKey, number: Int) -> List<Place> {
   claim every place: Place { result.has(place) == meaning.is_worn(db, number, place) }

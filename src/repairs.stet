@@ -10,10 +10,17 @@ import ./records
 import ./state { AttemptKey, Remedy, State }
 import ./wear
 
-pub data Report { key id: Text, apprentice: Text, at: Moment, kind: FaultKind?, note: Text }
+pub data Report {
+  key id: Text,
+  apprentice: Text,
+  at: Moment,
+  kind: FaultKind?,
+  note: Text,
+  is_dismissed: Bool,
+}
 
 // A place that has been reported while nothing was planted there. It's worn once two different
-// apprentices agree.
+// apprentices agree, and then it has its dismissed reports too, since they count.
 pub data Suspect { key place: Place, is_worn: Bool, reports: List<Report> }
 
 // What an instructor goes by when she records a repair. The counts keep her from clearing a later
@@ -28,6 +35,10 @@ pub data Condition {
   repair_count: Int,
 }
 
+// What an instructor goes by when she dismisses a place. Nothing else about the board is in it, so
+// a report of another place doesn't stop her.
+pub data PlaceReports { number: Int, place: Place, report_ids: List<Text> }
+
 export query condition(staff: Staff, db: State, number: Int) -> Condition {
   claim succeeds == db.boards.has(number)
   claim if succeeds { result.number == number and shows_the_wear(db, result) }
@@ -35,16 +46,20 @@ export query condition(staff: Staff, db: State, number: Int) -> Condition {
   board = access.board(db, staff, number)
   since_repair = records.findings_since_repair(db, access.master_key(staff), number)
   worn = wear.worn_places(since_repair)
+  dismissed = records.dismissed_reports(db, access.master_key(staff), number)
   suspects = places.map(place => Suspect {
     place,
     is_worn: worn.has(place),
-    reports: wear.reports_of(since_repair, place).map(it => Report {
-      id: it.id,
-      apprentice: db.name_of(it.apprentice_id),
-      at: it.handed_in,
-      kind: kind_at(it.ticks, place),
-      note: it.note,
-    }),
+    reports: wear.reports_of(since_repair, place)
+      .filter(it => worn.has(place) or not dismissed.has((it.id, place)))
+      .map(it => Report {
+        id: it.id,
+        apprentice: db.name_of(it.apprentice_id),
+        at: it.handed_in,
+        kind: kind_at(it.ticks, place),
+        note: it.note,
+        is_dismissed: dismissed.has((it.id, place)),
+      }),
   })
 
   prove every place in worn { not wear.reports_of(since_repair, place).is_empty() }
@@ -65,7 +80,7 @@ export query condition(staff: Staff, db: State, number: Int) -> Condition {
   }
 }
 
-// Every board that has a report, whether or not that's enough to flag it.
+// Every board that's flagged, or has a report that hasn't been dismissed.
 export query reported(staff: Staff, db: State) -> List<Condition> {
   // A board is listed for repair exactly when it's flagged.
   claim succeeds
@@ -116,6 +131,28 @@ export mutation record(
   if remedy is :reset and has_faults { db.add_planting(tx, number, []) }
   prove identical(db.attempts, old db.attempts)
   prove meaning.last_repair(db, number) == meaning.last_repair(old db, number) + 1
+}
+
+// Takes a place off the list of those that are waiting for a second opinion.
+export mutation dismiss(
+  staff: Staff,
+  edit db: State,
+  edit tx: Tx,
+  seen: Seen<PlaceReports>,
+  note: Note,
+) {
+  PlaceReports { number, place, .. } = seen.value
+  current = condition(staff, db, number)
+  if current.is_flagged {
+    fail calls.invalid("Board {number} has been listed for repair since you looked. Look again.")
+  }
+
+  changed =
+    "The reports of place {place} have changed or been dismissed since you looked. Look again."
+  suspect = current.suspects.first_where(it => it.place == place) else fail calls.invalid(changed)
+  report_ids = suspect.reports.map(it => it.id)
+  seen.check_unchanged(PlaceReports { number, place, report_ids }, changed)
+  db.add_dismissal(edit tx, number, place, report_ids, note)
 }
 
 spec fn shows_the_wear(db: State, shown: Condition) -> Bool {

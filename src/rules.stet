@@ -27,10 +27,17 @@ pub fn boards_are_by_instructors(before: State, after: State, tx: Tx) -> Bool {
     and after.repairs.all_changes(before.repairs, (_, _, _) => is_instructor(tx))
 }
 
+pub fn dismissals_are_by_instructors(before: State, after: State, tx: Tx) -> Bool {
+  after.dismissals.all_changes(before.dismissals, (_, _, row) => {
+    is_instructor(tx) and (row is none or opened(row)?.instructor_id == tx.user_id)
+  })
+}
+
 // A board's circuit counts too, since it says what each place in the history was.
 pub fn history_stays(before: State, after: State) -> Bool {
   after.plantings.all_old_rows(before.plantings, _ => false)
     and after.repairs.all_old_rows(before.repairs, _ => false)
+    and after.dismissals.all_old_rows(before.dismissals, _ => false)
     and after.attempts.all_old_rows(before.attempts, _ => false)
     and after.boards.all_changes(before.boards, (number, old_board, new_board) => {
       old_board is none

@@ -102,6 +102,19 @@ pub type Remedy = fixed | reset
 // `worn` is the places that it was flagged for, if any.
 pub data Repair { remedy: Remedy, worn: List<Place>, note: Note, instructor_id: Text, at: Moment }
 
+// Reports of one place that turned out to be nothing. They go by the ids of their findings, so no
+// clock decides whether a report came before its dismissal or after.
+pub data Dismissal {
+  place: Place,
+  report_ids: List<Text>,
+  note: Note,
+  instructor_id: Text,
+  at: Moment,
+}
+
+// The board's number, how many repairs it had had, and an id, as for the findings that it's about.
+pub type DismissalKey = (Int, Int, Text)
+
 // The owner of rows that no apprentice may read. No account has this id.
 const instructors = "instructors"
 
@@ -113,6 +126,10 @@ pub type State {
   // By board, and then counting from 1. A board's last planting is what's in it now.
   pub plantings: store.Table<(Int, Int), Private<Planting>> = store.Table(),
   pub repairs: store.Table<(Int, Int), Private<Repair>> = store.Table(),
+
+  // These only shorten the instructors' lists. A report that's dismissed still counts toward a
+  // flag.
+  pub dismissals: store.Table<DismissalKey, Private<Dismissal>> = store.Table(),
 
   // Each of these belongs to its apprentice. Loans go by board, so a board has room for only one.
   pub loans: store.Table<Int, Private<Loan>, store.InMemory, LoanIndexes> = store.Table(),
@@ -144,7 +161,8 @@ pub State is saved_state.Stored {
   // nothing is saved. Each `proved require` shows that no mutation can break its rule.
   fn rules(before: State, after: State, edit tx: Tx) {
     // A new table won't compile until it's listed here, as a reminder to give it a rule.
-    State { attempts: _, names: _, boards: _, plantings: _, repairs: _, loans: _ } = after
+    State { attempts: _, names: _, boards: _, plantings: _, repairs: _, dismissals: _, loans: _ } =
+      after
 
     kept_names = tx.keeps_rule(
       "only an instructor can set someone else's name",
@@ -157,6 +175,12 @@ pub State is saved_state.Stored {
       rules.boards_are_by_instructors(before, after, tx),
     )
     proved require kept_boards
+
+    kept_dismissals = tx.keeps_rule(
+      "only an instructor dismisses a report, and in her own name",
+      rules.dismissals_are_by_instructors(before, after, tx),
+    )
+    proved require kept_dismissals
 
     kept_history = tx.keeps_rule("the history is never changed", rules.history_stays(before, after))
     proved require kept_history
@@ -271,4 +295,16 @@ pub fn State.add_planting(edit self, tx: Tx, number: Int, faults: Faults) {
 pub fn State.add_repair(edit self, tx: Tx, number: Int, remedy: Remedy, worn: [Place], note: Note) {
   repair = Repair { remedy, worn, note, instructor_id: tx.user_id, at: tx.now }
   @repairs.insert((number, @repair_count(number) + 1), Private(instructors, repair))
+}
+
+pub fn State.add_dismissal(
+  edit self,
+  edit tx: Tx,
+  number: Int,
+  place: Place,
+  report_ids: [Text],
+  note: Note,
+) {
+  dismissal = Dismissal { place, report_ids, note, instructor_id: tx.user_id, at: tx.now }
+  @dismissals.insert((number, @repair_count(number), tx.new_id()), Private(instructors, dismissal))
 }

@@ -22,6 +22,16 @@ fn repair_by(remedy: Remedy) -> Private<Repair> {
   })
 }
 
+fn dismissal_by(instructor_id: Str) -> Private<Dismissal> {
+  Private(instructors, Dismissal {
+    place: 8,
+    report_ids: ["earlier"],
+    note: "",
+    instructor_id,
+    at: Moment.epoch(),
+  })
+}
+
 fn loan_to(holder: Str) -> Private<Loan> {
   Private(holder, Loan { id: "loan", since: Moment.epoch() })
 }
@@ -97,6 +107,23 @@ test "only an instructor changes a board" {
   expect broken_by("ann", db => db.boards.remove(1)) == rule
   expect broken_by("ann", db => db.plantings.put((1, 2), planting)) == rule
   expect broken_by("ann", db => db.repairs.put((1, 2), repair)) == rule
+}
+
+test "only an instructor dismisses a report, and in her own name" {
+  rule = "only an instructor dismisses a report, and in her own name"
+  key = (each(1, 2), 0, Text("new"))
+  expect broken_by("ivy", db => db.dismissals.put(key, dismissal_by("ivy"))) is none
+  expect broken_by("ann", db => db.dismissals.put(key, dismissal_by(each("ann", "ivy")))) == rule
+  expect broken_by("ivy", db => db.dismissals.put(key, dismissal_by("jo"))) == rule
+}
+
+test "a dismissal is never changed" {
+  rule = "the history is never changed"
+  key = (1, 0, Text("old"))
+  var before = sample_state()
+  before.dismissals.insert(key, dismissal_by("jo"))
+  expect broken_in(before, "ivy", db => db.dismissals.remove(key)) == rule
+  expect broken_in(before, "ivy", db => db.dismissals.put(key, dismissal_by("ivy"))) == rule
 }
 
 test "the history is never changed" {
