@@ -31,7 +31,7 @@ pub fn dismissal_call(
 }
 
 // Each board and place that's on Repairs.
-pub fn listed(instructor: TestClient) -> List<(Int, Place)> {
+pub fn on_repairs(instructor: TestClient) -> List<(Int, Place)> {
   boards = instructor.send(Server.repairs.reported())
   boards.flat_map(board => board.suspects.map(it => (board.number, it.place)))
 }
@@ -60,7 +60,7 @@ test "her reports of a place go together, and a later one is listed alone, whate
     if each(false, true) { move_clock(0s - 10m) }
     plant_faults(admin, 1, [(5, :open_line)])
     diagnose(ann, 1, [(8, :loose_joint)])
-    expect listed(admin) == [(1, 8)]
+    expect on_repairs(admin) == [(1, 8)]
     expect reports_at(admin, 1, 8).map(it => it.kind) == [some(:loose_joint)]
   })
 }
@@ -74,9 +74,9 @@ test "a dismissal leaves other places, other boards and the findings on a board 
     _ = sign_out_board(ann)
     hand_in = handing_in(ann, [8])
     admin.send(dismissal_call(admin, 1, 8))
-    expect listed(admin) == [(1, 9), (10, 8)]
+    expect on_repairs(admin) == [(1, 9), (10, 8)]
     ann.send(hand_in)
-    expect listed(admin) == [(1, 8), (1, 9), (10, 8)] and reports_at(admin, 1, 8).size == 1
+    expect on_repairs(admin) == [(1, 8), (1, 9), (10, 8)] and reports_at(admin, 1, 8).size == 1
   })
 }
 
@@ -86,13 +86,13 @@ test "a dismissed report still counts toward a flag, until the board is repaired
     for place in [Place(8), Place(9)] { admin.send(dismissal_call(admin, 1, place)) }
     work_on(joined("bo"), 1, [8])
     cy = joined("cy")
-    expect flagged(admin) == [1] and listed(admin) == [(1, 8)] and is_turned_away(cy)
+    expect flagged(admin) == [1] and on_repairs(admin) == [(1, 8)] and is_turned_away(cy)
     expect reports_at(admin, 1, 8).map(it => (it.apprentice, it.is_dismissed))
       == [("ann", true), ("bo", false)]
 
     admin.send(repair_call(admin, 1, :fixed))
     work_on(cy, 1, [8, 9])
-    expect flagged(admin).is_empty() and listed(admin) == [(1, 8), (1, 9)]
+    expect flagged(admin).is_empty() and on_repairs(admin) == [(1, 8), (1, 9)]
   })
 }
 
@@ -127,7 +127,7 @@ test "other changes to the board, or to a name, don't stop her" {
     plant_faults(admin, 1, [(8, :open_line)])
     _ = admin.send(Server.people.rename(ann_id, calls.Edit.of("ann", "Anne")))
     admin.send(late)
-    expect listed(admin) == [(1, 11)]
+    expect on_repairs(admin) == [(1, 11)]
   })
 }
 
@@ -143,7 +143,7 @@ test "only a place that's waiting for a second opinion can be dismissed" {
       expect is_told_to_look_again(admin, dismissal_call(admin, 1, place))
     }
 
-    expect flagged(admin) == [1] and listed(admin) == [(1, 8), (1, 9)]
+    expect flagged(admin) == [1] and on_repairs(admin) == [(1, 8), (1, 9)]
   })
 }
 
@@ -154,9 +154,10 @@ test "only an instructor dismisses a report, even on a board that's set aside" {
     call = dismissal_call(admin, 1, 8)
     expect ann.send(call) fails e and e.kind is :forbidden
     expect anonymous().send(call) fails e and e.kind is :signed_out
-    expect listed(admin) == [(1, 8)]
+    expect on_repairs(admin) == [(1, 8)]
     invited("ivy", :instructor).0.send(call)
-    expect listed(admin).is_empty() and admin.send(Server.boards.details(1)).status is :set_aside
+    expect on_repairs(admin).is_empty()
+      and admin.send(Server.boards.details(1)).status is :set_aside
   })
 }
 

@@ -5,6 +5,7 @@ import ../share/circuits { places }
 import ../share/ticks { not_sure }
 import ./account { signed_in }
 import ./bench { handing_in, is_turned_away, name_faults, open_board }
+import ./dismissing { dismissal_call, on_repairs }
 import ./main { play_on }
 import ./marking { Score }
 import ./progress
@@ -18,12 +19,10 @@ const old_start: [u8] = embed "../fixtures/before_naming/state.0"
 const old_log: [u8] = embed "../fixtures/before_naming/state.1"
 const old_end: [u8] = embed "../fixtures/before_naming/state.end"
 
-fn play_on_old_data(scene: fn()) {
-  files: [(Str, [u8])] = [
-    ("data/state.0", old_start),
-    ("data/state.1", old_log),
-    ("data/state.end", old_end),
-  ]
+fn play_on_old_data(scene: fn()) { play_on_folder(old_start, old_log, old_end, scene) }
+
+fn play_on_folder(first: [u8], log: [u8], end: [u8], scene: fn()) {
+  files: [(Str, [u8])] = [("data/state.0", first), ("data/state.1", log), ("data/state.end", end)]
   play_on(files, () => {
     // Every scene makes up the same idempotency keys, so those in the data have to expire first.
     wait(48h)
@@ -67,5 +66,22 @@ test "earlier findings keep their scores and pass nothing, and a board that was 
     start([])
     tab.click("Sign out a board")
     expect tab.is_visible("You have board 2")
+  })
+}
+
+// The last build without dismissals wrote these, in a scene. Board 1 has an open line at 3, and Ann
+// has handed it in with only 8 ticked.
+const reported_start: [u8] = embed "../fixtures/before_dismissing/state.0"
+const reported_log: [u8] = embed "../fixtures/before_dismissing/state.1"
+const reported_end: [u8] = embed "../fixtures/before_dismissing/state.end"
+
+test "a report from before dismissals is listed, and can be dismissed" {
+  play_on_folder(reported_start, reported_log, reported_end, () => {
+    admin = signed_in("admin")
+    expect on_repairs(admin) == [(1, 8)]
+    admin.send(dismissal_call(admin, 1, 8))
+    expect on_repairs(admin).is_empty()
+    start([])
+    expect on_repairs(admin).is_empty()
   })
 }
