@@ -44,7 +44,14 @@ pub fn marked(db: State, findings: Findings) -> MarkedFindings {
 }
 
 pub data RepairDone { remedy: Remedy, worn: List<Place>, note: Text }
-pub type Event = planted(List<Fault>) | handed_in(MarkedFindings) | repaired(RepairDone)
+pub data DismissalDone { place: Place, report_count: Int, note: Text }
+
+pub type Event =
+  | planted(List<Fault>)
+  | handed_in(MarkedFindings)
+  | dismissed(DismissalDone)
+  | repaired(RepairDone)
+
 pub data Entry { at: Moment, by: Text, event: Event }
 
 // `older` is how many entries were left out.
@@ -60,6 +67,16 @@ export query of_board(staff: Staff, db: State, number: Int, limit: Size) -> Hist
     event: :handed_in(marked(db, it)),
   })
 
+  dismissals = records.dismissals_of(db, key, number).map(it => Entry {
+    at: it.at,
+    by: db.name_of(it.instructor_id),
+    event: :dismissed(DismissalDone {
+      place: it.place,
+      report_count: it.report_ids.size,
+      note: it.note,
+    }),
+  })
+
   repairs = records.repairs_of(db, key, number).map(it => Entry {
     at: it.at,
     by: db.name_of(it.instructor_id),
@@ -70,7 +87,7 @@ export query of_board(staff: Staff, db: State, number: Int, limit: Size) -> Hist
     .map(it => Entry { at: it.at, by: db.name_of(it.instructor_id), event: :planted(it.faults) })
 
   // A reset saves a repair and an empty planting at one instant, and the sort keeps that order.
-  entries = (hand_ins + repairs + plantings).sorted_by(entry => entry.at).reversed()
+  entries = (hand_ins + dismissals + repairs + plantings).sorted_by(entry => entry.at).reversed()
   count = min(limit, entries.size)
   History { entries: entries[..count], older: entries.size - count }
 }

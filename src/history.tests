@@ -2,6 +2,7 @@ import test_tabs { css, wait }
 import server/scenarios
 import ./account { joined, signed_in }
 import ./bench { diagnose, work_on }
+import ./dismissing { dismissal_call }
 import ./main { play }
 import ./people { invited }
 import ./planting { add_board, plant_faults }
@@ -31,6 +32,31 @@ test "a board's history compares each hand-in with what was planted then" {
       "Admin recorded 2 planted faults Planted: 3 · Junction box (Open line) Planted: 5 · Earth bar (Open earth)",
     ]
     expect tab.texts(css(".history .when"))[1].starts_with("Mar 1, 2027, 10:0")
+  })
+}
+
+test "a board's history says who dismissed which place, when and why, even after a repair" {
+  play(() => {
+    (admin, ann, (ivy, _)) = (signed_in("admin"), joined("ann"), invited("ivy", :instructor))
+    add_board(admin, 1, [(3, :open_line)])
+    work_on(ann, 1, [8, 9])
+    plant_faults(admin, 1, [(4, :open_line)])
+    work_on(ann, 1, [8])
+    add_board(admin, 2, [(3, :open_line)])
+    wait(20m)
+    ivy.send(dismissal_call(ivy, 1, 8, "Tested, sound"))
+    wait(5m)
+    admin.send(dismissal_call(admin, 1, 9))
+    admin.send(repair_call(admin, 1, :fixed))
+
+    tab = admin.open_tab("/boards/1")
+    expect tab.texts(css(".history .what"))[..3] == [
+      "Admin fixed the board",
+      "Admin dismissed 1 report of place 9 · Upstairs switch",
+      "ivy dismissed 2 reports of place 8 · Pull switch Tested, sound",
+    ]
+    expect tab.texts(css(".history .when"))[2].starts_with("Mar 1, 2027, 9:20")
+    expect admin.open_tab("/boards/2").count(css(".history > li")) == 1
   })
 }
 

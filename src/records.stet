@@ -9,7 +9,7 @@ import ./access { MasterKey }
 import ./choosing { Experience, Standing, Status }
 import ./marking { Findings, has_kind, passes }
 import ./meaning
-import ./state { Attempt, AttemptKey, Board, Planting, Repair, State }
+import ./state { Attempt, AttemptKey, Board, Dismissal, Planting, Repair, State }
 import ./wear
 
 // The faults that are in a board now.
@@ -32,6 +32,10 @@ pub fn plantings_of(db: State, key: MasterKey, number: Int) -> List<Planting> {
 
 pub fn repairs_of(db: State, key: MasterKey, number: Int) -> List<Repair> {
   db.repairs.all().under(number).values().map(stored => key.open(stored))
+}
+
+pub fn dismissals_of(db: State, key: MasterKey, number: Int) -> List<Dismissal> {
+  db.dismissals.all().under(number).values().map(stored => key.open(stored))
 }
 
 fn findings(db: State, key: MasterKey, at: AttemptKey, stored: Private<Attempt>) -> Findings {

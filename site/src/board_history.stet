@@ -25,7 +25,7 @@ pub view BoardHistory(number: Int, circuit: Circuit) {
         <li>
           <span class="muted when">{locale.date_time(entry.at)}</span>
           <div class="what">
-            <strong>"{entry.by} {summary(entry)}"</strong>
+            <strong>"{entry.by} {summary(entry, circuit)}"</strong>
             <EntryDetails entry={entry} circuit={circuit}/>
           </div>
         </li>
@@ -37,11 +37,12 @@ pub view BoardHistory(number: Int, circuit: Circuit) {
   </section>
 }
 
-fn summary(entry: Entry) -> Text {
+fn summary(entry: Entry, circuit: Circuit) -> Text {
   match entry.event {
     :planted([]) => "took out the planted faults"
     :planted(faults) => "recorded {faults.size.with_noun("planted fault", "planted faults")}"
     :handed_in(findings) => "found {found_of_planted(findings)}"
+    :dismissed(dismissal) => "dismissed {dismissal.report_count.with_noun("report", "reports")} of place {circuit.place_name(dismissal.place)}"
     :repaired(repair) => "{repair.remedy.name} the board"
   }
 }
@@ -54,6 +55,7 @@ view EntryDetails(entry: Entry, circuit: Circuit) {
       }
     </ul>
     :handed_in(findings) => <Comparison findings={findings}/>
+    :dismissed(dismissal) => if not dismissal.note.is_blank() { <blockquote>{dismissal.note}</blockquote> }
     :repaired(repair) => {
       <ul class="marked-lines">
         for place in repair.worn key place {
