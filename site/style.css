@@ -86,6 +86,9 @@ fieldset[name=code] { display: contents }
 .panel .list > li { align-items: start; flex-wrap: nowrap }
 .panel .list:empty { display: none }
 
+.suspects button { flex: none }
+.dismissed-reports small { display: block; color: var(--muted-foreground) }
+
 /* The class list has eight columns, which only fit if its headings and names can wrap. */
 .class-list thead :is(th, button, span) { white-space: normal; overflow-wrap: normal }
 .class-list thead button { height: auto; text-align: inherit }

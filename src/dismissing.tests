@@ -1,7 +1,8 @@
 // Dismissing a report that turned out to be nothing.
 import calls { Seen }
 import tasks
-import server/scenarios { TestClient, anonymous, move_clock }
+import test_tabs { BrowserTab, becomes_true, css, wait }
+import server/scenarios { TestClient, anonymous, kill, move_clock, start }
 import ../share/circuits { Place }
 import ./account { joined, signed_in }
 import ./bench { diagnose, handing_in, is_turned_away, sign_out_board, work_on }
@@ -10,7 +11,10 @@ import ./main { play }
 import ./people { invited }
 import ./planting { add_board, plant_faults }
 import ./repairs { PlaceReports, Report, flagged, repair_call }
+import ./results
+import ./screens { is_cut_off }
 import ../share/faults { Note }
+import ./progress
 
 with scenarios
 
@@ -176,5 +180,143 @@ test "of two dismissals at once one is saved, and a report that comes with them 
       expect scenarios.stored_rows("dismissals").size == dismissals
       expect reports_at(admin, 1, 8).size == 2 - dismissals
     })
+  })
+}
+
+// ## Through the page
+
+fn places_shown(tab: BrowserTab) -> List<Text> { tab.texts(css(".suspects strong")) }
+
+// Every call that an apprentice can use to look.
+fn all_she_sees(apprentice: TestClient) -> List<Text> {
+  own = apprentice.send(Server.results.mine())
+  replies = [
+    apprentice.post_call(Server.account.me()),
+    apprentice.post_call(Server.bench.current()),
+    apprentice.post_call(Server.results.mine()),
+  ] + own.map(it => apprentice.post_call(Server.results.one(it.id)))
+  replies.map(reply => reply.bytes().utf8_lossy())
+}
+
+test "she dismisses one place on Repairs, and another on its board's page while that's out"
+    with test_tabs {
+  play(() => {
+    (admin, (ann, ann_id), bo) = (signed_in("admin"), invited("ann"), joined("bo"))
+    add_board(admin, 1, [(3, :open_line)])
+    diagnose(ann, 1, [(3, :open_line)], [8, 9])
+    (tab, board) = (admin.open_tab("/repairs"), admin.open_tab("/boards/1"))
+    tab.click("Dismiss place 8 on board 1")
+    expect tab.texts(css("dialog :is(h2, .dismissed-reports)"))
+      == ["Dismiss place 8 on board 1?", "8 · Pull switch ann, Mar 1, 2027 · Not sure"]
+    tab.click("Cancel")
+    tab.reload()
+    expect tab.texts(css(".unconfirmed li strong")) == ["8 · Pull switch", "9 · Upstairs switch"]
+
+    tab.click("Dismiss place 8 on board 1")
+    tab.type("Note (optional)", "Tested, sound")
+    tab.click("Dismiss it")
+    expect tab.count(css("dialog")) == 0 and places_shown(tab) == ["9 · Upstairs switch"]
+    expect becomes_true(15s, () => places_shown(board) == ["9 · Upstairs switch"])
+    expect board.texts(css(".place:has(.pin)")) == ["3 Junction box", "9 Upstairs switch"]
+    expect board.texts(css(".planted li")) == ["Open line 3 · Junction box"]
+    expect board.texts(css(".history .what"))[0]
+      == "Admin dismissed 1 report of place 8 · Pull switch Tested, sound"
+    expect board.texts(css(".history strong"))[1..]
+      == ["ann found 1 of 1", "Admin recorded 1 planted fault"]
+
+    _ = sign_out_board(bo)
+    before = [ann, bo].map(all_she_sees)
+    expect before[0][2].contains("named_right")
+    expect becomes_true(15s, () => board.is_visible("Call it back"))
+    board.click("Dismiss place 9 on board 1")
+    board.click("Dismiss it")
+    expect places_shown(board) == [] and board.is_visible("Nothing but what has been dismissed.")
+    expect becomes_true(15s, () => tab.count(css("main article")) == 0)
+    expect [ann, bo].map(all_she_sees) == before
+    own = ann.open_tab("/results/{ann.send(Server.results.mine())[0].id}")
+    expect own.texts(css(".stats dd")) == ["1", "0", "2", "1", "1", "1"]
+    class = admin.send(Server.progress.class()).apprentices
+    expect class.filter(it => it.id == ann_id).map(it => (it.not_planted, it.kinds_passed))
+      == [(some(2), 1)]
+    expect admin.open_tab("/apprentices/{ann_id}").texts(css(".marked-lines li"))[1..] == [
+      "Not planted: 8 · Pull switch (chose Not sure)",
+      "Not planted: 9 · Upstairs switch (chose Not sure)",
+    ]
+
+    bo.send(handing_in(bo, [3, 11]))
+    for is_restarted in [false, true] {
+      if is_restarted {
+        kill()
+        start([])
+      }
+
+      tab.reload()
+      board.reload()
+      expect tab.texts(css(".unconfirmed li strong")) == ["11 · Hall switch"]
+      expect board.texts(css(".history strong", showing: "dismissed")) == [
+        "Admin dismissed 1 report of place 9 · Upstairs switch",
+        "Admin dismissed 1 report of place 8 · Pull switch",
+      ]
+    }
+  })
+}
+
+test "of two instructors who have the question open, the second is told to look again"
+    with test_tabs {
+  set_time_limit(3m)
+  address = each("/repairs", "/boards/1")
+  play(() => {
+    ((admin, _), (ivy, _)) = (ann_reports([8]), invited("ivy", :instructor))
+    admin.send(Server.boards.set_aside(1, true))
+    (first, second) = (admin.open_tab(address), ivy.open_tab(address))
+    for tab in [first, second] { tab.click("Dismiss place 8 on board 1") }
+    first.type("Note (optional)", "W".repeat(301))
+    first.click("Dismiss it")
+    expect first.is_visible("Keep it to 300 characters.") and on_repairs(admin) == [(1, 8)]
+    first.type("Note (optional)", "W".repeat(300))
+    first.click("Dismiss it")
+
+    // Her page follows changes, so the place has gone from behind her question.
+    expect becomes_true(15s, () => second.count(css(".suspects li")) == 0)
+    second.click("Dismiss it")
+    expect second.has_text(css("dialog"), "dismissed since you looked. Look again.")
+
+    first.visit("/boards/1")
+    first.resize(390, 800)
+    expect first.texts(css(".history .what", showing: "dismissed"))
+      == ["Admin dismissed 1 report of place 8 · Pull switch {"W".repeat(300)}"]
+    expect first.is_visible("Set aside") and not is_cut_off(first, "W".repeat(20))
+  })
+}
+
+test "a report that comes while the question is open isn't dismissed unseen" with test_tabs {
+  play(() => {
+    (admin, ann) = ann_reports([8])
+    tab = admin.open_tab("/repairs")
+    tab.click("Dismiss place 8 on board 1")
+    plant_faults(admin, 1, [(4, :open_line)])
+    work_on(ann, 1, [8])
+    wait(each(0s, 15s))
+    tab.click("Dismiss it")
+    expect tab.has_text(css("dialog"), "Look again.") and reports_at(admin, 1, 8).size == 2
+
+    for target in ["Cancel", "Dismiss place 8 on board 1"] { tab.click(target) }
+    expect tab.count(css(".dismissed-reports small")) == 2
+    tab.set_network(:lost_reply(1))
+    tab.click("Dismiss it")
+    expect becomes_true(30s, () => tab.count(css("dialog, main article")) == 0)
+    expect scenarios.stored_rows("dismissals").size == 1
+  })
+}
+
+test "a flagged board has nothing to dismiss, and says which report was dismissed" with test_tabs {
+  play(() => {
+    (admin, _) = ann_reports([8, 9])
+    admin.send(dismissal_call(admin, 1, 8))
+    work_on(joined("bo"), 1, [8])
+    expect admin.open_tab(each("/repairs", "/boards/1")).texts(css(".suspects li")) == [
+      "8 · Pull switch ann, Mar 1, 2027 · Not sure (dismissed earlier) bo, Mar 1, 2027 · Not sure",
+      "9 · Upstairs switch ann, Mar 1, 2027 · Not sure",
+    ]
   })
 }

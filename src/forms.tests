@@ -12,12 +12,13 @@ import ./sessions { shows_only_the_sign_in }
 
 with scenarios, test_tabs
 
-type Form = faults | repair | new_board | location | invitation | name | findings
+type Form = faults | repair | dismissal | new_board | location | invitation | name | findings
 
 // The clicks that lead to each form from the first screen.
 table way_to(form: Form) -> List<Str> {
   :faults     => ["Board 1", "Change the faults"]
   :repair     => ["Board 1", "Record a repair of board 1"]
+  :dismissal  => ["Board 1", "Dismiss place 8 on board 1"]
   :new_board  => ["Add a board"]
   :location   => ["Board 1", "More", "Change where it's kept"]
   :invitation => ["People", "Invite someone"]
@@ -33,6 +34,7 @@ fn entries(form: Form) -> List<(Text, Text)> {
       ("How it was done at place 5", "Sleeved"),
     ]
     :repair => [(css("textarea"), "Loose cord")]
+    :dismissal => [("Note (optional)", "Tested, sound")]
     :findings => [("Kind of fault at place 5", "open_earth"), (css("textarea"), "Loose cord")]
     :new_board => [("Number", "4321"), ("Circuit", "ring_final"), ("Where it's kept", "Top rack")]
     :location => [("Where it's kept", "Top rack")]
@@ -45,6 +47,7 @@ fn entries(form: Form) -> List<(Text, Text)> {
 fn open_form(form: Form) -> BrowserTab {
   admin = signed_in("admin")
   add_board(admin, 1, [(3, :open_line)])
+  if form is :dismissal { work_on(joined("ann"), 1, [8]) }
   tab = (if form is :findings { joined("ann") } else { admin }).open_tab("/account")
   tab.click("Practice boards")
   for target in way_to(form) { tab.click(target) }

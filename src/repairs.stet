@@ -31,6 +31,7 @@ pub data Condition {
   location: Text,
   suspects: List<Suspect>,
   is_flagged: Bool,
+  has_dismissed_reports: Bool,
   planting_count: Int,
   repair_count: Int,
 }
@@ -75,6 +76,7 @@ export query condition(staff: Staff, db: State, number: Int) -> Condition {
     location: board.location,
     suspects: suspects.filter(it => not it.reports.is_empty()),
     is_flagged: not worn.is_empty(),
+    has_dismissed_reports: dismissed.size > 0,
     planting_count: db.planting_count(number),
     repair_count: db.repair_count(number),
   }

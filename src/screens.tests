@@ -6,6 +6,7 @@ import ../share/faults { Fault }
 import ./account { joined, signed_in }
 import ./bench { diagnose, handing_in, sign_out_board, work_on }
 import ./boards
+import ./dismissing { dismissal_call }
 import ./main { play }
 import ./people { invited }
 import ./planting { add_board, all_ten }
@@ -19,7 +20,7 @@ with scenarios, test_tabs
 const phone_width = 390
 
 // Whether the page scrolls sideways, or anything that shows this text spills out or is clipped.
-fn is_cut_off(tab: BrowserTab, text: Str) -> Bool {
+pub fn is_cut_off(tab: BrowserTab, text: Str) -> Bool {
   // A data table's rows let their menu buttons stick out into the margin, so this goes by the
   // cells.
   holders = css("body *:not(.sr-only, tr, :has(tr))", showing: text)
@@ -66,7 +67,8 @@ test "all that people type wraps on a phone, at its longest and with no spaces" 
       _ = admin.send(Server.people.rename(person.id, Edit.of(person.name, word(100))))
     }
 
-    // Board 1 has been repaired and is flagged again, and Cy has board 2.
+    // Board 1 has been repaired and is flagged again. Cy has board 2, which has one report
+    // that's been dismissed and one that's waiting.
     for number in 1..=2 {
       _ = admin.send(Server.boards.add(number, :lighting, word(60)))
     }
@@ -76,6 +78,8 @@ test "all that people type wraps on a phone, at its longest and with no spaces" 
     admin.send(repair_call(admin, 1, :fixed, word(300)))
     for (apprentice, _) in class[..2] { work_on(apprentice, 1, [3, 8], word(300)) }
     _ = admin.send(Server.planting.plant(2, Edit.of([], [first])))
+    work_on(class[1].0, 2, [8, 9], word(300))
+    admin.send(dismissal_call(admin, 2, 9, word(300)))
     _ = sign_out_board(class[2].0)
 
     // Add each new screen or question that shows what someone has typed.
@@ -85,8 +89,10 @@ test "all that people type wraps on a phone, at its longest and with no spaces" 
       (admin, "/boards/1", []),
       (admin, "/boards/2", []),
       (admin, "/boards/2", ["Call it back"]),
+      (admin, "/boards/2", ["Dismiss place 8 on board 2"]),
       (admin, "/boards/2/faults", []),
       (admin, "/repairs", []),
+      (admin, "/repairs", ["Dismiss place 8 on board 2"]),
       (admin, "/apprentices", []),
       (admin, "/apprentices/{ann_id}", []),
       (admin, "/people", []),

@@ -11,7 +11,7 @@ import ./board_status { StatusBadge }
 import ./drawing { BoardDrawing }
 import ./layout { Field, Shell }
 import ./marks { Legend, Pin, mark_all }
-import ./reports { RepairButton, SuspectList, suspect_marks }
+import ./reports { DismissDialog, RepairButton, SuspectList, WaitingPlace, suspect_marks }
 import ./time_ago { TimeAgo }
 import ./words { circuit_and_location }
 
@@ -51,6 +51,8 @@ view BoardScreen(number: Int) at "/boards/{number}" in Shell {
 }
 
 view Reports(condition: Condition, is_out: Bool) {
+  var dismissing: WaitingPlace? = none
+
   <section class="card stack panel">
     <header>
       <h2>"Reported, but not planted"</h2>
@@ -58,15 +60,18 @@ view Reports(condition: Condition, is_out: Bool) {
     </header>
     if condition.suspects.is_empty() {
       <p class="muted">
-        if condition.repair_count == 0 {
+        if condition.has_dismissed_reports {
+          "Nothing but what has been dismissed."
+        } else if condition.repair_count == 0 {
           "Nothing so far."
         } else {
           "Nothing since its last repair."
         }
       </p>
     }
-    <SuspectList condition={condition}/>
+    <SuspectList condition={condition} on.dismiss={@dismissing = value}/>
   </section>
+  if @dismissing is some(waiting) { <DismissDialog waiting={waiting} on.close={@dismissing = none}/> }
 }
 
 view LoanNotice(holder: Holder) {

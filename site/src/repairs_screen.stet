@@ -1,13 +1,14 @@
 // The boards that are listed for repair, and those that only one apprentice has reported so far.
 import ../../src/repairs { Condition }
 import ./layout { Shell }
-import ./reports { RepairButton, SuspectList }
+import ./reports { DismissDialog, RepairButton, SuspectList, WaitingPlace }
 import ./words { circuit_and_location }
 
 view RepairsScreen() at "/repairs" in Shell {
   live reported = await Server.repairs.reported()
   live flagged = @reported.filter(it => it.is_flagged)
   live unconfirmed = @reported.filter(it => not it.is_flagged)
+  var dismissing: WaitingPlace? = none
 
   <title>"Repairs"</title>
   <hgroup>
@@ -29,13 +30,14 @@ view RepairsScreen() at "/repairs" in Shell {
         </p>
       </hgroup>
       <div class="jobs">
-        for condition in @unconfirmed { <Job condition={condition}/> }
+        for condition in @unconfirmed { <Job condition={condition} on.dismiss={@dismissing = value}/> }
       </div>
     </section>
   }
+  if @dismissing is some(waiting) { <DismissDialog waiting={waiting} on.close={@dismissing = none}/> }
 }
 
-view Job(condition: Condition) {
+view Job(condition: Condition, on.dismiss: WaitingPlace) {
   <article class="card stack panel">
     <header>
       <div>
@@ -44,6 +46,6 @@ view Job(condition: Condition) {
       </div>
       if condition.is_flagged { <RepairButton condition={condition}/> }
     </header>
-    <SuspectList condition={condition}/>
+    <SuspectList condition={condition} on.dismiss={on.dismiss(value)}/>
   </article>
 }
