@@ -7,6 +7,7 @@ import ../share/circuits { Place }
 import ../share/faults { Fault, FaultKind, Faults }
 import ./account { joined, signed_in }
 import ./bench { handing_in, is_turned_away, name_faults, sign_out_board, work_on }
+import ./dismissing { dismissal_call }
 import ./main { play }
 import ./people { invited }
 import ./planting { add_board, plant_faults, planting_call }
@@ -166,6 +167,32 @@ test "an apprentice can't tell whether a board was repaired" with scenarios {
   })
 }
 
+// If Bo then reports the same place, Cy is turned away in both worlds.
+test "an apprentice can't tell whether a report was dismissed" with scenarios {
+  set_time_limit(5m)
+  is_confirmed = each(false, true)
+  two_worlds.run(play, worlds => {
+    (admin, ann, bo, cy) = (signed_in("admin"), joined("ann"), joined("bo"), joined("cy"))
+    add_board(admin, 1, [(3, :open_line)])
+    work_on(ann, 1, [8])
+    _ = sign_out_board(bo)
+    _ = worlds.secretly(
+      owner: admin,
+      outsiders: [ann, bo, cy, anonymous()],
+      () => admin.post_call(dismissal_call(admin, 1, 8, "Tested, sound")),
+    )
+
+    if is_confirmed {
+      bo.send(handing_in(bo, [8]))
+      expect is_turned_away(cy)
+      add_board(admin, 2, [(1, :failed_part)])
+      _ = sign_out_board(bo)
+    }
+
+    try_instructors_calls(admin, [ann, bo, cy, anonymous()])
+  })
+}
+
 // The board ends up with the same faults, after two more plantings in one world than in the other.
 test "an apprentice can't tell a fix from a reset, or read a repair's note" with scenarios {
   set_time_limit(5m)
@@ -306,11 +333,12 @@ fn first_planting(faults: Faults) -> calls.ExportCall<Faults> {
 // The test can't make up arguments for these, so each outsider sends those that an instructor
 // would.
 fn try_instructors_calls(admin: TestClient, outsiders: [TestClient]) {
-  repair = repair_call(admin, 1, :reset)
+  (repair, dismissal) = (repair_call(admin, 1, :reset), dismissal_call(admin, 1, 8))
   holder = admin.send(Server.boards.list()).filter_map(board => board.holder).first()
   for outsider in outsiders {
     replies = [
       outsider.post_call(repair),
+      outsider.post_call(dismissal),
       outsider.post_call(Server.boards.move(1, Edit.of("Bay 1", "Bay 2"))),
       outsider.post_call(Server.boards.remove(1)),
       outsider.post_call(
@@ -345,6 +373,26 @@ test "nothing is sent to her open page when another board is reported, repaired 
   })
 }
 
+test "nothing is sent to her open page when a report of hers is dismissed"
+    with scenarios, test_tabs {
+  play(() => {
+    (admin, ann) = (signed_in("admin"), joined("ann"))
+    add_board(admin, 1, [(3, :open_line)])
+    work_on(ann, 1, [8])
+    plant_faults(admin, 1, [(4, :open_line)])
+    _ = sign_out_board(ann)
+    tab = ann.open_tab("/bench")
+    wait(2s)
+    received = tab.received_text()
+    admin.send(dismissal_call(admin, 1, 8))
+    wait(5s)
+    expect tab.received_text() == received
+    _ = admin.send(Server.boards.move(1, Edit.of("Bay 1", "Bay 2")))
+    wait(5s)
+    expect tab.received_text().contains("Bay 2")
+  })
+}
+
 // ## The set-up
 
 // List what a lower role may use after `except`, so that a route that's added later is refused too.
@@ -372,10 +420,11 @@ fn set_up_users(name: Str) -> Customer {
   ((clerk, _), (leaver, leaver_id)) =
     (invited("clerk-{name}", :instructor), invited("left-{name}", :instructor))
 
-  // She hands in one board and has another out.
+  // She hands in one board, has one of its two reports dismissed, and has another board out.
   first = admin.send(Server.boards.list()).size + 1
   add_board(admin, first, [(3, :open_line)])
-  work_on(user, first, [3, 5], "A note from {name}")
+  work_on(user, first, [3, 5, 6], "A note from {name}")
+  admin.send(dismissal_call(admin, first, 6, "Tested, sound"))
   admin.send(Server.boards.set_aside(first, true))
   add_board(admin, first + 1, [(4, :open_earth)])
   _ = sign_out_board(user)

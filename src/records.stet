@@ -63,7 +63,8 @@ pub fn findings_since_repair(db: State, key: MasterKey, number: Int) -> List<Fin
   gathered
 }
 
-// The reports that have been dismissed since a board's last repair, by their findings' id and place.
+// The reports that have been dismissed since a board's last repair, by their findings' id and
+// place.
 pub fn dismissed_reports(db: State, key: MasterKey, number: Int) -> Set<(Text, Place)> {
   rows = db.dismissals.all().under((number, db.repair_count(number))).values()
   dismissals = rows.map(stored => key.open(stored))

@@ -8,6 +8,7 @@ import ../share/circuits { Place, places }
 import ./account { signed_in }
 import ./bench { handing_in, is_turned_away, name_faults, open_board, sign_out_board }
 import ./boards
+import ./dismissing { dismissal_call }
 import ./main { play }
 import ./people { invited }
 import ./planting { add_board, planting_call }
@@ -26,6 +27,7 @@ data ModelBoard {
   faults: List<(Place, FaultKind)> = [],
   holder: Int? = none,
   reports: List<(Int, Place)> = [],
+  undismissed: List<(Int, Place)> = [],
   uses: Int = 0,
   is_set_aside: Bool = false,
   has_history: Bool = false,
@@ -44,6 +46,8 @@ data ModelPerson {
 type Event =
   | flagged
   | repaired
+  | dismissed
+  | flagged_by_a_dismissed_report
   | turned_away
   | second_try
   | passed
@@ -65,6 +69,14 @@ data School { admin: TestClient, class: List<(TestClient, Text)> }
 fn ModelBoard.worn(self) -> List<Place> {
   places.filter(
     place => @reports.any(a => @reports.any(b => a.0 != b.0 and a.1 == place and b.1 == place))
+  )
+}
+
+// The reports on the instructors' lists, by place.
+fn ModelBoard.listed(self) -> List<(Int, Place)> {
+  worn = @worn()
+  (@reports.filter(it => worn.has(it.1)) + @undismissed.filter(it => not worn.has(it.1))).sorted_by(
+    it => it.1
   )
 }
 
@@ -119,7 +131,11 @@ fn Model.hand_in(edit self, apprentice: TestClient, who: Int, i: Int, sheet: Mod
   (faults, met_before) = (copy @boards[i].faults, @people[who].met.size)
   (right, passed_before) = (named.filter(it => faults.has(it)), @people[who].passed.size)
   unplanted = ticks.filter(place => faults.all(fault => fault.0 != place))
-  for place in unplanted { @boards[i].reports.push((who, place)) }
+  for place in unplanted {
+    @boards[i].reports.push((who, place))
+    @boards[i].undismissed.push((who, place))
+  }
+
   for fault in faults {
     @people[who].met.add(fault.1)
     @people[who].stale.push((i, fault))
@@ -134,6 +150,9 @@ fn Model.hand_in(edit self, apprentice: TestClient, who: Int, i: Int, sheet: Mod
   @boards[i].holder = none
   @boards[i].uses += 1
   if @boards[i].status() is :flagged { @events.add(:flagged) }
+  if @boards[i].worn().any(place => @boards[i].undismissed.count(it => it.1 == place) == 1) {
+    @events.add(:flagged_by_a_dismissed_report)
+  }
 
   score = apprentice.send(Server.results.mine())[0].score
   expect score.unplanted == unplanted.size and score.found == ticks.size - unplanted.size
@@ -175,9 +194,19 @@ fn Model.repair(edit self, instructor: TestClient, i: Int, remedy: Remedy) {
   expect is_refused == (@boards[i].holder is not none)
   if is_refused { return }
   @boards[i].reports.clear()
+  @boards[i].undismissed.clear()
   @boards[i].has_history = true
   if remedy is :reset { @boards[i].faults.clear() }
   @events.add(:repaired)
+}
+
+fn Model.dismiss(edit self, instructor: TestClient, i: Int, place: Place) {
+  is_waiting = @boards[i].worn().is_empty() and @boards[i].undismissed.any(it => it.1 == place)
+  is_refused = instructor.send(dismissal_call(instructor, i + 1, place)) fails _
+  expect is_refused == not is_waiting
+  if is_refused { return }
+  @boards[i].undismissed.retain(it => it.1 != place)
+  @events.add(:dismissed)
 }
 
 fn Model.set_aside(edit self, instructor: TestClient, i: Int, is_set_aside: Bool) {
@@ -284,6 +313,28 @@ fn Model.take_step(edit self, edit rng: random.Rng, school: School, step: Int) {
   }
 }
 
+// This comes on top of each step. It has random numbers of its own, so it doesn't crowd out the
+// rest.
+fn Model.try_dismissing(edit self, edit rng: random.Rng, admin: TestClient) {
+  i = rng.below(board_count)
+  if @boards[i].is_removed { return }
+  for place in some_places(edit rng) { @dismiss(admin, i, place) }
+}
+
+fn Model.check_reports(self, admin: TestClient) {
+  reported = admin.send(Server.repairs.reported())
+  for i, board in @boards {
+    suspects = reported.first_where(it => it.number == i + 1)?.suspects else {
+      expect board.listed() == []
+      continue
+    }
+
+    shown = suspects.flat_map(suspect => suspect.reports.map(it => (it.apprentice, suspect.place)))
+    expect shown != []
+      and shown == board.listed().map(((who, place)) => ("apprentice-{who}", place))
+  }
+}
+
 fn Model.check_register(self, admin: TestClient) {
   numbers = List.filled_by(board_count, i => i + 1).filter(it => not @boards[it - 1].is_removed)
   expect flagged(admin) == numbers.filter(it => not @boards[it - 1].worn().is_empty())
@@ -345,7 +396,7 @@ test "the server agrees with a plain model through a term of random lessons" wit
     class = List.filled_by(apprentice_count, i => invited("apprentice-{i}"))
     school = School { admin: signed_in("admin"), class }
     for number in 1..=board_count { add_board(school.admin, number, []) }
-    var rng = random.new(u64(seed))
+    var rng = random.new(u64(seed)), dismissal_rng = random.new(u64(seed + 100))
     var model = Model {
       boards: List.filled(board_count, ModelBoard {}),
       people: List.filled(apprentice_count, ModelPerson {}),
@@ -353,12 +404,14 @@ test "the server agrees with a plain model through a term of random lessons" wit
 
     for step in 0..step_count {
       model.take_step(edit rng, school, step)
+      model.try_dismissing(edit dismissal_rng, school.admin)
       if step == step_count / 2 {
         kill()
         start([])
       }
 
       model.check_register(school.admin)
+      model.check_reports(school.admin)
       model.check_class(school)
     }
 
