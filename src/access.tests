@@ -1,7 +1,7 @@
 import calls { Edit, Seen }
 import test_tabs { wait }
 import server/access_test { Customer }
-import server/scenarios { TestClient, anonymous }
+import server/scenarios { TestClient, anonymous, move_clock }
 import server/two_worlds
 import ../share/circuits { Place }
 import ../share/faults { Fault, FaultKind, Faults }
@@ -190,6 +190,22 @@ test "an apprentice can't tell whether a report was dismissed" with scenarios {
     }
 
     try_instructors_calls(admin, [ann, bo, cy, anonymous()])
+  })
+}
+
+// Ids never go backward, so while the clock is behind, her loan's id shows when the last was made.
+test "her next loan's id doesn't tell when a report was dismissed" with scenarios, test_tabs {
+  play(() => {
+    (admin, ann, bo) = (signed_in("admin"), joined("ann"), joined("bo"))
+    add_board(admin, 1, [(3, :open_line)])
+    earlier = sign_out_board(ann).sheet.loan_id
+    ann.send(handing_in(ann, [8]))
+    wait(10m)
+    admin.send(dismissal_call(admin, 1, 8))
+    move_clock(0s - 15m)
+
+    // An id's first eight characters give its time, to about a minute.
+    expect sign_out_board(bo).sheet.loan_id[..8] == earlier[..8]
   })
 }
 

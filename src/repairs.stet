@@ -154,7 +154,7 @@ export mutation dismiss(
   suspect = current.suspects.first_where(it => it.place == place) else fail calls.invalid(changed)
   report_ids = suspect.reports.map(it => it.id)
   seen.check_unchanged(PlaceReports { number, place, report_ids }, changed)
-  db.add_dismissal(edit tx, number, place, report_ids, note)
+  db.add_dismissal(tx, number, place, report_ids, note)
 }
 
 spec fn shows_the_wear(db: State, shown: Condition) -> Bool {

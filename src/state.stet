@@ -112,8 +112,9 @@ pub data Dismissal {
   at: Moment,
 }
 
-// The board's number, how many repairs it had had, and an id, as for the findings that it's about.
-pub type DismissalKey = (Int, Int, Text)
+// The board's number, how many repairs it had had, and then counting from 1. A new id won't do
+// here, since the id of an apprentice's next loan could show when that was made.
+pub type DismissalKey = (Int, Int, Int)
 
 // The owner of rows that no apprentice may read. No account has this id.
 const instructors = "instructors"
@@ -299,12 +300,14 @@ pub fn State.add_repair(edit self, tx: Tx, number: Int, remedy: Remedy, worn: [P
 
 pub fn State.add_dismissal(
   edit self,
-  edit tx: Tx,
+  tx: Tx,
   number: Int,
   place: Place,
   report_ids: [Text],
   note: Note,
 ) {
   dismissal = Dismissal { place, report_ids, note, instructor_id: tx.user_id, at: tx.now }
-  @dismissals.insert((number, @repair_count(number), tx.new_id()), Private(instructors, dismissal))
+  repair = @repair_count(number)
+  nth = @dismissals.count_under((number, repair)) + 1
+  @dismissals.insert((number, repair, nth), Private(instructors, dismissal))
 }

@@ -111,7 +111,7 @@ test "only an instructor changes a board" {
 
 test "only an instructor dismisses a report, and in her own name" {
   rule = "only an instructor dismisses a report, and in her own name"
-  key = (each(1, 2), 0, Text("new"))
+  key = (each(1, 2), 0, 1)
   expect broken_by("ivy", db => db.dismissals.put(key, dismissal_by("ivy"))) is none
   expect broken_by("ann", db => db.dismissals.put(key, dismissal_by(each("ann", "ivy")))) == rule
   expect broken_by("ivy", db => db.dismissals.put(key, dismissal_by("jo"))) == rule
@@ -119,7 +119,7 @@ test "only an instructor dismisses a report, and in her own name" {
 
 test "a dismissal is never changed" {
   rule = "the history is never changed"
-  key = (1, 0, Text("old"))
+  key = (1, 0, 1)
   var before = sample_state()
   before.dismissals.insert(key, dismissal_by("jo"))
   expect broken_in(before, "ivy", db => db.dismissals.remove(key)) == rule
