@@ -55,7 +55,9 @@ view EntryDetails(entry: Entry, circuit: Circuit) {
       }
     </ul>
     :handed_in(findings) => <Comparison findings={findings}/>
-    :dismissed(dismissal) => if not dismissal.note.is_blank() { <blockquote>{dismissal.note}</blockquote> }
+    :dismissed(dismissal) => if not dismissal.note.is_blank() {
+      <blockquote>{dismissal.note}</blockquote>
+    }
     :repaired(repair) => {
       <ul class="marked-lines">
         for place in repair.worn key place {

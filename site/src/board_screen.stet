@@ -71,7 +71,9 @@ view Reports(condition: Condition, is_out: Bool) {
     }
     <SuspectList condition={condition} on.dismiss={@dismissing = value}/>
   </section>
-  if @dismissing is some(waiting) { <DismissDialog waiting={waiting} on.close={@dismissing = none}/> }
+  if @dismissing is some(waiting) {
+    <DismissDialog waiting={waiting} on.close={@dismissing = none}/>
+  }
 }
 
 view LoanNotice(holder: Holder) {

@@ -30,11 +30,15 @@ view RepairsScreen() at "/repairs" in Shell {
         </p>
       </hgroup>
       <div class="jobs">
-        for condition in @unconfirmed { <Job condition={condition} on.dismiss={@dismissing = value}/> }
+        for condition in @unconfirmed {
+          <Job condition={condition} on.dismiss={@dismissing = value}/>
+        }
       </div>
     </section>
   }
-  if @dismissing is some(waiting) { <DismissDialog waiting={waiting} on.close={@dismissing = none}/> }
+  if @dismissing is some(waiting) {
+    <DismissDialog waiting={waiting} on.close={@dismissing = none}/>
+  }
 }
 
 view Job(condition: Condition, on.dismiss: WaitingPlace) {

@@ -34,7 +34,11 @@ pub view SuspectList(condition: Condition, on.dismiss: WaitingPlace) {
           <button
             class="small"
             aria-label="Dismiss place {suspect.place} on board {condition.number}"
-            on.click={on.dismiss(WaitingPlace { number: condition.number, circuit: condition.circuit, suspect })}
+            on.click={on.dismiss(WaitingPlace {
+              number: condition.number,
+              circuit: condition.circuit,
+              suspect,
+            })}
           >
             "Dismiss"
           </button>
@@ -53,10 +57,14 @@ view ReportLine(report: Report) {
 }
 
 // The screen draws this and not the place's row, which goes if someone else dismisses it first. It
-// shows the reports that it will send, so she has seen them even if the list changed as she pressed.
+// shows the reports that it will send, so she has seen them even if the list changed as she
+// pressed.
 pub view DismissDialog(waiting: WaitingPlace, on.close) {
   (number, place) = (waiting.number, waiting.suspect.place)
-  seen = Seen.of(PlaceReports { number, place, report_ids: waiting.suspect.reports.map(it => it.id) })
+  report_ids = waiting.suspect.reports.map(it => it.id)
+
+  // allow(unchecked-edit): these are the reports that the question shows, and no refresh changes them
+  seen = Seen.of(PlaceReports { number, place, report_ids })
 
   <dialog.Dialog aria-label="Dismiss a report" on.close={on.close()}>
     <form
@@ -74,7 +82,9 @@ pub view DismissDialog(waiting: WaitingPlace, on.close) {
         <strong>{waiting.circuit.place_name(place)}</strong>
         for report in waiting.suspect.reports { <ReportLine report={report}/> }
       </div>
-      <p>"This can't be undone. If another apprentice reports this place, the board will still be listed for repair."</p>
+      <p>
+        "This can't be undone. If another apprentice reports this place, the board will still be listed for repair."
+      </p>
       <label>"Note (optional)" <textarea name="note" rows="2"></textarea></label>
       <footer>
         <button type="button" on.click={on.close()}>"Cancel"</button>
