@@ -5,7 +5,7 @@ import ../share/circuits { Place }
 import ../share/faults { Fault, FaultKind }
 import ../share/ticks { Tick }
 import ./marking { Score }
-import ./state { Attempt, AttemptKey, State }
+import ./state { Attempt, AttemptKey, DismissalKey, State }
 
 pub spec fn inside<T>(row: Private<T>?) -> T? {
   stored = try row
@@ -73,6 +73,26 @@ pub spec fn is_worn(db: State, number: Int, place: Place) -> Bool {
 
 pub spec fn is_flagged(db: State, number: Int) -> Bool {
   any place: Place { is_worn(db, number, place) }
+}
+
+// ## Dismissals
+
+// A dismissal since the board's last repair names this place, and the findings that have this id.
+pub spec fn is_dismissed(db: State, number: Int, id: Str, place: Place) -> Bool {
+  any key: DismissalKey {
+    key.0 == number
+      and key.1 == last_repair(db, number)
+      and inside(db.dismissals.row(key)) is some(dismissal)
+      and dismissal.place == place
+      and dismissal.report_ids.has(id)
+  }
+}
+
+// Instructors are shown a report until it's dismissed, and again once it has helped to flag a
+// board.
+pub spec fn is_listed(db: State, at: AttemptKey, number: Int, place: Place) -> Bool {
+  is_report(db, at, number, place)
+    and (is_worn(db, number, place) or not is_dismissed(db, number, at.2, place))
 }
 
 // ## The choice of board

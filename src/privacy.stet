@@ -7,16 +7,18 @@ import server/backend { Tx, User }
 import server/private_rows { Private }
 import ../share/circuits { Circuit, Place }
 import ../share/faults { FaultKind, Note }
+import ../share/ticks { Tick }
 import ./access { Apprentice }
 import ./account
 import ./bench { Sheet }
+import ./marking { Score }
 import ./meaning
 import ./results
 import ./state { Attempt, AttemptKey, Loan, Location, State }
 
 // The two have the same boards in the same places, and the same name, loan and results for her.
-// They may differ in every planting and repair, in everyone else's loans and findings, and in which
-// boards are set aside.
+// They may differ in every planting, repair and dismissal, in everyone else's loans and findings,
+// and in which boards are set aside.
 spec fn look_alike(id: Str, one: State, other: State) -> Bool {
   look_alike_but_for_results(id, one, other)
     and identical(
@@ -165,6 +167,51 @@ pub proof fn her_next_board_tells_no_holder(id: Str, one: State, other: State, n
   prove every board: Int {
     meaning.suits(one, id, board) == meaning.suits(other, id, board)
   }
+}
+
+// Nor on what has been dismissed.
+pub proof fn her_next_board_tells_no_dismissal(id: Str, one: State, other: State, number: Int) {
+  require identical(other, State { ..one, dismissals: other.dismissals })
+  claim meaning.is_next_for(one, id, number) == meaning.is_next_for(other, id, number)
+
+  prove every board: Int {
+    meaning.is_flagged(one, board) == meaning.is_flagged(other, board)
+  }
+
+  prove every kind: FaultKind {
+    meaning.has_met(one, id, kind) == meaning.has_met(other, id, kind)
+  }
+
+  prove every board: Int {
+    meaning.suits(one, id, board) == meaning.suits(other, id, board)
+  }
+}
+
+// Nor does the score that she gets when she hands in.
+pub proof fn her_score_tells_no_dismissal(
+  id: Str,
+  one: State,
+  other: State,
+  number: Int,
+  ticks: [Tick],
+  score: Score,
+) {
+  require identical(other, State { ..one, dismissals: other.dismissals })
+  claim meaning.is_her_score(one, id, number, ticks, score)
+    == meaning.is_her_score(other, id, number, ticks, score)
+
+  prove every kind: FaultKind {
+    meaning.has_met(one, id, kind) == meaning.has_met(other, id, kind)
+  }
+
+  prove every kind: FaultKind {
+    meaning.has_passed(one, id, kind) == meaning.has_passed(other, id, kind)
+  }
+
+  prove FaultKind.all.filter(kind => meaning.has_met(one, id, kind))
+    == FaultKind.all.filter(kind => meaning.has_met(other, id, kind))
+  prove FaultKind.all.filter(kind => meaning.has_passed(one, id, kind))
+    == FaultKind.all.filter(kind => meaning.has_passed(other, id, kind))
 }
 
 pub fn ticking_tells_nothing(

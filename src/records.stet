@@ -9,7 +9,7 @@ import ./access { MasterKey }
 import ./choosing { Experience, Standing, Status }
 import ./marking { Findings, has_kind, passes }
 import ./meaning
-import ./state { Attempt, AttemptKey, Board, Dismissal, Planting, Repair, State }
+import ./state { Attempt, AttemptKey, Board, Dismissal, DismissalKey, Planting, Repair, State }
 import ./wear
 
 // The faults that are in a board now.
@@ -57,6 +57,8 @@ pub fn findings_since_repair(db: State, key: MasterKey, number: Int) -> List<Fin
     wear.two_agree(result, place) == meaning.is_worn(db, number, place)
   }
 
+  claim are_all_since_repair(db, number, result)
+
   rows = db.attempts.all().under((number, db.repair_count(number))).to_list()
   gathered = rows.map(((at, stored)) => findings(db, key, at, stored))
   proof reports_agree(db, number, gathered)
@@ -66,8 +68,26 @@ pub fn findings_since_repair(db: State, key: MasterKey, number: Int) -> List<Fin
 // The reports that have been dismissed since a board's last repair, by their findings' id and
 // place.
 pub fn dismissed_reports(db: State, key: MasterKey, number: Int) -> Set<(Text, Place)> {
-  rows = db.dismissals.all().under((number, db.repair_count(number))).values()
-  dismissals = rows.map(stored => key.open(stored))
+  claim every id: Text {
+    every place: Place {
+      result.has((id, place)) == meaning.is_dismissed(db, number, id, place)
+    }
+  }
+
+  rows = db.dismissals.all().under((number, db.repair_count(number))).to_list()
+  dismissals = rows.map(((_, stored)) => key.open(stored))
+  proof dismissals_agree(db, number, dismissals)
+  reports_named_in(dismissals)
+}
+
+fn reports_named_in(dismissals: [Dismissal]) -> Set<(Text, Place)> {
+  claim every id: Text {
+    every place: Place {
+      result.has((id, place))
+        == any it in dismissals { it.place == place and it.report_ids.has(id) }
+    }
+  }
+
   Set.of(dismissals.flat_map(it => it.report_ids.map(id => (id, it.place))))
 }
 

@@ -5,31 +5,60 @@ part of records
 spec fn are_saved_at(db: State, at: AttemptKey, findings: Findings) -> Bool {
   db.attempts.row(at)?.owner == findings.apprentice_id
     and findings.number == at.0
+    and findings.id == at.2
     and meaning.inside(db.attempts.row(at)) is some(attempt)
     and findings.ticks == attempt.ticks
     and findings.planted == meaning.faults_in(db, at.0, attempt.planting)
 }
 
-// A list that has just the rows since the last repair shows the same wear as the table does.
-proof fn reports_agree(db: State, number: Int, gathered: [Findings]) {
-  require every findings in gathered {
+pub spec fn are_all_since_repair(db: State, number: Int, gathered: [Findings]) -> Bool {
+  (every findings in gathered {
     any at: AttemptKey {
       meaning.is_since_repair(db, at, number) and are_saved_at(db, at, findings)
     }
-  }
-
-  require every at: AttemptKey {
-    if meaning.is_since_repair(db, at, number) and db.attempts.row(at) is not none {
-      any findings in gathered { are_saved_at(db, at, findings) }
+  })
+    and every at: AttemptKey {
+      if meaning.is_since_repair(db, at, number) and db.attempts.row(at) is not none {
+        any findings in gathered { are_saved_at(db, at, findings) }
+      }
     }
-  }
+}
 
+// A list that has just the rows since the last repair shows the same wear as the table does.
+proof fn reports_agree(db: State, number: Int, gathered: [Findings]) {
+  require are_all_since_repair(db, number, gathered)
   claim every place: Place {
     if wear.two_agree(gathered, place) { meaning.is_worn(db, number, place) }
   }
 
   claim every place: Place {
     if meaning.is_worn(db, number, place) { wear.two_agree(gathered, place) }
+  }
+}
+
+// Likewise for dismissals.
+proof fn dismissals_agree(db: State, number: Int, gathered: [Dismissal]) {
+  require every dismissal in gathered {
+    any at: DismissalKey {
+      at.0 == number
+        and at.1 == meaning.last_repair(db, number)
+        and identical(meaning.inside(db.dismissals.row(at)), some(dismissal))
+    }
+  }
+
+  require every at: DismissalKey {
+    if at.0 == number
+        and at.1 == meaning.last_repair(db, number)
+        and meaning.inside(db.dismissals.row(at)) is some(saved) {
+      any dismissal in gathered { identical(dismissal, saved) }
+    }
+  }
+
+  claim every id: Text {
+    every place: Place {
+      meaning.is_dismissed(db, number, id, place)
+        == any it in gathered { it.place == place and it.report_ids.has(id) }
+    }
   }
 }
 

@@ -5,6 +5,7 @@ import ../share/circuits { Circuit, Place, places }
 import ../share/faults { FaultKind, Note }
 import ../share/ticks { kind_at }
 import ./access
+import ./marking { Findings }
 import ./meaning
 import ./records
 import ./state { AttemptKey, Remedy, State }
@@ -43,31 +44,18 @@ pub data PlaceReports { number: Int, place: Place, report_ids: List<Text> }
 export query condition(staff: Staff, db: State, number: Int) -> Condition {
   claim succeeds == db.boards.has(number)
   claim if succeeds { result.number == number and shows_the_wear(db, result) }
+  claim if succeeds { shows_the_reports(db, result) }
 
   board = access.board(db, staff, number)
   since_repair = records.findings_since_repair(db, access.master_key(staff), number)
   worn = wear.worn_places(since_repair)
   dismissed = records.dismissed_reports(db, access.master_key(staff), number)
-  suspects = places.map(place => Suspect {
-    place,
-    is_worn: worn.has(place),
-    reports: wear.reports_of(since_repair, place)
-      .filter(it => worn.has(place) or not dismissed.has((it.id, place)))
-      .map(it => Report {
-        id: it.id,
-        apprentice: db.name_of(it.apprentice_id),
-        at: it.handed_in,
-        kind: kind_at(it.ticks, place),
-        note: it.note,
-        is_dismissed: dismissed.has((it.id, place)),
-      }),
-  })
+  suspects =
+    places.map(place => suspect_at(db, number, since_repair, dismissed, place, worn.has(place)))
 
-  prove every place in worn { not wear.reports_of(since_repair, place).is_empty() }
+  prove every place: Place { suspects[place - 1].place == place }
   prove every place in worn {
-    suspects[place - 1].place == place
-      and suspects[place - 1].is_worn
-      and not suspects[place - 1].reports.is_empty()
+    suspects[place - 1].is_worn and not suspects[place - 1].reports.is_empty()
   }
 
   Condition {
@@ -82,6 +70,38 @@ export query condition(staff: Staff, db: State, number: Int) -> Condition {
   }
 }
 
+fn suspect_at(
+  db: State,
+  number: Int,
+  since_repair: [Findings],
+  dismissed: Set<(Text, Place)>,
+  place: Place,
+  is_worn: Bool,
+) -> Suspect {
+  proved require records.are_all_since_repair(db, number, since_repair)
+  proved require is_worn == meaning.is_worn(db, number, place)
+  proved require every id: Text {
+    dismissed.has((id, place)) == meaning.is_dismissed(db, number, id, place)
+  }
+
+  claim result.place == place and result.is_worn == is_worn
+  claim has_the_listed_reports(db, number, result)
+  claim if is_worn { not result.reports.is_empty() }
+
+  listed =
+    wear.reports_of(since_repair, place).filter(it => is_worn or not dismissed.has((it.id, place)))
+  reports = listed.map(it => Report {
+    id: it.id,
+    apprentice: db.name_of(it.apprentice_id),
+    at: it.handed_in,
+    kind: kind_at(it.ticks, place),
+    note: it.note,
+    is_dismissed: dismissed.has((it.id, place)),
+  })
+
+  Suspect { place, is_worn, reports }
+}
+
 // Every board that's flagged, or has a report that hasn't been dismissed.
 export query reported(staff: Staff, db: State) -> List<Condition> {
   // A board is listed for repair exactly when it's flagged.
@@ -90,6 +110,17 @@ export query reported(staff: Staff, db: State) -> List<Condition> {
   claim succeeds and every number: Int {
     if db.boards.has(number) and meaning.is_flagged(db, number) {
       any listed in result { listed.number == number and listed.is_flagged }
+    }
+  }
+
+  // The others are those with a report that hasn't been dismissed.
+  claim succeeds
+    and every listed in result { listed.suspects.size > 0 and shows_the_reports(db, listed) }
+  claim succeeds and every at: AttemptKey {
+    every place: Place {
+      if db.boards.has(at.0) and meaning.is_listed(db, at, at.0, place) {
+        any listed in result { listed.number == at.0 }
+      }
     }
   }
 
@@ -143,6 +174,33 @@ export mutation dismiss(
   seen: Seen<PlaceReports>,
   note: Note,
 ) {
+  // It dismisses the reports of that place on that board, and nothing else.
+  claim if succeeds {
+    every at: AttemptKey {
+      every other: Place {
+        if meaning.is_report(old db, at, at.0, other) {
+          meaning.is_dismissed(db, at.0, at.2, other)
+            == (meaning.is_dismissed(old db, at.0, at.2, other)
+              or (at.0 == seen.value.number and other == seen.value.place))
+        }
+      }
+    }
+  }
+
+  // No report leaves the lists unless she saw it.
+  claim every at: AttemptKey {
+    every other: Place {
+      if meaning.is_listed(old db, at, at.0, other) and not meaning.is_listed(db, at, at.0, other) {
+        seen.value.report_ids.has(at.2)
+      }
+    }
+  }
+
+  // It can't take a board off the repair list, and changes no findings, plantings, repairs or
+  // loans.
+  claim if succeeds { not meaning.is_flagged(old db, seen.value.number) }
+  claim identical(db, State { ..old db, dismissals: db.dismissals })
+
   PlaceReports { number, place, .. } = seen.value
   current = condition(staff, db, number)
   if current.is_flagged {
@@ -162,4 +220,31 @@ spec fn shows_the_wear(db: State, shown: Condition) -> Bool {
     meaning.is_worn(db, shown.number, place)
       == any suspect in shown.suspects { suspect.place == place and suspect.is_worn }
   }
+}
+
+// A place is shown exactly when it has a report to list.
+spec fn shows_the_reports(db: State, shown: Condition) -> Bool {
+  (every suspect in shown.suspects {
+    suspect.reports.size > 0 and has_the_listed_reports(db, shown.number, suspect)
+  })
+    and every at: AttemptKey {
+      every place: Place {
+        if meaning.is_listed(db, at, shown.number, place) {
+          any suspect in shown.suspects { suspect.place == place }
+        }
+      }
+    }
+}
+
+spec fn has_the_listed_reports(db: State, number: Int, suspect: Suspect) -> Bool {
+  (every report in suspect.reports {
+    any at: AttemptKey {
+      at.2 == report.id and meaning.is_listed(db, at, number, suspect.place)
+    }
+  })
+    and every at: AttemptKey {
+      if meaning.is_listed(db, at, number, suspect.place) {
+        any report in suspect.reports { report.id == at.2 }
+      }
+    }
 }

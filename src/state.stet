@@ -306,6 +306,16 @@ pub fn State.add_dismissal(
   report_ids: [Text],
   note: Note,
 ) {
+  claim every board: Int {
+    every id: Text {
+      every other: Place {
+        meaning.is_dismissed(self, board, id, other)
+          == (meaning.is_dismissed(old self, board, id, other)
+            or (board == number and other == place and report_ids.has(id)))
+      }
+    }
+  }
+
   dismissal = Dismissal { place, report_ids, note, instructor_id: tx.user_id, at: tx.now }
   repair = @repair_count(number)
   nth = @dismissals.count_under((number, repair)) + 1
