@@ -1,12 +1,16 @@
 // What has to be true of every form. Add each new one here, unless it's for a password.
-import test_tabs { BrowserTab, css, wait }
+import calls { Edit }
+import test_tabs { BrowserTab, css, role, wait }
 import server/scenarios
 import ./account { joined, sign_in_by_form, signed_in }
-import ./bench { work_on }
+import ./bench { name_faults, work_on }
 import ./boards
+import ./dismissing { dismissal_call }
+import ./hidden_pages { Absence, go_away }
+import ./history
 import ./main { play }
-import ./people { invited }
-import ./planting { add_board }
+import ./people { id_of, invited }
+import ./planting { add_board, plant_faults }
 import ./repairs { repair_call }
 import ./sessions { shows_only_the_sign_in }
 
@@ -123,7 +127,65 @@ test "a form is hidden when her session ends, and has all of its entries when sh
     for (field, text) in entries(form) { tab.type(field, text) }
     wait(40m)
     expect shows_only_the_sign_in(tab)
-    sign_in_by_form(tab, if form is :findings { "ann" } else { "admin" }, "a-password")
+    sign_in_by_form(tab, owner(form), "a-password")
     for (field, text) in entries(form) { expect tab.value(field) == text }
+  })
+}
+
+fn owner(form: Form) -> Str {
+  if form is :findings { "ann" } else { "admin" }
+}
+
+// Leaves just the last press to be made.
+fn fill_in(form: Form) -> BrowserTab {
+  tab = open_fields(form)
+  for (field, text) in entries(form) { tab.type(field, text) }
+  if form is :repair { tab.click("Reset it") }
+  if form is :findings { tab.click("Hand in") }
+  tab
+}
+
+table last_press(form: Form) -> Str {
+  :faults            => "Save the faults"
+  :repair            => "Record the repair"
+  :dismissal         => "Dismiss it"
+  :new_board         => "Add the board"
+  :location or :name => "Save"
+  :invitation        => "Invite"
+  :findings          => "Hand it in"
+}
+
+// Does something at another computer that puts the form out of date.
+fn overtake(form: Form) {
+  (ivy, _) = invited("ivy", :instructor)
+  match form {
+    :faults | :repair => plant_faults(ivy, 1, [(4, :earth_fault)])
+    :dismissal => ivy.send(dismissal_call(ivy, 1, 8))
+    :new_board => add_board(ivy, 4321, [])
+    :location => _ = ivy.send(Server.boards.move(1, Edit.of("Bay 1", "Bay 2")))
+    :invitation => _ = invited("zed")
+    :name => {
+      id = id_of(ivy, "admin")
+      _ = signed_in("admin").send(Server.people.rename(id, Edit.of("Admin", "Ada")))
+    }
+    :findings => name_faults(signed_in("ann"), [(8, :loose_joint)])
+  }
+}
+
+test "a form that has been overtaken saves nothing, whether or not it waited behind the sign-in" {
+  set_time_limit(5m)
+  (form, absence) = (each(Form.all), each(Absence.short, Absence.until_signed_out))
+  play(() => {
+    tab = fill_in(form)
+    go_away(tab, owner(form), absence, () => overtake(form))
+    admin = signed_in("admin")
+    boards_before = admin.send(Server.boards.list())
+    history_before = admin.send(Server.history.of_board(1, 10))
+    people_before = admin.send(Server.people.list())
+    tab.click(last_press(form))
+    expect admin.send(Server.boards.list()) == boards_before
+    expect admin.send(Server.history.of_board(1, 10)) == history_before
+    expect admin.send(Server.people.list()) == people_before
+    expect tab.count(role(:alert)) > 0
   })
 }

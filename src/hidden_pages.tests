@@ -1,5 +1,5 @@
 // What a page does while it's hidden, and when she comes back to it.
-import test_tabs { BrowserTab, css, wait }
+import test_tabs { BrowserTab, css, open_tab, wait }
 import server/scenarios
 import ../share/circuits { Place }
 import ./account { joined, sign_in_by_form, signed_in }
@@ -85,5 +85,85 @@ test "a reset that waited behind the sign-in doesn't follow someone else's reset
     sign_in_by_form(tab, "ivy", "a-password")
     tab.click("Record the repair")
     expect repair_count() == 1 and planted_places() == [5] and is_told_of_a_change(tab)
+  })
+}
+
+// A long wait in fewer jumps, for a test that has many cases.
+pub fn idle_for(time: Duration) {
+  scenarios.wait(time - 2m, jumps: 5)
+  wait(2m)
+}
+
+// The ways to leave a page and come back. Only the first never hides it.
+pub type Absence =
+  | short
+  | until_signed_out
+  | two_sessions
+  | signing_in_elsewhere
+  | on_a_bad_network
+  | in_an_outage
+
+pub fn go_away(tab: BrowserTab, name: Str, absence: Absence, meanwhile: fn()) {
+  if absence is :in_an_outage {
+    // Her session goes on, since she uses it in another tab.
+    idle_for(20m)
+    open_tab("/account", browser: name).close()
+    tab.set_network(:offline)
+    idle_for(15m)
+  } else {
+    idle_for(if absence is :short { 15m } else { 35m })
+  }
+
+  meanwhile()
+  match absence {
+    :short => {}
+    :until_signed_out => sign_in_by_form(tab, name, "a-password")
+    :two_sessions => {
+      for password in ["a-wrong-one", "a-password"] { sign_in_by_form(tab, name, password) }
+      idle_for(35m)
+      sign_in_by_form(tab, name, "a-password")
+    }
+    :signing_in_elsewhere => {
+      sign_in_by_form(open_tab("/account", browser: name), name, "a-password")
+    }
+    :on_a_bad_network => {
+      tab.set_network(:lost_request(100_000), only: "/_calls/repairs/")
+      sign_in_by_form(tab, name, "a-password")
+      wait(40s)
+      tab.set_network(:ok)
+    }
+    :in_an_outage => {
+      tab.set_network(:ok)
+      tab.click("Carry on")
+    }
+  }
+
+  wait(40s)
+}
+
+fn replant(place: Place) { plant_faults(signed_in("admin"), 1, [(place, :open_earth)]) }
+
+type Changes = while_she_was_away | before_she_left | both | only_her_own
+
+test "however she was away, a repair is stopped just once, and only for someone else's change" {
+  set_time_limit(5m)
+  (absence, changes) = (each(Absence.all), each(Changes.all))
+  play(() => {
+    tab = ivy_opens("/boards/1", ["ann"])
+    if changes is not :only_her_own { start_repair(tab, "Reset it") }
+    if changes is :before_she_left | :both { replant(4) }
+    go_away(tab, "ivy", absence, () => if changes is :while_she_was_away | :both { replant(5) })
+    if changes is :only_her_own {
+      for target in ["Dismiss place 8 on board 1", "Dismiss it"] { tab.click(target) }
+      start_repair(tab, "Reset it")
+    }
+
+    tab.click("Record the repair")
+    if changes is not :only_her_own {
+      expect repair_count() == 0 and is_told_of_a_change(tab)
+      tab.click("Record the repair")
+    }
+
+    expect repair_count() == 1
   })
 }
