@@ -15,6 +15,7 @@ There are apprentices, instructors and admins. An admin is an instructor who als
 - Instructors see every board, every planted fault and everyone's findings.
 - Someone who isn't signed in sees nothing.
 - A session that has been idle for over 30 minutes reads and changes nothing, and its ending loses no loan, tick or chosen kind.
+- Waiting behind the sign-in never lets a save through that would otherwise be refused as out of date.
 
 **Who does what**
 - Only an admin changes a role.
@@ -98,7 +99,7 @@ There are apprentices, instructors and admins. An admin is an instructor who als
 - An apprentice who is made an instructor while she has a board can't hand it in, unless she is made an apprentice again. An instructor calls it back.
 - A board can be removed until it has been planted or repaired. After that it can only be set aside.
 - A board's history goes by the server's clock, so if that's set back, entries can be listed out of order. The flag doesn't depend on it.
-- A repair is refused once if a name on its reports is corrected, or one of them is dismissed, while she's recording it.
+- A repair is refused once if the board's faults, reports, repairs or location change while she's recording it, even while the page is hidden. Her choice and note stay. A corrected name on a report is such a change, and so is a dismissal.
 - A board's circuit and number can't be changed. Where it's kept can, and apprentices see that.
 - Someone who has been disabled is left off the class list. Her findings stay, and still count toward a flag.
 - Someone who leaves unsaved faults, a repair, a dismissal's note, a new board or an invitation by a link, Back or a reload is asked first, since the page can't put those back. Faults, repairs and dismissals are never kept on the device.

@@ -17,6 +17,8 @@ limits site
   may connect to self
   // That widget says "now" of what has just happened, so the screens use TimeAgo.
   only site/src/time_ago may use relative_time.RelativeTime
+  // That helper misses what changes behind the sign-in, so the screens use decisions.deciding_on.
+  only site/src/decisions may use calls.deciding_on
 
 ui site/
 shared share/  // Both the server and the page may import these files, so anyone can read them.

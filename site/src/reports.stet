@@ -5,6 +5,7 @@ import widgets/dialog
 import widgets/toasts
 import ../../share/circuits { Circuit }
 import ../../src/repairs { Condition, PlaceReports, Report, Suspect }
+import ./decisions
 import ./layout { AskBeforeLeaving }
 import ./marks { Mark, MarkedPlace, Pin }
 import ./words { chosen_kind }
@@ -96,7 +97,7 @@ pub view DismissDialog(waiting: WaitingPlace, on.close) {
 
 pub view RepairButton(condition: Condition) {
   live number = condition.number
-  live decision = calls.deciding_on(condition)
+  live decision = decisions.deciding_on(condition)
   var is_open = false
 
   <button
@@ -113,7 +114,11 @@ pub view RepairButton(condition: Condition) {
         id="repair"
         data-never-store=""
         on.submit={
-          await Server.repairs.record(@decision.seen, form)
+          await Server.repairs.record(@decision.seen, form) catch error {
+            @decision.note_failure(error)
+            fail error
+          }
+
           toasts.show("The repair of board {@number} is recorded.", kind: :success)
           @is_open = false
         }
