@@ -1,5 +1,5 @@
 // What a page does while it's hidden, and when she comes back to it.
-import test_tabs { BrowserTab, css, open_tab, wait }
+import test_tabs { BrowserTab, css, open_tab, role, wait }
 import server/scenarios
 import ../share/circuits { Place }
 import ./account { joined, sign_in_by_form, signed_in }
@@ -9,6 +9,7 @@ import ./main { play }
 import ./people { invited }
 import ./planting { add_board, plant_faults }
 import ./repairs { flagged, repair_call }
+import ./sessions { shows_only_the_sign_in }
 
 with scenarios, test_tabs
 
@@ -165,5 +166,76 @@ test "however she was away, a repair is stopped just once, and only for someone 
     }
 
     expect repair_count() == 1
+  })
+}
+
+// ## What a hidden page shows
+
+fn mentions(tab: BrowserTab, secrets: [Str]) -> Bool {
+  secrets.any(secret => tab.screen().contains(secret))
+}
+
+test "the sign-in names no place that she was planting, and only she gets them back" {
+  set_time_limit(3m)
+  next_person = each("ivy", "ann")
+  play(() => {
+    add_board(signed_in("admin"), 1, [])
+    (tab, _) = (invited("ivy", :instructor).0.open_tab("/boards/1"), joined("ann"))
+    ticks = ["5 Earth bar", "8 Pull switch", "11 Hall switch"]
+    secrets = ["place 5", "place 8", "place 11", "This is required."]
+    tab.click("Plant faults")
+    for target in ticks { tab.click(target) }
+    tab.click("Save the faults")
+    expect secrets.all(secret => mentions(tab, [secret]))
+    wait(40m)
+    expect shows_only_the_sign_in(tab) and not mentions(tab, secrets)
+    sign_in_by_form(tab, next_person, "a-wrong-one")
+    expect tab.is_visible("Those details don't match an account.") and not mentions(tab, secrets)
+
+    sign_in_by_form(tab, next_person, "a-password")
+    if next_person == "ivy" {
+      expect ticks.all(target => tab.is_checked(target))
+      expect tab.texts(css(".field-error")) == List.filled(3, Text("This is required."))
+    } else {
+      expect tab.address() == "/bench" and tab.count(role(:alert)) == 0
+      expect not mentions(tab, secrets)
+    }
+  })
+}
+
+test "the sign-in names no tick that was lost in an outage, and only she is told of them" {
+  set_time_limit(3m)
+  next_person = each("ann", "bo")
+  play(() => {
+    add_board(signed_in("admin"), 1, [(3, :open_line)])
+    (tab, _) = (joined("ann").open_tab("/"), joined("bo"))
+    tab.click("Sign out a board")
+    tab.set_network(:offline)
+    for target in ["3 Junction box", "8 Pull switch"] { tab.click(target) }
+    wait(1m)
+    tab.set_network(:ok)
+    wait(40m)
+    expect shows_only_the_sign_in(tab) and not mentions(tab, ["Junction box", "Pull switch"])
+
+    sign_in_by_form(tab, next_person, "a-password")
+    expect tab.texts(role(:alert)).map(it => Text(it.cut(':').0))
+      == if next_person == "ann" { ["3 Junction box", "8 Pull switch"] } else { [] }
+  })
+}
+
+test "the sign-in doesn't say why her dismissal was refused" {
+  set_time_limit(3m)
+  play(() => {
+    tab = ivy_opens("/repairs", ["ann"])
+    tab.click("Dismiss place 8 on board 1")
+    work_on(joined("bo"), 1, [8])
+    wait(1s)
+    tab.click("Dismiss it")
+    refusal = "Board 1 has been listed for repair since you looked. Look again."
+    expect tab.is_visible(refusal)
+    wait(40m)
+    expect shows_only_the_sign_in(tab) and not mentions(tab, ["oard 1", "lace 8", "Pull switch"])
+    sign_in_by_form(tab, "ivy", "a-password")
+    expect tab.is_visible(refusal)
   })
 }
