@@ -6,7 +6,7 @@ import ./account { joined, sign_in_by_form, signed_in }
 import ./bench { name_faults, work_on }
 import ./boards
 import ./dismissing { dismissal_call }
-import ./hidden_pages { Absence, go_away }
+import ./hidden_pages { Absence, go_away, idle_for }
 import ./history
 import ./main { play }
 import ./people { id_of, invited }
@@ -129,6 +129,18 @@ test "a form is hidden when her session ends, and has all of its entries when sh
     expect shows_only_the_sign_in(tab)
     sign_in_by_form(tab, owner(form), "a-password")
     for (field, text) in entries(form) { expect tab.value(field) == text }
+  })
+}
+
+test "someone else who signs in over a form gets none of its entries, and no message about it" {
+  set_time_limit(3m)
+  form = each(Form.all)
+  play(() => {
+    (tab, _) = (fill_in(form), joined("bo"))
+    idle_for(35m)
+    sign_in_by_form(tab, "bo", "a-password")
+    expect tab.is_visible("Your bench") and tab.count(role(:alert)) == 0
+    expect not entries(form).any(((_, text)) => tab.screen().contains(text))
   })
 }
 

@@ -1,15 +1,15 @@
 // What a page does while it's hidden, and when she comes back to it.
-import test_tabs { BrowserTab, css, open_tab, role, wait }
+import test_tabs { BrowserTab, becomes_true, css, open_tab, role, wait }
 import server/scenarios
 import ../share/circuits { Place }
 import ./account { joined, sign_in_by_form, signed_in }
-import ./bench { work_on }
+import ./bench { sign_out_board, work_on }
 import ./boards
 import ./main { play }
-import ./people { invited }
+import ./people { id_of, invited }
 import ./planting { add_board, plant_faults }
 import ./repairs { flagged, repair_call }
-import ./sessions { shows_only_the_sign_in }
+import ./sessions { shows_only_that_it_was_left_idle, shows_only_the_sign_in }
 
 with scenarios, test_tabs
 
@@ -237,5 +237,81 @@ test "the sign-in doesn't say why her dismissal was refused" {
     expect shows_only_the_sign_in(tab) and not mentions(tab, ["oard 1", "lace 8", "Pull switch"])
     sign_in_by_form(tab, "ivy", "a-password")
     expect tab.is_visible(refusal)
+  })
+}
+
+// Each sort of thing that Stet draws by itself, or above the rest of the page.
+type Message = at_a_field | in_a_form | lost_save | quoted_typing | clash | toast | menu | question
+
+// Brings one up on board 1's page, and returns some of its words.
+fn bring_up(tab: BrowserTab, message: Message) -> Str {
+  match message {
+    :at_a_field => {
+      for target in ["Change the faults", "5 Earth bar", "Save the faults"] { tab.click(target) }
+      "This is required."
+    }
+    :in_a_form => {
+      start_repair(tab, "Fixed it")
+      replant(5)
+      wait(2s)
+      tab.click("Record the repair")
+      "has changed"
+    }
+    :lost_save => {
+      tab.set_network(:offline)
+      tab.click("Set it aside")
+      wait(1m)
+      tab.set_network(:ok)
+      "can't be reached"
+    }
+    :quoted_typing => {
+      start_repair(tab, "Fixed it", "Left the open line at 3 in")
+      _ = sign_out_board(joined("ann"))
+      "Left the open line at 3 in"
+    }
+    :clash => {
+      tab.click("Change the faults")
+      tab.type("How it was done at place 3", "Sleeved")
+      replant(5)
+      wait(2s)
+      tab.click("Save the faults")
+      "Keep mine"
+    }
+    :toast => {
+      start_repair(tab, "Fixed it")
+      tab.click("Record the repair")
+      "is recorded"
+    }
+    :menu => {
+      tab.click("More")
+      "Change where it's kept"
+    }
+    :question => {
+      _ = sign_out_board(joined("ann"))
+      wait(2s)
+      tab.click("Call it back")
+      "ann's ticks"
+    }
+  }
+}
+
+test "a hidden page shows nothing but its cover, whatever was showing before" {
+  set_time_limit(5m)
+  (message, is_cut_off) = (each(Message.all), each(false, true))
+  play(() => {
+    tab = ivy_opens("/boards/1", [])
+    words = bring_up(tab, message)
+    expect becomes_true(2s, () => tab.has_text(css("body"), words))
+    if is_cut_off {
+      tab.set_network(:offline)
+      idle_for(35m)
+      expect shows_only_that_it_was_left_idle(tab)
+    } else {
+      // This ends her session before a toast has gone.
+      admin = signed_in("admin")
+      admin.send(Server.people.set_disabled(id_of(admin, "ivy"), true))
+      expect becomes_true(3s, () => tab.is_visible("Your session has ended."))
+      expect shows_only_the_sign_in(tab)
+    }
   })
 }

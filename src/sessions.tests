@@ -15,8 +15,28 @@ with scenarios, test_tabs
 
 fn asks_for_sign_in(tab: BrowserTab) -> Bool { tab.is_visible("Your session has ended.") }
 
+// All that a page shows, after the line for its address.
+fn all_shown(tab: BrowserTab) -> List<Text> { tab.screen().lines()[1..].map(line => Text(line)) }
+
 pub fn shows_only_the_sign_in(tab: BrowserTab) -> Bool {
-  asks_for_sign_in(tab) and tab.texts(css("h1, h2")) == ["Welcome"]
+  all_shown(tab) == [
+    "(dialog: Sign in again)",
+    "Welcome",
+    `Email <Email: "">`,
+    `Password <Password: "">`,
+    "[Sign in] [Forgot your password?]",
+    "New here? Ask your instructor for an invitation.",
+    "Your session has ended.",
+    "[Continue as a visitor]",
+  ]
+}
+
+pub fn shows_only_that_it_was_left_idle(tab: BrowserTab) -> Bool {
+  all_shown(tab) == [
+    "(dialog: Left idle)",
+    "This page was left idle while it couldn't reach the server, so it has been hidden.",
+    "[Carry on]",
+  ]
 }
 
 test "a session lasts for 30 minutes after its last use, whatever the role, and across a restart" {
