@@ -14,6 +14,8 @@ There are apprentices, instructors and admins. An admin is an instructor who als
 - An apprentice is never told who has another board, and nothing that she is told depends on it.
 - Instructors see every board, every planted fault and everyone's findings.
 - Someone who isn't signed in sees nothing.
+- A hidden page shows nothing but its sign-in, or its notice that it was left idle.
+- Only the person who left a page gets her entries back after it was hidden.
 - A session that has been idle for over 30 minutes reads and changes nothing, and its ending loses no loan, tick or chosen kind.
 - Waiting behind the sign-in never lets a save through that would otherwise be refused as out of date.
 
@@ -42,7 +44,8 @@ There are apprentices, instructors and admins. An admin is an instructor who als
 - Everyone's session ends after 30 minutes without use. Opening a screen or saving something is use. Updates that reach an open page by themselves aren't, and nor is typing that hasn't been saved.
 - An open page then hides what it showed within about a minute, without being touched, and asks for a sign-in. A tick that she makes or a kind that she chooses in that minute is saved when she signs in.
 - A page that can't reach the server hides itself once nobody has clicked on it for 30 minutes, and stays hidden until the server answers.
-- If the same person signs in on that page, whatever she had entered is still there. Anyone else starts at their own first screen, and gets nothing of hers.
+- A hidden page says why a sign-in or "Carry on" failed, and shows no other message.
+- If the same person signs in on that page, whatever she had entered is still there, and so are the messages about what wasn't saved. Anyone else starts at their own first screen, and gets nothing of hers.
 
 **Roles**
 - Every change of role asks first, naming the person and the new role. Cancelling changes nothing. Inviting someone again with another role is a change of role.

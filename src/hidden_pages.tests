@@ -315,3 +315,24 @@ test "a hidden page shows nothing but its cover, whatever was showing before" {
     }
   })
 }
+
+test "a page that's hidden doesn't announce a save that it only then hears of" {
+  set_time_limit(3m)
+  play(() => {
+    admin = signed_in("admin")
+    add_board(admin, 1, [])
+    tab = admin.open_tab("/boards/1")
+    start_repair(tab, "Fixed it")
+    tab.set_network(:lost_reply(1))
+    tab.click("Record the repair")
+    tab.set_network(:offline)
+    idle_for(20m)
+    _ = admin.send(Server.account.me())
+    idle_for(15m)
+    tab.set_network(:ok)
+    for _ in 0..10 {
+      wait(1s)
+      expect shows_only_that_it_was_left_idle(tab)
+    }
+  })
+}

@@ -213,6 +213,7 @@ test "an idle page that can't reach the server is hidden too, and keeps what was
     tab.click("Carry on")
     wait(1m)
     expect tab.texts(css("h1, h2")).is_empty() and tab.has_text(css("dialog"), "left idle")
+    expect tab.has_text(css(".form-error"), "can't be reached")
 
     if outage == "network" { tab.set_network(:ok) } else { start([]) }
     expect becomes_true(1m, () => shows_only_the_sign_in(tab))

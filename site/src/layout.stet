@@ -106,7 +106,8 @@ pub view Field(label: Str, ...input) {<div><label>{label} <input .../></label></
 // a save that leaves by code isn't asked about.
 pub view AskBeforeLeaving(form_id: Str) {
   task ask {
-    run while form_state.is_dirty(form_id)
+    // If this were still asking, the next person would be told that a change may not be saved.
+    run while form_state.is_dirty(form_id) and not sign_in.is_changing_hands
 
     await router.ask_before_leaving("Leave without saving what you've entered?")
   }

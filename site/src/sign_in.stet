@@ -5,6 +5,9 @@ import ../../share/joining { anyone_may_join }
 import ../../src/account
 import ./layout { Field }
 
+// Someone else has signed in over a hidden screen, so the page is about to load afresh.
+pub var is_changing_hands = false
+
 pub view SignInForm() {
   var is_joining = false
 
@@ -18,7 +21,10 @@ pub view SignInForm() {
           await Server.account.sign_in(form)
 
           // If the old session didn't resume, this is someone else, and the address isn't theirs.
-          if Server.session_ended { router.replace("/") }
+          if Server.session_ended {
+            @is_changing_hands = true
+            router.replace("/")
+          }
         }
       >
         <Field label="Email" name="email" type="email" required autocomplete="username"/>

@@ -67,14 +67,15 @@ pub view StrandedNotice() {
   <dialog aria-label="Left idle" class="sign-in-again" on.cancel={}>
     <p>"This page was left idle while it couldn't reach the server, so it has been hidden."</p>
 
-    // Her session may still be going, if she has been using another tab.
-    <button
-      on.click={
+    // Her session may still be going, if she has been using another tab. A form shows its own
+    // failure, where a button's would be hidden with her messages.
+    <form
+      on.submit={
         _ = await Server.account.me()
         @is_stranded = false
       }
     >
-      "Carry on"
-    </button>
+      <button>"Carry on"</button>
+    </form>
   </dialog>
 }
