@@ -1,4 +1,5 @@
 // What a page does while it's hidden, and when she comes back to it.
+import test_server
 import test_tabs { BrowserTab, becomes_true, css, open_tab, role, wait }
 import server/scenarios
 import ../share/circuits { Place }
@@ -334,5 +335,24 @@ test "a page that's hidden doesn't announce a save that it only then hears of" {
       wait(1s)
       expect shows_only_that_it_was_left_idle(tab)
     }
+  })
+}
+
+// ## A page whose calls don't get through
+
+test "an idle page hides when its calls are lost, though the site's address still answers" {
+  set_time_limit(3m)
+  play(() => {
+    admin = signed_in("admin")
+    add_board(admin, 1, [(3, :open_line)])
+    work_on(joined("ann"), 1, [3, 8])
+    tab = admin.open_tab("/boards/1")
+    tab.set_network(:lost_request(test_server.every_time), only: "/_calls/")
+    wait(25m)
+    expect tab.texts(css(".planted li")) == ["Open line 3 · Junction box"]
+    wait(10m)
+    expect shows_only_that_it_was_left_idle(tab)
+    tab.set_network(:ok)
+    expect becomes_true(1m, () => shows_only_the_sign_in(tab))
   })
 }
