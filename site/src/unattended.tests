@@ -8,12 +8,20 @@ fn answer(status: Int, content_type: Str, body: Str) -> TestResponse {
   response
 }
 
-// The real server answers until there's something in its way.
-type Network { in_the_way: TestResponse? = none }
+type Blocked = everything | calls | posts
+
+// The real server answers, unless something is in the way of the requests that are `blocked`.
+type Network { in_the_way: TestResponse? = none, blocked: Blocked = :everything }
 
 Network is Server {
   fn handle(edit self, request: TestRequest) -> TestResponse? {
-    if @in_the_way is some(response) { return copy response }
+    is_blocked = match @blocked {
+      :everything => true
+      :calls => request.path.starts_with("/_calls/")
+      :posts => request.method == "POST"
+    }
+
+    if is_blocked and @in_the_way is some(response) { return copy response }
     if request.path.starts_with("/_calls/account/me") {
       return answer(200, "application/json", `{"name": "Ann", "role": "apprentice"}`)
     }
@@ -30,4 +38,35 @@ test "an idle page hides while a Wi-Fi sign-in answers every request"
   expect tab.is_visible("Log out")
   wait(10m)
   expect not tab.is_visible("Log out") and tab.has_text(css("dialog"), "left idle")
+}
+
+test "an idle page shows while the real server answers, and is hidden while anything else does"
+    with test_tabs, Server = Network {} {
+  set_time_limit(3m)
+  blocked = each(Blocked.all)
+  response = each(
+    answer(200, "text/html", "<h1>Down for maintenance</h1>"),
+    answer(200, "text/plain", "ok"),
+    answer(200, "application/json", `{"status": "ok"}`),
+    answer(200, "application/json", "null"),
+    answer(403, "text/html", "<h1>Blocked</h1>"),
+    answer(502, "text/html", "<h1>Bad gateway</h1>"),
+    answer(200, "text/html", "").after(24h),
+  )
+
+  tab = open_tab("/guide")
+  wait(31m)
+  expect tab.is_visible("Log out")
+  Server.blocked = blocked
+  Server.in_the_way = response
+  wait(2m)
+  expect tab.has_text(css("dialog"), "left idle")
+  tab.click("Carry on")
+  wait(1m)
+  expect not tab.is_visible("Log out")
+
+  Server.in_the_way = none
+  wait(1m)
+  tab.click("Carry on")
+  expect tab.is_visible("Log out")
 }
