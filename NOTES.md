@@ -43,7 +43,8 @@ There are apprentices, instructors and admins. An admin is an instructor who als
 **Sessions**
 - Everyone's session ends after 30 minutes without use. Opening a screen or saving something is use. Updates that reach an open page by themselves aren't, and nor is typing that hasn't been saved.
 - An open page then hides what it showed within about a minute, without being touched, and asks for a sign-in. A tick that she makes or a kind that she chooses in that minute is saved when she signs in.
-- A page that can't reach the server hides itself once nobody has clicked on it for 30 minutes, and stays hidden until the server answers.
+- A page whose calls don't reach the server hides itself once nobody has clicked on it for 30 minutes, even if the site's address answers, or something else answers in its place. It stays hidden until the real server answers.
+- An idle tab stays open while she works in another, so long as its calls get through.
 - A hidden page says why a sign-in or "Carry on" failed, and shows no other message.
 - If the same person signs in on that page, whatever she had entered is still there, and so are the messages about what wasn't saved. Anyone else starts at their own first screen, and gets nothing of hers.
 

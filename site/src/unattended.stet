@@ -1,16 +1,13 @@
 // The server ends an idle session, and a page that follows changes hears of it and hides its
 // screen. This looks after the pages that wouldn't hear.
+import json { Json }
 import tab
+import web
 import ../../share/sessions { idle_limit }
 import ../../src/account
 
 // Nobody has used the page for as long as a session lasts, and it can't ask the server.
 pub var is_stranded = false
-
-// Unlike a query, this doesn't count as use.
-port Health at "/" {
-  check() -> Text at "GET /healthz"
-}
 
 pub view WatchForIdleness() {
   // A tab that's behind another doesn't follow changes. A refresh doesn't count as use.
@@ -55,10 +52,27 @@ fn wait_until_idle_and_cut_off() {
   // One long sleep wouldn't count the time that the computer spends asleep.
   deadline = Clock.now() + idle_limit
   while Clock.now() < deadline { await sleep(30s) }
-  loop {
-    _ = await Health.check() catch _ { return }
-    await sleep(30s)
+  while await is_session_confirmed() { await sleep(30s) }
+}
+
+// Something else may answer in the server's place, so a reply only counts if it has these.
+data Account { name: Text, role: Text }
+Account is Json
+
+// This is `Server.account.me()`, sent by hand so that it can say that it doesn't count as use.
+fn is_session_confirmed() -> Bool {
+  request = web.Request {
+    method: "POST",
+    body: :bytes("application/json", `{}`),
+    effect: :reads,
+    is_unattended: true,
   }
+
+  :response(reply) = await web.send("/_calls/account/me", request) else return false
+
+  // Her session has ended. The page should soon hear that for itself, and offer a sign-in.
+  if reply.status == 401 { await sleep(1m) }
+  json.try_decode<Account>(reply.lossy_text()) is not none
 }
 
 // Only the server's answer takes this away. It has no sign-in form, since that needs the server
