@@ -356,3 +356,32 @@ test "an idle page hides when its calls are lost, though the site's address stil
     expect becomes_true(1m, () => shows_only_the_sign_in(tab))
   })
 }
+
+// ## Escape
+
+test "a repair and a dismissal keep their entries through ten presses of Escape at the sign-in" {
+  set_time_limit(3m)
+  is_repair = each(true, false)
+  play(() => {
+    tab = ivy_opens("/boards/1", ["ann"])
+    if is_repair {
+      start_repair(tab, "Fixed it", "Loose cord at 8")
+    } else {
+      tab.click("Dismiss place 8 on board 1")
+      tab.type(css("textarea"), "Loose cord at 8")
+    }
+
+    idle_for(35m)
+    for _ in 0..10 {
+      tab.press("escape")
+      expect shows_only_the_sign_in(tab)
+    }
+
+    sign_in_by_form(tab, "ivy", "a-password")
+    expect tab.value(css("textarea")) == "Loose cord at 8"
+    if is_repair { expect tab.is_checked("Fixed it") }
+    tab.click(if is_repair { "Record the repair" } else { "Dismiss it" })
+    expect tab.count(css("dialog[open]")) == 0 and tab.has_text(css("main"), "Loose cord at 8")
+    expect repair_count() == if is_repair { 1 } else { 0 }
+  })
+}
