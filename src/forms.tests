@@ -1,6 +1,6 @@
 // What has to be true of every form. Add each new one here, unless it's for a password.
 import calls { Edit }
-import test_tabs { BrowserTab, css, role, wait }
+import test_tabs { BrowserTab, becomes_true, css, role, wait }
 import server/scenarios
 import ./account { joined, sign_in_by_form, signed_in }
 import ./bench { name_faults, work_on }
@@ -12,7 +12,7 @@ import ./main { play }
 import ./people { id_of, invited }
 import ./planting { add_board, plant_faults }
 import ./repairs { repair_call }
-import ./sessions { shows_only_the_sign_in }
+import ./sessions { shows_only_that_it_was_left_idle, shows_only_the_sign_in }
 
 with scenarios, test_tabs
 
@@ -199,5 +199,33 @@ test "a form that has been overtaken saves nothing, whether or not it waited beh
     expect admin.send(Server.history.of_board(1, 10)) == history_before
     expect admin.send(Server.people.list()) == people_before
     expect tab.count(role(:alert)) > 0
+  })
+}
+
+test "Escape does nothing while a form is hidden, and closes its dialog once it's showing again" {
+  set_time_limit(5m)
+  (form, is_cut_off) = (each(Form.all), each(false, true))
+  play(() => {
+    tab = fill_in(form)
+    if is_cut_off { tab.set_network(:offline) }
+    idle_for(35m)
+    for key in ["escape", "shift+escape", "ctrl+escape", "alt+escape"] {
+      for _ in 0..5 {
+        tab.press(key)
+        expect if is_cut_off {
+          shows_only_that_it_was_left_idle(tab)
+        } else {
+          shows_only_the_sign_in(tab)
+        }
+      }
+    }
+
+    tab.set_network(:ok)
+    expect becomes_true(1m, () => shows_only_the_sign_in(tab))
+    sign_in_by_form(tab, owner(form), "a-password")
+    for (field, text) in entries(form) { expect tab.value(field) == text }
+    expect tab.is_visible(last_press(form))
+    tab.press("escape")
+    expect tab.count(css("dialog[open]")) == 0
   })
 }
