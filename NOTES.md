@@ -46,6 +46,7 @@ There are apprentices, instructors and admins. An admin is an instructor who als
 - A page whose calls don't reach the server hides itself once nobody has clicked on it for 30 minutes, even if the site's address answers, or something else answers in its place. It stays hidden until the real server answers.
 - An idle tab stays open while she works in another, so long as its calls get through.
 - A hidden page says why a sign-in or "Carry on" failed, and shows no other message.
+- Escape does nothing on a hidden page, however often it's pressed.
 - If the same person signs in on that page, whatever she had entered is still there, and so are the messages about what wasn't saved. Anyone else starts at their own first screen, and gets nothing of hers.
 
 **Roles**

@@ -15,6 +15,13 @@ import ./unattended { StrandedNotice, WatchForIdleness }
 pub view Layout(children: view()) {
   live is_hidden = Server.session_ended or unattended.is_stranded
 
+  // A dialog can only refuse to close twice. After that, a browser closes those behind it too.
+  task ignore_escape {
+    run while @is_hidden
+
+    loop { _ = await Window.wait_for_input(takes_escape: true) }
+  }
+
   <title>"Practice boards"</title>
   if Server.session_ended { <SignInAgain/> } else if unattended.is_stranded { <StrandedNotice/> }
 
