@@ -1,9 +1,10 @@
 // These start the server as README.md tells a school to.
 import calls
-import server/scenarios { checkpoint, mail_relay_address }
-import ./account { signed_in }
+import server/scenarios { anonymous, checkpoint, last_as_reply, mail_relay_address }
+import ./account { mailed_code, signed_in }
 import ./main
 import ./people
+import ./reset
 
 with scenarios
 
@@ -49,5 +50,32 @@ test "a school that would only log its links can't invite anyone, and no link is
       and e.message == "This site can't send email yet."
     scenarios.wait(1m)
     expect not since.was_logged("/reset#")
+  })
+}
+
+// The indented lines, which are there to be copied.
+fn school_settings() -> List<Text> {
+  advice().lines().filter_map(line => line.strip_prefix("    ").map(it => Text(it)))
+}
+
+fn school_setting(name: Str) -> Text {
+  school_settings().filter_map(line => line.strip_prefix("{name}=").map(it => Text(it))).first()
+    else panic("README.md gives a school no {name}")
+}
+
+test "with README.md's settings as they're written, an invitation arrives and its link works" {
+  site_url = school_setting("SITE_URL")
+  settings = school_settings().map(in_a_scene)
+  scenarios.run(main.main, settings: settings.map(it => it[..]), () => {
+    visitor = anonymous().with_header("host", site_url.cut_text("://").1 else "")
+    signing_in =
+      Server.account.sign_in(school_setting("ADMIN_EMAIL"), school_setting("ADMIN_PASSWORD"))
+    (admin, since) = (visitor.with_login(visitor.post_call(signing_in)), checkpoint())
+    admin.send(invite_ann())
+    code = mailed_code("ann", since)
+    mail = last_as_reply(since.outgoing_calls("MAIL ann@example.com"))
+    expect mail.body.starts_with("{site_url}/reset#{code}")
+    visitor.send(Server.reset.set_password(code, "a-password"))
+    visitor.send(Server.account.sign_in("ann@example.com", "a-password"))
   })
 }
