@@ -1,7 +1,7 @@
 # Notes
 
 ## Open questions about the spec
-- **Should a dismissed report still count toward a flag?** Today it does. SPEC.md flags a board exactly when two different apprentices report the same unplanted fault since its last repair, and a dismissal isn't a repair. So if Ann's report of place 8 is dismissed and Bo then reports 8, the board is flagged, even though an instructor found that place sound in between. To have Bo's report wait for a second opinion instead, that rule in SPEC.md has to change.
+None.
 
 ## Rules that always hold
 There are apprentices, instructors and admins. An admin is an instructor who also gives out roles.
