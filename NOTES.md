@@ -15,7 +15,7 @@ There are apprentices, instructors and admins. An admin is an instructor who als
 - Instructors see every board, every planted fault and everyone's findings.
 - Someone who isn't signed in sees nothing.
 - A hidden page shows nothing but its sign-in, or its notice that it was left idle.
-- Only the person who left a page gets her entries back after it was hidden.
+- Only the account that left a page gets its entries back after it was hidden.
 - A session that has been idle for over 30 minutes reads and changes nothing, and its ending loses no loan, tick or chosen kind.
 - Waiting behind the sign-in never lets a save through that would otherwise be refused as out of date.
 
@@ -43,11 +43,11 @@ There are apprentices, instructors and admins. An admin is an instructor who als
 **Sessions**
 - Everyone's session ends after 30 minutes without use. Opening a screen or saving something is use. Updates that reach an open page by themselves aren't, and nor is typing that hasn't been saved.
 - An open page then hides what it showed within about a minute, without being touched, and asks for a sign-in. A tick that she makes or a kind that she chooses in that minute is saved when she signs in.
-- A page whose calls don't reach the server hides itself once nobody has clicked on it for 30 minutes, even if the site's address answers, or something else answers in its place. It stays hidden until the real server answers.
+- A page whose calls don't reach the server hides itself once nobody has clicked on it for 30 minutes, even if the site's address answers, or something else answers in its place. It stays hidden until the real server answers. If her session is then still going, as when she has used another tab, "Carry on" shows the page with no password.
 - An idle tab stays open while she works in another, so long as its calls get through.
 - A hidden page says why a sign-in or "Carry on" failed, and shows no other message.
 - Escape does nothing on a hidden page, however often it's pressed.
-- If the same person signs in on that page, whatever she had entered is still there, and so are the messages about what wasn't saved. Anyone else starts at their own first screen, and gets nothing of hers.
+- If the same person signs in on that page, whatever she had entered is still there, and so are the messages about what wasn't saved. Anyone else starts at their own first screen, and gets nothing of hers. If they sign in from another tab instead, this one may say that a change by the previous account may not have been saved.
 
 **Roles**
 - Every change of role asks first, naming the person and the new role. Cancelling changes nothing. Inviting someone again with another role is a change of role.
