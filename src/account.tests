@@ -3,7 +3,9 @@ import test_tabs { BrowserTab, open_tab }
 import server/scenarios {
   Checkpoint, Reply, TestClient, anonymous, as_user, becomes_true, checkpoint, last_as_reply,
 }
+import ./bench { work_on }
 import ./main { play }
+import ./planting { add_board }
 import ./people { invited }
 
 // `Server.FILE.NAME(…)` makes the call that the page would. A client's `send` sends it and returns
@@ -68,6 +70,33 @@ test "signing in takes the right password, which its owner can change" with scen
     tab.type("New password", "another-password")
     tab.click("Change password")
     expect tab.is_visible("Your password has been changed.")
+  })
+}
+
+test "logging out leaves only the sign-in, even after Back or at a board's address"
+    with scenarios, test_tabs {
+  play(() => {
+    admin = signed_in("admin")
+    add_board(admin, 1, [(3, :open_line)])
+    work_on(joined("ann"), 1, [3, 8])
+    tab = admin.open_tab("/boards")
+    tab.click("Board 1")
+    secrets = ["Open line", "ann"]
+    expect secrets.all(secret => tab.screen().contains(secret))
+    for step in 0..3 {
+      match step {
+        0 => tab.click("Log out")
+        1 => tab.back()
+        else => tab.visit("/boards/1")
+      }
+
+      expect tab.is_visible("Sign in") and not tab.is_visible("Create an account")
+      expect tab.is_visible("New here? Ask your instructor for an invitation.")
+      expect not secrets.any(secret => tab.screen().contains(secret))
+    }
+
+    sign_in_by_form(tab, "admin", "a-password")
+    expect tab.address() == "/boards/1"
   })
 }
 

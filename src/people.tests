@@ -1,6 +1,9 @@
 import test_tabs { BrowserTab, css, open_tab }
 import server/scenarios { TestClient, anonymous, checkpoint }
-import ./account { mailed_code, signed_in }
+import ./account { joined, mailed_code, sign_in_by_form, signed_in }
+import ./bench { handing_in, is_turned_away, sign_out_board }
+import ./planting { add_board }
+import ./results { ticked_places }
 import ./main { play }
 import ./people
 import ./reset
@@ -40,6 +43,71 @@ test "an admin invites an instructor, demotes them, and disables them" with scen
     office.click("Change ann@example.com")
     office.click("Disable")
     expect ann.send(Server.people.list()) fails e and e.kind is :signed_out
+  })
+}
+
+fn names_listed(tab: BrowserTab) -> List<Text> { tab.texts(css("tbody tr > :first-child")) }
+
+// Returns the code in her mailed link.
+fn invite_ann(office: BrowserTab) -> Text {
+  since = checkpoint()
+  office.click("Invite someone")
+  office.type("Their name", "ann")
+  office.type("Their email", "ann@example.com")
+  office.click("Invite")
+  mailed_code("ann", since)
+}
+
+fn choose_password(code: Str) -> BrowserTab {
+  tab = open_tab("/reset#{code}")
+  tab.type("Password", "a-password")
+  tab.click("Set password")
+  tab
+}
+
+test "withdrawing an invitation ends its link, and frees its address" with scenarios, test_tabs {
+  play(() => {
+    office = signed_in("admin").open_tab("/people")
+    first_code = invite_ann(office)
+    expect names_listed(office) == ["Admin", "ann Invited"]
+    for target in ["Change ann@example.com", "Withdraw the invitation"] { office.click(target) }
+    expect names_listed(office) == ["Admin"]
+    refused = choose_password(first_code)
+    expect refused.texts(css("[role=alert]")) == ["This link has been used or has expired."]
+      and not refused.is_visible("Sign in with it")
+    expect anonymous().send(Server.account.sign_in("ann@example.com", "a-password")) fails _
+    refused.close()
+
+    tab = choose_password(invite_ann(office))
+    tab.click("Sign in with it")
+    sign_in_by_form(tab, "ann", "a-password")
+    expect tab.is_visible("Your bench")
+  })
+}
+
+test "a disabled apprentice keeps her board, and finds her ticks once she's enabled"
+    with scenarios, test_tabs {
+  play(() => {
+    (admin, ann) = (signed_in("admin"), joined("ann"))
+    add_board(admin, 1, [(3, :open_line)])
+    _ = sign_out_board(ann)
+    _ = handing_in(ann, [3, 8])
+    office = admin.open_tab("/people")
+    for target in ["Change ann@example.com", "Disable"] { office.click(target) }
+    expect names_listed(office) == ["Admin", "ann Disabled"]
+    tab = open_tab("/")
+    sign_in_by_form(tab, "ann", "a-password")
+    expect tab.texts(css("[role=alert]")) == ["That account has been disabled."]
+      and not tab.is_visible("Log out")
+    office.click("Apprentices")
+    expect office.is_visible("There are no apprentices yet. Invite them under People.")
+    expect admin.send(Server.boards.details(1)).holder?.name == "ann"
+    expect is_turned_away(joined("bo"))
+
+    for target in ["People", "Change ann@example.com", "Enable"] { office.click(target) }
+    sign_in_by_form(tab, "ann", "a-password")
+    expect tab.is_visible("You have board 1")
+    expect ticked_places(tab) == ["3 Junction box", "8 Pull switch"]
   })
 }
 

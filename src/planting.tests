@@ -3,7 +3,7 @@ import server/scenarios { TestClient }
 import ../share/circuits { Place, places }
 import ../share/faults { Fault, FaultKind }
 import ./account { joined, signed_in }
-import ./bench { sign_out_board }
+import ./bench { is_turned_away, sign_out_board }
 import ./boards
 import ./main { play }
 import ./repairs
@@ -145,5 +145,19 @@ test "she can still leave faults unsaved, and isn't asked after a save or a Canc
     expect tab.address() == if way_out == "Boards" { "/boards" } else { "/boards/7" }
     tab.click("Apprentices")
     expect tab.browser_messages().size == if way_out == "Boards" { 1 } else { 0 }
+  })
+}
+
+test "she sets a board aside while she works on its faults, and then returns it to use" {
+  play(() => {
+    (admin, ann) = (signed_in("admin"), joined("ann"))
+    add_board(admin, 1, [(3, :open_line)])
+    tab = admin.open_tab("/boards/1/faults")
+    notice = "An apprentice could be given this board while you're working on it."
+    expect tab.is_visible(notice)
+    tab.click("Set it aside")
+    expect not tab.is_visible(notice) and is_turned_away(ann)
+    for target in ["Cancel", "Return it to use"] { tab.click(target) }
+    expect sign_out_board(ann).number == 1
   })
 }

@@ -89,6 +89,37 @@ test "the ticks that weren't planted sort as numbers, with the dashes last" {
   })
 }
 
+test "the list sorts by what each is doing now, and not by which board she has" {
+  play(() => {
+    admin = signed_in("admin")
+    add_board(admin, 1, all_ten)
+    diagnose(joined("ed"), 1, all_ten)
+    flo = joined("flo")
+    work_on(flo, 1, [])
+    (ann, bo, cy) = (joined("ann"), joined("bo"), joined("cy"))
+    expect sign_out_board(bo).number == 1
+    for (number, apprentice) in [(2, cy), (10, ann)] {
+      add_board(admin, number, [(3, :open_line)])
+      expect sign_out_board(apprentice).number == number
+    }
+
+    add_board(admin, 11, [(3, :open_line)])
+    work_on(flo, 11, [])
+    _ = joined("di")
+    tab = admin.open_tab("/apprentices")
+    (stuck, free, finished) = ("flo No board suits", "di Can take a board", "ed Passed every kind")
+    working = "ann Has board 10, bo Has board 1, cy Has board 2"
+    for order in [[stuck, working, free, finished], [finished, free, working, stuck]] {
+      tab.click(css("th button", showing: "Now"))
+      cells = tab.texts(css("tbody tr > :not(:has(.tiles))"))
+      expect cells.chunks(7).map(row => "{row[0]} {row[1]}").join(", ") == order.join(", ")
+    }
+
+    tab.click("Has board 10")
+    expect tab.address() == "/boards/10"
+  })
+}
+
 test "each kind is the best that she has done, with its own mark, and the kinds passed sort" {
   play(() => {
     (admin, ann) = (signed_in("admin"), joined("ann"))

@@ -1,10 +1,11 @@
 import tasks
-import test_tabs { becomes_true, css }
+import test_tabs { becomes_true, css, wait }
 import server/scenarios { TestClient }
 import ./account { joined, signed_in }
 import ./bench { diagnose, is_turned_away, sign_out_board, work_on }
 import ./boards
 import ./main { play }
+import ./people { invited }
 import ./planting { add_board, plant_faults }
 
 with scenarios
@@ -179,5 +180,53 @@ test "the flag goes by place whatever was named, and a second try waits for the 
     expect is_turned_away(di)
     admin.send(repair_call(admin, 1, :fixed))
     expect sign_out_board(di).number == 1
+  })
+}
+
+test "a disabled apprentice's report still counts toward a flag" with test_tabs {
+  play(() => {
+    (admin, (ann, ann_id)) = (signed_in("admin"), invited("ann"))
+    add_board(admin, 1, [(3, :open_line)])
+    work_on(ann, 1, [8])
+    admin.send(Server.people.set_disabled(ann_id, true))
+    work_on(joined("bo"), 1, [8])
+    tab = admin.open_tab("/repairs")
+    expect tab.texts(css(".flagged h2")) == ["Board 1"]
+    expect tab.texts(css(".flagged li"))
+      == ["8 · Pull switch ann, Mar 1, 2027 · Not sure bo, Mar 1, 2027 · Not sure"]
+  })
+}
+
+test "a repair is stopped once for a flag that came before she opened the form" with test_tabs {
+  play(() => {
+    admin = signed_in("admin")
+    add_board(admin, 1, [(3, :open_line)])
+    work_on(joined("ann"), 1, [8])
+    tab = invited("ivy", :instructor).0.open_tab("/boards/1")
+    work_on(joined("bo"), 1, [8])
+    wait(1m)
+    for target in ["Record a repair of board 1", "Fixed it", "Record the repair"] {
+      tab.click(target)
+    }
+
+    expect tab.has_text(css(".form-error"), "has changed") and flagged(admin) == [1]
+    tab.click("Record the repair")
+    expect flagged(admin) == [] and admin.send(Server.repairs.condition(1)).repair_count == 1
+  })
+}
+
+test "her form on Repairs closes if someone else repairs the board first" with test_tabs {
+  play(() => {
+    admin = signed_in("admin")
+    add_board(admin, 1, [(3, :open_line)])
+    for name in ["ann", "bo"] { work_on(joined(name), 1, [8]) }
+    tab = invited("ivy", :instructor).0.open_tab("/repairs")
+    for target in ["Record a repair of board 1", "Reset it"] { tab.click(target) }
+    admin.send(repair_call(admin, 1, :fixed))
+    expect becomes_true(1m, () => tab.count(css("dialog[open]")) == 0)
+    expect tab.is_visible("No board needs repair.")
+    expect admin.send(Server.repairs.condition(1)).repair_count == 1
+    expect admin.send(Server.boards.details(1)).faults.map(it => (it.place, it.kind))
+      == [(3, :open_line)]
   })
 }

@@ -1,11 +1,13 @@
 // An apprentice's screens, from signing out a board to reading her result.
 import test_tabs { BrowserTab, css, wait }
-import server/scenarios
+import server/scenarios { move_clock }
 import ../share/circuits { Place }
 import ../share/faults { FaultKind }
 import ./account { joined, signed_in }
 import ./bench { handing_in, name_faults, open_board, sign_out_board, work_on }
 import ./main { play }
+import ./people { invited }
+import ./progress
 import ./planting { add_board, all_ten }
 
 with scenarios, test_tabs
@@ -62,6 +64,20 @@ test "she signs out a board, ticks it, hands it in, and is given counts" {
   })
 }
 
+test "her result says how long she took, in minutes up to two hours" {
+  (time, words) = each((30s, "under a minute"), (119m, "119 min"), (150m, "2h 30m"))
+  play(() => {
+    add_board(signed_in("admin"), 1, [(3, :open_line)])
+    ann = joined("ann")
+    _ = sign_out_board(ann)
+    wait(time)
+    returned = if time > 30m { signed_in("ann") } else { ann }
+    tab = returned.open_tab("/")
+    for target in ["Hand in", "Hand it in"] { tab.click(target) }
+    expect tab.texts(css("hgroup p"))[0].ends_with("took {words}")
+  })
+}
+
 test "her results are listed newest first, and are only hers" {
   play(() => {
     (admin, ann, bo) = (signed_in("admin"), joined("ann"), joined("bo"))
@@ -78,6 +94,21 @@ test "her results are listed newest first, and are only hers" {
     expect tab.is_visible("You've passed 0 and met 3 of the 10 kinds of fault.")
     tab.visit("/results/{bo.send(Server.results.mine())[0].id}")
     expect tab.is_visible("You have no such result.")
+  })
+}
+
+test "her newest result is first, for her and for instructors, even if the clock was set back" {
+  play(() => {
+    (admin, (ann, ann_id)) = (signed_in("admin"), invited("ann"))
+    for number in [2, 1, 3] {
+      add_board(admin, number, [(3, :open_line)])
+      work_on(ann, number, [])
+      move_clock(0s - 5m)
+    }
+
+    expect ann.send(Server.results.mine()).map(it => it.number) == [3, 1, 2]
+    record = admin.send(Server.progress.of_apprentice(ann_id))
+    expect record.findings.map(it => it.number) == [3, 1, 2]
   })
 }
 
