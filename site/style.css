@@ -37,14 +37,6 @@ blockquote { margin: 0; padding: 0.1rem 0 0.1rem 0.75rem; border-inline-start: 3
 .doorway .brand { display: flex; align-items: center; gap: 0.6rem; color: var(--foreground); font-size: 1.5rem; font-weight: 700 }
 .doorway h1 { font-size: 1.25rem }
 .sign-in { width: 100%; max-width: 24rem; margin-inline: auto }
-/* A browser shows an open dialog even if what's round it is hidden. */
-.signed-out, .signed-out dialog { visibility: hidden }
-/* Stet moves her messages and toasts into whichever dialog is on top. */
-.sign-in-again #notices, .sign-in-again .toasts { display: none }
-.sign-in-again { width: 26rem; border: 0; background: none; box-shadow: none }
-.sign-in-again[open] { display: grid; gap: 1rem }
-.sign-in-again > .row { order: -1 }
-.sign-in-again::backdrop { background: var(--background) }
 fieldset[name=code] { display: contents }
 
 /* A board's drawing, with what's known about it alongside. */

@@ -9,7 +9,8 @@ import ../../src/repairs { Condition }
 import ./board_history { BoardHistory }
 import ./board_status { StatusBadge }
 import ./drawing { BoardDrawing }
-import ./layout { Field, Shell }
+import ./field { Field }
+import ./layout { Shell }
 import ./marks { Legend, Pin, mark_all }
 import ./reports { DismissDialog, RepairButton, SuspectList, WaitingPlace, suspect_marks }
 import ./time_ago { TimeAgo }

@@ -8,7 +8,8 @@ import ../../share/faults { FaultKind }
 import ../../src/boards { BoardDetails }
 import ../../src/choosing { Status }
 import ./board_status { StatusBadge, status_label }
-import ./layout { AskBeforeLeaving, Field, Shell }
+import ./field { Field }
+import ./layout { AskBeforeLeaving, Shell }
 import ./time_ago { TimeAgo }
 import ./words { circuit_and_location }
 

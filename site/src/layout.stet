@@ -8,33 +8,17 @@ import widgets/toasts
 import widgets/tooltips
 import ../../src/account
 import ../../src/repairs
-import ./sign_in { SignInAgain }
-import ./unattended { StrandedNotice, WatchForIdleness }
+import ./hidden_page { HideWhenIdle, WatchForIdleness }
 
 // Goes around every screen.
 pub view Layout(children: view()) {
-  live is_hidden = Server.session_ended or unattended.is_stranded
-
-  // A dialog can only refuse to close twice. After that, a browser closes those behind it too.
-  task ignore_escape {
-    run while @is_hidden
-
-    loop { _ = await Window.wait_for_input(takes_escape: true) }
-  }
-
   <title>"Practice boards"</title>
-  if Server.session_ended { <SignInAgain/> } else if unattended.is_stranded { <StrandedNotice/> }
-
-  // An invisible screen keeps its typing and its scroll position.
-  <div class.signed-out={@is_hidden}>
+  <HideWhenIdle>
     children()
     <dialog.ConfirmDialog/>
     <toasts.ToastList/>
     <tooltips.Tooltips/>
-  </div>
-
-  // The last title wins, and the screen's may be private.
-  if @is_hidden { <title>"Sign in again"</title> }
+  </HideWhenIdle>
 }
 
 // Frames the sign-in form, and the other things that a visitor can see.
@@ -105,17 +89,12 @@ view NavLink(to: Href, section: Str, children: view()) {
   </a>
 }
 
-// An input and its label. If what's typed is refused, Stet puts the reason after the label, inside
-// the div.
-pub view Field(label: Str, ...input) {<div><label>{label} <input .../></label></div>}
-
 // Goes in a form whose entries the page can't put back after a link, Back or a reload. A Cancel or
 // a save that leaves by code isn't asked about.
 pub view AskBeforeLeaving(form_id: Str) {
   task ask {
-    // If this were still asking, the next person would be told that a change may not be saved.
-    run while form_state.is_dirty(form_id) and not sign_in.is_changing_hands
+    run while form_state.is_dirty(form_id)
 
-    await router.ask_before_leaving("Leave without saving what you've entered?")
+    await hidden_page.ask_before_leaving("Leave without saving what you've entered?")
   }
 }

@@ -9,7 +9,8 @@ import widgets/toasts
 import ../../src/account
 import ../../src/people { Person }
 import ../../src/roles { Role }
-import ./layout { AskBeforeLeaving, Field, Shell }
+import ./field { Field }
+import ./layout { AskBeforeLeaving, Shell }
 
 view PeopleScreen() at "/people" in Shell {
   live everyone = await Server.people.list()

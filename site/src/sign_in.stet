@@ -1,14 +1,10 @@
 // Signing in and joining. For a visitor, either one loads the page afresh, at the same address.
 import calls
-import router
 import ../../share/joining { anyone_may_join }
 import ../../src/account
-import ./layout { Field }
+import ./field { Field }
 
-// Someone else has signed in over a hidden screen, so the page is about to load afresh.
-pub var is_changing_hands = false
-
-pub view SignInForm() {
+pub view SignInForm(on.sign_in) {
   var is_joining = false
 
   <div class="card stack sign-in">
@@ -19,12 +15,7 @@ pub view SignInForm() {
       <form
         on.submit={
           await Server.account.sign_in(form)
-
-          // If the old session didn't resume, this is someone else, and the address isn't theirs.
-          if Server.session_ended {
-            @is_changing_hands = true
-            router.replace("/")
-          }
+          await on.sign_in()
         }
       >
         <Field label="Email" name="email" type="email" required autocomplete="username"/>
@@ -88,18 +79,4 @@ view JoinForm() {
     </fieldset>
     <button class="primary">"Join"</button>
   </form>
-}
-
-// For a session that ends while a screen is open. The same member signs in with no reload.
-pub view SignInAgain() {
-  // Escape does nothing, since there's no screen to go back to.
-  <dialog aria-label="Sign in again" class="sign-in-again" on.cancel={}>
-    <SignInForm/>
-
-    // This follows the form so that it doesn't get the focus, where a typed space would press it.
-    <div class="row">
-      <p>"Your session has ended."</p>
-      <button class="end" on.click={Nav.reload()}>"Continue as a visitor"</button>
-    </div>
-  </dialog>
 }

@@ -7,6 +7,7 @@ import ../../share/faults { FaultKind, Note }
 import ../../share/ticks { Tick, places_of, with_kind, with_tick }
 import ../../src/bench { OpenBoard, Sheet }
 import ./drawing { TickableDrawing }
+import ./hidden_page { retry_after_sign_in }
 import ./marks { Pin }
 import ./time_ago { TimeAgo }
 import ./words { chosen_kind, circuit_and_location, limit_on_ticks }
@@ -34,25 +35,16 @@ pub view Worksheet(board: OpenBoard) {
     shown
   }
 
-  // The page can take half a minute to learn that her session has ended, so she may tick first.
   action tick(place: Place, is_ticked: Bool) {
     overlap if running
 
-    await Server.bench.tick(@loan_id, place, is_ticked) catch error {
-      if error.kind is not :signed_out { fail error }
-      await until not Server.session_ended
-      await Server.bench.tick(@loan_id, place, is_ticked)
-    }
+    await retry_after_sign_in(() => await Server.bench.tick(@loan_id, place, is_ticked))
   }
 
   action name_fault(place: Place, kind: FaultKind?) {
     overlap if running
 
-    await Server.bench.name_fault(@loan_id, place, kind) catch error {
-      if error.kind is not :signed_out { fail error }
-      await until not Server.session_ended
-      await Server.bench.name_fault(@loan_id, place, kind)
-    }
+    await retry_after_sign_in(() => await Server.bench.name_fault(@loan_id, place, kind))
   }
 
   action hand_in(note: Note) {
