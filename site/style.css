@@ -37,7 +37,6 @@ blockquote { margin: 0; padding: 0.1rem 0 0.1rem 0.75rem; border-inline-start: 3
 .doorway .brand { display: flex; align-items: center; gap: 0.6rem; color: var(--foreground); font-size: 1.5rem; font-weight: 700 }
 .doorway h1 { font-size: 1.25rem }
 .sign-in { width: 100%; max-width: 24rem; margin-inline: auto }
-fieldset[name=code] { display: contents }
 
 /* A board's drawing, with what's known about it alongside. */
 .bench { display: grid; margin-top: 1.5rem; gap: 1.5rem 2rem; align-items: start }

@@ -5,11 +5,11 @@ import server/scenarios { TestClient, anonymous, move_clock }
 import server/two_worlds
 import ../share/circuits { Place }
 import ../share/faults { Fault, FaultKind, Faults }
-import ./account { joined, signed_in }
+import ./account { signed_in }
 import ./bench { handing_in, is_turned_away, name_faults, sign_out_board, work_on }
 import ./dismissing { dismissal_call }
 import ./main { play }
-import ./people { invited }
+import ./people { id_of, invited }
 import ./planting { add_board, plant_faults, planting_call }
 import ./repairs { repair_call, wear_out_board }
 import ./boards
@@ -34,7 +34,7 @@ test "an apprentice can't tell where faults are or what kind, even once she's be
     with scenarios {
   set_time_limit(5m)
   two_worlds.run(play, worlds => {
-    (admin, ann, bo, cy) = (signed_in("admin"), joined("ann"), joined("bo"), joined("cy"))
+    (admin, ann, bo, cy) = (signed_in("admin"), invited("ann"), invited("bo"), invited("cy"))
     add_board(admin, 1, [])
     _ = worlds.secretly_either(
       owner: admin,
@@ -55,7 +55,7 @@ test "an apprentice can't tell what was planted, even after the board has been r
     with scenarios {
   set_time_limit(5m)
   two_worlds.run(play, worlds => {
-    (admin, ann, bo) = (signed_in("admin"), joined("ann"), joined("bo"))
+    (admin, ann, bo) = (signed_in("admin"), invited("ann"), invited("bo"))
     add_board(admin, 1, [])
     _ = worlds.secretly_either(
       owner: admin,
@@ -80,7 +80,7 @@ test "an apprentice can't tell what was planted, even after the board has been r
 test "an apprentice can't tell how the fault on her board was done" with scenarios {
   set_time_limit(5m)
   two_worlds.run(play, worlds => {
-    (admin, ann, bo) = (signed_in("admin"), joined("ann"), joined("bo"))
+    (admin, ann, bo) = (signed_in("admin"), invited("ann"), invited("bo"))
     add_board(admin, 1, [])
     _ = worlds.secretly_either(
       owner: admin,
@@ -101,7 +101,7 @@ test "an apprentice can't tell how the fault on her board was done" with scenari
 test "an apprentice can't tell how many faults her board has until she hands it in" with scenarios {
   set_time_limit(5m)
   two_worlds.run(play, except: ["POST /_calls/bench/hand_in"], worlds => {
-    (admin, ann) = (signed_in("admin"), joined("ann"))
+    (admin, ann) = (signed_in("admin"), invited("ann"))
     add_board(admin, 1, [])
     _ = worlds.secretly_either(
       owner: admin,
@@ -122,7 +122,7 @@ test "an apprentice can't tell whether she has named a fault right, at any step"
   step_count = each(0..=6)
   except: List<Str> = if step_count < 5 { ["POST /_calls/bench/hand_in"] } else { [] }
   two_worlds.run(play, except: except, worlds => {
-    (admin, ann) = (signed_in("admin"), joined("ann"))
+    (admin, ann) = (signed_in("admin"), invited("ann"))
     add_board(admin, 1, [])
     _ = worlds.secretly_either(
       owner: admin,
@@ -151,7 +151,7 @@ test "an apprentice can't tell whether she has named a fault right, at any step"
 test "an apprentice can't tell whether a board was repaired" with scenarios {
   set_time_limit(5m)
   two_worlds.run(play, worlds => {
-    (admin, ann, bo) = (signed_in("admin"), joined("ann"), joined("bo"))
+    (admin, ann, bo) = (signed_in("admin"), invited("ann"), invited("bo"))
     add_board(admin, 1, [(3, :open_line)])
     work_on(ann, 1, [8])
     _ = worlds.secretly(
@@ -172,7 +172,7 @@ test "an apprentice can't tell whether a report was dismissed" with scenarios {
   set_time_limit(5m)
   is_confirmed = each(false, true)
   two_worlds.run(play, worlds => {
-    (admin, ann, bo, cy) = (signed_in("admin"), joined("ann"), joined("bo"), joined("cy"))
+    (admin, ann, bo, cy) = (signed_in("admin"), invited("ann"), invited("bo"), invited("cy"))
     add_board(admin, 1, [(3, :open_line)])
     work_on(ann, 1, [8])
     _ = sign_out_board(bo)
@@ -196,7 +196,7 @@ test "an apprentice can't tell whether a report was dismissed" with scenarios {
 // Ids never go backward, so while the clock is behind, her loan's id shows when the last was made.
 test "her next loan's id doesn't tell when a report was dismissed" with scenarios, test_tabs {
   play(() => {
-    (admin, ann, bo) = (signed_in("admin"), joined("ann"), joined("bo"))
+    (admin, ann, bo) = (signed_in("admin"), invited("ann"), invited("bo"))
     add_board(admin, 1, [(3, :open_line)])
     earlier = sign_out_board(ann).sheet.loan_id
     ann.send(handing_in(ann, [8]))
@@ -213,7 +213,7 @@ test "her next loan's id doesn't tell when a report was dismissed" with scenario
 test "an apprentice can't tell a fix from a reset, or read a repair's note" with scenarios {
   set_time_limit(5m)
   two_worlds.run(play, worlds => {
-    (admin, cy, di) = (signed_in("admin"), joined("cy"), joined("di"))
+    (admin, cy, di) = (signed_in("admin"), invited("cy"), invited("di"))
     wear_out_board(admin)
     ann = signed_in("ann")
     _ = worlds.secretly_either(
@@ -234,7 +234,7 @@ test "an apprentice can't tell a fix from a reset, or read a repair's note" with
 test "an apprentice can't tell what's ticked on a board that's still out" with scenarios {
   set_time_limit(5m)
   two_worlds.run(play, worlds => {
-    (admin, ann, bo, cy) = (signed_in("admin"), joined("ann"), joined("bo"), joined("cy"))
+    (admin, ann, bo, cy) = (signed_in("admin"), invited("ann"), invited("bo"), invited("cy"))
     for number in 1..=2 { add_board(admin, number, [(3, :open_line)]) }
     work_on(bo, 1, [8])
     _ = sign_out_board(cy)
@@ -263,7 +263,7 @@ test "an apprentice can't tell what's ticked on a board that's still out" with s
 test "an apprentice can't tell what anyone else found" with scenarios {
   set_time_limit(5m)
   two_worlds.run(play, worlds => {
-    (admin, ann, bo, cy) = (signed_in("admin"), joined("ann"), joined("bo"), joined("cy"))
+    (admin, ann, bo, cy) = (signed_in("admin"), invited("ann"), invited("bo"), invited("cy"))
     add_board(admin, 1, [(3, :open_line)])
     _ = sign_out_board(ann)
     _ = worlds.secretly_either(
@@ -283,7 +283,7 @@ test "an apprentice can't tell what anyone else found" with scenarios {
 test "an apprentice can't tell which kind anyone else chose" with scenarios {
   set_time_limit(5m)
   two_worlds.run(play, worlds => {
-    (admin, ann, bo) = (signed_in("admin"), joined("ann"), joined("bo"))
+    (admin, ann, bo) = (signed_in("admin"), invited("ann"), invited("bo"))
     add_board(admin, 1, [(3, :open_line)])
     loan_id = sign_out_board(ann).sheet.loan_id
     _ = handing_in(ann, [3])
@@ -306,8 +306,8 @@ test "an apprentice can't tell which kind anyone else chose" with scenarios {
 test "an apprentice can't tell who has another board" with scenarios {
   set_time_limit(5m)
   two_worlds.run(play, worlds => {
-    (admin, bo, cy) = (signed_in("admin"), joined("bo"), joined("cy"))
-    (ann, di) = (joined("ann"), joined("di"))
+    (admin, bo, cy) = (signed_in("admin"), invited("bo"), invited("cy"))
+    (ann, di) = (invited("ann"), invited("di"))
     add_board(admin, 1, [(3, :open_line)])
     work_on(ann, 1, [3])
     _ = worlds.secretly_either(
@@ -327,7 +327,7 @@ test "an apprentice can't tell who has another board" with scenarios {
 test "only instructors can tell what someone's email address is" with scenarios {
   set_time_limit(5m)
   two_worlds.run(play, worlds => {
-    (admin, (bo, _)) = (signed_in("admin"), invited("bo"))
+    (admin, bo) = (signed_in("admin"), invited("bo"))
     _ = worlds.secretly_either(
       owner: admin,
       outsiders: [bo, anonymous()],
@@ -370,7 +370,7 @@ fn try_instructors_calls(admin: TestClient, outsiders: [TestClient]) {
 test "nothing is sent to her open page when another board is reported, repaired or planted"
     with scenarios, test_tabs {
   play(() => {
-    (admin, ann, bo, cy) = (signed_in("admin"), joined("ann"), joined("bo"), joined("cy"))
+    (admin, ann, bo, cy) = (signed_in("admin"), invited("ann"), invited("bo"), invited("cy"))
     for number in 1..=2 { add_board(admin, number, [(3, :open_line)]) }
     _ = sign_out_board(ann)
     tab = ann.open_tab("/bench")
@@ -392,7 +392,7 @@ test "nothing is sent to her open page when another board is reported, repaired 
 test "nothing is sent to her open page when a report of hers is dismissed"
     with scenarios, test_tabs {
   play(() => {
-    (admin, ann) = (signed_in("admin"), joined("ann"))
+    (admin, ann) = (signed_in("admin"), invited("ann"))
     add_board(admin, 1, [(3, :open_line)])
     work_on(ann, 1, [8])
     plant_faults(admin, 1, [(4, :open_line)])
@@ -431,10 +431,10 @@ const not_for_apprentices = """
 // This is called for each of two users, on one server. If the test can't make an export work, it
 // prints a line to add here, and a release waits for that.
 fn set_up_users(name: Str) -> Customer {
-  (user, signed_out, admin) = (joined(name), joined("old-{name}"), signed_in("admin"))
+  (user, signed_out, admin) = (invited(name), invited("old-{name}"), signed_in("admin"))
   expect signed_out.post("/_calls/sign_out", "").status() == 204
-  ((clerk, _), (leaver, leaver_id)) =
-    (invited("clerk-{name}", :instructor), invited("left-{name}", :instructor))
+  (clerk, leaver) = (invited("clerk-{name}", :instructor), invited("left-{name}", :instructor))
+  leaver_id = id_of(admin, "left-{name}")
 
   // She hands in one board, has one of its two reports dismissed, and has another board out.
   first = admin.send(Server.boards.list()).size + 1

@@ -1,9 +1,9 @@
 import tasks
 import server/scenarios { TestClient, kill, start }
 import ../share/ticks { not_sure }
-import ./account { joined, signed_in }
+import ./account { signed_in }
 import ./main { play }
-import ./people { invited }
+import ./people { id_of, invited }
 import ./planting { add_board, planting_call }
 import ./boards
 import ./results
@@ -60,7 +60,7 @@ pub fn is_turned_away(apprentice: TestClient) -> Bool {
 
 test "she is given kinds that she hasn't met first, and then a second try at one that she missed" {
   play(() => {
-    (admin, ann) = (signed_in("admin"), joined("ann"))
+    (admin, ann) = (signed_in("admin"), invited("ann"))
     expect is_turned_away(ann)
     add_board(admin, 1, [(3, :open_line)])
     add_board(admin, 2, [(8, :open_line)])
@@ -69,13 +69,13 @@ test "she is given kinds that she hasn't met first, and then a second try at one
     work_on(ann, 3, [1, 2])
     work_on(ann, 2, [])
     expect is_turned_away(ann)
-    work_on(joined("bo"), 1, [])
+    work_on(invited("bo"), 1, [])
   })
 }
 
 test "a board that's set aside or has no faults isn't given out" {
   play(() => {
-    (admin, ann) = (signed_in("admin"), joined("ann"))
+    (admin, ann) = (signed_in("admin"), invited("ann"))
     add_board(admin, 1, [])
     add_board(admin, 2, [(3, :open_line)])
     admin.send(Server.boards.set_aside(2, true))
@@ -89,7 +89,7 @@ test "four apprentices each press twice at once for two boards, and two get one 
   play(() => {
     admin = signed_in("admin")
     for number in 1..=2 { add_board(admin, number, [(3, :open_line)]) }
-    class = ["ann", "bo", "cy", "di"].map(name => joined(name))
+    class = ["ann", "bo", "cy", "di"].map(name => invited(name))
     simulate(only: [], () => {
       replies = tasks.map_index(8, i => class[i % 4].post_call(Server.bench.sign_out()))
       expect replies.count(reply => reply.status() == 200) == 2
@@ -100,7 +100,7 @@ test "four apprentices each press twice at once for two boards, and two get one 
 
 test "a board that's put back isn't met, and its old screen can't touch the next loan" {
   play(() => {
-    ann = joined("ann")
+    ann = invited("ann")
     add_board(signed_in("admin"), 1, [(3, :open_line)])
     first = sign_out_board(ann).sheet.loan_id
     late_hand_in = handing_in(ann, [4])
@@ -120,7 +120,7 @@ test "a board that's put back isn't met, and its old screen can't touch the next
 
 test "ticks that she hasn't seen aren't handed in" {
   play(() => {
-    ann = joined("ann")
+    ann = invited("ann")
     add_board(signed_in("admin"), 1, [(3, :open_line)])
     loan_id = sign_out_board(ann).sheet.loan_id
     from_laptop = handing_in(ann, [3])
@@ -131,7 +131,7 @@ test "ticks that she hasn't seen aren't handed in" {
 
 test "a tick keeps its kind until she changes it or unticks it, and only a tick can have one" {
   play(() => {
-    ann = joined("ann")
+    ann = invited("ann")
     add_board(signed_in("admin"), 1, [(3, :open_line)])
     loan_id = sign_out_board(ann).sheet.loan_id
     name_faults(ann, [(9, :loose_joint), (3, :open_earth), (5, :failed_part), (3, :open_line)])
@@ -150,7 +150,7 @@ test "a tick keeps its kind until she changes it or unticks it, and only a tick 
 
 test "a kind that races an untick and a hand-in is only saved if she saw it" {
   play(() => {
-    ann = joined("ann")
+    ann = invited("ann")
     add_board(signed_in("admin"), 1, [(3, :open_line)])
     loan_id = sign_out_board(ann).sheet.loan_id
     racers = [
@@ -172,7 +172,7 @@ test "a kind that races an untick and a hand-in is only saved if she saw it" {
 
 test "nobody else can act on her loan, or change the board's faults under her" {
   play(() => {
-    (admin, ann, bo) = (signed_in("admin"), joined("ann"), joined("bo"))
+    (admin, ann, bo) = (signed_in("admin"), invited("ann"), invited("bo"))
     add_board(admin, 1, [(3, :open_line)])
     loan_id = sign_out_board(ann).sheet.loan_id
     for call in [
@@ -192,33 +192,33 @@ test "nobody else can act on her loan, or change the board's faults under her" {
 
 test "her board and her ticks outlast a restart" {
   play(() => {
-    ann = joined("ann")
+    ann = invited("ann")
     add_board(signed_in("admin"), 1, [(3, :open_line)])
     _ = sign_out_board(ann)
     _ = handing_in(ann, [9, 3])
     kill()
     start([])
-    expect open_board(ann).sheet.ticks == not_sure([3, 9]) and is_turned_away(joined("bo"))
+    expect open_board(ann).sheet.ticks == not_sure([3, 9]) and is_turned_away(invited("bo"))
   })
 }
 
 test "an apprentice who becomes an instructor can't hand in, and her board can be called back" {
   play(() => {
-    (admin, (ann, ann_id)) = (signed_in("admin"), invited("ann"))
+    (admin, ann) = (signed_in("admin"), invited("ann"))
     add_board(admin, 1, [(3, :open_line)])
     _ = sign_out_board(ann)
     call = handing_in(ann, [3])
-    admin.send(Server.people.set_role(ann_id, :instructor))
+    admin.send(Server.people.set_role(id_of(admin, "ann"), :instructor))
     expect ann.send(call) fails e and e.kind is :forbidden
     holder = admin.send(Server.boards.details(1)).holder else panic("Ann has it")
     admin.send(Server.boards.call_back(holder.number, holder.loan_id))
-    expect sign_out_board(joined("bo")).number == 1
+    expect sign_out_board(invited("bo")).number == 1
   })
 }
 
 test "a hand-in that races a call-back is either marked or refused" {
   play(() => {
-    (admin, ann) = (signed_in("admin"), joined("ann"))
+    (admin, ann) = (signed_in("admin"), invited("ann"))
     add_board(admin, 1, [(3, :open_line)])
     _ = sign_out_board(ann)
     holder = admin.send(Server.boards.details(1)).holder else panic("Ann has it")

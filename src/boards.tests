@@ -1,9 +1,9 @@
 import test_tabs { becomes_true, css, wait }
 import server/scenarios
-import ./account { joined, signed_in }
+import ./account { signed_in }
 import ./bench { handing_in, open_board, sign_out_board, work_on }
 import ./main { play }
-import ./people { invited }
+import ./people { id_of, invited }
 import ./planting { add_board }
 import ./repairs { wear_out_board }
 
@@ -46,7 +46,7 @@ test "a new board's number stays as she read it, though someone else takes that 
 
 test "an apprentice can't see the register or add to it" {
   play(() => {
-    ann = joined("ann")
+    ann = invited("ann")
     expect ann.send(Server.boards.list()) fails e and e.kind is :forbidden
     expect ann.send(Server.boards.add(1, :lighting, "")) fails e and e.kind is :forbidden
   })
@@ -99,7 +99,7 @@ test "the register shows each board's status, and counts and filters by it" {
     admin = signed_in("admin")
     wear_out_board(admin)
     add_board(admin, 2, [(1, :loose_joint), (6, :open_earth), (7, :loose_joint)])
-    _ = sign_out_board(joined("cy"))
+    _ = sign_out_board(invited("cy"))
     add_board(admin, 3, [])
     for number in 4..=6 { add_board(admin, number, [(2, :failed_part)]) }
     admin.send(Server.boards.set_aside(4, true))
@@ -118,7 +118,7 @@ test "the register shows each board's status, and counts and filters by it" {
     expect tab.count(css(".board-card:first-child .mark-worn:nth-child(8)")) == 1
     tab.click("Ready 2")
     expect tab.texts(css(".board-card h2")) == ["Board 5", "Board 6"]
-    work_on(joined("di"), 5, [2])
+    work_on(invited("di"), 5, [2])
     expect becomes_true(
       15s,
       () => tab.texts(css(".board-card > p")) == ["1 attempt so far", "Not used yet"],
@@ -130,14 +130,14 @@ test "a board that has just been signed out was taken just now" {
   play(() => {
     admin = signed_in("admin")
     add_board(admin, 1, [(3, :open_line)])
-    _ = sign_out_board(joined("bo"))
+    _ = sign_out_board(invited("bo"))
     expect admin.open_tab("/boards").texts(css(".board-card > p")) == ["bo took it just now"]
   })
 }
 
 test "an instructor calls a board back, and its apprentice's screen lets go of it" {
   play(() => {
-    (admin, ann) = (signed_in("admin"), joined("ann"))
+    (admin, ann) = (signed_in("admin"), invited("ann"))
     add_board(admin, 1, [(3, :open_line)])
     _ = sign_out_board(ann)
     late_hand_in = handing_in(ann, [3])
@@ -153,7 +153,7 @@ test "an instructor calls a board back, and its apprentice's screen lets go of i
 
 test "a late call-back doesn't end the next loan, and an apprentice can't make one" {
   play(() => {
-    (admin, ann, bo) = (signed_in("admin"), joined("ann"), joined("bo"))
+    (admin, ann, bo) = (signed_in("admin"), invited("ann"), invited("bo"))
     add_board(admin, 1, [(3, :open_line)])
     _ = sign_out_board(ann)
     holder = admin.send(Server.boards.details(1)).holder else panic("Ann has it")
@@ -169,14 +169,14 @@ test "a late call-back doesn't end the next loan, and an apprentice can't make o
 
 test "correcting an apprentice's name doesn't stop her board from being called back" {
   play(() => {
-    (admin, (ann, ann_id)) = (signed_in("admin"), invited("ann"))
+    (admin, ann) = (signed_in("admin"), invited("ann"))
     add_board(admin, 1, [(3, :open_line)])
     _ = sign_out_board(ann)
     office = admin.open_tab("/boards/1")
     office.click("Call it back")
     office.set_network(:late_request(2s))
     office.click("Call back")
-    _ = admin.send(Server.people.rename(ann_id, Edit.of("ann", "Ann Okafor")))
+    _ = admin.send(Server.people.rename(id_of(admin, "ann"), Edit.of("ann", "Ann Okafor")))
     wait(10s)
     expect not office.has_text(css("body"), "signed out again")
     expect ann.send(Server.bench.current()) is none
@@ -185,7 +185,7 @@ test "correcting an apprentice's name doesn't stop her board from being called b
 
 test "a call-back that she's still confirming doesn't end the next loan" {
   play(() => {
-    (admin, ann, bo) = (signed_in("admin"), joined("ann"), joined("bo"))
+    (admin, ann, bo) = (signed_in("admin"), invited("ann"), invited("bo"))
     add_board(admin, 1, [(3, :open_line)])
     _ = sign_out_board(ann)
     office = admin.open_tab("/boards/1")

@@ -4,9 +4,10 @@ import test_tabs { BrowserTab, css }
 import server/scenarios
 import ../share/circuits { Circuit, Place }
 import ../share/faults { Fault, FaultKind }
-import ./account { joined, signed_in }
+import ./account { signed_in }
 import ./bench { diagnose, is_turned_away, sign_out_board }
 import ./main { play }
+import ./people { invited }
 import ./planting { add_board, all_ten, plant_faults }
 import ./repairs { repair_call }
 import ./results { over_the_limit }
@@ -41,7 +42,7 @@ fn bench_says(tab: BrowserTab, passed: Int, met: Int) -> Bool {
 test "she passes by naming, within the limit, and only a fault that has moved is fresh again" {
   set_time_limit(3m)
   play(() => {
-    (admin, ann) = (signed_in("admin"), joined("ann"))
+    (admin, ann) = (signed_in("admin"), invited("ann"))
     add_board(admin, 1, [(3, :open_line), (7, :loose_joint)])
     add_board(admin, 2, [(5, :loose_joint)])
     add_board(admin, 3, [(9, :open_earth)])
@@ -93,7 +94,7 @@ test "she passes by naming, within the limit, and only a fault that has moved is
 test "she finishes with her tenth pass, and still has after the boards are reset" {
   set_time_limit(3m)
   play(() => {
-    (admin, ann) = (signed_in("admin"), joined("ann"))
+    (admin, ann) = (signed_in("admin"), invited("ann"))
     add_board(admin, 1, all_ten)
     diagnose(ann, 1, all_ten[..9], [10])
     (tab, office) = (ann.open_tab("/"), admin.open_tab("/apprentices"))

@@ -4,11 +4,11 @@ import tasks
 import test_tabs { BrowserTab, becomes_true, css, wait }
 import server/scenarios { TestClient, anonymous, kill, move_clock, start }
 import ../share/circuits { Place }
-import ./account { joined, signed_in }
+import ./account { signed_in }
 import ./bench { diagnose, handing_in, is_turned_away, sign_out_board, work_on }
 import ./boards
 import ./main { play }
-import ./people { invited }
+import ./people { id_of, invited }
 import ./planting { add_board, plant_faults }
 import ./repairs { PlaceReports, Report, flagged, repair_call }
 import ./results
@@ -46,7 +46,7 @@ fn is_told_to_look_again(instructor: TestClient, call: calls.ExportCall<()>) -> 
 
 // Board 1 has an open line at 3, and Ann hands it in with these ticked.
 fn ann_reports(ticks: [Place]) -> (TestClient, TestClient) {
-  (admin, ann) = (signed_in("admin"), joined("ann"))
+  (admin, ann) = (signed_in("admin"), invited("ann"))
   add_board(admin, 1, [(3, :open_line)])
   work_on(ann, 1, ticks)
   (admin, ann)
@@ -88,8 +88,8 @@ test "a dismissed report still counts toward a flag, until the board is repaired
   play(() => {
     (admin, _) = ann_reports([8, 9])
     for place in [Place(8), Place(9)] { admin.send(dismissal_call(admin, 1, place)) }
-    work_on(joined("bo"), 1, [8])
-    cy = joined("cy")
+    work_on(invited("bo"), 1, [8])
+    cy = invited("cy")
     expect flagged(admin) == [1] and on_repairs(admin) == [(1, 8)] and is_turned_away(cy)
     expect reports_at(admin, 1, 8).map(it => (it.apprentice, it.is_dismissed))
       == [("ann", true), ("bo", false)]
@@ -111,7 +111,7 @@ test "she is told to look again if that place's reports have changed" {
     match change {
       :dismissed => {}
       :reported_again | :dismissed_and_reported_again => work_on(ann, 1, [8])
-      :confirmed => work_on(joined("bo"), 1, [8])
+      :confirmed => work_on(invited("bo"), 1, [8])
       :repaired => admin.send(repair_call(admin, 1, :fixed))
     }
 
@@ -122,14 +122,14 @@ test "she is told to look again if that place's reports have changed" {
 
 test "other changes to the board, or to a name, don't stop her" {
   play(() => {
-    (admin, (ann, ann_id)) = (signed_in("admin"), invited("ann"))
+    (admin, ann) = (signed_in("admin"), invited("ann"))
     add_board(admin, 1, [(3, :open_line)])
     work_on(ann, 1, [8, 9])
     late = dismissal_call(admin, 1, 8)
     admin.send(dismissal_call(admin, 1, 9))
-    work_on(joined("bo"), 1, [11])
+    work_on(invited("bo"), 1, [11])
     plant_faults(admin, 1, [(8, :open_line)])
-    _ = admin.send(Server.people.rename(ann_id, calls.Edit.of("ann", "Anne")))
+    _ = admin.send(Server.people.rename(id_of(admin, "ann"), calls.Edit.of("ann", "Anne")))
     admin.send(late)
     expect on_repairs(admin) == [(1, 11)]
   })
@@ -142,7 +142,7 @@ test "only a place that's waiting for a second opinion can be dismissed" {
       expect is_told_to_look_again(admin, dismissal_call(admin, 1, place))
     }
 
-    work_on(joined("bo"), 1, [8])
+    work_on(invited("bo"), 1, [8])
     for place in [Place(8), Place(9)] {
       expect is_told_to_look_again(admin, dismissal_call(admin, 1, place))
     }
@@ -159,7 +159,7 @@ test "only an instructor dismisses a report, even on a board that's set aside" {
     expect ann.send(call) fails e and e.kind is :forbidden
     expect anonymous().send(call) fails e and e.kind is :signed_out
     expect on_repairs(admin) == [(1, 8)]
-    invited("ivy", :instructor).0.send(call)
+    invited("ivy", :instructor).send(call)
     expect on_repairs(admin).is_empty()
       and admin.send(Server.boards.details(1)).status is :set_aside
   })
@@ -168,7 +168,7 @@ test "only an instructor dismisses a report, even on a board that's set aside" {
 test "of two dismissals at once one is saved, and a report that comes with them isn't lost" {
   play(() => {
     (admin, ann) = ann_reports([8])
-    (ivy, _) = invited("ivy", :instructor)
+    ivy = invited("ivy", :instructor)
     plant_faults(admin, 1, [(4, :open_line)])
     _ = sign_out_board(ann)
     (dismissal, hand_in) = (dismissal_call(admin, 1, 8), handing_in(ann, [8]))
@@ -201,7 +201,7 @@ fn all_she_sees(apprentice: TestClient) -> List<Text> {
 test "she dismisses one place on Repairs, and another on its board's page while that's out"
     with test_tabs {
   play(() => {
-    (admin, (ann, ann_id), bo) = (signed_in("admin"), invited("ann"), joined("bo"))
+    (admin, ann, bo) = (signed_in("admin"), invited("ann"), invited("bo"))
     add_board(admin, 1, [(3, :open_line)])
     diagnose(ann, 1, [(3, :open_line)], [8, 9])
     (tab, board) = (admin.open_tab("/repairs"), admin.open_tab("/boards/1"))
@@ -235,7 +235,7 @@ test "she dismisses one place on Repairs, and another on its board's page while 
     expect [ann, bo].map(all_she_sees) == before
     own = ann.open_tab("/results/{ann.send(Server.results.mine())[0].id}")
     expect own.texts(css(".stats dd")) == ["1", "0", "2", "1", "1", "1"]
-    class = admin.send(Server.progress.class()).apprentices
+    (class, ann_id) = (admin.send(Server.progress.class()).apprentices, id_of(admin, "ann"))
     expect class.filter(it => it.id == ann_id).map(it => (it.not_planted, it.kinds_passed))
       == [(some(2), 1)]
     expect admin.open_tab("/apprentices/{ann_id}").texts(css(".marked-lines li"))[1..] == [
@@ -266,7 +266,7 @@ test "of two instructors who have the question open, the second is told to look 
   set_time_limit(3m)
   address = each("/repairs", "/boards/1")
   play(() => {
-    ((admin, _), (ivy, _)) = (ann_reports([8]), invited("ivy", :instructor))
+    ((admin, _), ivy) = (ann_reports([8]), invited("ivy", :instructor))
     admin.send(Server.boards.set_aside(1, true))
     (first, second) = (admin.open_tab(address), ivy.open_tab(address))
     for tab in [first, second] { tab.click("Dismiss place 8 on board 1") }
@@ -313,7 +313,7 @@ test "a flagged board has nothing to dismiss, and says which report was dismisse
   play(() => {
     (admin, _) = ann_reports([8, 9])
     admin.send(dismissal_call(admin, 1, 8))
-    work_on(joined("bo"), 1, [8])
+    work_on(invited("bo"), 1, [8])
     expect admin.open_tab(each("/repairs", "/boards/1")).texts(css(".suspects li")) == [
       "8 · Pull switch ann, Mar 1, 2027 · Not sure (dismissed earlier) bo, Mar 1, 2027 · Not sure",
       "9 · Upstairs switch ann, Mar 1, 2027 · Not sure",

@@ -2,7 +2,7 @@
 import calls { Edit }
 import test_tabs { BrowserTab, becomes_true, css, role, wait }
 import server/scenarios
-import ./account { joined, sign_in_by_form, signed_in }
+import ./account { sign_in_by_form, signed_in }
 import ./bench { name_faults, work_on }
 import ./boards
 import ./dismissing { dismissal_call }
@@ -51,8 +51,8 @@ fn entries(form: Form) -> List<(Text, Text)> {
 fn open_form(form: Form) -> BrowserTab {
   admin = signed_in("admin")
   add_board(admin, 1, [(3, :open_line)])
-  if form is :dismissal { work_on(joined("ann"), 1, [8]) }
-  tab = (if form is :findings { joined("ann") } else { admin }).open_tab("/account")
+  if form is :dismissal { work_on(invited("ann"), 1, [8]) }
+  tab = (if form is :findings { invited("ann") } else { admin }).open_tab("/account")
   tab.click("Practice boards")
   for target in way_to(form) { tab.click(target) }
   tab
@@ -70,10 +70,10 @@ test "what other people add or do elsewhere changes none of a form's fields" {
   play(() => {
     tab = open_fields(form)
     shown = entries(form).map(((field, _)) => tab.value(field))
-    (ivy, _) = invited("ivy", :instructor)
+    ivy = invited("ivy", :instructor)
     add_board(ivy, 2, [(1, :failed_part)])
     ivy.send(Server.boards.set_aside(1, true))
-    for name in ["bo", "cy"] { work_on(joined(name), 2, [8]) }
+    for name in ["bo", "cy"] { work_on(invited(name), 2, [8]) }
     ivy.send(repair_call(ivy, 2, :reset))
     wait(3s)
     expect entries(form).map(((field, _)) => tab.value(field)) == shown
@@ -136,7 +136,7 @@ test "someone else who signs in over a form gets none of its entries, and no mes
   set_time_limit(3m)
   form = each(Form.all)
   play(() => {
-    (tab, _) = (fill_in(form), joined("bo"))
+    (tab, _) = (fill_in(form), invited("bo"))
     idle_for(35m)
     sign_in_by_form(tab, "bo", "a-password")
     expect tab.is_visible("Your bench") and tab.count(role(:alert)) == 0
@@ -169,7 +169,7 @@ table last_press(form: Form) -> Str {
 
 // Does something at another computer that puts the form out of date.
 fn overtake(form: Form) {
-  (ivy, _) = invited("ivy", :instructor)
+  ivy = invited("ivy", :instructor)
   match form {
     :faults | :repair => plant_faults(ivy, 1, [(4, :earth_fault)])
     :dismissal => ivy.send(dismissal_call(ivy, 1, 8))

@@ -3,7 +3,7 @@ import test_server
 import test_tabs { BrowserTab, becomes_true, css, open_tab, role, wait }
 import server/scenarios
 import ../share/circuits { Place }
-import ./account { joined, sign_in_by_form, signed_in }
+import ./account { sign_in_by_form, signed_in }
 import ./bench { sign_out_board, work_on }
 import ./boards
 import ./main { play }
@@ -17,8 +17,8 @@ with scenarios, test_tabs
 // Board 1 has an open line at place 3, and each of `reporters` has reported place 8.
 fn ivy_opens(address: Str, reporters: [Str]) -> BrowserTab {
   add_board(signed_in("admin"), 1, [(3, :open_line)])
-  for name in reporters { work_on(joined(name), 1, [8]) }
-  invited("ivy", :instructor).0.open_tab(address)
+  for name in reporters { work_on(invited(name), 1, [8]) }
+  invited("ivy", :instructor).open_tab(address)
 }
 
 // ## A repair that has waited
@@ -68,7 +68,7 @@ test "a fix that waited behind the sign-in doesn't clear a flag that she hasn't 
     tab = ivy_opens("/boards/1", ["ann"])
     start_repair(tab, "Fixed it")
     wait(35m)
-    work_on(joined("bo"), 1, [8])
+    work_on(invited("bo"), 1, [8])
     sign_in_by_form(tab, "ivy", "a-password")
     tab.click("Record the repair")
     expect flagged(signed_in("admin")) == [1] and is_told_of_a_change(tab)
@@ -181,7 +181,7 @@ test "the sign-in names no place that she was planting, and only she gets them b
   next_person = each("ivy", "ann")
   play(() => {
     add_board(signed_in("admin"), 1, [])
-    (tab, _) = (invited("ivy", :instructor).0.open_tab("/boards/1"), joined("ann"))
+    (tab, _) = (invited("ivy", :instructor).open_tab("/boards/1"), invited("ann"))
     ticks = ["5 Earth bar", "8 Pull switch", "11 Hall switch"]
     secrets = ["place 5", "place 8", "place 11", "This is required."]
     tab.click("Plant faults")
@@ -209,7 +209,7 @@ test "the sign-in names no tick that was lost in an outage, and only she is told
   next_person = each("ann", "bo")
   play(() => {
     add_board(signed_in("admin"), 1, [(3, :open_line)])
-    (tab, _) = (joined("ann").open_tab("/"), joined("bo"))
+    (tab, _) = (invited("ann").open_tab("/"), invited("bo"))
     tab.click("Sign out a board")
     tab.set_network(:offline)
     for target in ["3 Junction box", "8 Pull switch"] { tab.click(target) }
@@ -229,7 +229,7 @@ test "the sign-in doesn't say why her dismissal was refused" {
   play(() => {
     tab = ivy_opens("/repairs", ["ann"])
     tab.click("Dismiss place 8 on board 1")
-    work_on(joined("bo"), 1, [8])
+    work_on(invited("bo"), 1, [8])
     wait(1s)
     tab.click("Dismiss it")
     refusal = "Board 1 has been listed for repair since you looked. Look again."
@@ -267,7 +267,7 @@ fn bring_up(tab: BrowserTab, message: Message) -> Str {
     }
     :quoted_typing => {
       start_repair(tab, "Fixed it", "Left the open line at 3 in")
-      _ = sign_out_board(joined("ann"))
+      _ = sign_out_board(invited("ann"))
       "Left the open line at 3 in"
     }
     :clash => {
@@ -288,7 +288,7 @@ fn bring_up(tab: BrowserTab, message: Message) -> Str {
       "Change where it's kept"
     }
     :question => {
-      _ = sign_out_board(joined("ann"))
+      _ = sign_out_board(invited("ann"))
       wait(2s)
       tab.click("Call it back")
       "ann's ticks"
@@ -345,7 +345,7 @@ test "an idle page hides when its calls are lost, though the site's address stil
   play(() => {
     admin = signed_in("admin")
     add_board(admin, 1, [(3, :open_line)])
-    work_on(joined("ann"), 1, [3, 8])
+    work_on(invited("ann"), 1, [3, 8])
     tab = admin.open_tab("/boards/1")
     tab.set_network(:lost_request(test_server.every_time), only: "/_calls/")
     wait(25m)

@@ -1,10 +1,10 @@
 import test_tabs { css, wait }
 import server/scenarios
-import ./account { joined, signed_in }
+import ./account { signed_in }
 import ./bench { diagnose, work_on }
 import ./dismissing { dismissal_call }
 import ./main { play }
-import ./people { invited }
+import ./people { id_of, invited }
 import ./planting { add_board, plant_faults }
 import ./repairs { repair_call }
 import ./results
@@ -13,11 +13,11 @@ with scenarios, test_tabs
 
 test "a board's history compares each hand-in with what was planted then" {
   play(() => {
-    (admin, (ivy, _)) = (signed_in("admin"), invited("ivy", :instructor))
+    (admin, ivy) = (signed_in("admin"), invited("ivy", :instructor))
     add_board(admin, 1, [(3, :open_line), (5, :open_earth)])
-    work_on(joined("ann"), 1, [3, 8], "Feels loose")
+    work_on(invited("ann"), 1, [3, 8], "Feels loose")
     plant_faults(ivy, 1, [(12, :failed_part)])
-    diagnose(joined("bo"), 1, [(3, :open_line), (12, :loose_joint)], [8])
+    diagnose(invited("bo"), 1, [(3, :open_line), (12, :loose_joint)], [8])
     wait(1h)
     ivy_again = signed_in("ivy")
     ivy_again.send(repair_call(ivy_again, 1, :reset, "New cord"))
@@ -37,7 +37,7 @@ test "a board's history compares each hand-in with what was planted then" {
 
 test "a board's history says who dismissed which place, when and why, even after a repair" {
   play(() => {
-    (admin, ann, (ivy, _)) = (signed_in("admin"), joined("ann"), invited("ivy", :instructor))
+    (admin, ann, ivy) = (signed_in("admin"), invited("ann"), invited("ivy", :instructor))
     add_board(admin, 1, [(3, :open_line)])
     work_on(ann, 1, [8, 9])
     plant_faults(admin, 1, [(4, :open_line)])
@@ -63,9 +63,10 @@ test "a board's history says who dismissed which place, when and why, even after
 // Bo is at the limit, and has the right kinds at each other's places.
 test "marked findings say what was named right, and why a hand-in passed nothing" {
   play(() => {
-    (admin, (ann, ann_id), (bo, bo_id)) = (signed_in("admin"), invited("ann"), invited("bo"))
+    (admin, ann, bo) = (signed_in("admin"), invited("ann"), invited("bo"))
     add_board(admin, 1, [(3, :open_line), (7, :loose_joint)])
     diagnose(ann, 1, [(3, :open_line), (7, :failed_part)], [1, 2, 4])
+    ann_id = id_of(admin, "ann")
     for (address, part) in [("/apprentices/{ann_id}", ".marked-board"), ("/boards/1", ".history")] {
       tab = admin.open_tab(address)
       expect tab.texts(css("{part} .marked-lines li"))[..2] == [
@@ -83,7 +84,7 @@ test "marked findings say what was named right, and why a hand-in passed nothing
       == ["A hand-in with more than 2 ticks that weren't planted passes nothing. This one had 3."]
 
     diagnose(bo, 1, [(3, :loose_joint), (7, :open_line)], [5, 6])
-    tab = admin.open_tab("/apprentices/{bo_id}")
+    tab = admin.open_tab("/apprentices/{id_of(admin, "bo")}")
     expect tab.count(css(".marked-lines li", showing: "Found: ")) == 2
     expect not tab.has_text(css("main"), "passed nothing")
   })

@@ -2,9 +2,10 @@
 import test_tabs { BrowserTab, becomes_true, css, wait }
 import server/scenarios { TestClient }
 import ../share/ticks { Tick, not_sure }
-import ./account { joined, sign_in_by_form, signed_in }
+import ./account { sign_in_by_form, signed_in }
 import ./bench { handing_in, open_board, sign_out_board }
 import ./main { play }
+import ./people { invited }
 import ./planting { add_board }
 import ./results
 
@@ -15,7 +16,7 @@ const kind_at_3 = "Kind of fault at place 3"
 // Ann has board 1, which has an open line at 3, and has ticked that place.
 fn at_her_bench() -> (TestClient, BrowserTab) {
   add_board(signed_in("admin"), 1, [(3, :open_line)])
-  ann = joined("ann")
+  ann = invited("ann")
   tab = ann.open_tab("/")
   for target in ["Sign out a board", "3 Junction box"] { tab.click(target) }
   (ann, tab)
@@ -121,7 +122,7 @@ test "a kind that she chooses before the page learns that her session has ended 
   set_time_limit(3m)
   next_person = each("ann", "bo")
   play(() => {
-    ((_, tab), _) = (at_her_bench(), joined("bo"))
+    ((_, tab), _) = (at_her_bench(), invited("bo"))
     wait(30m + 1s)
     tab.set_network(:late_request(1s))
     tab.type(kind_at_3, "open_earth")

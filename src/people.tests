@@ -1,6 +1,6 @@
 import test_tabs { BrowserTab, css, open_tab }
 import server/scenarios { TestClient, anonymous, checkpoint }
-import ./account { joined, mailed_code, sign_in_by_form, signed_in }
+import ./account { mailed_code, sign_in_by_form, signed_in }
 import ./bench { handing_in, is_turned_away, sign_out_board }
 import ./planting { add_board }
 import ./results { ticked_places }
@@ -10,12 +10,12 @@ import ./reset
 import ./roles { Role }
 import ./boards
 
-// Returns someone whom the admin has invited, and their account's id.
-pub fn invited(name: Str, role: Role = :apprentice) -> (TestClient, Text) {
+// Returns someone whom the admin has invited, and who has chosen a password and signed in.
+pub fn invited(name: Str, role: Role = :apprentice) -> TestClient {
   (admin, since) = (signed_in("admin"), checkpoint())
   admin.send(Server.people.invite(name, "{name}@example.com", role))
   anonymous().send(Server.reset.set_password(mailed_code(name, since), "a-password"))
-  (signed_in(name), id_of(admin, name))
+  signed_in(name)
 }
 
 pub fn id_of(staff: TestClient, name: Str) -> Text {
@@ -88,7 +88,7 @@ test "withdrawing an invitation ends its link, and frees its address" with scena
 test "a disabled apprentice keeps her board, and finds her ticks once she's enabled"
     with scenarios, test_tabs {
   play(() => {
-    (admin, ann) = (signed_in("admin"), joined("ann"))
+    (admin, ann) = (signed_in("admin"), invited("ann"))
     add_board(admin, 1, [(3, :open_line)])
     _ = sign_out_board(ann)
     _ = handing_in(ann, [3, 8])
@@ -102,7 +102,7 @@ test "a disabled apprentice keeps her board, and finds her ticks once she's enab
     office.click("Apprentices")
     expect office.is_visible("There are no apprentices yet. Invite them under People.")
     expect admin.send(Server.boards.details(1)).holder?.name == "ann"
-    expect is_turned_away(joined("bo"))
+    expect is_turned_away(invited("bo"))
 
     for target in ["People", "Change ann@example.com", "Enable"] { office.click(target) }
     sign_in_by_form(tab, "ann", "a-password")
@@ -131,7 +131,7 @@ test "every change of role asks first, with its own warning, and cancelling chan
     (Role.admin, Role.instructor, "Make ann an instructor?"),
   )
   play(() => {
-    (ann, _) = invited("ann", from)
+    ann = invited("ann", from)
     office = signed_in("admin").open_tab("/people")
     for (answer, role) in [("Cancel", from), ("Change the role", to)] {
       office.click("Change ann@example.com")
@@ -169,7 +169,7 @@ test "inviting someone again asks first if that would change her role" with scen
 
 test "instructors can't give a role, or change their equals or an admin" with scenarios {
   play(() => {
-    ((ann, _), _) = (invited("ann", :instructor), invited("bo", :instructor))
+    (ann, _) = (invited("ann", :instructor), invited("bo", :instructor))
     inviting = Server.people.invite("cy", "cy@example.com", :instructor)
     expect ann.send(inviting) fails e and e.kind is :forbidden
     for person in ann.send(Server.people.list()) {
@@ -181,7 +181,7 @@ test "instructors can't give a role, or change their equals or an admin" with sc
 test "nobody but an admin changes a role, by either call" with scenarios {
   (caller_role, role) = (each(Role.apprentice, Role.instructor), each(Role.all))
   play(() => {
-    (admin, (caller, _)) = (signed_in("admin"), invited("ann", caller_role))
+    (admin, caller) = (signed_in("admin"), invited("ann", caller_role))
     for pending in Role.all {
       admin.send(Server.people.invite(pending.name, "new-{pending.name}@example.com", pending))
     }
@@ -201,17 +201,18 @@ test "nobody but an admin changes a role, by either call" with scenarios {
 
 test "an admin can disable another, even the first, but not themselves" with scenarios {
   play(() => {
-    ((ann, ann_id), first) = (invited("ann", :admin), signed_in("admin"))
+    (ann, first) = (invited("ann", :admin), signed_in("admin"))
     ann.send(Server.people.set_disabled(id_of(ann, "admin"), true))
     expect first.send(Server.people.list()) fails e and e.kind is :signed_out
-    expect ann.send(Server.people.set_disabled(ann_id, true)) fails e and e.kind is :forbidden
+    expect ann.send(Server.people.set_disabled(id_of(ann, "ann"), true)) fails e
+      and e.kind is :forbidden
   })
 }
 
 test "an instructor corrects a name, and an apprentice can't" with scenarios, test_tabs {
   play(() => {
-    ((ivy, _), (ann, ann_id)) = (invited("ivy", :instructor), invited("ann"))
-    expect ann.send(Server.people.rename(ann_id, Edit.of("ann", "Bo"))) fails e
+    (ivy, ann) = (invited("ivy", :instructor), invited("ann"))
+    expect ann.send(Server.people.rename(id_of(ivy, "ann"), Edit.of("ann", "Bo"))) fails e
       and e.kind is :forbidden
     tab = ivy.open_tab("/people")
     tab.click("Change ann@example.com")

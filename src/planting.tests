@@ -2,10 +2,11 @@ import test_tabs { css, wait }
 import server/scenarios { TestClient }
 import ../share/circuits { Place, places }
 import ../share/faults { Fault, FaultKind }
-import ./account { joined, signed_in }
+import ./account { signed_in }
 import ./bench { is_turned_away, sign_out_board }
 import ./boards
 import ./main { play }
+import ./people { invited }
 import ./repairs
 
 with scenarios, test_tabs
@@ -61,7 +62,7 @@ test "one instructor's faults don't overwrite another's that she hasn't seen" {
     late = planting_call(admin, 7, [(1, :failed_part)])
     plant_faults(admin, 7, [(2, :loose_joint)])
     expect admin.send(late) fails e and e.code == "changed_elsewhere"
-    expect joined("ann").send(late) fails e and e.kind is :forbidden
+    expect invited("ann").send(late) fails e and e.kind is :forbidden
   })
 }
 
@@ -112,7 +113,7 @@ test "faults that are being typed when the board goes out aren't saved, and stay
     add_board(admin, 7, [(5, :open_earth)])
     tab = admin.open_tab("/boards/7/faults")
     tab.type("Kind of fault at place 5", "loose_joint")
-    _ = sign_out_board(joined("ann"))
+    _ = sign_out_board(invited("ann"))
     tab.click("Save the faults")
     expect tab.is_visible("Board 7 is out. Wait until it's handed in, or call it back.")
     expect tab.value("Kind of fault at place 5") == "loose_joint"
@@ -150,7 +151,7 @@ test "she can still leave faults unsaved, and isn't asked after a save or a Canc
 
 test "she sets a board aside while she works on its faults, and then returns it to use" {
   play(() => {
-    (admin, ann) = (signed_in("admin"), joined("ann"))
+    (admin, ann) = (signed_in("admin"), invited("ann"))
     add_board(admin, 1, [(3, :open_line)])
     tab = admin.open_tab("/boards/1/faults")
     notice = "An apprentice could be given this board while you're working on it."

@@ -1,10 +1,10 @@
 import test_tabs { BrowserTab, css, wait }
 import server/scenarios { TestClient }
 import ../share/circuits { Place, places }
-import ./account { joined, signed_in }
+import ./account { signed_in }
 import ./bench { diagnose, handing_in, name_faults, sign_out_board, work_on }
 import ./main { play }
-import ./people { invited }
+import ./people { id_of, invited }
 import ./planting { add_board, all_ten, plant_faults }
 import ./repairs { repair_call }
 import ./boards
@@ -13,7 +13,7 @@ with scenarios, test_tabs
 
 // Ann misses an open line and later finds one, and never finds a loose joint.
 fn ann_does_two_boards(admin: TestClient) {
-  ann = joined("ann")
+  ann = invited("ann")
   add_board(admin, 2, [(3, :open_line), (5, :loose_joint)])
   work_on(ann, 2, [9])
   add_board(admin, 1, [(1, :open_line), (2, :failed_part), (4, :loose_joint)])
@@ -24,9 +24,9 @@ test "the class list shows who has met what, and who has nothing to take" {
   play(() => {
     admin = signed_in("admin")
     ann_does_two_boards(admin)
-    expect sign_out_board(joined("bo")).number == 1
-    (_, _, (_, leaver)) = (joined("cy"), invited("ivy", :instructor), invited("di"))
-    admin.send(Server.people.set_disabled(leaver, true))
+    expect sign_out_board(invited("bo")).number == 1
+    _ = (invited("cy"), invited("ivy", :instructor), invited("di"))
+    admin.send(Server.people.set_disabled(id_of(admin, "di"), true))
 
     tab = admin.open_tab("/apprentices")
     cells = tab.texts(css("tbody tr > :not(:has(.tiles))"))
@@ -49,7 +49,7 @@ fn scores(tab: BrowserTab) -> List<Text> {
 test "ticking every place shows as not planted, by what was planted while she had the board" {
   is_changed_since = each(false, true)
   play(() => {
-    (admin, ann, bo) = (signed_in("admin"), joined("ann"), joined("bo"))
+    (admin, ann, bo) = (signed_in("admin"), invited("ann"), invited("bo"))
     add_board(admin, 1, [(3, :open_line), (7, :loose_joint)])
     add_board(admin, 2, [(5, :open_earth)])
     work_on(ann, 1, places)
@@ -76,10 +76,10 @@ test "the ticks that weren't planted sort as numbers, with the dashes last" {
   play(() => {
     admin = signed_in("admin")
     for number in 1..=3 { add_board(admin, number, [(3, :open_line)]) }
-    work_on(joined("ann"), 1, [1, 2])
-    _ = joined("bo")
-    work_on(joined("cy"), 2, places)
-    work_on(joined("di"), 3, [3])
+    work_on(invited("ann"), 1, [1, 2])
+    _ = invited("bo")
+    work_on(invited("cy"), 2, places)
+    work_on(invited("di"), 3, [3])
     tab = admin.open_tab("/apprentices")
     (ann, bo, cy, di) = ("ann | 0 of 1 | 2", "bo | – | –", "cy | 1 of 1 | 11", "di | 1 of 1 | 0")
     tab.click(css("th button", showing: "Not planted"))
@@ -93,10 +93,10 @@ test "the list sorts by what each is doing now, and not by which board she has" 
   play(() => {
     admin = signed_in("admin")
     add_board(admin, 1, all_ten)
-    diagnose(joined("ed"), 1, all_ten)
-    flo = joined("flo")
+    diagnose(invited("ed"), 1, all_ten)
+    flo = invited("flo")
     work_on(flo, 1, [])
-    (ann, bo, cy) = (joined("ann"), joined("bo"), joined("cy"))
+    (ann, bo, cy) = (invited("ann"), invited("bo"), invited("cy"))
     expect sign_out_board(bo).number == 1
     for (number, apprentice) in [(2, cy), (10, ann)] {
       add_board(admin, number, [(3, :open_line)])
@@ -105,7 +105,7 @@ test "the list sorts by what each is doing now, and not by which board she has" 
 
     add_board(admin, 11, [(3, :open_line)])
     work_on(flo, 11, [])
-    _ = joined("di")
+    _ = invited("di")
     tab = admin.open_tab("/apprentices")
     (stuck, free, finished) = ("flo No board suits", "di Can take a board", "ed Passed every kind")
     working = "ann Has board 10, bo Has board 1, cy Has board 2"
@@ -122,10 +122,10 @@ test "the list sorts by what each is doing now, and not by which board she has" 
 
 test "each kind is the best that she has done, with its own mark, and the kinds passed sort" {
   play(() => {
-    (admin, ann) = (signed_in("admin"), joined("ann"))
+    (admin, ann) = (signed_in("admin"), invited("ann"))
     add_board(admin, 1, all_ten)
-    diagnose(joined("bo"), 1, all_ten)
-    diagnose(joined("cy"), 1, all_ten[..1])
+    diagnose(invited("bo"), 1, all_ten)
+    diagnose(invited("cy"), 1, all_ten[..1])
     admin.send(Server.boards.set_aside(1, true))
     add_board(admin, 2, [(1, :open_line), (2, :open_earth), (3, :loose_joint)])
     diagnose(ann, 2, [(1, :open_line), (2, :open_earth), (3, :failed_part)])
@@ -157,7 +157,7 @@ test "the scarcest kinds come first, and a board that's set aside doesn't count"
   play(() => {
     admin = signed_in("admin")
     ann_does_two_boards(admin)
-    _ = sign_out_board(joined("bo"))
+    _ = sign_out_board(invited("bo"))
     add_board(admin, 3, [(1, :open_neutral)])
     add_board(admin, 4, [(1, :open_earth)])
     admin.send(Server.boards.set_aside(4, true))
@@ -175,7 +175,7 @@ test "the scarcest kinds come first, and a board that's set aside doesn't count"
 
 test "a kind on no board comes first only among those with as many waiting" {
   play(() => {
-    (admin, ann, bo, cy) = (signed_in("admin"), joined("ann"), joined("bo"), joined("cy"))
+    (admin, ann, bo, cy) = (signed_in("admin"), invited("ann"), invited("bo"), invited("cy"))
     add_board(admin, 1, all_ten)
     diagnose(ann, 1, all_ten[2..])
     diagnose(bo, 1, all_ten[3..])
@@ -214,7 +214,7 @@ test "an apprentice's screen draws each board that she did, newest first, with t
 
 test "someone who has passed every kind is shown as finished, with how long she took" {
   play(() => {
-    (admin, ann) = (signed_in("admin"), joined("ann"))
+    (admin, ann) = (signed_in("admin"), invited("ann"))
     add_board(admin, 1, all_ten)
     _ = sign_out_board(ann)
     name_faults(ann, all_ten)

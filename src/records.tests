@@ -10,7 +10,7 @@ import ./bench { handing_in, is_turned_away, name_faults, open_board, sign_out_b
 import ./boards
 import ./dismissing { dismissal_call }
 import ./main { play }
-import ./people { invited }
+import ./people { id_of, invited }
 import ./planting { add_board, planting_call }
 import ./repairs { flagged, repair_call }
 import ./results
@@ -393,8 +393,9 @@ test "the server agrees with a plain model through a term of random lessons" wit
   set_time_limit(5m)
   seed = each(0..8)
   play(() => {
-    class = List.filled_by(apprentice_count, i => invited("apprentice-{i}"))
-    school = School { admin: signed_in("admin"), class }
+    admin = signed_in("admin")
+    names = List.filled_by(apprentice_count, i => Text("apprentice-{i}"))
+    school = School { admin, class: names.map(name => (invited(name), id_of(admin, name))) }
     for number in 1..=board_count { add_board(school.admin, number, []) }
     var rng = random.new(u64(seed)), dismissal_rng = random.new(u64(seed + 100))
     var model = Model {

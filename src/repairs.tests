@@ -1,11 +1,11 @@
 import tasks
 import test_tabs { becomes_true, css, wait }
 import server/scenarios { TestClient }
-import ./account { joined, signed_in }
+import ./account { signed_in }
 import ./bench { diagnose, is_turned_away, sign_out_board, work_on }
 import ./boards
 import ./main { play }
-import ./people { invited }
+import ./people { id_of, invited }
 import ./planting { add_board, plant_faults }
 
 with scenarios
@@ -27,13 +27,13 @@ pub fn flagged(instructor: TestClient) -> List<Int> {
 // Board 1 has a fault planted at place 3, and Ann and Bo both find a real one at place 8.
 pub fn wear_out_board(instructor: TestClient) {
   add_board(instructor, 1, [(3, :open_line)])
-  work_on(joined("ann"), 1, [3, 8, 11], "Switch feels loose")
-  work_on(joined("bo"), 1, [3, 8])
+  work_on(invited("ann"), 1, [3, 8, 11], "Switch feels loose")
+  work_on(invited("bo"), 1, [3, 8])
 }
 
 test "a flagged board stays in until it's fixed, and keeps its planted faults" {
   play(() => {
-    (admin, cy) = (signed_in("admin"), joined("cy"))
+    (admin, cy) = (signed_in("admin"), invited("cy"))
     wear_out_board(admin)
     expect flagged(admin) == [1] and is_turned_away(cy)
     admin.send(repair_call(admin, 1, :fixed))
@@ -42,7 +42,7 @@ test "a flagged board stays in until it's fixed, and keeps its planted faults" {
     // Ann's reports of places 8 and 11 were before the repair, so Cy's stand alone.
     work_on(cy, 1, [8, 11])
     expect flagged(admin).is_empty()
-    work_on(joined("di"), 1, [11])
+    work_on(invited("di"), 1, [11])
     expect flagged(admin) == [1]
   })
 }
@@ -53,19 +53,19 @@ test "a reset clears the flag and takes out the planted faults" {
     wear_out_board(admin)
     admin.send(repair_call(admin, 1, :reset))
     expect flagged(admin).is_empty() and admin.send(Server.boards.details(1)).faults.is_empty()
-    expect is_turned_away(joined("cy"))
+    expect is_turned_away(invited("cy"))
   })
 }
 
 test "replanting is no repair, and one apprentice's two reports aren't enough" {
   play(() => {
-    (admin, ann) = (signed_in("admin"), joined("ann"))
+    (admin, ann) = (signed_in("admin"), invited("ann"))
     add_board(admin, 1, [(3, :open_line)])
     work_on(ann, 1, [8])
     plant_faults(admin, 1, [(4, :earth_fault)])
     work_on(ann, 1, [8])
     expect flagged(admin).is_empty()
-    work_on(joined("bo"), 1, [8])
+    work_on(invited("bo"), 1, [8])
     expect flagged(admin) == [1]
     plant_faults(admin, 1, [(8, :loose_joint)])
     expect flagged(admin) == [1]
@@ -76,9 +76,9 @@ test "taking a planted fault out doesn't turn those who found it into reporters"
   play(() => {
     admin = signed_in("admin")
     add_board(admin, 1, [(3, :open_line)])
-    for name in ["ann", "bo"] { work_on(joined(name), 1, [3]) }
+    for name in ["ann", "bo"] { work_on(invited(name), 1, [3]) }
     plant_faults(admin, 1, [(4, :open_line)])
-    work_on(joined("cy"), 1, [3])
+    work_on(invited("cy"), 1, [3])
     expect flagged(admin).is_empty()
   })
 }
@@ -87,15 +87,15 @@ test "reports on different boards don't add up" {
   play(() => {
     admin = signed_in("admin")
     for number in [1, 10] { add_board(admin, number, [(3, :open_line)]) }
-    work_on(joined("ann"), 1, [8])
-    work_on(joined("bo"), 10, [8])
+    work_on(invited("ann"), 1, [8])
+    work_on(invited("bo"), 10, [8])
     expect flagged(admin).is_empty()
   })
 }
 
 test "a repair is refused while the board is out, after a report that wasn't seen, and to an apprentice" {
   play(() => {
-    (admin, ann) = (signed_in("admin"), joined("ann"))
+    (admin, ann) = (signed_in("admin"), invited("ann"))
     add_board(admin, 1, [(3, :open_line)])
     late = repair_call(admin, 1, :fixed)
     expect ann.send(late) fails e and e.kind is :forbidden
@@ -126,12 +126,12 @@ test "a board moves onto the repair list with its second report, and off it when
   play(() => {
     admin = signed_in("admin")
     add_board(admin, 1, [(3, :open_line)])
-    work_on(joined("ann"), 1, [2, 3, 8], "Feels loose")
+    work_on(invited("ann"), 1, [2, 3, 8], "Feels loose")
     tab = admin.open_tab("/repairs")
     expect tab.is_visible("No board needs repair.") and tab.count(css(".flagged-count")) == 0
     expect tab.texts(css(".unconfirmed li strong")) == ["2 · Breaker", "8 · Pull switch"]
 
-    work_on(joined("bo"), 1, [3, 8])
+    work_on(invited("bo"), 1, [3, 8])
     expect becomes_true(15s, () => tab.texts(css(".flagged-count")) == ["1"])
     expect tab.texts(css(".flagged li")) == [
       "8 · Pull switch ann, Mar 1, 2027 · Not sure: “Feels loose” bo, Mar 1, 2027 · Not sure",
@@ -168,10 +168,10 @@ test "a board's drawing tells planted faults from real wear, until it's reset" w
 test "the flag goes by place whatever was named, and a second try waits for the repair"
     with test_tabs {
   play(() => {
-    (admin, di) = (signed_in("admin"), joined("di"))
+    (admin, di) = (signed_in("admin"), invited("di"))
     add_board(admin, 1, [(3, :open_line)])
-    diagnose(joined("bo"), 1, [(8, :loose_joint)])
-    diagnose(joined("cy"), 1, [(8, :short_circuit)])
+    diagnose(invited("bo"), 1, [(8, :loose_joint)])
+    diagnose(invited("cy"), 1, [(8, :short_circuit)])
     expect admin.open_tab("/repairs").texts(css(".flagged li"))
       == ["8 · Pull switch bo, Mar 1, 2027 · Loose joint cy, Mar 1, 2027 · Short circuit"]
 
@@ -185,11 +185,11 @@ test "the flag goes by place whatever was named, and a second try waits for the 
 
 test "a disabled apprentice's report still counts toward a flag" with test_tabs {
   play(() => {
-    (admin, (ann, ann_id)) = (signed_in("admin"), invited("ann"))
+    (admin, ann) = (signed_in("admin"), invited("ann"))
     add_board(admin, 1, [(3, :open_line)])
     work_on(ann, 1, [8])
-    admin.send(Server.people.set_disabled(ann_id, true))
-    work_on(joined("bo"), 1, [8])
+    admin.send(Server.people.set_disabled(id_of(admin, "ann"), true))
+    work_on(invited("bo"), 1, [8])
     tab = admin.open_tab("/repairs")
     expect tab.texts(css(".flagged h2")) == ["Board 1"]
     expect tab.texts(css(".flagged li"))
@@ -201,9 +201,9 @@ test "a repair is stopped once for a flag that came before she opened the form" 
   play(() => {
     admin = signed_in("admin")
     add_board(admin, 1, [(3, :open_line)])
-    work_on(joined("ann"), 1, [8])
-    tab = invited("ivy", :instructor).0.open_tab("/boards/1")
-    work_on(joined("bo"), 1, [8])
+    work_on(invited("ann"), 1, [8])
+    tab = invited("ivy", :instructor).open_tab("/boards/1")
+    work_on(invited("bo"), 1, [8])
     wait(1m)
     for target in ["Record a repair of board 1", "Fixed it", "Record the repair"] {
       tab.click(target)
@@ -219,8 +219,8 @@ test "her form on Repairs closes if someone else repairs the board first" with t
   play(() => {
     admin = signed_in("admin")
     add_board(admin, 1, [(3, :open_line)])
-    for name in ["ann", "bo"] { work_on(joined(name), 1, [8]) }
-    tab = invited("ivy", :instructor).0.open_tab("/repairs")
+    for name in ["ann", "bo"] { work_on(invited(name), 1, [8]) }
+    tab = invited("ivy", :instructor).open_tab("/repairs")
     for target in ["Record a repair of board 1", "Reset it"] { tab.click(target) }
     admin.send(repair_call(admin, 1, :fixed))
     expect becomes_true(1m, () => tab.count(css("dialog[open]")) == 0)

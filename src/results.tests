@@ -3,10 +3,10 @@ import test_tabs { BrowserTab, css, wait }
 import server/scenarios { move_clock }
 import ../share/circuits { Place }
 import ../share/faults { FaultKind }
-import ./account { joined, signed_in }
+import ./account { signed_in }
 import ./bench { handing_in, name_faults, open_board, sign_out_board, work_on }
 import ./main { play }
-import ./people { invited }
+import ./people { id_of, invited }
 import ./progress
 import ./planting { add_board, all_ten }
 
@@ -23,7 +23,7 @@ test "she signs out a board, ticks it, hands it in, and is given counts" {
       (7, :failed_part),
     ]
     add_board(signed_in("admin"), 7, faults)
-    tab = joined("ann").open_tab("/")
+    tab = invited("ann").open_tab("/")
     expect tab.is_visible("You've passed 0 and met 0 of the 10 kinds of fault.")
     tab.click("Sign out a board")
     expect tab.is_visible("You have board 7")
@@ -68,7 +68,7 @@ test "her result says how long she took, in minutes up to two hours" {
   (time, words) = each((30s, "under a minute"), (119m, "119 min"), (150m, "2h 30m"))
   play(() => {
     add_board(signed_in("admin"), 1, [(3, :open_line)])
-    ann = joined("ann")
+    ann = invited("ann")
     _ = sign_out_board(ann)
     wait(time)
     returned = if time > 30m { signed_in("ann") } else { ann }
@@ -80,7 +80,7 @@ test "her result says how long she took, in minutes up to two hours" {
 
 test "her results are listed newest first, and are only hers" {
   play(() => {
-    (admin, ann, bo) = (signed_in("admin"), joined("ann"), joined("bo"))
+    (admin, ann, bo) = (signed_in("admin"), invited("ann"), invited("bo"))
     add_board(admin, 5, [(1, :open_line), (2, :loose_joint)])
     work_on(bo, 5, [1, 2])
     work_on(ann, 5, [1, 9])
@@ -99,7 +99,7 @@ test "her results are listed newest first, and are only hers" {
 
 test "her newest result is first, for her and for instructors, even if the clock was set back" {
   play(() => {
-    (admin, (ann, ann_id)) = (signed_in("admin"), invited("ann"))
+    (admin, ann) = (signed_in("admin"), invited("ann"))
     for number in [2, 1, 3] {
       add_board(admin, number, [(3, :open_line)])
       work_on(ann, number, [])
@@ -107,7 +107,7 @@ test "her newest result is first, for her and for instructors, even if the clock
     }
 
     expect ann.send(Server.results.mine()).map(it => it.number) == [3, 1, 2]
-    record = admin.send(Server.progress.of_apprentice(ann_id))
+    record = admin.send(Server.progress.of_apprentice(id_of(admin, "ann")))
     expect record.findings.map(it => it.number) == [3, 1, 2]
   })
 }
@@ -115,7 +115,7 @@ test "her newest result is first, for her and for instructors, even if the clock
 test "she has finished once she has passed every kind, and a result that passed nothing says why" {
   is_guessing = each(false, true)
   play(() => {
-    ann = joined("ann")
+    ann = invited("ann")
     add_board(signed_in("admin"), 1, all_ten[..9])
     add_board(signed_in("admin"), 2, all_ten[9..])
     _ = sign_out_board(ann)
@@ -137,7 +137,7 @@ test "she has finished once she has passed every kind, and a result that passed 
 test "she puts a board back, and gets no result" {
   play(() => {
     add_board(signed_in("admin"), 1, [(1, :open_line)])
-    tab = joined("ann").open_tab("/")
+    tab = invited("ann").open_tab("/")
     tab.click("Sign out a board")
     tab.click("Put back unfinished")
     tab.click("Put it back")
@@ -148,7 +148,7 @@ test "she puts a board back, and gets no result" {
 test "a tick shows at once, and goes back if it can't be saved" {
   play(() => {
     add_board(signed_in("admin"), 1, [(1, :open_line)])
-    tab = joined("ann").open_tab("/")
+    tab = invited("ann").open_tab("/")
     tab.click("Sign out a board")
     tab.set_network(:offline)
     tab.click("5 Earth bar")
@@ -161,7 +161,7 @@ test "a tick shows at once, and goes back if it can't be saved" {
 
 test "findings are handed in once and in full, whatever the network does" {
   play(() => {
-    ann = joined("ann")
+    ann = invited("ann")
     add_board(signed_in("admin"), 1, [(5, :open_line)])
     tab = ann.open_tab("/")
     tab.click("Sign out a board")
@@ -177,7 +177,7 @@ test "findings are handed in once and in full, whatever the network does" {
 
 test "findings are saved once, even if the server crashes or its disk fails" {
   play(() => {
-    ann = joined("ann")
+    ann = invited("ann")
     add_board(signed_in("admin"), 1, [(5, :open_line)])
     _ = sign_out_board(ann)
     (call, same_call) = (handing_in(ann, [5]), ann.with_header("idempotency-key", "hand-in"))
@@ -190,7 +190,7 @@ test "findings are saved once, even if the server crashes or its disk fails" {
 test "she can look up the kinds of fault, and is turned away from instructors' screens" {
   play(() => {
     add_board(signed_in("admin"), 1, [(5, :open_line)])
-    tab = joined("ann").open_tab("/")
+    tab = invited("ann").open_tab("/")
     expect tab.texts(css("nav a")) == ["Bench", "Kinds of fault"]
     tab.click("Kinds of fault")
     expect tab.count(css("dt")) == 10

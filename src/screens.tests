@@ -3,12 +3,12 @@ import calls { Edit }
 import test_tabs { BrowserTab, becomes_true, css, wait }
 import server/scenarios { TestClient }
 import ../share/faults { Fault }
-import ./account { joined, signed_in }
+import ./account { signed_in }
 import ./bench { diagnose, handing_in, sign_out_board, work_on }
 import ./boards
 import ./dismissing { dismissal_call }
 import ./main { play }
-import ./people { invited }
+import ./people { id_of, invited }
 import ./planting { add_board, all_ten }
 import ./repairs { repair_call }
 import ./results
@@ -33,10 +33,10 @@ test "a long location can be read whole on a phone" {
   set_time_limit(3m)
   location = "Workshop_B/North_wall/Rack_12/Shelf_04/Behind_the_test_bench"
   play(() => {
-    (admin, ann) = (signed_in("admin"), joined("ann"))
+    (admin, ann) = (signed_in("admin"), invited("ann"))
     add_board(admin, 1, [(3, :open_line)])
     _ = admin.send(Server.boards.move(1, Edit.of("Bay 1", location)))
-    work_on(joined("bo"), 1, [8])
+    work_on(invited("bo"), 1, [8])
     _ = sign_out_board(ann)
     var cut_off = List<Text>()
     for (person, address) in [
@@ -76,14 +76,14 @@ test "all that people type wraps on a phone, at its longest and with no spaces" 
     first = Fault { place: 3, kind: :open_line, detail: word(300) }
     _ = admin.send(Server.planting.plant(1, Edit.of([], [first])))
     admin.send(repair_call(admin, 1, :fixed, word(300)))
-    for (apprentice, _) in class[..2] { work_on(apprentice, 1, [3, 8], word(300)) }
+    for apprentice in class[..2] { work_on(apprentice, 1, [3, 8], word(300)) }
     _ = admin.send(Server.planting.plant(2, Edit.of([], [first])))
-    work_on(class[1].0, 2, [8, 9], word(300))
+    work_on(class[1], 2, [8, 9], word(300))
     admin.send(dismissal_call(admin, 2, 9, word(300)))
-    _ = sign_out_board(class[2].0)
+    _ = sign_out_board(class[2])
 
     // Add each new screen or question that shows what someone has typed.
-    (ann, ann_id) = class[0]
+    ann = class[0]
     screens: List<(TestClient, Text, List<Text>)> = [
       (admin, "/boards", []),
       (admin, "/boards/1", []),
@@ -94,11 +94,11 @@ test "all that people type wraps on a phone, at its longest and with no spaces" 
       (admin, "/repairs", []),
       (admin, "/repairs", ["Dismiss place 8 on board 2"]),
       (admin, "/apprentices", []),
-      (admin, "/apprentices/{ann_id}", []),
+      (admin, "/apprentices/{id_of(admin, "ann")}", []),
       (admin, "/people", []),
       (admin, "/people", ["Change ann@example.com", "Make an instructor"]),
       (ann, "/results/{ann.send(Server.results.mine())[0].id}", []),
-      (class[2].0, "/bench", []),
+      (class[2], "/bench", []),
     ]
     var cut_off = List<Text>()
     for (person, address, clicks) in screens {
@@ -129,14 +129,14 @@ pub fn hides_a_figure(tab: BrowserTab, width: Int) -> Bool {
 test "every figure on the class list shows without scrolling sideways, whatever her name" {
   set_time_limit(5m)
   play(() => {
-    (admin, (ann, ann_id)) = (signed_in("admin"), invited("ann"))
+    (admin, ann) = (signed_in("admin"), invited("ann"))
     add_board(admin, 9_999, all_ten)
     diagnose(ann, 9_999, all_ten, [11, 12])
-    _ = sign_out_board(joined("bo"))
-    _ = joined("cy")
+    _ = sign_out_board(invited("bo"))
+    _ = invited("cy")
     var was = Text("ann")
     for name in [Text("Maria-Fernanda Okonkwo de la Cruz"), word(100)] {
-      was = admin.send(Server.people.rename(ann_id, Edit.of(was, name)))
+      was = admin.send(Server.people.rename(id_of(admin, "ann"), Edit.of(was, name)))
       tab = admin.open_tab("/apprentices")
       expect [390, 640, 768, 769, 800, 900, 1_024, 1_120, 1_280].filter(
         width => hides_a_figure(tab, width)
@@ -156,7 +156,7 @@ test "every screen that says when a board went out speaks of the past, and keeps
   )
   play(() => {
     add_board(signed_in("admin"), 1, [(3, :open_line)])
-    _ = sign_out_board(joined("bo"))
+    _ = sign_out_board(invited("bo"))
     tab = signed_in(name).open_tab(address)
     for (pause, words) in [
       (0s, "just now"),
@@ -172,7 +172,7 @@ test "every screen that says when a board went out speaks of the past, and keeps
 
 test "a board that goes out again while the register is open was taken just now" {
   play(() => {
-    (admin, ann, bo) = (signed_in("admin"), joined("ann"), joined("bo"))
+    (admin, ann, bo) = (signed_in("admin"), invited("ann"), invited("bo"))
     add_board(admin, 1, [(3, :open_line)])
     _ = sign_out_board(ann)
     tab = admin.open_tab("/boards")

@@ -2,7 +2,7 @@
 import test_tabs { BrowserTab, TabStorageArea, becomes_true, css, wait }
 import server/scenarios { kill, start }
 import ../share/ticks { not_sure }
-import ./account { joined, sign_in_by_form, signed_in }
+import ./account { sign_in_by_form, signed_in }
 import ./bench { handing_in, open_board, sign_out_board, work_on }
 import ./boards
 import ./main { play }
@@ -42,7 +42,7 @@ pub fn shows_only_that_it_was_left_idle(tab: BrowserTab) -> Bool {
 test "a session lasts for 30 minutes after its last use, whatever the role, and across a restart" {
   (role, restarts) = (each(Role.all), each(false, true))
   play(() => {
-    (person, _) = invited("ann", role)
+    person = invited("ann", role)
     for _ in 0..2 {
       wait(15m)
       if restarts {
@@ -61,7 +61,7 @@ test "a session lasts for 30 minutes after its last use, whatever the role, and 
 
 test "an idle session reads and changes nothing, and her board stays out with its ticks" {
   play(() => {
-    (admin, ann) = (signed_in("admin"), joined("ann"))
+    (admin, ann) = (signed_in("admin"), invited("ann"))
     for number in 1..=2 { add_board(admin, number, [(3, :open_line)]) }
     loan_id = sign_out_board(ann).sheet.loan_id
     (hand_in, plant) = (handing_in(ann, [3, 8]), planting_call(admin, 2, []))
@@ -88,12 +88,12 @@ test "an idle session reads and changes nothing, and her board stays out with it
 test "a register that's only being updated asks for a sign-in, and saving keeps a session going" {
   set_time_limit(3m)
   play(() => {
-    (admin, (ivy, _)) = (signed_in("admin"), invited("ivy", :instructor))
+    (admin, ivy) = (signed_in("admin"), invited("ivy", :instructor))
     add_board(admin, 1, [(3, :open_line)])
     tab = ivy.open_tab("/boards")
     for minutes in 5..=35 by 5 {
       wait(5m)
-      work_on(joined("apprentice-{minutes}"), 1, [3])
+      work_on(invited("apprentice-{minutes}"), 1, [3])
       if minutes == 20 { admin.send(Server.boards.set_aside(1, false)) }
       if minutes == 25 {
         expect becomes_true(15s, () => tab.has_text(css(".board-card"), "5 attempts so far"))
@@ -119,7 +119,7 @@ test "a register that's only being updated asks for a sign-in, and saving keeps 
 test "opening a screen is use, even one that asks the server for nothing of its own" {
   set_time_limit(3m)
   play(() => {
-    tab = joined("ann").open_tab("/bench")
+    tab = invited("ann").open_tab("/bench")
     wait(20m)
     tab.click("Kinds of fault")
     wait(25m)
@@ -134,7 +134,7 @@ test "a question that's open when her session ends is hidden too" {
   play(() => {
     admin = signed_in("admin")
     add_board(admin, 1, [(3, :open_line)])
-    _ = sign_out_board(joined("ann"))
+    _ = sign_out_board(invited("ann"))
     tab = admin.open_tab("/boards/1")
     tab.click("Call it back")
     wait(40m)
@@ -146,7 +146,7 @@ test "she signs in again at her bench, finds her ticks and her note, and hands i
   set_time_limit(3m)
   play(() => {
     add_board(signed_in("admin"), 1, [(3, :open_line)])
-    tab = joined("ann").open_tab("/")
+    tab = invited("ann").open_tab("/")
     for target in ["Sign out a board", "3 Junction box", "8 Pull switch"] { tab.click(target) }
     tab.type(css("textarea"), "Loose cord")
     wait(40m)
@@ -167,7 +167,7 @@ test "ticks that she makes before the page learns that her session has ended are
   next_person = each("ann", "bo")
   play(() => {
     add_board(signed_in("admin"), 1, [(3, :open_line)])
-    (tab, _) = (joined("ann").open_tab("/"), joined("bo"))
+    (tab, _) = (invited("ann").open_tab("/"), invited("bo"))
     for target in ["Sign out a board", "3 Junction box"] { tab.click(target) }
     wait(30m + 1s)
     tab.set_network(:late_request(1s))
@@ -201,7 +201,7 @@ test "an idle page that can't reach the server is hidden too, and keeps what was
   outage = each("network", "server")
   play(() => {
     add_board(signed_in("admin"), 1, [(3, :open_line)])
-    tab = joined("ann").open_tab("/")
+    tab = invited("ann").open_tab("/")
     wait(20m)
     tab.click("Sign out a board")
     tab.type(css("textarea"), "Loose cord")
@@ -308,10 +308,10 @@ test "another apprentice who signs in at her bench gets neither her board nor he
   play(() => {
     admin = signed_in("admin")
     for number in 1..=2 { add_board(admin, number, [(3, :open_line)]) }
-    tab = joined("ann").open_tab("/")
+    tab = invited("ann").open_tab("/")
     for target in ["Sign out a board", "8 Pull switch"] { tab.click(target) }
     tab.type(css("textarea"), "Loose cord")
-    _ = sign_out_board(joined("bo"))
+    _ = sign_out_board(invited("bo"))
     wait(40m)
     sign_in_by_form(tab, "bo", "a-password")
     expect tab.is_visible("You have board 2") and ticked_places(tab).is_empty()
