@@ -5,14 +5,16 @@ import server/scenarios { TestClient, anonymous, move_clock }
 import server/two_worlds
 import ../share/circuits { Place }
 import ../share/faults { Fault, FaultKind, Faults }
-import ./account { signed_in }
-import ./bench { handing_in, is_turned_away, name_faults, sign_out_board, work_on }
-import ./dismissing { dismissal_call }
-import ./main { play }
-import ./people { id_of, invited }
-import ./planting { add_board, plant_faults, planting_call }
-import ./repairs { repair_call, wear_out_board }
+import ./bench
 import ./boards
+import ./main { play }
+import ./people
+import ./planting
+import ./helpers/accounts { id_of, invited, signed_in }
+import ./helpers/school {
+  add_board, dismissal_call, handing_in, is_turned_away, name_faults, plant_faults, planting_call,
+  repair_call, sign_out_board, wear_out_board, work_on,
+}
 
 // This fails if an apprentice can see or change what's another's, or use what's only for
 // instructors. It finds each export by itself.

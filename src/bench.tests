@@ -1,62 +1,17 @@
 import tasks
 import server/scenarios { TestClient, kill, start }
 import ../share/ticks { not_sure }
-import ./account { signed_in }
-import ./main { play }
-import ./people { id_of, invited }
-import ./planting { add_board, planting_call }
 import ./boards
+import ./main { play }
+import ./people
 import ./results
+import ./helpers/accounts { id_of, invited, signed_in }
+import ./helpers/school {
+  add_board, handing_in, is_turned_away, name_faults, open_board, planting_call, sign_out_board,
+  work_on,
+}
 
 with scenarios
-
-pub fn sign_out_board(apprentice: TestClient) -> OpenBoard {
-  apprentice.send(Server.bench.sign_out())
-  open_board(apprentice)
-}
-
-pub fn open_board(apprentice: TestClient) -> OpenBoard {
-  apprentice.send(Server.bench.current()) else panic("she has no board")
-}
-
-// Ticks these places on the board that she has, and chooses these kinds for them.
-pub fn name_faults(apprentice: TestClient, named: [(Place, FaultKind)]) {
-  loan_id = open_board(apprentice).sheet.loan_id
-  for (place, kind) in named {
-    apprentice.send(Server.bench.tick(loan_id, place, true))
-    apprentice.send(Server.bench.name_fault(loan_id, place, kind))
-  }
-}
-
-// Ticks these places on the board that she has, and returns the call that would hand it in.
-pub fn handing_in(apprentice: TestClient, ticks: [Place], note: Note = "") -> calls.ExportCall<()> {
-  loan_id = open_board(apprentice).sheet.loan_id
-  for place in ticks { apprentice.send(Server.bench.tick(loan_id, place, true)) }
-  Server.bench.hand_in(Seen.of(open_board(apprentice).sheet), note)
-}
-
-// She signs out a board, which has to be this one, and hands in these ticks.
-pub fn work_on(apprentice: TestClient, number: Int, ticks: [Place], note: Note = "") {
-  expect sign_out_board(apprentice).number == number
-  apprentice.send(handing_in(apprentice, ticks, note))
-}
-
-// Like `work_on`, with a kind for each of `named`, and "Not sure" for the rest.
-pub fn diagnose(
-  apprentice: TestClient,
-  number: Int,
-  named: [(Place, FaultKind)],
-  unnamed: [Place] = [],
-) {
-  expect sign_out_board(apprentice).number == number
-  name_faults(apprentice, named)
-  apprentice.send(handing_in(apprentice, unnamed))
-}
-
-pub fn is_turned_away(apprentice: TestClient) -> Bool {
-  apprentice.send(Server.bench.sign_out()) fails e
-    and e.message.starts_with("No board on the shelf")
-}
 
 test "she is given kinds that she hasn't met first, and then a second try at one that she missed" {
   play(() => {

@@ -1,11 +1,12 @@
 import test_tabs { becomes_true, css, wait }
 import server/scenarios
-import ./account { signed_in }
-import ./bench { handing_in, open_board, sign_out_board, work_on }
+import ./bench
 import ./main { play }
-import ./people { id_of, invited }
-import ./planting { add_board }
-import ./repairs { wear_out_board }
+import ./people
+import ./helpers/accounts { id_of, invited, signed_in }
+import ./helpers/school {
+  add_board, handing_in, open_board, sign_out_board, wear_out_board, work_on,
+}
 
 with scenarios, test_tabs
 

@@ -4,19 +4,18 @@ import test_tabs { BrowserTab, css }
 import server/scenarios
 import ../share/circuits { Circuit, Place }
 import ../share/faults { Fault, FaultKind }
-import ./account { signed_in }
-import ./bench { diagnose, is_turned_away, sign_out_board }
 import ./main { play }
-import ./people { invited }
-import ./planting { add_board, all_ten, plant_faults }
-import ./repairs { repair_call }
-import ./results { over_the_limit }
-import ./screens { hides_a_figure }
+import ./planting
+import ./helpers/accounts { invited, signed_in }
+import ./helpers/pages { class_rows, hides_a_figure, over_the_limit }
+import ./helpers/school {
+  add_board, all_ten, diagnose, is_turned_away, plant_faults, repair_call, sign_out_board,
+}
 
 with scenarios, test_tabs
 
 // She signs out a board, which has to be this one, fills in her sheet, and is asked to confirm.
-fn fill_in(tab: BrowserTab, number: Int, named: [(Place, FaultKind)], unnamed: [Place]) {
+fn fill_in_sheet(tab: BrowserTab, number: Int, named: [(Place, FaultKind)], unnamed: [Place]) {
   for target in ["Bench", "Sign out a board"] { tab.click(target) }
   expect tab.is_visible("You have board {number}")
   for place in named.map(it => it.0) + unnamed {
@@ -47,7 +46,7 @@ test "she passes by naming, within the limit, and only a fault that has moved is
     add_board(admin, 2, [(5, :loose_joint)])
     add_board(admin, 3, [(9, :open_earth)])
     tab = ann.open_tab("/")
-    fill_in(tab, 1, [(3, :open_line), (7, :failed_part)], [8])
+    fill_in_sheet(tab, 1, [(3, :open_line), (7, :failed_part)], [8])
     expect tab.has_text(css("dialog"), "1 tick is “Not sure”")
     expect hand_in_for_counts(tab) == "2 0 1 2 1 1" and bench_says(tab, 1, 2)
 
@@ -61,9 +60,9 @@ test "she passes by naming, within the limit, and only a fault that has moved is
       "Not planted: 8 · Pull switch (chose Not sure)",
     ]
 
-    fill_in(tab, 3, [(9, :open_earth)], [1, 2, 4])
+    fill_in_sheet(tab, 3, [(9, :open_earth)], [1, 2, 4])
     expect hand_in_for_counts(tab) == "1 0 3 1 1 0" and tab.has_text(css("main"), over_the_limit)
-    fill_in(tab, 2, [(5, :loose_joint)], [1, 2])
+    fill_in_sheet(tab, 2, [(5, :loose_joint)], [1, 2])
     expect hand_in_for_counts(tab) == "1 0 2 0 1 1"
       and not tab.has_text(css("main"), over_the_limit)
     expect bench_says(tab, 2, 3) and is_turned_away(ann)
@@ -111,8 +110,7 @@ test "she finishes with her tenth pass, and still has after the boards are reset
       tab.reload()
       office.reload()
       expect bench_says(tab, 10, 10) and tab.is_visible("You've passed every kind of fault")
-      expect office.texts(css("tbody tr > :not(:has(.tiles))"))
-        == ["ann", "Passed every kind", "10", "10", "2", "11 of 11", "0"]
+      expect class_rows(office) == [["ann", "Passed every kind", "10", "10", "2", "11 of 11", "0"]]
     }
 
     expect not hides_a_figure(office, 800) and not hides_a_figure(office, 390)

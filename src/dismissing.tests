@@ -4,41 +4,22 @@ import tasks
 import test_tabs { BrowserTab, becomes_true, css, wait }
 import server/scenarios { TestClient, anonymous, kill, move_clock, start }
 import ../share/circuits { Place }
-import ./account { signed_in }
-import ./bench { diagnose, handing_in, is_turned_away, sign_out_board, work_on }
+import ./account
+import ./bench
 import ./boards
 import ./main { play }
-import ./people { id_of, invited }
-import ./planting { add_board, plant_faults }
-import ./repairs { PlaceReports, Report, flagged, repair_call }
-import ./results
-import ./screens { is_cut_off }
-import ../share/faults { Note }
+import ./people
 import ./progress
+import ./repairs
+import ./results
+import ./helpers/accounts { id_of, invited, signed_in }
+import ./helpers/pages { is_clipped }
+import ./helpers/school {
+  add_board, diagnose, dismissal_call, flagged, handing_in, is_turned_away, on_repairs,
+  plant_faults, repair_call, reports_at, sign_out_board, work_on,
+}
 
 with scenarios
-
-fn reports_at(instructor: TestClient, number: Int, place: Place) -> List<Report> {
-  suspects = instructor.send(Server.repairs.condition(number)).suspects
-  suspects.filter(it => it.place == place).flat_map(it => it.reports)
-}
-
-// The call that would dismiss this place's reports, as they're listed now.
-pub fn dismissal_call(
-  instructor: TestClient,
-  number: Int,
-  place: Place,
-  note: Note = "",
-) -> calls.ExportCall<()> {
-  report_ids = reports_at(instructor, number, place).map(it => it.id)
-  Server.repairs.dismiss(Seen.of(PlaceReports { number, place, report_ids }), note)
-}
-
-// Each board and place that's on Repairs.
-pub fn on_repairs(instructor: TestClient) -> List<(Int, Place)> {
-  boards = instructor.send(Server.repairs.reported())
-  boards.flat_map(board => board.suspects.map(it => (board.number, it.place)))
-}
 
 fn is_told_to_look_again(instructor: TestClient, call: calls.ExportCall<()>) -> Bool {
   instructor.send(call) fails e and e.message.ends_with("Look again.")
@@ -285,7 +266,7 @@ test "of two instructors who have the question open, the second is told to look 
     first.resize(390, 800)
     expect first.texts(css(".history .what", showing: "dismissed"))
       == ["Admin dismissed 1 report of place 8 · Pull switch {"W".repeat(300)}"]
-    expect first.is_visible("Set aside") and not is_cut_off(first, "W".repeat(20))
+    expect first.is_visible("Set aside") and not is_clipped(first, "W".repeat(20))
   })
 }
 

@@ -2,17 +2,16 @@
 import calls { Edit }
 import test_tabs { BrowserTab, becomes_true, css, role, wait }
 import server/scenarios
-import ./account { sign_in_by_form, signed_in }
-import ./bench { name_faults, work_on }
 import ./boards
-import ./dismissing { dismissal_call }
 import ./hidden_pages { Absence, go_away, idle_for }
 import ./history
 import ./main { play }
-import ./people { id_of, invited }
-import ./planting { add_board, plant_faults }
-import ./repairs { repair_call }
+import ./people
 import ./sessions { shows_only_that_it_was_left_idle, shows_only_the_sign_in }
+import ./helpers/accounts { id_of, invited, sign_in_by_form, signed_in }
+import ./helpers/school {
+  add_board, dismissal_call, name_faults, plant_faults, repair_call, work_on,
+}
 
 with scenarios, test_tabs
 
@@ -136,7 +135,7 @@ test "someone else who signs in over a form gets none of its entries, and no mes
   set_time_limit(3m)
   form = each(Form.all)
   play(() => {
-    (tab, _) = (fill_in(form), invited("bo"))
+    (tab, _) = (fill_in_form(form), invited("bo"))
     idle_for(35m)
     sign_in_by_form(tab, "bo", "a-password")
     expect tab.is_visible("Your bench") and tab.count(role(:alert)) == 0
@@ -149,7 +148,7 @@ fn owner(form: Form) -> Str {
 }
 
 // Leaves just the last press to be made.
-fn fill_in(form: Form) -> BrowserTab {
+fn fill_in_form(form: Form) -> BrowserTab {
   tab = open_fields(form)
   for (field, text) in entries(form) { tab.type(field, text) }
   if form is :repair { tab.click("Reset it") }
@@ -188,7 +187,7 @@ test "a form that has been overtaken saves nothing, whether or not it waited beh
   set_time_limit(5m)
   (form, absence) = (each(Form.all), each(Absence.short, Absence.until_signed_out))
   play(() => {
-    tab = fill_in(form)
+    tab = fill_in_form(form)
     go_away(tab, owner(form), absence, () => overtake(form))
     admin = signed_in("admin")
     boards_before = admin.send(Server.boards.list())
@@ -204,15 +203,15 @@ test "a form that has been overtaken saves nothing, whether or not it waited beh
 
 test "Escape does nothing while a form is hidden, and closes its dialog once it's showing again" {
   set_time_limit(5m)
-  (form, is_cut_off) = (each(Form.all), each(false, true))
+  (form, is_offline) = (each(Form.all), each(false, true))
   play(() => {
-    tab = fill_in(form)
-    if is_cut_off { tab.set_network(:offline) }
+    tab = fill_in_form(form)
+    if is_offline { tab.set_network(:offline) }
     idle_for(35m)
     for key in ["escape", "shift+escape", "ctrl+escape", "alt+escape"] {
       for _ in 0..5 {
         tab.press(key)
-        expect if is_cut_off {
+        expect if is_offline {
           shows_only_that_it_was_left_idle(tab)
         } else {
           shows_only_the_sign_in(tab)

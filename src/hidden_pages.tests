@@ -3,14 +3,14 @@ import test_server
 import test_tabs { BrowserTab, becomes_true, css, open_tab, role, wait }
 import server/scenarios
 import ../share/circuits { Place }
-import ./account { sign_in_by_form, signed_in }
-import ./bench { sign_out_board, work_on }
+import ./account
 import ./boards
 import ./main { play }
-import ./people { id_of, invited }
-import ./planting { add_board, plant_faults }
-import ./repairs { flagged, repair_call }
+import ./people
+import ./repairs
 import ./sessions { shows_only_that_it_was_left_idle, shows_only_the_sign_in }
+import ./helpers/accounts { id_of, invited, sign_in_by_form, signed_in }
+import ./helpers/school { add_board, flagged, plant_faults, repair_call, sign_out_board, work_on }
 
 with scenarios, test_tabs
 
@@ -298,12 +298,12 @@ fn bring_up(tab: BrowserTab, message: Message) -> Str {
 
 test "a hidden page shows nothing but its cover, whatever was showing before" {
   set_time_limit(5m)
-  (message, is_cut_off) = (each(Message.all), each(false, true))
+  (message, is_offline) = (each(Message.all), each(false, true))
   play(() => {
     tab = ivy_opens("/boards/1", [])
     words = bring_up(tab, message)
     expect becomes_true(2s, () => tab.has_text(css("body"), words))
-    if is_cut_off {
+    if is_offline {
       tab.set_network(:offline)
       idle_for(35m)
       expect shows_only_that_it_was_left_idle(tab)

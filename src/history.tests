@@ -1,13 +1,9 @@
 import test_tabs { css, wait }
 import server/scenarios
-import ./account { signed_in }
-import ./bench { diagnose, work_on }
-import ./dismissing { dismissal_call }
 import ./main { play }
-import ./people { id_of, invited }
-import ./planting { add_board, plant_faults }
-import ./repairs { repair_call }
 import ./results
+import ./helpers/accounts { id_of, invited, signed_in }
+import ./helpers/school { add_board, diagnose, dismissal_call, plant_faults, repair_call, work_on }
 
 with scenarios, test_tabs
 

@@ -1,10 +1,11 @@
 // These start the server as README.md tells a school to.
 import calls
 import server/scenarios { TestClient, anonymous, checkpoint, last_as_reply, mail_relay_address }
-import ./account { mailed_code }
+import ./account
 import ./main
 import ./people
 import ./reset
+import ./helpers/accounts { mailed_code }
 
 with scenarios
 

@@ -2,12 +2,11 @@
 import test_tabs { BrowserTab, becomes_true, css, wait }
 import server/scenarios { TestClient }
 import ../share/ticks { Tick, not_sure }
-import ./account { sign_in_by_form, signed_in }
-import ./bench { handing_in, open_board, sign_out_board }
+import ./bench
 import ./main { play }
-import ./people { invited }
-import ./planting { add_board }
 import ./results
+import ./helpers/accounts { invited, sign_in_by_form, signed_in }
+import ./helpers/school { add_board, open_board }
 
 with scenarios, test_tabs
 

@@ -1,27 +1,13 @@
 import test_tabs { BrowserTab, css, open_tab }
 import server/scenarios { TestClient, anonymous, checkpoint }
-import ./account { mailed_code, sign_in_by_form, signed_in }
-import ./bench { handing_in, is_turned_away, sign_out_board }
-import ./planting { add_board }
-import ./results { ticked_places }
+import ./account
+import ./boards
 import ./main { play }
-import ./people
 import ./reset
 import ./roles { Role }
-import ./boards
-
-// Returns someone whom the admin has invited, and who has chosen a password and signed in.
-pub fn invited(name: Str, role: Role = :apprentice) -> TestClient {
-  (admin, since) = (signed_in("admin"), checkpoint())
-  admin.send(Server.people.invite(name, "{name}@example.com", role))
-  anonymous().send(Server.reset.set_password(mailed_code(name, since), "a-password"))
-  signed_in(name)
-}
-
-pub fn id_of(staff: TestClient, name: Str) -> Text {
-  everyone = staff.send(Server.people.list())
-  copy (everyone.first_where(it => it.email == "{name}@example.com") else panic("not listed")).id
-}
+import ./helpers/accounts { id_of, invited, mailed_code, sign_in_by_form, signed_in }
+import ./helpers/pages { ticked_places }
+import ./helpers/school { add_board, handing_in, is_turned_away, sign_out_board }
 
 test "an admin invites an instructor, demotes them, and disables them" with scenarios, test_tabs {
   play(() => {

@@ -1,39 +1,14 @@
 import test_tabs { css, wait }
 import server/scenarios { TestClient }
-import ../share/circuits { Place, places }
-import ../share/faults { Fault, FaultKind }
-import ./account { signed_in }
-import ./bench { is_turned_away, sign_out_board }
+import ../share/circuits { places }
+import ../share/faults { FaultKind }
 import ./boards
 import ./main { play }
-import ./people { invited }
 import ./repairs
+import ./helpers/accounts { invited, signed_in }
+import ./helpers/school { add_board, is_turned_away, plant_faults, planting_call, sign_out_board }
 
 with scenarios, test_tabs
-
-// Every kind, at places 1 to 10. The last is the failed part.
-pub const all_ten: List<(Place, FaultKind)> =
-  FaultKind.all.map(kind => (Place(Int(kind) + 1), kind))
-
-pub fn plant_faults(instructor: TestClient, number: Int, faults: [(Place, FaultKind)]) {
-  _ = instructor.send(planting_call(instructor, number, faults))
-}
-
-pub fn planting_call(
-  instructor: TestClient,
-  number: Int,
-  faults: [(Place, FaultKind)],
-) -> calls.ExportCall<Faults> {
-  saved = instructor.send(Server.boards.details(number)).faults
-  wanted: Faults = faults.map(((place, kind)) => Fault { place, kind })
-  Server.planting.plant(number, Edit.of(saved, wanted))
-}
-
-// Adds a lighting board that has these faults.
-pub fn add_board(instructor: TestClient, number: Int, faults: [(Place, FaultKind)]) {
-  _ = instructor.send(Server.boards.add(number, :lighting, "Bay 1"))
-  plant_faults(instructor, number, faults)
-}
 
 test "an instructor ticks places, says what kind each fault is, and sees them on the board" {
   play(() => {

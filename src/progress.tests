@@ -1,13 +1,16 @@
 import test_tabs { BrowserTab, css, wait }
 import server/scenarios { TestClient }
-import ../share/circuits { Place, places }
-import ./account { signed_in }
-import ./bench { diagnose, handing_in, name_faults, sign_out_board, work_on }
-import ./main { play }
-import ./people { id_of, invited }
-import ./planting { add_board, all_ten, plant_faults }
-import ./repairs { repair_call }
+import ../share/circuits { places }
+import ./bench
 import ./boards
+import ./main { play }
+import ./people
+import ./helpers/accounts { id_of, invited, signed_in }
+import ./helpers/pages { class_rows }
+import ./helpers/school {
+  add_board, all_ten, diagnose, handing_in, name_faults, plant_faults, repair_call, sign_out_board,
+  work_on,
+}
 
 with scenarios, test_tabs
 
@@ -29,8 +32,7 @@ test "the class list shows who has met what, and who has nothing to take" {
     admin.send(Server.people.set_disabled(id_of(admin, "di"), true))
 
     tab = admin.open_tab("/apprentices")
-    cells = tab.texts(css("tbody tr > :not(:has(.tiles))"))
-    expect cells.chunks(7).map(row => row.join(" | ")) == [
+    expect class_rows(tab).map(row => row.join(" | ")) == [
       "ann | No board suits | 0 | 3 | 2 | 2 of 5 | 1",
       "bo | Has board 1 | 0 | 0 | 0 | – | –",
       "cy | Can take a board | 0 | 0 | 0 | – | –",
@@ -42,8 +44,7 @@ test "the class list shows who has met what, and who has nothing to take" {
 
 // Each row's name, faults found and ticks that weren't planted.
 fn scores(tab: BrowserTab) -> List<Text> {
-  cells = tab.texts(css("tbody tr > :not(:has(.tiles))"))
-  cells.chunks(7).map(row => "{row[0]} | {row[5]} | {row[6]}")
+  class_rows(tab).map(row => "{row[0]} | {row[5]} | {row[6]}")
 }
 
 test "ticking every place shows as not planted, by what was planted while she had the board" {
@@ -111,8 +112,7 @@ test "the list sorts by what each is doing now, and not by which board she has" 
     working = "ann Has board 10, bo Has board 1, cy Has board 2"
     for order in [[stuck, working, free, finished], [finished, free, working, stuck]] {
       tab.click(css("th button", showing: "Now"))
-      cells = tab.texts(css("tbody tr > :not(:has(.tiles))"))
-      expect cells.chunks(7).map(row => "{row[0]} {row[1]}").join(", ") == order.join(", ")
+      expect class_rows(tab).map(row => "{row[0]} {row[1]}").join(", ") == order.join(", ")
     }
 
     tab.click("Has board 10")
@@ -138,8 +138,7 @@ test "each kind is the best that she has done, with its own mark, and the kinds 
     expect Set.of(shapes).size == 4 and tab.count(css("tbody .tile svg")) == 30
     for order in ["cy 1, ann 2, bo 10", "bo 10, ann 2, cy 1"] {
       tab.click(css("th button", showing: "Kinds passed"))
-      cells = tab.texts(css("tbody tr > :not(:has(.tiles))"))
-      expect cells.chunks(7).map(row => "{row[0]} {row[2]}").join(", ") == order
+      expect class_rows(tab).map(row => "{row[0]} {row[2]}").join(", ") == order
     }
 
     tab.click("ann")

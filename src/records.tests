@@ -5,18 +5,20 @@ import calls { Seen }
 import random
 import server/scenarios { TestClient, kill, start }
 import ../share/circuits { Place, places }
-import ./account { signed_in }
-import ./bench { handing_in, is_turned_away, name_faults, open_board, sign_out_board }
+import ./bench
 import ./boards
-import ./dismissing { dismissal_call }
 import ./main { play }
-import ./people { id_of, invited }
-import ./planting { add_board, planting_call }
-import ./repairs { flagged, repair_call }
-import ./results
-import ./state { Remedy }
-import ./roles
+import ./people
 import ./progress
+import ./repairs
+import ./results
+import ./roles
+import ./state { Remedy }
+import ./helpers/accounts { id_of, invited, signed_in }
+import ./helpers/school {
+  add_board, dismissal_call, flagged, handing_in, is_turned_away, name_faults, open_board,
+  planting_call, repair_call, sign_out_board,
+}
 
 const board_count = 4
 const apprentice_count = 6

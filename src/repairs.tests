@@ -1,35 +1,16 @@
 import tasks
 import test_tabs { becomes_true, css, wait }
 import server/scenarios { TestClient }
-import ./account { signed_in }
-import ./bench { diagnose, is_turned_away, sign_out_board, work_on }
 import ./boards
 import ./main { play }
-import ./people { id_of, invited }
-import ./planting { add_board, plant_faults }
+import ./people
+import ./helpers/accounts { id_of, invited, signed_in }
+import ./helpers/school {
+  add_board, diagnose, flagged, handing_in, is_turned_away, plant_faults, repair_call,
+  sign_out_board, wear_out_board, work_on,
+}
 
 with scenarios
-
-pub fn repair_call(
-  instructor: TestClient,
-  number: Int,
-  remedy: Remedy,
-  note: Note = "",
-) -> calls.ExportCall<()> {
-  seen = Seen.of(instructor.send(Server.repairs.condition(number)))
-  Server.repairs.record(seen, remedy, note)
-}
-
-pub fn flagged(instructor: TestClient) -> List<Int> {
-  instructor.send(Server.repairs.reported()).filter(it => it.is_flagged).map(it => it.number)
-}
-
-// Board 1 has a fault planted at place 3, and Ann and Bo both find a real one at place 8.
-pub fn wear_out_board(instructor: TestClient) {
-  add_board(instructor, 1, [(3, :open_line)])
-  work_on(invited("ann"), 1, [3, 8, 11], "Switch feels loose")
-  work_on(invited("bo"), 1, [3, 8])
-}
 
 test "a flagged board stays in until it's fixed, and keeps its planted faults" {
   play(() => {
@@ -101,7 +82,7 @@ test "a repair is refused while the board is out, after a report that wasn't see
     expect ann.send(late) fails e and e.kind is :forbidden
     _ = sign_out_board(ann)
     expect admin.send(late) fails e and e.message.contains("is out")
-    ann.send(bench.handing_in(ann, [8]))
+    ann.send(handing_in(ann, [8]))
     expect admin.send(late) fails e and e.message.contains("since you looked")
   })
 }

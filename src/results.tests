@@ -3,18 +3,14 @@ import test_tabs { BrowserTab, css, wait }
 import server/scenarios { move_clock }
 import ../share/circuits { Place }
 import ../share/faults { FaultKind }
-import ./account { signed_in }
-import ./bench { handing_in, name_faults, open_board, sign_out_board, work_on }
+import ./bench
 import ./main { play }
-import ./people { id_of, invited }
 import ./progress
-import ./planting { add_board, all_ten }
+import ./helpers/accounts { id_of, invited, signed_in }
+import ./helpers/pages { over_the_limit, ticked_places }
+import ./helpers/school { add_board, all_ten, handing_in, name_faults, sign_out_board, work_on }
 
 with scenarios, test_tabs
-
-pub fn ticked_places(tab: BrowserTab) -> List<Text> { tab.texts(css(".place:has(.mark-ticked)")) }
-
-pub const over_the_limit = "A hand-in with more than 2 ticks that weren't planted passes nothing."
 
 test "she signs out a board, ticks it, hands it in, and is given counts" {
   play(() => {

@@ -3,31 +3,20 @@ import calls { Edit }
 import test_tabs { BrowserTab, becomes_true, css, wait }
 import server/scenarios { TestClient }
 import ../share/faults { Fault }
-import ./account { signed_in }
-import ./bench { diagnose, handing_in, sign_out_board, work_on }
 import ./boards
-import ./dismissing { dismissal_call }
 import ./main { play }
-import ./people { id_of, invited }
-import ./planting { add_board, all_ten }
-import ./repairs { repair_call }
+import ./people
+import ./planting
 import ./results
+import ./helpers/accounts { id_of, invited, signed_in }
+import ./helpers/pages { hides_a_figure, is_clipped, phone_width }
+import ./helpers/school {
+  add_board, all_ten, diagnose, dismissal_call, handing_in, repair_call, sign_out_board, work_on,
+}
 
 with scenarios, test_tabs
 
 // ## On a phone
-
-const phone_width = 390
-
-// Whether the page scrolls sideways, or anything that shows this text spills out or is clipped.
-pub fn is_cut_off(tab: BrowserTab, text: Str) -> Bool {
-  // A data table's rows let their menu buttons stick out into the margin, so this goes by the
-  // cells.
-  holders = css("body *:not(.sr-only, tr, :has(tr))", showing: text)
-  tab.overflows_horizontally(css("html"))
-    or tab.overflows_horizontally(holders)
-    or tab.bounding_boxes(holders).any(box => box.x < 0.0 or box.x + box.width > F64(phone_width))
-}
 
 test "a long location can be read whole on a phone" {
   set_time_limit(3m)
@@ -47,7 +36,7 @@ test "a long location can be read whole on a phone" {
     ] {
       tab = person.open_tab(address)
       tab.resize(phone_width, 800)
-      if is_cut_off(tab, location) { cut_off.push(address) }
+      if is_clipped(tab, location) { cut_off.push(address) }
     }
 
     expect cut_off == []
@@ -105,7 +94,7 @@ test "all that people type wraps on a phone, at its longest and with no spaces" 
       tab = person.open_tab(address)
       tab.resize(phone_width, 800)
       for target in clicks { tab.click(target) }
-      if is_cut_off(tab, word(20)) { cut_off.push("{address} {clicks.join(", ")}") }
+      if is_clipped(tab, word(20)) { cut_off.push("{address} {clicks.join(", ")}") }
       tab.close()
     }
 
@@ -114,17 +103,6 @@ test "all that people type wraps on a phone, at its longest and with no spaces" 
 }
 
 // ## The class list
-
-// Whether any cell of the class list, or any of its tiles, has to be scrolled to or is clipped.
-pub fn hides_a_figure(tab: BrowserTab, width: Int) -> Bool {
-  tab.resize(width, 800)
-  figures = css(".class-list :is(td, td *)")
-  tab.overflows_horizontally(css("html, .class-list"))
-    or tab.overflows_horizontally(css(".class-list td"))
-    or tab.bounding_boxes(figures).any(box => box.x < 0.0 or box.x + box.width > F64(width))
-    // A card needs room on the left for its labels.
-    or tab.bounding_boxes(css(".class-list .tiles")).any(box => box.x < 100.0)
-}
 
 test "every figure on the class list shows without scrolling sideways, whatever her name" {
   set_time_limit(5m)

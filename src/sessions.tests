@@ -2,14 +2,18 @@
 import test_tabs { BrowserTab, TabStorageArea, becomes_true, css, wait }
 import server/scenarios { kill, start }
 import ../share/ticks { not_sure }
-import ./account { sign_in_by_form, signed_in }
-import ./bench { handing_in, open_board, sign_out_board, work_on }
+import ./account
+import ./bench
 import ./boards
 import ./main { play }
-import ./people { invited }
-import ./planting { add_board, planting_call }
-import ./results { ticked_places }
+import ./people
+import ./results
 import ./roles { Role }
+import ./helpers/accounts { invited, sign_in_by_form, signed_in }
+import ./helpers/pages { ticked_places }
+import ./helpers/school {
+  add_board, handing_in, open_board, planting_call, sign_out_board, work_on,
+}
 
 with scenarios, test_tabs
 

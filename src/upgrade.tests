@@ -3,13 +3,14 @@ import test_tabs { wait }
 import server/scenarios { start }
 import ../share/circuits { places }
 import ../share/ticks { not_sure }
-import ./account { signed_in }
-import ./bench { handing_in, is_turned_away, name_faults, open_board }
-import ./dismissing { dismissal_call, on_repairs }
 import ./main { play_on }
 import ./marking { Score }
 import ./progress
 import ./results
+import ./helpers/accounts { signed_in }
+import ./helpers/school {
+  dismissal_call, handing_in, is_turned_away, name_faults, on_repairs, open_board,
+}
 
 with scenarios, test_tabs
 

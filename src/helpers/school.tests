@@ -1,0 +1,133 @@
+// What people do in a scene without a page. `Server.FILE.NAME(…)` makes the call that a page would.
+// A client's `send` sends it and returns the result, or fails as it would on the page.
+import calls { Edit, Seen }
+import server/scenarios { TestClient }
+import ../../share/circuits { Place }
+import ../../share/faults { Fault, FaultKind, Faults, Note }
+import ../bench { OpenBoard }
+import ../boards
+import ../planting
+import ../repairs { PlaceReports, Report }
+import ../state { Remedy }
+import ./accounts { invited }
+
+// ## Boards
+
+// Every kind, at places 1 to 10. The last is the failed part.
+pub const all_ten: List<(Place, FaultKind)> =
+  FaultKind.all.map(kind => (Place(Int(kind) + 1), kind))
+
+// Adds a lighting board that has these faults.
+pub fn add_board(instructor: TestClient, number: Int, faults: [(Place, FaultKind)]) {
+  _ = instructor.send(Server.boards.add(number, :lighting, "Bay 1"))
+  plant_faults(instructor, number, faults)
+}
+
+pub fn plant_faults(instructor: TestClient, number: Int, faults: [(Place, FaultKind)]) {
+  _ = instructor.send(planting_call(instructor, number, faults))
+}
+
+pub fn planting_call(
+  instructor: TestClient,
+  number: Int,
+  faults: [(Place, FaultKind)],
+) -> calls.ExportCall<Faults> {
+  saved = instructor.send(Server.boards.details(number)).faults
+  wanted: Faults = faults.map(((place, kind)) => Fault { place, kind })
+  Server.planting.plant(number, Edit.of(saved, wanted))
+}
+
+// ## Apprentices
+
+pub fn sign_out_board(apprentice: TestClient) -> OpenBoard {
+  apprentice.send(Server.bench.sign_out())
+  open_board(apprentice)
+}
+
+pub fn is_turned_away(apprentice: TestClient) -> Bool {
+  apprentice.send(Server.bench.sign_out()) fails e
+    and e.message.starts_with("No board on the shelf")
+}
+
+pub fn open_board(apprentice: TestClient) -> OpenBoard {
+  apprentice.send(Server.bench.current()) else panic("she has no board")
+}
+
+// Ticks these places on the board that she has, and chooses these kinds for them.
+pub fn name_faults(apprentice: TestClient, named: [(Place, FaultKind)]) {
+  loan_id = open_board(apprentice).sheet.loan_id
+  for (place, kind) in named {
+    apprentice.send(Server.bench.tick(loan_id, place, true))
+    apprentice.send(Server.bench.name_fault(loan_id, place, kind))
+  }
+}
+
+// Ticks these places on the board that she has, and returns the call that would hand it in.
+pub fn handing_in(apprentice: TestClient, ticks: [Place], note: Note = "") -> calls.ExportCall<()> {
+  loan_id = open_board(apprentice).sheet.loan_id
+  for place in ticks { apprentice.send(Server.bench.tick(loan_id, place, true)) }
+  Server.bench.hand_in(Seen.of(open_board(apprentice).sheet), note)
+}
+
+// She signs out a board, which has to be this one, and hands in these ticks.
+pub fn work_on(apprentice: TestClient, number: Int, ticks: [Place], note: Note = "") {
+  expect sign_out_board(apprentice).number == number
+  apprentice.send(handing_in(apprentice, ticks, note))
+}
+
+// Like `work_on`, with a kind for each of `named`, and "Not sure" for the rest.
+pub fn diagnose(
+  apprentice: TestClient,
+  number: Int,
+  named: [(Place, FaultKind)],
+  unnamed: [Place] = [],
+) {
+  expect sign_out_board(apprentice).number == number
+  name_faults(apprentice, named)
+  apprentice.send(handing_in(apprentice, unnamed))
+}
+
+// ## Reports and repairs
+
+// Board 1 has a fault planted at place 3, and Ann and Bo both find a real one at place 8.
+pub fn wear_out_board(instructor: TestClient) {
+  add_board(instructor, 1, [(3, :open_line)])
+  work_on(invited("ann"), 1, [3, 8, 11], "Switch feels loose")
+  work_on(invited("bo"), 1, [3, 8])
+}
+
+pub fn flagged(instructor: TestClient) -> List<Int> {
+  instructor.send(Server.repairs.reported()).filter(it => it.is_flagged).map(it => it.number)
+}
+
+// Each board and place that's on Repairs.
+pub fn on_repairs(instructor: TestClient) -> List<(Int, Place)> {
+  boards = instructor.send(Server.repairs.reported())
+  boards.flat_map(board => board.suspects.map(it => (board.number, it.place)))
+}
+
+pub fn reports_at(instructor: TestClient, number: Int, place: Place) -> List<Report> {
+  suspects = instructor.send(Server.repairs.condition(number)).suspects
+  suspects.filter(it => it.place == place).flat_map(it => it.reports)
+}
+
+// The call that would dismiss this place's reports, as they're listed now.
+pub fn dismissal_call(
+  instructor: TestClient,
+  number: Int,
+  place: Place,
+  note: Note = "",
+) -> calls.ExportCall<()> {
+  report_ids = reports_at(instructor, number, place).map(it => it.id)
+  Server.repairs.dismiss(Seen.of(PlaceReports { number, place, report_ids }), note)
+}
+
+pub fn repair_call(
+  instructor: TestClient,
+  number: Int,
+  remedy: Remedy,
+  note: Note = "",
+) -> calls.ExportCall<()> {
+  seen = Seen.of(instructor.send(Server.repairs.condition(number)))
+  Server.repairs.record(seen, remedy, note)
+}
