@@ -13,7 +13,7 @@ import ./planting
 import ./helpers/accounts { id_of, invited, signed_in }
 import ./helpers/school {
   add_board, dismissal_call, handing_in, is_turned_away, name_faults, plant_faults, planting_call,
-  repair_call, sign_out_board, wear_out_board, work_on,
+  repair_call, set_up_board_1, set_up_flagged_board, sign_out_board, work_on,
 }
 
 // This fails if an apprentice can see or change what's another's, or use what's only for
@@ -153,8 +153,7 @@ test "an apprentice can't tell whether she has named a fault right, at any step"
 test "an apprentice can't tell whether a board was repaired" with scenarios {
   set_time_limit(5m)
   two_worlds.run(play, worlds => {
-    (admin, ann, bo) = (signed_in("admin"), invited("ann"), invited("bo"))
-    add_board(admin, 1, [(3, :open_line)])
+    (admin, ann, bo) = (set_up_board_1(), invited("ann"), invited("bo"))
     work_on(ann, 1, [8])
     _ = worlds.secretly(
       owner: admin,
@@ -174,8 +173,7 @@ test "an apprentice can't tell whether a report was dismissed" with scenarios {
   set_time_limit(5m)
   is_confirmed = each(false, true)
   two_worlds.run(play, worlds => {
-    (admin, ann, bo, cy) = (signed_in("admin"), invited("ann"), invited("bo"), invited("cy"))
-    add_board(admin, 1, [(3, :open_line)])
+    (admin, ann, bo, cy) = (set_up_board_1(), invited("ann"), invited("bo"), invited("cy"))
     work_on(ann, 1, [8])
     _ = sign_out_board(bo)
     _ = worlds.secretly(
@@ -198,8 +196,7 @@ test "an apprentice can't tell whether a report was dismissed" with scenarios {
 // Ids never go backward, so while the clock is behind, her loan's id shows when the last was made.
 test "her next loan's id doesn't tell when a report was dismissed" with scenarios, test_tabs {
   play(() => {
-    (admin, ann, bo) = (signed_in("admin"), invited("ann"), invited("bo"))
-    add_board(admin, 1, [(3, :open_line)])
+    (admin, ann, bo) = (set_up_board_1(), invited("ann"), invited("bo"))
     earlier = sign_out_board(ann).sheet.loan_id
     ann.send(handing_in(ann, [8]))
     wait(10m)
@@ -215,8 +212,7 @@ test "her next loan's id doesn't tell when a report was dismissed" with scenario
 test "an apprentice can't tell a fix from a reset, or read a repair's note" with scenarios {
   set_time_limit(5m)
   two_worlds.run(play, worlds => {
-    (admin, cy, di) = (signed_in("admin"), invited("cy"), invited("di"))
-    wear_out_board(admin)
+    (admin, cy, di) = (set_up_flagged_board(), invited("cy"), invited("di"))
     ann = signed_in("ann")
     _ = worlds.secretly_either(
       owner: admin,
@@ -265,8 +261,7 @@ test "an apprentice can't tell what's ticked on a board that's still out" with s
 test "an apprentice can't tell what anyone else found" with scenarios {
   set_time_limit(5m)
   two_worlds.run(play, worlds => {
-    (admin, ann, bo, cy) = (signed_in("admin"), invited("ann"), invited("bo"), invited("cy"))
-    add_board(admin, 1, [(3, :open_line)])
+    (admin, ann, bo, cy) = (set_up_board_1(), invited("ann"), invited("bo"), invited("cy"))
     _ = sign_out_board(ann)
     _ = worlds.secretly_either(
       owner: ann,
@@ -285,8 +280,7 @@ test "an apprentice can't tell what anyone else found" with scenarios {
 test "an apprentice can't tell which kind anyone else chose" with scenarios {
   set_time_limit(5m)
   two_worlds.run(play, worlds => {
-    (admin, ann, bo) = (signed_in("admin"), invited("ann"), invited("bo"))
-    add_board(admin, 1, [(3, :open_line)])
+    (admin, ann, bo) = (set_up_board_1(), invited("ann"), invited("bo"))
     loan_id = sign_out_board(ann).sheet.loan_id
     _ = handing_in(ann, [3])
     _ = worlds.secretly_either(
@@ -308,9 +302,8 @@ test "an apprentice can't tell which kind anyone else chose" with scenarios {
 test "an apprentice can't tell who has another board" with scenarios {
   set_time_limit(5m)
   two_worlds.run(play, worlds => {
-    (admin, bo, cy) = (signed_in("admin"), invited("bo"), invited("cy"))
+    (admin, bo, cy) = (set_up_board_1(), invited("bo"), invited("cy"))
     (ann, di) = (invited("ann"), invited("di"))
-    add_board(admin, 1, [(3, :open_line)])
     work_on(ann, 1, [3])
     _ = worlds.secretly_either(
       owner: admin,
@@ -394,8 +387,7 @@ test "nothing is sent to her open page when another board is reported, repaired 
 test "nothing is sent to her open page when a report of hers is dismissed"
     with scenarios, test_tabs {
   play(() => {
-    (admin, ann) = (signed_in("admin"), invited("ann"))
-    add_board(admin, 1, [(3, :open_line)])
+    (admin, ann) = (set_up_board_1(), invited("ann"))
     work_on(ann, 1, [8])
     plant_faults(admin, 1, [(4, :open_line)])
     _ = sign_out_board(ann)

@@ -3,8 +3,8 @@ import server/scenarios {
   Checkpoint, TestClient, anonymous, as_user, becomes_true, checkpoint, last_as_reply,
 }
 import ./main { play }
-import ./helpers/accounts { invited, sign_in_by_form, signed_in }
-import ./helpers/school { add_board, work_on }
+import ./helpers/accounts { invited, sign_in_by_form }
+import ./helpers/school { set_up_board_1, work_on }
 
 test "signing in takes the right password, which its owner can change" with scenarios, test_tabs {
   play(() => {
@@ -24,8 +24,7 @@ test "signing in takes the right password, which its owner can change" with scen
 test "logging out leaves only the sign-in, even after Back or at a board's address"
     with scenarios, test_tabs {
   play(() => {
-    admin = signed_in("admin")
-    add_board(admin, 1, [(3, :open_line)])
+    admin = set_up_board_1()
     work_on(invited("ann"), 1, [3, 8])
     tab = admin.open_tab("/boards")
     tab.click("Board 1")

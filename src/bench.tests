@@ -7,8 +7,8 @@ import ./people
 import ./results
 import ./helpers/accounts { id_of, invited, signed_in }
 import ./helpers/school {
-  add_board, handing_in, is_turned_away, name_faults, open_board, planting_call, sign_out_board,
-  work_on,
+  add_board, handing_in, is_turned_away, name_faults, open_board, planting_call, set_up_board_1,
+  sign_out_board, work_on,
 }
 
 with scenarios
@@ -55,8 +55,8 @@ test "four apprentices each press twice at once for two boards, and two get one 
 
 test "a board that's put back isn't met, and its old screen can't touch the next loan" {
   play(() => {
+    _ = set_up_board_1()
     ann = invited("ann")
-    add_board(signed_in("admin"), 1, [(3, :open_line)])
     first = sign_out_board(ann).sheet.loan_id
     late_hand_in = handing_in(ann, [4])
     ann.send(Server.bench.put_back(first))
@@ -75,8 +75,8 @@ test "a board that's put back isn't met, and its old screen can't touch the next
 
 test "ticks that she hasn't seen aren't handed in" {
   play(() => {
+    _ = set_up_board_1()
     ann = invited("ann")
-    add_board(signed_in("admin"), 1, [(3, :open_line)])
     loan_id = sign_out_board(ann).sheet.loan_id
     from_laptop = handing_in(ann, [3])
     ann.send(Server.bench.tick(loan_id, 9, true))
@@ -86,8 +86,8 @@ test "ticks that she hasn't seen aren't handed in" {
 
 test "a tick keeps its kind until she changes it or unticks it, and only a tick can have one" {
   play(() => {
+    _ = set_up_board_1()
     ann = invited("ann")
-    add_board(signed_in("admin"), 1, [(3, :open_line)])
     loan_id = sign_out_board(ann).sheet.loan_id
     name_faults(ann, [(9, :loose_joint), (3, :open_earth), (5, :failed_part), (3, :open_line)])
     for (place, is_ticked) in [(Place(3), true), (Place(5), false), (Place(5), true)] {
@@ -105,8 +105,8 @@ test "a tick keeps its kind until she changes it or unticks it, and only a tick 
 
 test "a kind that races an untick and a hand-in is only saved if she saw it" {
   play(() => {
+    _ = set_up_board_1()
     ann = invited("ann")
-    add_board(signed_in("admin"), 1, [(3, :open_line)])
     loan_id = sign_out_board(ann).sheet.loan_id
     racers = [
       handing_in(ann, [3]),
@@ -127,8 +127,7 @@ test "a kind that races an untick and a hand-in is only saved if she saw it" {
 
 test "nobody else can act on her loan, or change the board's faults under her" {
   play(() => {
-    (admin, ann, bo) = (signed_in("admin"), invited("ann"), invited("bo"))
-    add_board(admin, 1, [(3, :open_line)])
+    (admin, ann, bo) = (set_up_board_1(), invited("ann"), invited("bo"))
     loan_id = sign_out_board(ann).sheet.loan_id
     for call in [
       handing_in(ann, [3]),
@@ -147,8 +146,8 @@ test "nobody else can act on her loan, or change the board's faults under her" {
 
 test "her board and her ticks outlast a restart" {
   play(() => {
+    _ = set_up_board_1()
     ann = invited("ann")
-    add_board(signed_in("admin"), 1, [(3, :open_line)])
     _ = sign_out_board(ann)
     _ = handing_in(ann, [9, 3])
     kill()
@@ -159,8 +158,7 @@ test "her board and her ticks outlast a restart" {
 
 test "an apprentice who becomes an instructor can't hand in, and her board can be called back" {
   play(() => {
-    (admin, ann) = (signed_in("admin"), invited("ann"))
-    add_board(admin, 1, [(3, :open_line)])
+    (admin, ann) = (set_up_board_1(), invited("ann"))
     _ = sign_out_board(ann)
     call = handing_in(ann, [3])
     admin.send(Server.people.set_role(id_of(admin, "ann"), :instructor))
@@ -173,8 +171,7 @@ test "an apprentice who becomes an instructor can't hand in, and her board can b
 
 test "a hand-in that races a call-back is either marked or refused" {
   play(() => {
-    (admin, ann) = (signed_in("admin"), invited("ann"))
-    add_board(admin, 1, [(3, :open_line)])
+    (admin, ann) = (set_up_board_1(), invited("ann"))
     _ = sign_out_board(ann)
     holder = admin.send(Server.boards.details(1)).holder else panic("Ann has it")
     racers = [

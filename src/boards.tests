@@ -5,7 +5,7 @@ import ./main { play }
 import ./people
 import ./helpers/accounts { id_of, invited, signed_in }
 import ./helpers/school {
-  add_board, handing_in, open_board, sign_out_board, wear_out_board, work_on,
+  add_board, handing_in, open_board, set_up_board_1, set_up_flagged_board, sign_out_board, work_on,
 }
 
 with scenarios, test_tabs
@@ -97,8 +97,7 @@ test "an instructor moves a board, and removes one that was added by mistake" {
 
 test "the register shows each board's status, and counts and filters by it" {
   play(() => {
-    admin = signed_in("admin")
-    wear_out_board(admin)
+    admin = set_up_flagged_board()
     add_board(admin, 2, [(1, :loose_joint), (6, :open_earth), (7, :loose_joint)])
     _ = sign_out_board(invited("cy"))
     add_board(admin, 3, [])
@@ -129,8 +128,7 @@ test "the register shows each board's status, and counts and filters by it" {
 
 test "a board that has just been signed out was taken just now" {
   play(() => {
-    admin = signed_in("admin")
-    add_board(admin, 1, [(3, :open_line)])
+    admin = set_up_board_1()
     _ = sign_out_board(invited("bo"))
     expect admin.open_tab("/boards").texts(css(".board-card > p")) == ["bo took it just now"]
   })
@@ -138,8 +136,7 @@ test "a board that has just been signed out was taken just now" {
 
 test "an instructor calls a board back, and its apprentice's screen lets go of it" {
   play(() => {
-    (admin, ann) = (signed_in("admin"), invited("ann"))
-    add_board(admin, 1, [(3, :open_line)])
+    (admin, ann) = (set_up_board_1(), invited("ann"))
     _ = sign_out_board(ann)
     late_hand_in = handing_in(ann, [3])
     (bench, office) = (ann.open_tab("/"), admin.open_tab("/boards/1"))
@@ -154,8 +151,7 @@ test "an instructor calls a board back, and its apprentice's screen lets go of i
 
 test "a late call-back doesn't end the next loan, and an apprentice can't make one" {
   play(() => {
-    (admin, ann, bo) = (signed_in("admin"), invited("ann"), invited("bo"))
-    add_board(admin, 1, [(3, :open_line)])
+    (admin, ann, bo) = (set_up_board_1(), invited("ann"), invited("bo"))
     _ = sign_out_board(ann)
     holder = admin.send(Server.boards.details(1)).holder else panic("Ann has it")
     late = Server.boards.call_back(holder.number, holder.loan_id)
@@ -170,8 +166,7 @@ test "a late call-back doesn't end the next loan, and an apprentice can't make o
 
 test "correcting an apprentice's name doesn't stop her board from being called back" {
   play(() => {
-    (admin, ann) = (signed_in("admin"), invited("ann"))
-    add_board(admin, 1, [(3, :open_line)])
+    (admin, ann) = (set_up_board_1(), invited("ann"))
     _ = sign_out_board(ann)
     office = admin.open_tab("/boards/1")
     office.click("Call it back")
@@ -186,8 +181,7 @@ test "correcting an apprentice's name doesn't stop her board from being called b
 
 test "a call-back that she's still confirming doesn't end the next loan" {
   play(() => {
-    (admin, ann, bo) = (signed_in("admin"), invited("ann"), invited("bo"))
-    add_board(admin, 1, [(3, :open_line)])
+    (admin, ann, bo) = (set_up_board_1(), invited("ann"), invited("bo"))
     _ = sign_out_board(ann)
     office = admin.open_tab("/boards/1")
     office.click("Call it back")

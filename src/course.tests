@@ -9,7 +9,7 @@ import ./planting
 import ./helpers/accounts { invited, signed_in }
 import ./helpers/pages { class_rows, hides_a_figure, over_the_limit }
 import ./helpers/school {
-  add_board, all_ten, diagnose, is_turned_away, plant_faults, repair_call, sign_out_board,
+  add_board, all_ten, is_turned_away, plant_faults, repair_call, sign_out_board, work_on,
 }
 
 with scenarios, test_tabs
@@ -95,13 +95,13 @@ test "she finishes with her tenth pass, and still has after the boards are reset
   play(() => {
     (admin, ann) = (signed_in("admin"), invited("ann"))
     add_board(admin, 1, all_ten)
-    diagnose(ann, 1, all_ten[..9], [10])
+    work_on(ann, 1, [10], named: all_ten[..9])
     (tab, office) = (ann.open_tab("/"), admin.open_tab("/apprentices"))
     expect bench_says(tab, 9, 10) and tab.is_visible("Ready for a board?")
     expect is_turned_away(ann) and office.is_visible("No board suits")
 
     add_board(admin, 2, [(12, :failed_part)])
-    diagnose(ann, 2, [(12, :failed_part)])
+    work_on(ann, 2, named: [(12, :failed_part)])
     for is_reset in [false, true] {
       for number in 1..=2 {
         if is_reset { admin.send(repair_call(admin, number, :reset)) }

@@ -12,11 +12,11 @@ import ./people
 import ./progress
 import ./repairs
 import ./results
-import ./helpers/accounts { id_of, invited, signed_in }
+import ./helpers/accounts { id_of, invited }
 import ./helpers/pages { is_clipped }
 import ./helpers/school {
-  add_board, diagnose, dismissal_call, flagged, handing_in, is_turned_away, on_repairs,
-  plant_faults, repair_call, reports_at, sign_out_board, work_on,
+  add_board, dismissal_call, flagged, handing_in, is_turned_away, on_repairs, plant_faults,
+  repair_call, reports_at, set_up_board_1, sign_out_board, work_on,
 }
 
 with scenarios
@@ -25,17 +25,10 @@ fn is_told_to_look_again(instructor: TestClient, call: calls.ExportCall<()>) -> 
   instructor.send(call) fails e and e.message.ends_with("Look again.")
 }
 
-// Board 1 has an open line at 3, and Ann hands it in with these ticked.
-fn ann_reports(ticks: [Place]) -> (TestClient, TestClient) {
-  (admin, ann) = (signed_in("admin"), invited("ann"))
-  add_board(admin, 1, [(3, :open_line)])
-  work_on(ann, 1, ticks)
-  (admin, ann)
-}
-
 test "her reports of a place go together, and a later one is listed alone, whatever the clock says" {
   play(() => {
-    (admin, ann) = ann_reports([8])
+    (admin, ann) = (set_up_board_1(), invited("ann"))
+    work_on(ann, 1, [8])
     plant_faults(admin, 1, [(4, :open_line)])
     work_on(ann, 1, [8])
     expect reports_at(admin, 1, 8).map(it => it.apprentice) == ["ann", "ann"]
@@ -44,7 +37,7 @@ test "her reports of a place go together, and a later one is listed alone, whate
 
     if each(false, true) { move_clock(0s - 10m) }
     plant_faults(admin, 1, [(5, :open_line)])
-    diagnose(ann, 1, [(8, :loose_joint)])
+    work_on(ann, 1, named: [(8, :loose_joint)])
     expect on_repairs(admin) == [(1, 8)]
     expect reports_at(admin, 1, 8).map(it => it.kind) == [some(:loose_joint)]
   })
@@ -52,7 +45,8 @@ test "her reports of a place go together, and a later one is listed alone, whate
 
 test "a dismissal leaves other places, other boards and the findings on a board that's out" {
   play(() => {
-    (admin, ann) = ann_reports([8, 9])
+    (admin, ann) = (set_up_board_1(), invited("ann"))
+    work_on(ann, 1, [8, 9])
     add_board(admin, 10, [(3, :open_earth)])
     work_on(ann, 10, [8])
     plant_faults(admin, 1, [(4, :open_line)])
@@ -67,7 +61,8 @@ test "a dismissal leaves other places, other boards and the findings on a board 
 
 test "a dismissed report still counts toward a flag, until the board is repaired" {
   play(() => {
-    (admin, _) = ann_reports([8, 9])
+    admin = set_up_board_1()
+    work_on(invited("ann"), 1, [8, 9])
     for place in [Place(8), Place(9)] { admin.send(dismissal_call(admin, 1, place)) }
     work_on(invited("bo"), 1, [8])
     cy = invited("cy")
@@ -85,7 +80,8 @@ type Meanwhile = dismissed | reported_again | dismissed_and_reported_again | con
 
 test "she is told to look again if that place's reports have changed" {
   play(() => {
-    (admin, ann) = ann_reports([8, 9])
+    (admin, ann) = (set_up_board_1(), invited("ann"))
+    work_on(ann, 1, [8, 9])
     (late, change) = (dismissal_call(admin, 1, 8), each(Meanwhile.all))
     if change is :dismissed | :dismissed_and_reported_again { admin.send(late) }
     plant_faults(admin, 1, [(4, :open_line)])
@@ -103,8 +99,7 @@ test "she is told to look again if that place's reports have changed" {
 
 test "other changes to the board, or to a name, don't stop her" {
   play(() => {
-    (admin, ann) = (signed_in("admin"), invited("ann"))
-    add_board(admin, 1, [(3, :open_line)])
+    (admin, ann) = (set_up_board_1(), invited("ann"))
     work_on(ann, 1, [8, 9])
     late = dismissal_call(admin, 1, 8)
     admin.send(dismissal_call(admin, 1, 9))
@@ -118,7 +113,8 @@ test "other changes to the board, or to a name, don't stop her" {
 
 test "only a place that's waiting for a second opinion can be dismissed" {
   play(() => {
-    (admin, _) = ann_reports([3, 8, 9])
+    admin = set_up_board_1()
+    work_on(invited("ann"), 1, [3, 8, 9])
     for place in [Place(3), Place(12)] {
       expect is_told_to_look_again(admin, dismissal_call(admin, 1, place))
     }
@@ -134,7 +130,8 @@ test "only a place that's waiting for a second opinion can be dismissed" {
 
 test "only an instructor dismisses a report, even on a board that's set aside" {
   play(() => {
-    (admin, ann) = ann_reports([8])
+    (admin, ann) = (set_up_board_1(), invited("ann"))
+    work_on(ann, 1, [8])
     admin.send(Server.boards.set_aside(1, true))
     call = dismissal_call(admin, 1, 8)
     expect ann.send(call) fails e and e.kind is :forbidden
@@ -148,7 +145,8 @@ test "only an instructor dismisses a report, even on a board that's set aside" {
 
 test "of two dismissals at once one is saved, and a report that comes with them isn't lost" {
   play(() => {
-    (admin, ann) = ann_reports([8])
+    (admin, ann) = (set_up_board_1(), invited("ann"))
+    work_on(ann, 1, [8])
     ivy = invited("ivy", :instructor)
     plant_faults(admin, 1, [(4, :open_line)])
     _ = sign_out_board(ann)
@@ -182,9 +180,8 @@ fn all_she_sees(apprentice: TestClient) -> List<Text> {
 test "she dismisses one place on Repairs, and another on its board's page while that's out"
     with test_tabs {
   play(() => {
-    (admin, ann, bo) = (signed_in("admin"), invited("ann"), invited("bo"))
-    add_board(admin, 1, [(3, :open_line)])
-    diagnose(ann, 1, [(3, :open_line)], [8, 9])
+    (admin, ann, bo) = (set_up_board_1(), invited("ann"), invited("bo"))
+    work_on(ann, 1, [8, 9], named: [(3, :open_line)])
     (tab, board) = (admin.open_tab("/repairs"), admin.open_tab("/boards/1"))
     tab.click("Dismiss place 8 on board 1")
     expect tab.texts(css("dialog :is(h2, .dismissed-reports)"))
@@ -247,7 +244,7 @@ test "of two instructors who have the question open, the second is told to look 
   set_time_limit(3m)
   address = each("/repairs", "/boards/1")
   play(() => {
-    ((admin, _), ivy) = (ann_reports([8]), invited("ivy", :instructor))
+    (admin, ivy) = (set_up_board_1(reporters: ["ann"]), invited("ivy", :instructor))
     admin.send(Server.boards.set_aside(1, true))
     (first, second) = (admin.open_tab(address), ivy.open_tab(address))
     for tab in [first, second] { tab.click("Dismiss place 8 on board 1") }
@@ -272,7 +269,8 @@ test "of two instructors who have the question open, the second is told to look 
 
 test "a report that comes while the question is open isn't dismissed unseen" with test_tabs {
   play(() => {
-    (admin, ann) = ann_reports([8])
+    (admin, ann) = (set_up_board_1(), invited("ann"))
+    work_on(ann, 1, [8])
     tab = admin.open_tab("/repairs")
     tab.click("Dismiss place 8 on board 1")
     plant_faults(admin, 1, [(4, :open_line)])
@@ -292,7 +290,8 @@ test "a report that comes while the question is open isn't dismissed unseen" wit
 
 test "a flagged board has nothing to dismiss, and says which report was dismissed" with test_tabs {
   play(() => {
-    (admin, _) = ann_reports([8, 9])
+    admin = set_up_board_1()
+    work_on(invited("ann"), 1, [8, 9])
     admin.send(dismissal_call(admin, 1, 8))
     work_on(invited("bo"), 1, [8])
     expect admin.open_tab(each("/repairs", "/boards/1")).texts(css(".suspects li")) == [

@@ -10,7 +10,7 @@ import ./people
 import ./sessions { shows_only_that_it_was_left_idle, shows_only_the_sign_in }
 import ./helpers/accounts { id_of, invited, sign_in_by_form, signed_in }
 import ./helpers/school {
-  add_board, dismissal_call, name_faults, plant_faults, repair_call, work_on,
+  add_board, dismissal_call, name_faults, plant_faults, repair_call, set_up_board_1, work_on,
 }
 
 with scenarios, test_tabs
@@ -48,8 +48,7 @@ fn entries(form: Form) -> List<(Text, Text)> {
 
 // The tab has been at another screen first, so Back stays in the app.
 fn open_form(form: Form) -> BrowserTab {
-  admin = signed_in("admin")
-  add_board(admin, 1, [(3, :open_line)])
+  admin = set_up_board_1()
   if form is :dismissal { work_on(invited("ann"), 1, [8]) }
   tab = (if form is :findings { invited("ann") } else { admin }).open_tab("/account")
   tab.click("Practice boards")

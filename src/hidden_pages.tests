@@ -10,24 +10,14 @@ import ./people
 import ./repairs
 import ./sessions { shows_only_that_it_was_left_idle, shows_only_the_sign_in }
 import ./helpers/accounts { id_of, invited, sign_in_by_form, signed_in }
-import ./helpers/school { add_board, flagged, plant_faults, repair_call, sign_out_board, work_on }
+import ./helpers/pages { start_repair }
+import ./helpers/school {
+  add_board, flagged, plant_faults, repair_call, set_up_board_1, sign_out_board, work_on,
+}
 
 with scenarios, test_tabs
 
-// Board 1 has an open line at place 3, and each of `reporters` has reported place 8.
-fn ivy_opens(address: Str, reporters: [Str]) -> BrowserTab {
-  add_board(signed_in("admin"), 1, [(3, :open_line)])
-  for name in reporters { work_on(invited(name), 1, [8]) }
-  invited("ivy", :instructor).open_tab(address)
-}
-
 // ## A repair that has waited
-
-fn start_repair(tab: BrowserTab, remedy: Str, note: Str = "") {
-  tab.click("Record a repair of board 1")
-  tab.click(remedy)
-  tab.type(css("textarea"), note)
-}
 
 fn is_told_of_a_change(tab: BrowserTab) -> Bool {
   tab.texts(css(".form-error")).any(it => it.contains("changed"))
@@ -45,7 +35,8 @@ test "a reset that waited behind the sign-in is stopped once if the faults have 
   set_time_limit(3m)
   is_replanted = each(false, true)
   play(() => {
-    tab = ivy_opens("/repairs", ["ann", "bo"])
+    _ = set_up_board_1(reporters: ["ann", "bo"])
+    tab = invited("ivy", :instructor).open_tab("/repairs")
     start_repair(tab, "Reset it", "Rewired")
     wait(35m)
     admin = signed_in("admin")
@@ -65,7 +56,8 @@ test "a reset that waited behind the sign-in is stopped once if the faults have 
 test "a fix that waited behind the sign-in doesn't clear a flag that she hasn't seen" {
   set_time_limit(3m)
   play(() => {
-    tab = ivy_opens("/boards/1", ["ann"])
+    _ = set_up_board_1(reporters: ["ann"])
+    tab = invited("ivy", :instructor).open_tab("/boards/1")
     start_repair(tab, "Fixed it")
     wait(35m)
     work_on(invited("bo"), 1, [8])
@@ -78,7 +70,8 @@ test "a fix that waited behind the sign-in doesn't clear a flag that she hasn't 
 test "a reset that waited behind the sign-in doesn't follow someone else's reset and new fault" {
   set_time_limit(3m)
   play(() => {
-    tab = ivy_opens("/boards/1", ["ann", "bo"])
+    _ = set_up_board_1(reporters: ["ann", "bo"])
+    tab = invited("ivy", :instructor).open_tab("/boards/1")
     start_repair(tab, "Reset it")
     wait(35m)
     admin = signed_in("admin")
@@ -151,7 +144,8 @@ test "however she was away, a repair is stopped just once, and only for someone 
   set_time_limit(5m)
   (absence, changes) = (each(Absence.all), each(Changes.all))
   play(() => {
-    tab = ivy_opens("/boards/1", ["ann"])
+    _ = set_up_board_1(reporters: ["ann"])
+    tab = invited("ivy", :instructor).open_tab("/boards/1")
     if changes is not :only_her_own { start_repair(tab, "Reset it") }
     if changes is :before_she_left | :both { replant(4) }
     go_away(tab, "ivy", absence, () => if changes is :while_she_was_away | :both { replant(5) })
@@ -208,7 +202,7 @@ test "the sign-in names no tick that was lost in an outage, and only she is told
   set_time_limit(3m)
   next_person = each("ann", "bo")
   play(() => {
-    add_board(signed_in("admin"), 1, [(3, :open_line)])
+    _ = set_up_board_1()
     (tab, _) = (invited("ann").open_tab("/"), invited("bo"))
     tab.click("Sign out a board")
     tab.set_network(:offline)
@@ -227,7 +221,8 @@ test "the sign-in names no tick that was lost in an outage, and only she is told
 test "the sign-in doesn't say why her dismissal was refused" {
   set_time_limit(3m)
   play(() => {
-    tab = ivy_opens("/repairs", ["ann"])
+    _ = set_up_board_1(reporters: ["ann"])
+    tab = invited("ivy", :instructor).open_tab("/repairs")
     tab.click("Dismiss place 8 on board 1")
     work_on(invited("bo"), 1, [8])
     wait(1s)
@@ -300,7 +295,8 @@ test "a hidden page shows nothing but its cover, whatever was showing before" {
   set_time_limit(5m)
   (message, is_offline) = (each(Message.all), each(false, true))
   play(() => {
-    tab = ivy_opens("/boards/1", [])
+    _ = set_up_board_1()
+    tab = invited("ivy", :instructor).open_tab("/boards/1")
     words = bring_up(tab, message)
     expect becomes_true(2s, () => tab.has_text(css("body"), words))
     if is_offline {
@@ -343,8 +339,7 @@ test "a page that's hidden doesn't announce a save that it only then hears of" {
 test "an idle page hides when its calls are lost, though the site's address still answers" {
   set_time_limit(3m)
   play(() => {
-    admin = signed_in("admin")
-    add_board(admin, 1, [(3, :open_line)])
+    admin = set_up_board_1()
     work_on(invited("ann"), 1, [3, 8])
     tab = admin.open_tab("/boards/1")
     tab.set_network(:lost_request(test_server.every_time), only: "/_calls/")
@@ -363,7 +358,8 @@ test "a repair and a dismissal keep their entries through ten presses of Escape 
   set_time_limit(3m)
   is_repair = each(true, false)
   play(() => {
-    tab = ivy_opens("/boards/1", ["ann"])
+    _ = set_up_board_1(reporters: ["ann"])
+    tab = invited("ivy", :instructor).open_tab("/boards/1")
     if is_repair {
       start_repair(tab, "Fixed it", "Loose cord at 8")
     } else {

@@ -3,7 +3,9 @@ import server/scenarios
 import ./main { play }
 import ./results
 import ./helpers/accounts { id_of, invited, signed_in }
-import ./helpers/school { add_board, diagnose, dismissal_call, plant_faults, repair_call, work_on }
+import ./helpers/school {
+  add_board, dismissal_call, plant_faults, repair_call, set_up_board_1, work_on,
+}
 
 with scenarios, test_tabs
 
@@ -13,7 +15,7 @@ test "a board's history compares each hand-in with what was planted then" {
     add_board(admin, 1, [(3, :open_line), (5, :open_earth)])
     work_on(invited("ann"), 1, [3, 8], "Feels loose")
     plant_faults(ivy, 1, [(12, :failed_part)])
-    diagnose(invited("bo"), 1, [(3, :open_line), (12, :loose_joint)], [8])
+    work_on(invited("bo"), 1, [8], named: [(3, :open_line), (12, :loose_joint)])
     wait(1h)
     ivy_again = signed_in("ivy")
     ivy_again.send(repair_call(ivy_again, 1, :reset, "New cord"))
@@ -33,8 +35,7 @@ test "a board's history compares each hand-in with what was planted then" {
 
 test "a board's history says who dismissed which place, when and why, even after a repair" {
   play(() => {
-    (admin, ann, ivy) = (signed_in("admin"), invited("ann"), invited("ivy", :instructor))
-    add_board(admin, 1, [(3, :open_line)])
+    (admin, ann, ivy) = (set_up_board_1(), invited("ann"), invited("ivy", :instructor))
     work_on(ann, 1, [8, 9])
     plant_faults(admin, 1, [(4, :open_line)])
     work_on(ann, 1, [8])
@@ -61,7 +62,7 @@ test "marked findings say what was named right, and why a hand-in passed nothing
   play(() => {
     (admin, ann, bo) = (signed_in("admin"), invited("ann"), invited("bo"))
     add_board(admin, 1, [(3, :open_line), (7, :loose_joint)])
-    diagnose(ann, 1, [(3, :open_line), (7, :failed_part)], [1, 2, 4])
+    work_on(ann, 1, [1, 2, 4], named: [(3, :open_line), (7, :failed_part)])
     ann_id = id_of(admin, "ann")
     for (address, part) in [("/apprentices/{ann_id}", ".marked-board"), ("/boards/1", ".history")] {
       tab = admin.open_tab(address)
@@ -79,7 +80,7 @@ test "marked findings say what was named right, and why a hand-in passed nothing
     expect own.texts(css("main .alert"))
       == ["A hand-in with more than 2 ticks that weren't planted passes nothing. This one had 3."]
 
-    diagnose(bo, 1, [(3, :loose_joint), (7, :open_line)], [5, 6])
+    work_on(bo, 1, [5, 6], named: [(3, :loose_joint), (7, :open_line)])
     tab = admin.open_tab("/apprentices/{id_of(admin, "bo")}")
     expect tab.count(css(".marked-lines li", showing: "Found: ")) == 2
     expect not tab.has_text(css("main"), "passed nothing")
@@ -88,8 +89,7 @@ test "marked findings say what was named right, and why a hand-in passed nothing
 
 test "a long history starts with its newest entries" {
   play(() => {
-    admin = signed_in("admin")
-    add_board(admin, 1, [(3, :open_line)])
+    admin = set_up_board_1()
     for _ in 0..15 { admin.send(repair_call(admin, 1, :fixed)) }
     tab = admin.open_tab("/boards/1")
     expect tab.count(css(".history > li")) == 15 and tab.count(css(".history .pin")) == 0

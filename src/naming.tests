@@ -6,25 +6,18 @@ import ./bench
 import ./main { play }
 import ./results
 import ./helpers/accounts { invited, sign_in_by_form, signed_in }
-import ./helpers/school { add_board, open_board }
+import ./helpers/pages { start_sheet }
+import ./helpers/school { open_board, set_up_board_1 }
 
 with scenarios, test_tabs
 
 const kind_at_3 = "Kind of fault at place 3"
 
-// Ann has board 1, which has an open line at 3, and has ticked that place.
-fn at_her_bench() -> (TestClient, BrowserTab) {
-  add_board(signed_in("admin"), 1, [(3, :open_line)])
-  ann = invited("ann")
-  tab = ann.open_tab("/")
-  for target in ["Sign out a board", "3 Junction box"] { tab.click(target) }
-  (ann, tab)
-}
-
 test "a kind outlasts a reload and an idle session, but not an untick or putting the board back" {
   set_time_limit(3m)
   play(() => {
-    (_, tab) = at_her_bench()
+    _ = set_up_board_1()
+    tab = start_sheet(invited("ann"), ["3 Junction box"])
     expect tab.value(kind_at_3) == ""
     expect tab.texts(css("option")).size == 11 and tab.texts(css("option"))[0] == "Not sure"
     tab.type(kind_at_3, "open_line")
@@ -53,7 +46,8 @@ test "a kind outlasts a reload and an idle session, but not an untick or putting
 
 test "she is told how many ticks are Not sure, and her result has the kinds that she chose" {
   play(() => {
-    (_, tab) = at_her_bench()
+    _ = set_up_board_1()
+    tab = start_sheet(invited("ann"), ["3 Junction box"])
     tab.click("8 Pull switch")
     for (place, kind, told) in [
       (3, "", "You've ticked 2 places, and 2 ticks are “Not sure”. You"),
@@ -76,7 +70,9 @@ test "she is told how many ticks are Not sure, and her result has the kinds that
 test "kinds and ticks that aren't saved yet show in the order that she made them" {
   is_named_last = each(false, true)
   play(() => {
-    (ann, tab) = at_her_bench()
+    _ = set_up_board_1()
+    ann = invited("ann")
+    tab = start_sheet(ann, ["3 Junction box"])
     tab.set_network(:late_request(5s))
     tab.type(kind_at_3, "open_earth")
     expect tab.value(kind_at_3) == "open_earth"
@@ -92,7 +88,8 @@ test "kinds and ticks that aren't saved yet show in the order that she made them
 
 test "a kind goes back if it can't be saved" {
   play(() => {
-    (_, tab) = at_her_bench()
+    _ = set_up_board_1()
+    tab = start_sheet(invited("ann"), ["3 Junction box"])
     tab.type(kind_at_3, "open_line")
     tab.set_network(:offline)
     tab.type(kind_at_3, "open_earth")
@@ -105,7 +102,9 @@ test "a kind goes back if it can't be saved" {
 test "a reload or Back keeps her note, and doesn't bring back a kind that she changed elsewhere" {
   is_reloaded = each(false, true)
   play(() => {
-    (ann, tab) = at_her_bench()
+    _ = set_up_board_1()
+    ann = invited("ann")
+    tab = start_sheet(ann, ["3 Junction box"])
     tab.type(css("textarea"), "Loose cord")
     tab.type(kind_at_3, "open_earth")
     if not is_reloaded { tab.click("Kinds of fault") }
@@ -121,7 +120,8 @@ test "a kind that she chooses before the page learns that her session has ended 
   set_time_limit(3m)
   next_person = each("ann", "bo")
   play(() => {
-    ((_, tab), _) = (at_her_bench(), invited("bo"))
+    _ = (set_up_board_1(), invited("bo"))
+    tab = start_sheet(invited("ann"), ["3 Junction box"])
     wait(30m + 1s)
     tab.set_network(:late_request(1s))
     tab.type(kind_at_3, "open_earth")

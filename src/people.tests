@@ -7,7 +7,7 @@ import ./reset
 import ./roles { Role }
 import ./helpers/accounts { id_of, invited, mailed_code, sign_in_by_form, signed_in }
 import ./helpers/pages { ticked_places }
-import ./helpers/school { add_board, handing_in, is_turned_away, sign_out_board }
+import ./helpers/school { handing_in, is_turned_away, set_up_board_1, sign_out_board }
 
 test "an admin invites an instructor, demotes them, and disables them" with scenarios, test_tabs {
   play(() => {
@@ -74,8 +74,7 @@ test "withdrawing an invitation ends its link, and frees its address" with scena
 test "a disabled apprentice keeps her board, and finds her ticks once she's enabled"
     with scenarios, test_tabs {
   play(() => {
-    (admin, ann) = (signed_in("admin"), invited("ann"))
-    add_board(admin, 1, [(3, :open_line)])
+    (admin, ann) = (set_up_board_1(), invited("ann"))
     _ = sign_out_board(ann)
     _ = handing_in(ann, [3, 8])
     office = admin.open_tab("/people")

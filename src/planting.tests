@@ -6,7 +6,9 @@ import ./boards
 import ./main { play }
 import ./repairs
 import ./helpers/accounts { invited, signed_in }
-import ./helpers/school { add_board, is_turned_away, plant_faults, planting_call, sign_out_board }
+import ./helpers/school {
+  add_board, is_turned_away, plant_faults, planting_call, set_up_board_1, sign_out_board,
+}
 
 with scenarios, test_tabs
 
@@ -126,8 +128,7 @@ test "she can still leave faults unsaved, and isn't asked after a save or a Canc
 
 test "she sets a board aside while she works on its faults, and then returns it to use" {
   play(() => {
-    (admin, ann) = (signed_in("admin"), invited("ann"))
-    add_board(admin, 1, [(3, :open_line)])
+    (admin, ann) = (set_up_board_1(), invited("ann"))
     tab = admin.open_tab("/boards/1/faults")
     notice = "An apprentice could be given this board while you're working on it."
     expect tab.is_visible(notice)

@@ -8,8 +8,7 @@ import ./people
 import ./helpers/accounts { id_of, invited, signed_in }
 import ./helpers/pages { class_rows }
 import ./helpers/school {
-  add_board, all_ten, diagnose, handing_in, name_faults, plant_faults, repair_call, sign_out_board,
-  work_on,
+  add_board, all_ten, handing_in, name_faults, plant_faults, repair_call, sign_out_board, work_on,
 }
 
 with scenarios, test_tabs
@@ -94,7 +93,7 @@ test "the list sorts by what each is doing now, and not by which board she has" 
   play(() => {
     admin = signed_in("admin")
     add_board(admin, 1, all_ten)
-    diagnose(invited("ed"), 1, all_ten)
+    work_on(invited("ed"), 1, named: all_ten)
     flo = invited("flo")
     work_on(flo, 1, [])
     (ann, bo, cy) = (invited("ann"), invited("bo"), invited("cy"))
@@ -124,11 +123,11 @@ test "each kind is the best that she has done, with its own mark, and the kinds 
   play(() => {
     (admin, ann) = (signed_in("admin"), invited("ann"))
     add_board(admin, 1, all_ten)
-    diagnose(invited("bo"), 1, all_ten)
-    diagnose(invited("cy"), 1, all_ten[..1])
+    work_on(invited("bo"), 1, named: all_ten)
+    work_on(invited("cy"), 1, named: all_ten[..1])
     admin.send(Server.boards.set_aside(1, true))
     add_board(admin, 2, [(1, :open_line), (2, :open_earth), (3, :loose_joint)])
-    diagnose(ann, 2, [(1, :open_line), (2, :open_earth), (3, :failed_part)])
+    work_on(ann, 2, named: [(1, :open_line), (2, :open_earth), (3, :failed_part)])
     add_board(admin, 3, [(1, :open_line), (2, :open_earth), (3, :loose_joint), (4, :failed_part)])
     work_on(ann, 3, [2])
 
@@ -176,9 +175,9 @@ test "a kind on no board comes first only among those with as many waiting" {
   play(() => {
     (admin, ann, bo, cy) = (signed_in("admin"), invited("ann"), invited("bo"), invited("cy"))
     add_board(admin, 1, all_ten)
-    diagnose(ann, 1, all_ten[2..])
-    diagnose(bo, 1, all_ten[3..])
-    diagnose(cy, 1, all_ten[4..])
+    work_on(ann, 1, named: all_ten[2..])
+    work_on(bo, 1, named: all_ten[3..])
+    work_on(cy, 1, named: all_ten[4..])
 
     // Open line is now fresh to all three, open neutral to none, and the rest are on no board.
     plant_faults(admin, 1, [(2, :open_neutral)])

@@ -5,17 +5,17 @@ import ./boards
 import ./main { play }
 import ./people
 import ./helpers/accounts { id_of, invited, signed_in }
+import ./helpers/pages { start_repair }
 import ./helpers/school {
-  add_board, diagnose, flagged, handing_in, is_turned_away, plant_faults, repair_call,
-  sign_out_board, wear_out_board, work_on,
+  add_board, flagged, handing_in, is_turned_away, plant_faults, repair_call, set_up_board_1,
+  set_up_flagged_board, sign_out_board, work_on,
 }
 
 with scenarios
 
 test "a flagged board stays in until it's fixed, and keeps its planted faults" {
   play(() => {
-    (admin, cy) = (signed_in("admin"), invited("cy"))
-    wear_out_board(admin)
+    (admin, cy) = (set_up_flagged_board(), invited("cy"))
     expect flagged(admin) == [1] and is_turned_away(cy)
     admin.send(repair_call(admin, 1, :fixed))
     expect admin.send(Server.repairs.reported()).is_empty()
@@ -30,8 +30,7 @@ test "a flagged board stays in until it's fixed, and keeps its planted faults" {
 
 test "a reset clears the flag and takes out the planted faults" {
   play(() => {
-    admin = signed_in("admin")
-    wear_out_board(admin)
+    admin = set_up_flagged_board()
     admin.send(repair_call(admin, 1, :reset))
     expect flagged(admin).is_empty() and admin.send(Server.boards.details(1)).faults.is_empty()
     expect is_turned_away(invited("cy"))
@@ -40,8 +39,7 @@ test "a reset clears the flag and takes out the planted faults" {
 
 test "replanting is no repair, and one apprentice's two reports aren't enough" {
   play(() => {
-    (admin, ann) = (signed_in("admin"), invited("ann"))
-    add_board(admin, 1, [(3, :open_line)])
+    (admin, ann) = (set_up_board_1(), invited("ann"))
     work_on(ann, 1, [8])
     plant_faults(admin, 1, [(4, :earth_fault)])
     work_on(ann, 1, [8])
@@ -55,8 +53,7 @@ test "replanting is no repair, and one apprentice's two reports aren't enough" {
 
 test "taking a planted fault out doesn't turn those who found it into reporters" {
   play(() => {
-    admin = signed_in("admin")
-    add_board(admin, 1, [(3, :open_line)])
+    admin = set_up_board_1()
     for name in ["ann", "bo"] { work_on(invited(name), 1, [3]) }
     plant_faults(admin, 1, [(4, :open_line)])
     work_on(invited("cy"), 1, [3])
@@ -76,8 +73,7 @@ test "reports on different boards don't add up" {
 
 test "a repair is refused while the board is out, after a report that wasn't seen, and to an apprentice" {
   play(() => {
-    (admin, ann) = (signed_in("admin"), invited("ann"))
-    add_board(admin, 1, [(3, :open_line)])
+    (admin, ann) = (set_up_board_1(), invited("ann"))
     late = repair_call(admin, 1, :fixed)
     expect ann.send(late) fails e and e.kind is :forbidden
     _ = sign_out_board(ann)
@@ -89,8 +85,7 @@ test "a repair is refused while the board is out, after a report that wasn't see
 
 test "of two repairs that are recorded at once, one is saved" {
   play(() => {
-    admin = signed_in("admin")
-    wear_out_board(admin)
+    admin = set_up_flagged_board()
     both = [repair_call(admin, 1, :fixed), repair_call(admin, 1, :reset)]
     simulate(only: [], () => {
       replies = tasks.map_index(2, i => admin.post_call(both[i]))
@@ -105,8 +100,7 @@ test "of two repairs that are recorded at once, one is saved" {
 test "a board moves onto the repair list with its second report, and off it when it's fixed"
     with test_tabs {
   play(() => {
-    admin = signed_in("admin")
-    add_board(admin, 1, [(3, :open_line)])
+    admin = set_up_board_1()
     work_on(invited("ann"), 1, [2, 3, 8], "Feels loose")
     tab = admin.open_tab("/repairs")
     expect tab.is_visible("No board needs repair.") and tab.count(css(".flagged-count")) == 0
@@ -131,8 +125,7 @@ test "a board moves onto the repair list with its second report, and off it when
 
 test "a board's drawing tells planted faults from real wear, until it's reset" with test_tabs {
   play(() => {
-    admin = signed_in("admin")
-    wear_out_board(admin)
+    admin = set_up_flagged_board()
     tab = admin.open_tab("/boards/1")
     expect tab.texts(css(".place:has(.mark-planted)")) == ["3 Junction box"]
     expect tab.texts(css(".place:has(.mark-worn)")) == ["8 Pull switch"]
@@ -149,10 +142,9 @@ test "a board's drawing tells planted faults from real wear, until it's reset" w
 test "the flag goes by place whatever was named, and a second try waits for the repair"
     with test_tabs {
   play(() => {
-    (admin, di) = (signed_in("admin"), invited("di"))
-    add_board(admin, 1, [(3, :open_line)])
-    diagnose(invited("bo"), 1, [(8, :loose_joint)])
-    diagnose(invited("cy"), 1, [(8, :short_circuit)])
+    (admin, di) = (set_up_board_1(), invited("di"))
+    work_on(invited("bo"), 1, named: [(8, :loose_joint)])
+    work_on(invited("cy"), 1, named: [(8, :short_circuit)])
     expect admin.open_tab("/repairs").texts(css(".flagged li"))
       == ["8 · Pull switch bo, Mar 1, 2027 · Loose joint cy, Mar 1, 2027 · Short circuit"]
 
@@ -166,8 +158,7 @@ test "the flag goes by place whatever was named, and a second try waits for the 
 
 test "a disabled apprentice's report still counts toward a flag" with test_tabs {
   play(() => {
-    (admin, ann) = (signed_in("admin"), invited("ann"))
-    add_board(admin, 1, [(3, :open_line)])
+    (admin, ann) = (set_up_board_1(), invited("ann"))
     work_on(ann, 1, [8])
     admin.send(Server.people.set_disabled(id_of(admin, "ann"), true))
     work_on(invited("bo"), 1, [8])
@@ -180,16 +171,12 @@ test "a disabled apprentice's report still counts toward a flag" with test_tabs 
 
 test "a repair is stopped once for a flag that came before she opened the form" with test_tabs {
   play(() => {
-    admin = signed_in("admin")
-    add_board(admin, 1, [(3, :open_line)])
-    work_on(invited("ann"), 1, [8])
+    admin = set_up_board_1(reporters: ["ann"])
     tab = invited("ivy", :instructor).open_tab("/boards/1")
     work_on(invited("bo"), 1, [8])
     wait(1m)
-    for target in ["Record a repair of board 1", "Fixed it", "Record the repair"] {
-      tab.click(target)
-    }
-
+    start_repair(tab, "Fixed it")
+    tab.click("Record the repair")
     expect tab.has_text(css(".form-error"), "has changed") and flagged(admin) == [1]
     tab.click("Record the repair")
     expect flagged(admin) == [] and admin.send(Server.repairs.condition(1)).repair_count == 1
@@ -198,11 +185,9 @@ test "a repair is stopped once for a flag that came before she opened the form" 
 
 test "her form on Repairs closes if someone else repairs the board first" with test_tabs {
   play(() => {
-    admin = signed_in("admin")
-    add_board(admin, 1, [(3, :open_line)])
-    for name in ["ann", "bo"] { work_on(invited(name), 1, [8]) }
+    admin = set_up_board_1(reporters: ["ann", "bo"])
     tab = invited("ivy", :instructor).open_tab("/repairs")
-    for target in ["Record a repair of board 1", "Reset it"] { tab.click(target) }
+    start_repair(tab, "Reset it")
     admin.send(repair_call(admin, 1, :fixed))
     expect becomes_true(1m, () => tab.count(css("dialog[open]")) == 0)
     expect tab.is_visible("No board needs repair.")

@@ -8,7 +8,9 @@ import ./main { play }
 import ./progress
 import ./helpers/accounts { id_of, invited, signed_in }
 import ./helpers/pages { over_the_limit, ticked_places }
-import ./helpers/school { add_board, all_ten, handing_in, name_faults, sign_out_board, work_on }
+import ./helpers/school {
+  add_board, all_ten, handing_in, name_faults, set_up_board_1, sign_out_board, work_on,
+}
 
 with scenarios, test_tabs
 
@@ -63,7 +65,7 @@ test "she signs out a board, ticks it, hands it in, and is given counts" {
 test "her result says how long she took, in minutes up to two hours" {
   (time, words) = each((30s, "under a minute"), (119m, "119 min"), (150m, "2h 30m"))
   play(() => {
-    add_board(signed_in("admin"), 1, [(3, :open_line)])
+    _ = set_up_board_1()
     ann = invited("ann")
     _ = sign_out_board(ann)
     wait(time)

@@ -11,7 +11,8 @@ import ./results
 import ./helpers/accounts { id_of, invited, signed_in }
 import ./helpers/pages { hides_a_figure, is_clipped, phone_width }
 import ./helpers/school {
-  add_board, all_ten, diagnose, dismissal_call, handing_in, repair_call, sign_out_board, work_on,
+  add_board, all_ten, dismissal_call, handing_in, repair_call, set_up_board_1, sign_out_board,
+  work_on,
 }
 
 with scenarios, test_tabs
@@ -22,8 +23,7 @@ test "a long location can be read whole on a phone" {
   set_time_limit(3m)
   location = "Workshop_B/North_wall/Rack_12/Shelf_04/Behind_the_test_bench"
   play(() => {
-    (admin, ann) = (signed_in("admin"), invited("ann"))
-    add_board(admin, 1, [(3, :open_line)])
+    (admin, ann) = (set_up_board_1(), invited("ann"))
     _ = admin.send(Server.boards.move(1, Edit.of("Bay 1", location)))
     work_on(invited("bo"), 1, [8])
     _ = sign_out_board(ann)
@@ -109,7 +109,7 @@ test "every figure on the class list shows without scrolling sideways, whatever 
   play(() => {
     (admin, ann) = (signed_in("admin"), invited("ann"))
     add_board(admin, 9_999, all_ten)
-    diagnose(ann, 9_999, all_ten, [11, 12])
+    work_on(ann, 9_999, [11, 12], named: all_ten)
     _ = sign_out_board(invited("bo"))
     _ = invited("cy")
     var was = Text("ann")
@@ -133,7 +133,7 @@ test "every screen that says when a board went out speaks of the past, and keeps
     ("bo", "/bench", "signed out"),
   )
   play(() => {
-    add_board(signed_in("admin"), 1, [(3, :open_line)])
+    _ = set_up_board_1()
     _ = sign_out_board(invited("bo"))
     tab = signed_in(name).open_tab(address)
     for (pause, words) in [
@@ -150,8 +150,7 @@ test "every screen that says when a board went out speaks of the past, and keeps
 
 test "a board that goes out again while the register is open was taken just now" {
   play(() => {
-    (admin, ann, bo) = (signed_in("admin"), invited("ann"), invited("bo"))
-    add_board(admin, 1, [(3, :open_line)])
+    (admin, ann, bo) = (set_up_board_1(), invited("ann"), invited("bo"))
     _ = sign_out_board(ann)
     tab = admin.open_tab("/boards")
     wait(5m)

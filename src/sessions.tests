@@ -10,9 +10,9 @@ import ./people
 import ./results
 import ./roles { Role }
 import ./helpers/accounts { invited, sign_in_by_form, signed_in }
-import ./helpers/pages { ticked_places }
+import ./helpers/pages { start_sheet, ticked_places }
 import ./helpers/school {
-  add_board, handing_in, open_board, planting_call, sign_out_board, work_on,
+  add_board, handing_in, open_board, planting_call, set_up_board_1, sign_out_board, work_on,
 }
 
 with scenarios, test_tabs
@@ -92,8 +92,7 @@ test "an idle session reads and changes nothing, and her board stays out with it
 test "a register that's only being updated asks for a sign-in, and saving keeps a session going" {
   set_time_limit(3m)
   play(() => {
-    (admin, ivy) = (signed_in("admin"), invited("ivy", :instructor))
-    add_board(admin, 1, [(3, :open_line)])
+    (admin, ivy) = (set_up_board_1(), invited("ivy", :instructor))
     tab = ivy.open_tab("/boards")
     for minutes in 5..=35 by 5 {
       wait(5m)
@@ -136,8 +135,7 @@ test "opening a screen is use, even one that asks the server for nothing of its 
 test "a question that's open when her session ends is hidden too" {
   set_time_limit(3m)
   play(() => {
-    admin = signed_in("admin")
-    add_board(admin, 1, [(3, :open_line)])
+    admin = set_up_board_1()
     _ = sign_out_board(invited("ann"))
     tab = admin.open_tab("/boards/1")
     tab.click("Call it back")
@@ -149,9 +147,8 @@ test "a question that's open when her session ends is hidden too" {
 test "she signs in again at her bench, finds her ticks and her note, and hands in" {
   set_time_limit(3m)
   play(() => {
-    add_board(signed_in("admin"), 1, [(3, :open_line)])
-    tab = invited("ann").open_tab("/")
-    for target in ["Sign out a board", "3 Junction box", "8 Pull switch"] { tab.click(target) }
+    _ = set_up_board_1()
+    tab = start_sheet(invited("ann"), ["3 Junction box", "8 Pull switch"])
     tab.type(css("textarea"), "Loose cord")
     wait(40m)
     expect shows_only_the_sign_in(tab) and not tab.screen().contains("Loose cord")
@@ -170,9 +167,8 @@ test "ticks that she makes before the page learns that her session has ended are
   set_time_limit(3m)
   next_person = each("ann", "bo")
   play(() => {
-    add_board(signed_in("admin"), 1, [(3, :open_line)])
-    (tab, _) = (invited("ann").open_tab("/"), invited("bo"))
-    for target in ["Sign out a board", "3 Junction box"] { tab.click(target) }
+    _ = set_up_board_1()
+    (tab, _) = (start_sheet(invited("ann"), ["3 Junction box"]), invited("bo"))
     wait(30m + 1s)
     tab.set_network(:late_request(1s))
     for target in ["8 Pull switch", "3 Junction box"] { tab.click(target) }
@@ -189,8 +185,7 @@ test "ticks that she makes before the page learns that her session has ended are
 test "a tab that's behind another is hidden before anyone brings it forward" {
   set_time_limit(3m)
   play(() => {
-    admin = signed_in("admin")
-    add_board(admin, 1, [(3, :open_line)])
+    admin = set_up_board_1()
     tab = admin.open_tab("/boards/1")
     tab.hide()
     wait(25m)
@@ -204,7 +199,7 @@ test "an idle page that can't reach the server is hidden too, and keeps what was
   set_time_limit(3m)
   outage = each("network", "server")
   play(() => {
-    add_board(signed_in("admin"), 1, [(3, :open_line)])
+    _ = set_up_board_1()
     tab = invited("ann").open_tab("/")
     wait(20m)
     tab.click("Sign out a board")
@@ -312,8 +307,7 @@ test "another apprentice who signs in at her bench gets neither her board nor he
   play(() => {
     admin = signed_in("admin")
     for number in 1..=2 { add_board(admin, number, [(3, :open_line)]) }
-    tab = invited("ann").open_tab("/")
-    for target in ["Sign out a board", "8 Pull switch"] { tab.click(target) }
+    tab = start_sheet(invited("ann"), ["8 Pull switch"])
     tab.type(css("textarea"), "Loose cord")
     _ = sign_out_board(invited("bo"))
     wait(40m)

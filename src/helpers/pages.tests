@@ -1,5 +1,20 @@
-// Reading a page.
+// Using a page, and reading it.
 import test_tabs { BrowserTab, css }
+import server/scenarios { TestClient }
+
+// She opens her bench, signs out a board, and ticks these places on its drawing.
+pub fn start_sheet(apprentice: TestClient, ticks: [Str]) -> BrowserTab {
+  tab = apprentice.open_tab("/")
+  tab.click("Sign out a board")
+  for target in ticks { tab.click(target) }
+  tab
+}
+
+pub fn start_repair(tab: BrowserTab, remedy: Str, note: Str = "") {
+  tab.click("Record a repair of board 1")
+  tab.click(remedy)
+  tab.type(css("textarea"), note)
+}
 
 pub const over_the_limit = "A hand-in with more than 2 ticks that weren't planted passes nothing."
 

@@ -9,7 +9,26 @@ import ../boards
 import ../planting
 import ../repairs { PlaceReports, Report }
 import ../state { Remedy }
-import ./accounts { invited }
+import ./accounts { invited, signed_in }
+
+// ## Where most scenes start
+
+// Adds board 1, which has an open line at place 3, and returns the admin. Each of `reporters` is
+// invited, and hands it in with only place 8 ticked.
+pub fn set_up_board_1(reporters: [Str] = []) -> TestClient {
+  admin = signed_in("admin")
+  add_board(admin, 1, [(3, :open_line)])
+  for name in reporters { work_on(invited(name), 1, [8]) }
+  admin
+}
+
+// Ann and Bo both find board 1's open line, and real wear at place 8. Only Ann reports place 11.
+pub fn set_up_flagged_board() -> TestClient {
+  admin = set_up_board_1()
+  work_on(invited("ann"), 1, [3, 8, 11], "Switch feels loose")
+  work_on(invited("bo"), 1, [3, 8])
+  admin
+}
 
 // ## Boards
 
@@ -69,32 +88,21 @@ pub fn handing_in(apprentice: TestClient, ticks: [Place], note: Note = "") -> ca
   Server.bench.hand_in(Seen.of(open_board(apprentice).sheet), note)
 }
 
-// She signs out a board, which has to be this one, and hands in these ticks.
-pub fn work_on(apprentice: TestClient, number: Int, ticks: [Place], note: Note = "") {
-  expect sign_out_board(apprentice).number == number
-  apprentice.send(handing_in(apprentice, ticks, note))
-}
-
-// Like `work_on`, with a kind for each of `named`, and "Not sure" for the rest.
-pub fn diagnose(
+// She signs out a board, which has to be this one, and hands it in. She chooses a kind for each of
+// `named`, and leaves `ticks` as "Not sure".
+pub fn work_on(
   apprentice: TestClient,
   number: Int,
-  named: [(Place, FaultKind)],
-  unnamed: [Place] = [],
+  ticks: [Place] = [],
+  note: Note = "",
+  named: [(Place, FaultKind)] = [],
 ) {
   expect sign_out_board(apprentice).number == number
   name_faults(apprentice, named)
-  apprentice.send(handing_in(apprentice, unnamed))
+  apprentice.send(handing_in(apprentice, ticks, note))
 }
 
 // ## Reports and repairs
-
-// Board 1 has a fault planted at place 3, and Ann and Bo both find a real one at place 8.
-pub fn wear_out_board(instructor: TestClient) {
-  add_board(instructor, 1, [(3, :open_line)])
-  work_on(invited("ann"), 1, [3, 8, 11], "Switch feels loose")
-  work_on(invited("bo"), 1, [3, 8])
-}
 
 pub fn flagged(instructor: TestClient) -> List<Int> {
   instructor.send(Server.repairs.reported()).filter(it => it.is_flagged).map(it => it.number)
