@@ -1,4 +1,4 @@
-import calls { Edit, Seen }
+import calls { Edit }
 import test_tabs { wait }
 import server/access_test { Customer }
 import server/scenarios { TestClient, anonymous, move_clock }

@@ -1,7 +1,5 @@
-import test_tabs { BrowserTab, open_tab }
-import server/scenarios {
-  Checkpoint, TestClient, anonymous, as_user, becomes_true, checkpoint, last_as_reply,
-}
+import test_tabs { open_tab }
+import server/scenarios { anonymous, checkpoint }
 import ./main { play }
 import ./helpers/accounts { invited, sign_in_by_form }
 import ./helpers/school { set_up_board_1, work_on }

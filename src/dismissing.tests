@@ -1,5 +1,5 @@
 // Dismissing a report that turned out to be nothing.
-import calls { Seen }
+import calls
 import tasks
 import test_tabs { BrowserTab, becomes_true, css, wait }
 import server/scenarios { TestClient, anonymous, kill, move_clock, start }

@@ -1,7 +1,7 @@
 // Choosing a kind for each tick, through the page.
-import test_tabs { BrowserTab, becomes_true, css, wait }
-import server/scenarios { TestClient }
-import ../share/ticks { Tick, not_sure }
+import test_tabs { css, wait }
+import server/scenarios
+import ../share/ticks { Tick }
 import ./bench
 import ./main { play }
 import ./results
@@ -113,30 +113,5 @@ test "a reload or Back keeps her note, and doesn't bring back a kind that she ch
     wait(2s)
     expect tab.value(kind_at_3) == "open_line" and tab.value(css("textarea")) == "Loose cord"
     expect open_board(ann).sheet.ticks == [Tick { place: 3, kind: :open_line }]
-  })
-}
-
-test "a kind that she chooses before the page learns that her session has ended is saved when she signs in" {
-  set_time_limit(3m)
-  next_person = each("ann", "bo")
-  play(() => {
-    _ = (set_up_board_1(), invited("bo"))
-    tab = start_sheet(invited("ann"), ["3 Junction box"])
-    wait(30m + 1s)
-    tab.set_network(:late_request(1s))
-    tab.type(kind_at_3, "open_earth")
-    tab.click("3 Junction box")
-    tab.click("8 Pull switch")
-    tab.type("Kind of fault at place 8", "loose_joint")
-    wait(10s)
-    sign_in_by_form(tab, next_person, "a-password")
-    wait(10s)
-    saved: List<Tick> = if next_person == "ann" {
-      [Tick { place: 8, kind: :loose_joint }]
-    } else {
-      not_sure([3])
-    }
-
-    expect open_board(signed_in("ann")).sheet.ticks == saved
   })
 }

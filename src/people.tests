@@ -1,5 +1,5 @@
 import test_tabs { BrowserTab, css, open_tab }
-import server/scenarios { TestClient, anonymous, checkpoint }
+import server/scenarios { anonymous, checkpoint }
 import ./account
 import ./boards
 import ./main { play }

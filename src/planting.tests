@@ -1,5 +1,5 @@
 import test_tabs { css, wait }
-import server/scenarios { TestClient }
+import server/scenarios
 import ../share/circuits { places }
 import ../share/faults { FaultKind }
 import ./boards

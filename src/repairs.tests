@@ -1,6 +1,6 @@
 import tasks
 import test_tabs { becomes_true, css, wait }
-import server/scenarios { TestClient }
+import server/scenarios
 import ./boards
 import ./main { play }
 import ./people

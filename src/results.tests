@@ -1,5 +1,5 @@
 // An apprentice's screens, from signing out a board to reading her result.
-import test_tabs { BrowserTab, css, wait }
+import test_tabs { css, wait }
 import server/scenarios { move_clock }
 import ../share/circuits { Place }
 import ../share/faults { FaultKind }

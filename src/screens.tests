@@ -1,6 +1,6 @@
 // What has to be true of every screen.
 import calls { Edit }
-import test_tabs { BrowserTab, becomes_true, css, wait }
+import test_tabs { becomes_true, css, wait }
 import server/scenarios { TestClient }
 import ../share/faults { Fault }
 import ./boards

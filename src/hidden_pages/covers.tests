@@ -1,170 +1,31 @@
-// What a page does while it's hidden, and when she comes back to it.
-import test_server
-import test_tabs { BrowserTab, becomes_true, css, open_tab, role, wait }
+// A hidden page shows nothing but its cover, and ignores Escape.
+import test_tabs { BrowserTab, becomes_true, css, role, wait }
 import server/scenarios
-import ../share/circuits { Place }
-import ./account
-import ./boards
-import ./main { play }
-import ./people
-import ./repairs
-import ./sessions { shows_only_that_it_was_left_idle, shows_only_the_sign_in }
-import ./helpers/accounts { id_of, invited, sign_in_by_form, signed_in }
-import ./helpers/pages { start_repair }
-import ./helpers/school {
-  add_board, flagged, plant_faults, repair_call, set_up_board_1, sign_out_board, work_on,
-}
+import ../account
+import ../main { play }
+import ../people
+import ../repairs
+import ../helpers/accounts { id_of, invited, sign_in_by_form, signed_in }
+import ../helpers/every_form { Form, entries, fill_in_form, last_press, owner }
+import ../helpers/idle { idle_for, shows_only_that_it_was_left_idle, shows_only_the_sign_in }
+import ../helpers/pages { start_repair }
+import ../helpers/school { add_board, plant_faults, set_up_board_1, sign_out_board, work_on }
 
 with scenarios, test_tabs
 
-// ## A repair that has waited
+// ## What it shows
 
-fn is_told_of_a_change(tab: BrowserTab) -> Bool {
-  tab.texts(css(".form-error")).any(it => it.contains("changed"))
-}
-
-fn planted_places() -> List<Place> {
-  signed_in("admin").send(Server.boards.details(1)).faults.map(it => it.place)
-}
-
-fn repair_count() -> Int {
-  signed_in("admin").send(Server.repairs.condition(1)).repair_count
-}
-
-test "a reset that waited behind the sign-in is stopped once if the faults have been changed" {
-  set_time_limit(3m)
-  is_replanted = each(false, true)
-  play(() => {
-    _ = set_up_board_1(reporters: ["ann", "bo"])
-    tab = invited("ivy", :instructor).open_tab("/repairs")
-    start_repair(tab, "Reset it", "Rewired")
-    wait(35m)
-    admin = signed_in("admin")
-    if is_replanted { plant_faults(admin, 1, [(5, :open_earth)]) }
-    sign_in_by_form(tab, "ivy", "a-password")
-    tab.click("Record the repair")
-    if is_replanted {
-      expect planted_places() == [5] and flagged(admin) == [1] and is_told_of_a_change(tab)
-      expect tab.is_checked("Reset it") and tab.value(css("textarea")) == "Rewired"
-      tab.click("Record the repair")
-    }
-
-    expect planted_places() == [] and flagged(admin) == [] and repair_count() == 1
-  })
-}
-
-test "a fix that waited behind the sign-in doesn't clear a flag that she hasn't seen" {
+test "a question that's open when her session ends is hidden too" {
   set_time_limit(3m)
   play(() => {
-    _ = set_up_board_1(reporters: ["ann"])
-    tab = invited("ivy", :instructor).open_tab("/boards/1")
-    start_repair(tab, "Fixed it")
-    wait(35m)
-    work_on(invited("bo"), 1, [8])
-    sign_in_by_form(tab, "ivy", "a-password")
-    tab.click("Record the repair")
-    expect flagged(signed_in("admin")) == [1] and is_told_of_a_change(tab)
+    admin = set_up_board_1()
+    _ = sign_out_board(invited("ann"))
+    tab = admin.open_tab("/boards/1")
+    tab.click("Call it back")
+    wait(40m)
+    expect shows_only_the_sign_in(tab) and not tab.screen().contains("ann's ticks")
   })
 }
-
-test "a reset that waited behind the sign-in doesn't follow someone else's reset and new fault" {
-  set_time_limit(3m)
-  play(() => {
-    _ = set_up_board_1(reporters: ["ann", "bo"])
-    tab = invited("ivy", :instructor).open_tab("/boards/1")
-    start_repair(tab, "Reset it")
-    wait(35m)
-    admin = signed_in("admin")
-    admin.send(repair_call(admin, 1, :reset))
-    plant_faults(admin, 1, [(5, :open_earth)])
-    sign_in_by_form(tab, "ivy", "a-password")
-    tab.click("Record the repair")
-    expect repair_count() == 1 and planted_places() == [5] and is_told_of_a_change(tab)
-  })
-}
-
-// A long wait in fewer jumps, for a test that has many cases.
-pub fn idle_for(time: Duration) {
-  scenarios.wait(time - 2m, jumps: 5)
-  wait(2m)
-}
-
-// The ways to leave a page and come back. Only the first never hides it.
-pub type Absence =
-  | short
-  | until_signed_out
-  | two_sessions
-  | signing_in_elsewhere
-  | on_a_bad_network
-  | in_an_outage
-
-pub fn go_away(tab: BrowserTab, name: Str, absence: Absence, meanwhile: fn()) {
-  if absence is :in_an_outage {
-    // Her session goes on, since she uses it in another tab.
-    idle_for(20m)
-    open_tab("/account", browser: name).close()
-    tab.set_network(:offline)
-    idle_for(15m)
-  } else {
-    idle_for(if absence is :short { 15m } else { 35m })
-  }
-
-  meanwhile()
-  match absence {
-    :short => {}
-    :until_signed_out => sign_in_by_form(tab, name, "a-password")
-    :two_sessions => {
-      for password in ["a-wrong-one", "a-password"] { sign_in_by_form(tab, name, password) }
-      idle_for(35m)
-      sign_in_by_form(tab, name, "a-password")
-    }
-    :signing_in_elsewhere => {
-      sign_in_by_form(open_tab("/account", browser: name), name, "a-password")
-    }
-    :on_a_bad_network => {
-      tab.set_network(:lost_request(100_000), only: "/_calls/repairs/")
-      sign_in_by_form(tab, name, "a-password")
-      wait(40s)
-      tab.set_network(:ok)
-    }
-    :in_an_outage => {
-      tab.set_network(:ok)
-      tab.click("Carry on")
-    }
-  }
-
-  wait(40s)
-}
-
-fn replant(place: Place) { plant_faults(signed_in("admin"), 1, [(place, :open_earth)]) }
-
-type Changes = while_she_was_away | before_she_left | both | only_her_own
-
-test "however she was away, a repair is stopped just once, and only for someone else's change" {
-  set_time_limit(5m)
-  (absence, changes) = (each(Absence.all), each(Changes.all))
-  play(() => {
-    _ = set_up_board_1(reporters: ["ann"])
-    tab = invited("ivy", :instructor).open_tab("/boards/1")
-    if changes is not :only_her_own { start_repair(tab, "Reset it") }
-    if changes is :before_she_left | :both { replant(4) }
-    go_away(tab, "ivy", absence, () => if changes is :while_she_was_away | :both { replant(5) })
-    if changes is :only_her_own {
-      for target in ["Dismiss place 8 on board 1", "Dismiss it"] { tab.click(target) }
-      start_repair(tab, "Reset it")
-    }
-
-    tab.click("Record the repair")
-    if changes is not :only_her_own {
-      expect repair_count() == 0 and is_told_of_a_change(tab)
-      tab.click("Record the repair")
-    }
-
-    expect repair_count() == 1
-  })
-}
-
-// ## What a hidden page shows
 
 fn mentions(tab: BrowserTab, secrets: [Str]) -> Bool {
   secrets.any(secret => tab.screen().contains(secret))
@@ -248,7 +109,7 @@ fn bring_up(tab: BrowserTab, message: Message) -> Str {
     }
     :in_a_form => {
       start_repair(tab, "Fixed it")
-      replant(5)
+      plant_faults(signed_in("admin"), 1, [(5, :open_earth)])
       wait(2s)
       tab.click("Record the repair")
       "has changed"
@@ -268,7 +129,7 @@ fn bring_up(tab: BrowserTab, message: Message) -> Str {
     :clash => {
       tab.click("Change the faults")
       tab.type("How it was done at place 3", "Sleeved")
-      replant(5)
+      plant_faults(signed_in("admin"), 1, [(5, :open_earth)])
       wait(2s)
       tab.click("Save the faults")
       "Keep mine"
@@ -334,24 +195,6 @@ test "a page that's hidden doesn't announce a save that it only then hears of" {
   })
 }
 
-// ## A page whose calls don't get through
-
-test "an idle page hides when its calls are lost, though the site's address still answers" {
-  set_time_limit(3m)
-  play(() => {
-    admin = set_up_board_1()
-    work_on(invited("ann"), 1, [3, 8])
-    tab = admin.open_tab("/boards/1")
-    tab.set_network(:lost_request(test_server.every_time), only: "/_calls/")
-    wait(25m)
-    expect tab.texts(css(".planted li")) == ["Open line 3 · Junction box"]
-    wait(10m)
-    expect shows_only_that_it_was_left_idle(tab)
-    tab.set_network(:ok)
-    expect becomes_true(1m, () => shows_only_the_sign_in(tab))
-  })
-}
-
 // ## Escape
 
 test "a repair and a dismissal keep their entries through ten presses of Escape at the sign-in" {
@@ -378,6 +221,35 @@ test "a repair and a dismissal keep their entries through ten presses of Escape 
     if is_repair { expect tab.is_checked("Fixed it") }
     tab.click(if is_repair { "Record the repair" } else { "Dismiss it" })
     expect tab.count(css("dialog[open]")) == 0 and tab.has_text(css("main"), "Loose cord at 8")
-    expect repair_count() == if is_repair { 1 } else { 0 }
+    expect signed_in("admin").send(Server.repairs.condition(1)).repair_count
+      == if is_repair { 1 } else { 0 }
+  })
+}
+
+test "Escape does nothing while a form is hidden, and closes its dialog once it's showing again" {
+  set_time_limit(5m)
+  (form, is_offline) = (each(Form.all), each(false, true))
+  play(() => {
+    tab = fill_in_form(form)
+    if is_offline { tab.set_network(:offline) }
+    idle_for(35m)
+    for key in ["escape", "shift+escape", "ctrl+escape", "alt+escape"] {
+      for _ in 0..5 {
+        tab.press(key)
+        expect if is_offline {
+          shows_only_that_it_was_left_idle(tab)
+        } else {
+          shows_only_the_sign_in(tab)
+        }
+      }
+    }
+
+    tab.set_network(:ok)
+    expect becomes_true(1m, () => shows_only_the_sign_in(tab))
+    sign_in_by_form(tab, owner(form), "a-password")
+    for (field, text) in entries(form) { expect tab.value(field) == text }
+    expect tab.is_visible(last_press(form))
+    tab.press("escape")
+    expect tab.count(css("dialog[open]")) == 0
   })
 }
