@@ -2,12 +2,15 @@
 import time
 import server/backend { Staff }
 import ../share/circuits { Circuit, Place }
-import ../share/faults { Fault }
-import ../share/ticks { Tick }
+import ../share/faults { Fault, FaultKind }
+import ../share/ticks { Tick, kind_at }
 import ./access
 import ./marking { Findings, compare, is_named }
 import ./records
 import ./state { Remedy, State }
+
+// A planted fault whose place she ticked, and the kind that she chose for it.
+pub data FoundFault { fault: Fault, chosen: FaultKind?, is_named_right: Bool }
 
 // An apprentice's findings beside the answers.
 pub data MarkedFindings {
@@ -17,15 +20,14 @@ pub data MarkedFindings {
   handed_in: Moment,
   time_taken: time.Milliseconds,
   note: Text,
-  ticks: List<Tick>,
-  found: List<Fault>,
-  named_right: List<Place>,
+  found: List<FoundFault>,
   missed: List<Fault>,
-  unplanted: List<Place>,
+  unplanted: List<Tick>,
 }
 
 pub fn marked(db: State, findings: Findings) -> MarkedFindings {
-  comparison = compare(findings.ticks, findings.planted)
+  Findings { ticks, planted, .. } = findings
+  comparison = compare(ticks, planted)
   MarkedFindings {
     id: findings.id,
     number: findings.number,
@@ -33,13 +35,13 @@ pub fn marked(db: State, findings: Findings) -> MarkedFindings {
     handed_in: findings.handed_in,
     time_taken: findings.handed_in - findings.signed_out,
     note: findings.note,
-    ticks: findings.ticks,
-    found: findings.planted.filter(fault => comparison.found.has(fault.place)),
-    named_right: findings.planted
-      .filter(fault => is_named(findings.ticks, fault))
-      .map(it => it.place),
-    missed: findings.planted.filter(fault => comparison.missed.has(fault.place)),
-    unplanted: comparison.unplanted,
+    found: planted.filter(fault => comparison.found.has(fault.place)).map(fault => FoundFault {
+      fault,
+      chosen: kind_at(ticks, fault.place),
+      is_named_right: is_named(ticks, fault),
+    }),
+    missed: planted.filter(fault => comparison.missed.has(fault.place)),
+    unplanted: comparison.unplanted.map(place => Tick { place, kind: kind_at(ticks, place) }),
   }
 }
 

@@ -16,14 +16,14 @@ pub type Grasp = unmet | missed | found | passed
 
 pub data KindGrasp { key kind: FaultKind, grasp: Grasp }
 
-// `stuck` means that she would be turned away if she asked for a board now.
-pub type Situation = stuck | working | free | finished
+// `stuck` means that she would be turned away if she asked for a board now. The class list sorts in
+// this order.
+pub type Situation = stuck | working(board: Int) | free | finished
 
 pub data Progress {
   key id: Text,
   name: Text,
   situation: Situation,
-  board: Int?,
   kinds: List<KindGrasp>,
   kinds_passed: Int,
   kinds_met: Int,
@@ -86,19 +86,21 @@ fn progress_of(
 ) -> Progress {
   done = marked_findings(db, key, id)
   (found, missed) = (done.flat_map(it => it.found), done.flat_map(it => it.missed))
-  board: Int? = db.loans.all_with_key(it => it.holder, id).keys().first()
   Progress {
     id,
     name: db.name_of(id),
     situation: situation_of(
-      board is not none,
+      db.loans.all_with_key(it => it.holder, id).keys().first(),
       so_far.passed.size == FaultKind.all.size,
       boards.any(it => choosing.suits(it, so_far)),
     ),
-    board,
     kinds: FaultKind.all.map(kind => KindGrasp {
       kind,
-      grasp: grasp_of(so_far.passed.has(kind), has_kind(found, kind), so_far.met.has(kind)),
+      grasp: grasp_of(
+        so_far.passed.has(kind),
+        found.any(it => it.fault.kind == kind),
+        so_far.met.has(kind),
+      ),
     }),
     kinds_passed: so_far.passed.size,
     kinds_met: so_far.met.size,
@@ -116,11 +118,10 @@ table grasp_of(is_passed: Bool, is_found: Bool, is_met: Bool) -> Grasp {
   _    | _    | false => :unmet
 }
 
-table situation_of(has_board: Bool, has_passed_all: Bool, would_get_one: Bool) -> Situation {
-  true | _    | _     => :working
-  _    | true | _     => :finished
-  _    | _    | true  => :free
-  _    | _    | false => :stuck
+fn situation_of(board: Int?, has_passed_all: Bool, would_get_one: Bool) -> Situation {
+  if board is some(number) { return :working(number) }
+  if has_passed_all { return :finished }
+  if would_get_one { :free } else { :stuck }
 }
 
 fn supply_of(kind: FaultKind, everyone: [Experience], boards: [Standing]) -> Supply {

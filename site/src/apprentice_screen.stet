@@ -1,5 +1,6 @@
 // One apprentice's findings beside the answers, for instructors.
 import locale
+import ../../share/ticks { places_of }
 import ../../src/history { MarkedFindings }
 import ../../src/progress
 import ./comparison { Comparison, found_of_planted }
@@ -15,7 +16,7 @@ view ApprenticeScreen(id: Text) at "/apprentices/{id}" in Shell {
 
   <title>{@so_far.name}</title>
   <hgroup>
-    <div class="row"><h1>{@so_far.name}</h1><SituationBadge progress={@so_far}/></div>
+    <div class="row"><h1>{@so_far.name}</h1><SituationBadge situation={@so_far.situation}/></div>
     <p>
       "Found {@so_far.found} of {@so_far.planted} planted faults, on {@so_far.boards_done.with_noun("board", "boards")}"
       if @so_far.not_planted is some(count) { " · Not planted: {count}" }
@@ -34,9 +35,9 @@ view ApprenticeScreen(id: Text) at "/apprentices/{id}" in Shell {
 }
 
 view MarkedBoard(findings: MarkedFindings) {
-  marks = mark_all(findings.found.map(fault => fault.place), :found)
+  marks = mark_all(findings.found.map(it => it.fault.place), :found)
     + mark_all(findings.missed.map(fault => fault.place), :missed)
-    + mark_all(findings.unplanted, :unplanted)
+    + mark_all(places_of(findings.unplanted), :unplanted)
 
   <section class="marked-board">
     <div class="stack">

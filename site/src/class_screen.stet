@@ -33,7 +33,7 @@ view ClassScreen() at "/apprentices" in Shell {
     view cell(row, field) {
       match field {
         "name" => <a href="/apprentices/{row.id}">{row.name}</a>
-        "situation" => <SituationBadge progress={row}/>
+        "situation" => <SituationBadge situation={row.situation}/>
         "kinds" => <KindTiles kinds={row.kinds}/>
         "found" => if row.planted > 0 { "{row.found} of {row.planted}" } else { "–" }
         "not_planted" => if row.not_planted is some(count) { "{count}" } else { "–" }

@@ -1,7 +1,7 @@
 // An apprentice's findings beside the answers, for instructors.
-import ../../share/circuits { Circuit, Place }
-import ../../share/faults { Fault }
-import ../../share/ticks { kind_at, unplanted_limit }
+import ../../share/circuits { Circuit }
+import ../../share/faults { Fault, FaultKind }
+import ../../share/ticks { unplanted_limit }
 import ../../src/history { MarkedFindings }
 import ./marks { Mark, Pin }
 import ./words { chosen_kind }
@@ -10,23 +10,23 @@ pub view Comparison(findings: MarkedFindings) {
   circuit = findings.circuit
 
   <ul class="marked-lines">
-    for fault in findings.found {
+    for found in findings.found key found.fault.place {
       <FaultLine
-        mark={if findings.named_right.has(fault.place) { :named_right } else { :found }}
+        mark={if found.is_named_right { :named_right } else { :found }}
         circuit={circuit}
-        fault={fault}
-        choice={choice_at(findings, fault.place)}
+        fault={found.fault}
+        choice={choice_of(found.chosen)}
       />
     }
     for fault in findings.missed {
       <FaultLine mark={:missed} circuit={circuit} fault={fault}/>
     }
-    for place in findings.unplanted key place {
+    for tick in findings.unplanted {
       <li>
         <Pin mark={:unplanted}/>
         <span>
-          "Not planted: {circuit.place_name(place)} "
-          <span class="muted">"({choice_at(findings, place)})"</span>
+          "Not planted: {circuit.place_name(tick.place)} "
+          <span class="muted">"({choice_of(tick.kind)})"</span>
         </span>
       </li>
     }
@@ -39,9 +39,7 @@ pub view Comparison(findings: MarkedFindings) {
   if not findings.note.is_blank() { <blockquote>{findings.note}</blockquote> }
 }
 
-fn choice_at(findings: MarkedFindings, place: Place) -> Text {
-  "chose {chosen_kind(kind_at(findings.ticks, place))}"
-}
+fn choice_of(kind: FaultKind?) -> Text { "chose {chosen_kind(kind)}" }
 
 pub view FaultLine(mark: Mark, circuit: Circuit, fault: Fault, choice: Text? = none) {
   <li>

@@ -1,7 +1,7 @@
 // Shows which kinds of fault an apprentice has met, found and passed.
 import icons { Icon }
 import ../../share/faults { FaultKind }
-import ../../src/progress { Grasp, KindGrasp, Progress }
+import ../../src/progress { Grasp, KindGrasp, Situation }
 
 pub table grasp_label(grasp: Grasp) -> Str {
   :passed => "Passed"
@@ -48,11 +48,9 @@ pub view GraspLegend() {
   </div>
 }
 
-pub view SituationBadge(progress: Progress) {
-  match progress.situation {
-    :working => <a class="badge primary" href="/boards/{progress.board else 0}">
-      "Has board {progress.board else 0}"
-    </a>
+pub view SituationBadge(situation: Situation) {
+  match situation {
+    :working(board) => <a class="badge primary" href="/boards/{board}">"Has board {board}"</a>
     :free => <span class="badge">"Can take a board"</span>
     :stuck => <span class="badge warning">"No board suits"</span>
     :finished => <span class="badge success">"Passed every kind"</span>
