@@ -43,8 +43,8 @@ export query details(staff: Staff, db: State, number: Int) -> BoardDetails {
     location: board.location,
     status: standing.status,
     holder: holder_of(db, key, number),
-    faults: records.planted(db, key, number),
-    worn: records.worn_places(db, key, number),
+    faults: standing.faults,
+    worn: standing.worn,
     uses: standing.uses,
     is_set_aside: board.is_set_aside,
     may_remove: not db.has_history(number),

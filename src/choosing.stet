@@ -4,8 +4,9 @@ import ../share/faults { Fault, FaultKind }
 
 pub type Status = ready | out | flagged | set_aside | unplanted
 
-// A board as it stands now. `uses` is how many times it has been handed in.
-pub data Standing { number: Int, status: Status, faults: List<Fault>, uses: Int }
+// A board as it stands now. `worn` is the places that it's flagged for, and `uses` is how many
+// times it has been handed in.
+pub data Standing { number: Int, status: Status, faults: List<Fault>, worn: List<Place>, uses: Int }
 
 // What an apprentice's hand-ins add up to. `faced` has the board, place and kind of each fault that
 // was in them.

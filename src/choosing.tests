@@ -1,5 +1,5 @@
 fn board(number: Int, kinds: [FaultKind], uses: Int = 0, status: Status = :ready) -> Standing {
-  Standing { number, status, faults: kinds.map(kind => Fault { place: 1, kind }), uses }
+  Standing { number, status, faults: kinds.map(kind => Fault { place: 1, kind }), worn: [], uses }
 }
 
 test "one new kind is enough, and comes before a second try that's less used" {

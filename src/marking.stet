@@ -33,8 +33,15 @@ pub fn compare(ticks: [Tick], planted: [Fault]) -> Comparison {
   Comparison {
     found: places.filter(place => is_ticked_at(ticks, place) and has_place(planted, place)),
     missed: places.filter(place => has_place(planted, place) and not is_ticked_at(ticks, place)),
-    unplanted: places.filter(place => is_ticked_at(ticks, place) and not has_place(planted, place)),
+    unplanted: places.filter(place => is_unplanted_tick(ticks, planted, place)),
   }
+}
+
+// She ticked this place while nothing was planted there, which makes it a report of real wear.
+pub fn is_unplanted_tick(ticks: [Tick], planted: [Fault], place: Place) -> Bool {
+  claim result == (is_ticked_at(ticks, place) and not is_planted_at(planted, place))
+
+  is_ticked_at(ticks, place) and not has_place(planted, place)
 }
 
 // All that an apprentice is told of a comparison. It has counts, and no place or kind.

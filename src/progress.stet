@@ -9,7 +9,7 @@ import ./history { MarkedFindings }
 import ./marking { has_kind }
 import ./records
 import ./roles
-import ./state { database, State }
+import ./state { database, State, newest_first }
 
 // The best that she has done with a kind. `missed` means that she has met it, but never found it.
 pub type Grasp = unmet | missed | found | passed
@@ -69,7 +69,7 @@ export query of_apprentice(staff: Staff, db: State, id: Text) -> Record {
   key = access.master_key(staff)
   Record {
     progress: progress_of(db, key, records.standings(db, key), id, records.experience(db, key, id)),
-    findings: marked_findings(db, key, id).sorted_by(it => it.id[..]).reversed(),
+    findings: newest_first(marked_findings(db, key, id), it => it.id[..]),
   }
 }
 

@@ -92,7 +92,7 @@ fn reports_named_in(dismissals: [Dismissal]) -> Set<(Text, Place)> {
 }
 
 // A board is flagged if it has any of these.
-pub fn worn_places(db: State, key: MasterKey, number: Int) -> List<Place> {
+fn worn_places(db: State, key: MasterKey, number: Int) -> List<Place> {
   claim every place: Place { result.has(place) == meaning.is_worn(db, number, place) }
   claim result.is_empty() == not meaning.is_flagged(db, number)
 
@@ -186,15 +186,12 @@ pub fn standing(db: State, key: MasterKey, number: Int, board: Board) -> Standin
   proved require db.boards.row(number) == board
   claim result.number == number and is_how_it_stands(db, result)
   claim (result.status is :flagged) == (meaning.is_flagged(db, number) and not db.loans.has(number))
+  claim every place: Place { result.worn.has(place) == meaning.is_worn(db, number, place) }
 
-  faults = planted(db, key, number)
-  status = status_of(
-    db.loans.has(number),
-    not worn_places(db, key, number).is_empty(),
-    board.is_set_aside,
-    not faults.is_empty(),
-  )
-  Standing { number, status, faults, uses: db.attempts.count_under(number) }
+  (faults, worn) = (planted(db, key, number), worn_places(db, key, number))
+  status =
+    status_of(db.loans.has(number), not worn.is_empty(), board.is_set_aside, not faults.is_empty())
+  Standing { number, status, faults, worn, uses: db.attempts.count_under(number) }
 }
 
 table status_of(is_out: Bool, is_flagged: Bool, is_set_aside: Bool, has_faults: Bool) -> Status {

@@ -7,7 +7,7 @@ import ../share/circuits { Circuit }
 import ../share/ticks { Tick }
 import ./access { Apprentice }
 import ./marking { Score }
-import ./state { State }
+import ./state { State, newest_first }
 
 pub data OwnResult {
   key id: Text,
@@ -24,7 +24,7 @@ pub data OwnResult {
 export query mine(user: User, db: State) -> List<OwnResult> {
   claim never uses access.MasterKey.open
 
-  in_saved_order(access.apprentice(user), db).sorted_by(it => it.id[..]).reversed()
+  newest_first(in_saved_order(access.apprentice(user), db), it => it.id[..])
 }
 
 export query one(user: User, db: State, id: Text) -> OwnResult {

@@ -88,6 +88,15 @@ pub AttemptV1 is store.Row
 // board's last repair are next to each other, and finding them doesn't depend on any clock.
 pub type AttemptKey = (Int, Int, Text)
 
+// Orders one apprentice's hand-ins by the ids of their loans. Unlike their times, those never go
+// backward if the clock is set back. She has one board at a time, so they're in the order that she
+// handed them in.
+pub fn newest_first<T>(take hand_ins: List<T>, loan_id: fn(T) -> Str) -> List<T> {
+  hand_ins.sort_by(loan_id)
+  hand_ins.reverse()
+  hand_ins
+}
+
 pub data AttemptIndexes { apprentice: store.Index<Text> }
 
 pub AttemptIndexes is store.Indexes<AttemptKey, Private<Attempt>> {

@@ -1,8 +1,7 @@
 // Tells real wear from planted faults. Each function here takes the findings for one board since
 // its last repair.
 import ../share/circuits { Place, places }
-import ../share/ticks { is_ticked_at }
-import ./marking { Findings }
+import ./marking { Findings, is_unplanted_tick }
 
 // The places that get a board flagged.
 pub fn worn_places(since_repair: [Findings]) -> List<Place> {
@@ -41,7 +40,7 @@ pub fn reports_of(since_repair: [Findings], place: Place) -> List<Findings> {
 fn is_report(findings: Findings, place: Place) -> Bool {
   claim result == reported_unplanted(findings, place)
 
-  is_ticked_at(findings.ticks, place) and not findings.planted.any(fault => fault.place == place)
+  is_unplanted_tick(findings.ticks, findings.planted, place)
 }
 
 // ## The rule, as the brief gives it
