@@ -22,7 +22,7 @@ pub data Report {
 
 // A place that has been reported while nothing was planted there. It's worn once two different
 // apprentices agree, and then it has its dismissed reports too, since they count.
-pub data Suspect { key place: Place, is_worn: Bool, reports: List<Report> }
+pub data SuspectPlace { key place: Place, is_worn: Bool, reports: List<Report> }
 
 // What an instructor goes by when she records a repair. The counts keep her from clearing a later
 // round of reports, or resetting faults that she hasn't seen.
@@ -30,16 +30,16 @@ pub data Condition {
   key number: Int,
   circuit: Circuit,
   location: Text,
-  suspects: List<Suspect>,
+  suspects: List<SuspectPlace>,
   is_flagged: Bool,
   has_dismissed_reports: Bool,
   planting_count: Int,
   repair_count: Int,
 }
 
-// What an instructor goes by when she dismisses a place. Nothing else about the board is in it, so
-// a report of another place doesn't stop her.
-pub data PlaceReports { number: Int, place: Place, report_ids: List<Text> }
+// What a dismissal sends of a suspect place. It has just the reports' ids, so neither a corrected
+// name nor a report of another place stops her.
+pub data ReportsToDismiss { number: Int, place: Place, report_ids: List<Text> }
 
 export query condition(staff: Staff, db: State, number: Int) -> Condition {
   claim succeeds == db.boards.has(number)
@@ -77,7 +77,7 @@ fn suspect_at(
   dismissed: Set<(Text, Place)>,
   place: Place,
   is_worn: Bool,
-) -> Suspect {
+) -> SuspectPlace {
   proved require records.are_all_since_repair(db, number, since_repair)
   proved require is_worn == meaning.is_worn(db, number, place)
   proved require every id: Text {
@@ -99,7 +99,7 @@ fn suspect_at(
     is_dismissed: dismissed.has((it.id, place)),
   })
 
-  Suspect { place, is_worn, reports }
+  SuspectPlace { place, is_worn, reports }
 }
 
 // Every board that's flagged, or has a report that hasn't been dismissed.
@@ -171,7 +171,7 @@ export mutation dismiss(
   staff: Staff,
   edit db: State,
   edit tx: Tx,
-  seen: Seen<PlaceReports>,
+  seen: Seen<ReportsToDismiss>,
   note: Note,
 ) {
   // It dismisses the reports of that place on that board, and nothing else.
@@ -201,7 +201,7 @@ export mutation dismiss(
   claim if succeeds { not meaning.is_flagged(old db, seen.value.number) }
   claim identical(db, State { ..old db, dismissals: db.dismissals })
 
-  PlaceReports { number, place, .. } = seen.value
+  ReportsToDismiss { number, place, .. } = seen.value
   current = condition(staff, db, number)
   if current.is_flagged {
     fail calls.invalid("Board {number} has been listed for repair since you looked. Look again.")
@@ -211,7 +211,7 @@ export mutation dismiss(
     "The reports of place {place} have changed or been dismissed since you looked. Look again."
   suspect = current.suspects.first_where(it => it.place == place) else fail calls.invalid(changed)
   report_ids = suspect.reports.map(it => it.id)
-  seen.check_unchanged(PlaceReports { number, place, report_ids }, changed)
+  seen.check_unchanged(ReportsToDismiss { number, place, report_ids }, changed)
   db.add_dismissal(tx, number, place, report_ids, note)
 }
 
@@ -236,7 +236,7 @@ spec fn shows_the_reports(db: State, shown: Condition) -> Bool {
     }
 }
 
-spec fn has_the_listed_reports(db: State, number: Int, suspect: Suspect) -> Bool {
+spec fn has_the_listed_reports(db: State, number: Int, suspect: SuspectPlace) -> Bool {
   (every report in suspect.reports {
     any at: AttemptKey {
       at.2 == report.id and meaning.is_listed(db, at, number, suspect.place)

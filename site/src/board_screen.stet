@@ -8,11 +8,13 @@ import ../../src/boards { BoardDetails, Holder }
 import ../../src/repairs { Condition }
 import ./board_history { BoardHistory }
 import ./board_status { StatusBadge }
+import ./dismissing { DismissDialog }
 import ./drawing { BoardDrawing }
 import ./field { Field }
 import ./layout { Shell }
 import ./marks { Legend, Pin, mark_all }
-import ./reports { DismissDialog, RepairButton, SuspectList, WaitingPlace, suspect_marks }
+import ./repairing { RepairButton }
+import ./reports { SuspectList, suspect_marks }
 import ./time_ago { TimeAgo }
 import ./words { circuit_and_location }
 
@@ -52,7 +54,7 @@ view BoardScreen(number: Int) at "/boards/{number}" in Shell {
 }
 
 view Reports(condition: Condition, is_out: Bool) {
-  var dismissing: WaitingPlace? = none
+  live dismisser = dismissing.dismisser()
 
   <section class="card stack panel">
     <header>
@@ -70,11 +72,9 @@ view Reports(condition: Condition, is_out: Bool) {
         }
       </p>
     }
-    <SuspectList condition={condition} on.dismiss={@dismissing = value}/>
+    <SuspectList condition={condition} on.dismiss={@dismisser.ask(condition, value)}/>
   </section>
-  if @dismissing is some(waiting) {
-    <DismissDialog waiting={waiting} on.close={@dismissing = none}/>
-  }
+  <DismissDialog dismisser={@dismisser}/>
 }
 
 view LoanNotice(holder: Holder) {

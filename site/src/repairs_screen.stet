@@ -1,14 +1,16 @@
 // The boards that are listed for repair, and those that only one apprentice has reported so far.
-import ../../src/repairs { Condition }
+import ../../src/repairs { Condition, SuspectPlace }
+import ./dismissing { DismissDialog }
 import ./layout { Shell }
-import ./reports { DismissDialog, RepairButton, SuspectList, WaitingPlace }
+import ./repairing { RepairButton }
+import ./reports { SuspectList }
 import ./words { circuit_and_location }
 
 view RepairsScreen() at "/repairs" in Shell {
   live reported = await Server.repairs.reported()
   live flagged = @reported.filter(it => it.is_flagged)
   live unconfirmed = @reported.filter(it => not it.is_flagged)
-  var dismissing: WaitingPlace? = none
+  live dismisser = dismissing.dismisser()
 
   <title>"Repairs"</title>
   <hgroup>
@@ -31,17 +33,15 @@ view RepairsScreen() at "/repairs" in Shell {
       </hgroup>
       <div class="jobs">
         for condition in @unconfirmed {
-          <Job condition={condition} on.dismiss={@dismissing = value}/>
+          <Job condition={condition} on.dismiss={@dismisser.ask(condition, value)}/>
         }
       </div>
     </section>
   }
-  if @dismissing is some(waiting) {
-    <DismissDialog waiting={waiting} on.close={@dismissing = none}/>
-  }
+  <DismissDialog dismisser={@dismisser}/>
 }
 
-view Job(condition: Condition, on.dismiss: WaitingPlace) {
+view Job(condition: Condition, on.dismiss: SuspectPlace) {
   <article class="card stack panel">
     <header>
       <div>

@@ -7,7 +7,7 @@ import ../../share/faults { Fault, FaultKind, Faults, Note }
 import ../bench { OpenBoard }
 import ../boards
 import ../planting
-import ../repairs { PlaceReports, Report }
+import ../repairs { ReportsToDismiss, Report }
 import ../state { Remedy }
 import ./accounts { invited, signed_in }
 
@@ -127,7 +127,7 @@ pub fn dismissal_call(
   note: Note = "",
 ) -> calls.ExportCall<()> {
   report_ids = reports_at(instructor, number, place).map(it => it.id)
-  Server.repairs.dismiss(Seen.of(PlaceReports { number, place, report_ids }), note)
+  Server.repairs.dismiss(Seen.of(ReportsToDismiss { number, place, report_ids }), note)
 }
 
 pub fn repair_call(
