@@ -19,7 +19,7 @@ limits site
   only site/src/time_ago may use relative_time.RelativeTime
   // That helper misses what changes behind the sign-in, so the screens use decisions.deciding_on.
   only site/src/decisions may use calls.deciding_on
-  // That would warn the next person about her form, so the screens use hidden_page's.
+  // That would warn the next person about her form, so the screens use LeavingQuestion.
   only site/src/hidden_page may use router.ask_before_leaving
 
 ui site/

@@ -171,8 +171,12 @@ pub fn retry_after_sign_in(save: fn() fails calls.CallError) {
   }
 }
 
-// Like `router.ask_before_leaving`, but it stops when someone else signs in. Otherwise they'd be
-// told that a change may not have been saved.
-pub fn ask_before_leaving(question: Str) {
-  await race(() => await until @is_changing_hands, () => await router.ask_before_leaving(question))
+// While this is drawn, she's asked before she leaves. It stops when someone else signs in, or they'd
+// be told that a change may not have been saved.
+pub view LeavingQuestion(question: Str) {
+  task ask {
+    run while not @is_changing_hands
+
+    await router.ask_before_leaving(question)
+  }
 }

@@ -8,7 +8,7 @@ import widgets/toasts
 import widgets/tooltips
 import ../../src/account
 import ../../src/repairs
-import ./hidden_page { HideWhenIdle, WatchForIdleness }
+import ./hidden_page { HideWhenIdle, LeavingQuestion, WatchForIdleness }
 
 // Goes around every screen.
 pub view Layout(children: view()) {
@@ -92,9 +92,7 @@ view NavLink(to: Href, section: Str, children: view()) {
 // Goes in a form whose entries the page can't put back after a link, Back or a reload. A Cancel or
 // a save that leaves by code isn't asked about.
 pub view AskBeforeLeaving(form_id: Str) {
-  task ask {
-    run while form_state.is_dirty(form_id)
-
-    await hidden_page.ask_before_leaving("Leave without saving what you've entered?")
+  if form_state.is_dirty(form_id) {
+    <LeavingQuestion question="Leave without saving what you've entered?"/>
   }
 }

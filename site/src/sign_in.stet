@@ -8,7 +8,7 @@ pub view SignInForm(on.sign_in) {
     <form
       on.submit={
         await Server.account.sign_in(form)
-        await on.sign_in()
+        on.sign_in()
       }
     >
       <Field label="Email" name="email" type="email" required autocomplete="username"/>
