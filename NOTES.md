@@ -85,5 +85,5 @@ None.
 - A board's circuit and number can't be changed. Where it's kept can, and apprentices see that.
 - A board can be removed until it has been planted or repaired. After that it can only be set aside.
 - An instructor can repair a board that isn't flagged.
-- A repair is refused once if someone else has changed the board's faults, reports, repairs or location since her page began to offer "Record a repair" for it. That's so whether the change came before she opened the form, while it was open or while the page was hidden. A dismissal is such a change, and so is a corrected name on a report. Her choice and note stay, and her next press saves it.
+- A repair is refused once if someone else has changed the board's faults, reports, repairs or location since her page began to offer "Record a repair" for it. That's so whether the change came before she opened the form, while it was open or while the page was hidden. A dismissal is such a change, and so is a corrected name on a report. Her choice and note stay, and her next press saves it. On Repairs, a change that has been showing for ten minutes no longer stops her once she has repaired another board.
 - Someone who leaves unsaved faults, a repair, a dismissal's note, a new board or an invitation by a link, Back or a reload is asked first, since the page can't put those back. Faults, repairs and dismissals are never kept on the device.
