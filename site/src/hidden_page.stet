@@ -48,7 +48,7 @@ view Cover(label: Str, children: view()) {
   <dialog aria-label={label} class="cover" on.cancel={}>children()</dialog>
 }
 
-// The same person signs in with no reload.
+// The same person signs in with no reload. That takes this cover away, so `on.sign_in` isn't heard.
 view SignInCover() {
   fn hand_over_if_someone_else() {
     // If the old session didn't resume, this is someone else, and the address isn't theirs.
@@ -171,8 +171,8 @@ pub fn retry_after_sign_in(save: fn() fails calls.CallError) {
   }
 }
 
-// While this is drawn, she's asked before she leaves. It stops when someone else signs in, or they'd
-// be told that a change may not have been saved.
+// While this is drawn, she's asked before she leaves. It stops when someone else signs in, or
+// they'd be told that a change may not have been saved.
 pub view LeavingQuestion(question: Str) {
   task ask {
     run while not @is_changing_hands
